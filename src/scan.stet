@@ -1,0 +1,37 @@
+// Reads a folder into a Tree, without following any link.
+import file_details
+import io
+import system
+import ./trees { Entry, Tree }
+
+// Fails if the top itself can't be listed. Any other failure becomes an unreadable entry.
+pub fn read_tree(top: io.Folder) -> Tree {
+  var tree = Tree {}
+  var waiting: List<(Text, List<Text>)> = [("", top.list_names())]
+  while waiting.pop() is some((folder, names)) {
+    for name in names {
+      path = trees.join(folder, name)
+      (entry, inside) = read_entry(top, path) catch e { (Entry.unreadable("{e.reason}"), []) }
+      if not inside.is_empty() { waiting.push((path, inside)) }
+      tree.entries[path] = entry
+    }
+  }
+
+  tree
+}
+
+// Returns the entry, and the names in it if it's a folder.
+fn read_entry(top: io.Folder, path: Str) -> (Entry, List<Text>) {
+  // A name that's listed and then missing may have moved to a folder that was scanned earlier, so
+  // it doesn't count as removed.
+  found = file_details.metadata_in(top, path) else fail top.error(path, :missing)
+  match found.kind {
+    :folder => (:folder, top.list_names(path))
+    :file => {
+      _ = top.open(path)  // This finds an unreadable file before anything is planned for it.
+      (:file(found.size, found.modified), [])
+    }
+    :link => (:link(system.decode_file_name(file_details.link_target_in(top, path))), [])
+    :pipe | :socket | :char_device | :block_device | :unknown => (:special, [])
+  }
+}
