@@ -1,5 +1,5 @@
-// Tests write a tree as a line of words: `a=text` is a file, `a/` a folder, `a->b` a link and `a|` a
-// named pipe. None of this calls the program's code.
+// Tests write a tree as a line of words: `a=text` is a file, `a/` a folder, `a->b` a link and `a|`
+// a named pipe. None of this calls the program's code.
 import file_details
 import io
 import system

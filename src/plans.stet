@@ -1,0 +1,70 @@
+// Works out what would make the copy match the source. The code calls the copy `mirror`, since
+// `copy` is a keyword.
+import ./trees { Entry, Kind, Tree }
+
+pub type Action = add | update
+
+// `entry` is what the path should hold afterward.
+pub data Change { path: Text, entry: Entry, action: Action }
+
+// `entry` is what the copy holds now.
+pub data Deletion { path: Text, entry: Entry }
+
+// The lists are carried out in this order.
+pub data Plan {
+  changes: List<Change> = [],       // A folder comes before what's in it.
+  deletions: List<Deletion> = [],   // A folder comes after what's in it.
+  replacements: List<Change> = [],  // These wait until an entry of another type is out of the way.
+}
+
+pub fn Plan.is_empty(self) -> Bool {
+  @changes.is_empty() and @deletions.is_empty() and @replacements.is_empty()
+}
+
+// `is_same_file` is asked about each path that has a file of the same size in both trees.
+pub fn compare(source: Tree, mirror: Tree, is_same_file: fn(Str) -> Bool) -> Plan {
+  var changes = List<Change>(), replacements = List<Change>(), waiting = Set<Text>()
+  for path in source.entries.keys().sorted() {
+    entry = source.entries[path]
+    if entry is :special | :unreadable(_) or mirror.is_unknown(path) { continue }
+
+    present = mirror.entries.get(path)
+    if present is some(held) and held.kind() == entry.kind() {
+      if is_outdated(held, entry, () => is_same_file(path)) {
+        changes.push(Change { path, entry, action: :update })
+      }
+    } else if present is not none or waiting.has(trees.parent_of(path)) {
+      waiting.add(path)
+      replacements.push(Change { path, entry, action: :add })
+    } else {
+      changes.push(Change { path, entry, action: :add })
+    }
+  }
+
+  Plan { changes, deletions: find_deletions(source, mirror), replacements }
+}
+
+fn is_outdated(held: Entry, wanted: Entry, has_same_bytes: fn() -> Bool) -> Bool {
+  match (held, wanted) {
+    (:file(held_size, _), :file(size, _)) => held_size != size or not has_same_bytes()
+    (:link(held_target), :link(target)) => held_target != target
+    else => false
+  }
+}
+
+fn find_deletions(source: Tree, mirror: Tree) -> List<Deletion> {
+  var deletions = List<Deletion>()
+  for path, entry in mirror.entries {
+    if entry is not :unreadable(_) and is_gone(source, path, entry.kind()) {
+      deletions.push(Deletion { path, entry })
+    }
+  }
+
+  deletions.sorted_by(deletion => deletion.path[..]).reversed()
+}
+
+// Whether the source is known to have no entry of this kind at the path.
+fn is_gone(source: Tree, path: Str, kind: Kind) -> Bool {
+  if source.entries.get(path) is some(entry) and entry.kind() == kind { return false }
+  not source.is_unknown(path)
+}

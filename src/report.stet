@@ -1,0 +1,63 @@
+// All that a run prints. Control characters are escaped, so a file's name can't forge a line.
+import io
+import system
+import ./plans { Change, Deletion, Plan }
+import ./trees { Entry }
+
+pub fn say(line: Str) { Console.line(system.unquoted_line(line)) }
+
+pub fn warn(line: Str) { Log.line("mirror: {system.unquoted_line(line)}") }
+
+// Lists each change and each problem as it happens, so that a run that's cut short leaves a record.
+pub type Tally { pub readonly changes: Int = 0, pub readonly problems: Int = 0 }
+
+pub fn Tally.new() -> Tally { Tally {} }
+
+pub fn Tally.note_change(edit self, what: Str) {
+  if @changes == 0 { say("Changed:") }
+  say("  {what}")
+  @changes += 1
+}
+
+pub fn Tally.note_problem(edit self, message: Str) {
+  warn(message)
+  @problems += 1
+}
+
+pub fn Tally.note_failure(edit self, message: Str, error: io.Error) {
+  @note_problem("{message}: {error.unquoted()}")
+}
+
+// Makes one change, and notes how it went.
+pub fn Tally.attempt(edit self, what: Str, work: fn() fails io.Error) {
+  work() catch e { return @note_failure("can't {what}", e) }
+  @note_change(what)
+}
+
+pub fn Tally.show(self) {
+  changes = @changes.with_noun("change", "changes")
+  say("Finished with {changes} and {@problems.with_noun("problem", "problems")}.")
+}
+
+pub fn show_plan(plan: Plan) {
+  if plan.is_empty() { return say("Nothing to change.") }
+
+  say("Plan:")
+  for change in plan.changes { say("  {describe(change)}") }
+  for deletion in plan.deletions { say("  {describe_deletion(deletion)}") }
+  for change in plan.replacements { say("  {describe(change)}") }
+}
+
+pub fn describe(change: Change) -> Text {
+  what = name_entry(change.path, change.entry)
+  match change.action {
+    :add => "add {what}"
+    :update => "update {what}"
+  }
+}
+
+fn describe_deletion(deletion: Deletion) -> Text {
+  "delete {name_entry(deletion.path, deletion.entry)}"
+}
+
+fn name_entry(path: Str, entry: Entry) -> Text { "{entry.kind().name} {path}" }
