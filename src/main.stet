@@ -1,6 +1,7 @@
 // mirror SOURCE COPY
 import cli
 import io
+import ./brakes { Brake }
 import ./report
 import ./runs { Outcome }
 import ./writes { Folders }
@@ -10,10 +11,12 @@ data Options {
   source: cli.File,
   mirror: cli.File,
   dry_run: Bool,  // show the plan, and change nothing
+  max_deletions: Size = 100,  // the most entries that a run may delete without approval
+  approve: Text?,  // go ahead with the deletions for which an earlier run printed this code
 }
 
 Options is cli.Cli {
-  source as "SOURCE", mirror as "COPY", dry_run as "-n --dry-run"
+  source as "SOURCE", mirror as "COPY", dry_run as "-n --dry-run", approve as "--approve CODE"
 }
 
 const cannot_start: u8 = 2
@@ -38,9 +41,10 @@ fn run(options: Options) -> Outcome {
     fail Refusal { message: "the source and the copy overlap" }
   }
 
+  brake = Brake { limit: options.max_deletions, approval: options.approve }
   if options.dry_run {
     folders = Folders { source, mirror: io.Folder.open_to_read(mirror_path) }
-    return runs.preview(folders)
+    return runs.preview(folders, brake)
   }
 
   folders = Folders { source, mirror: io.Folder.open_to_edit(mirror_path) }
@@ -48,7 +52,7 @@ fn run(options: Options) -> Outcome {
     fail Refusal { message: "another run is using the copy" }
   }
 
-  runs.carry_out(folders)
+  runs.carry_out(folders, brake)
 }
 
 fn main() -> u8 {

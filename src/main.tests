@@ -1,5 +1,6 @@
 // These tests run the real main on a simulated machine, to mirror the folder `from` in `to`.
 import file_details
+import sim
 import server/scenarios { CommandResult, check_concurrent, main_host, run_command }
 import ./sketches { draw, sketch_of }
 
@@ -93,5 +94,99 @@ test "a file that doesn't fit keeps its old version, and the others are copied" 
 test "two runs at once act as if one ran after the other" with scenarios {
   with_trees("a=2 b/c=3", "a=1", () => {
     check_concurrent("from to", "from to", busy: ["another run is using the copy"])
+  })
+}
+
+// Returns the option that a held run tells its owner to add.
+fn approval_in(result: CommandResult) -> Text {
+  expect result.exit_code == 3
+  (_, some(option)) = result.stderr.cut_text("run again with ") else panic("no code was printed")
+  option.trim()
+}
+
+test "any type of entry can become any other" with scenarios {
+  (before, after) = (each("x=1", "x/", "x/y/z=2", "x->k", "x|"), each("x=3", "x/y=4", "x->k/k"))
+  with_trees("k/y/z=0 {after}", "k/y/z=0 {before}", () => {
+    expect run_command("from to").exit_code == 0
+    expect sketch_of("to") == "k/y/z=0 {after}"
+  })
+}
+
+test "over the limit nothing is deleted, until that plan is approved" with scenarios {
+  with_trees("a=2 n=3 t/u=4", "a=1 b=5 c=6 t=7", () => {
+    preview = run_command("from to --max-deletions 2 -n")
+    expect sketch_of("to") == "a=1 b=5 c=6 t=7"
+
+    held = run_command("from to --max-deletions 2")
+    expect held.stderr == """
+      mirror: holding back 3 deletions: the limit is 2
+      mirror: also holding back 2 changes where an entry has changed type
+      mirror: to go ahead, run again with {approval_in(preview)}
+
+      """
+    expect sketch_of("to") == "a=2 b=5 c=6 n=3 t=7"
+
+    expect run_command("from to --max-deletions 2 {approval_in(held)}").exit_code == 0
+    expect sketch_of("to") == "a=2 n=3 t/u=4"
+  })
+}
+
+test "an approval lapses when more has gone from the source" with scenarios {
+  with_trees("a=1 b=2", "a=1 b=2 c=3", () => {
+    approval = approval_in(run_command("from to --max-deletions 0"))
+    io.remove("from/b")
+    result = run_command("from to --max-deletions 0 {approval}")
+    expect result.exit_code == 3 and result.stderr.contains("isn't for these deletions")
+    expect sketch_of("to") == "a=1 b=2 c=3"
+  })
+}
+
+test "a source that looks emptied deletes nothing, night after night" with scenarios {
+  with_trees(each("", "d/", "stray=0"), "a=1 b=2 c=3 d/e=4 f=5", () => {
+    for _ in 0..2 {
+      expect run_command("from to").stderr.contains("the source looks emptied")
+      expect sketch_of("to").starts_with("a=1 b=2 c=3 d/e=4 f=5")
+    }
+  })
+}
+
+test "an unreadable folder holds back all deletions, and approval spares its copy" with scenarios {
+  with_trees("a=1 locked/new=2", "a=1 locked/old=3 z=4", () => {
+    file_details.chmod("from/locked", each(0, 0o100))
+    held = run_command("from to")
+    expect held.stderr.contains("something couldn't be read")
+    expect sketch_of("to") == "a=1 locked/old=3 z=4"
+
+    expect run_command("from to {approval_in(held)}").exit_code == 1
+    expect sketch_of("to") == "a=1 locked/old=3"
+  })
+}
+
+test "a failed copy holds back the deletions, and approving them makes room" with scenarios {
+  with_trees("new={"x".repeat(5000)}", "old={"y".repeat(5000)}", () => {
+    main_host().edit_disk(disk => { disk.free_bytes = 1000 })
+    approval = approval_in(run_command("from to"))
+    expect io.exists("to/old")
+    expect run_command("from to {approval}").exit_code == 1
+    expect run_command("from to").exit_code == 0
+    expect sketch_of("to") == sketch_of("from")
+  })
+}
+
+test "a file that comes back while others are copied isn't deleted" with scenarios {
+  with_trees("a=1 new=2", "a=1 back=3", () => {
+    operation = each(1..=120)
+    (_, was_copying) = sim.pause_at_file_operation(
+      operation,
+      1m,
+      () => run_command("from to"),
+      _ => {
+        io.save("from/back", "3")
+        not io.exists("to/new")
+      },
+    )
+
+    if operation == 120 { expect was_copying is none }  // So no operation was left out.
+    if was_copying == true { expect io.exists("to/back") }
   })
 }

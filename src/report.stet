@@ -1,6 +1,7 @@
 // All that a run prints. Control characters are escaped, so a file's name can't forge a line.
 import io
 import system
+import ./brakes { Brake, Hold }
 import ./plans { Change, Deletion, Plan }
 import ./trees { Entry }
 
@@ -48,6 +49,24 @@ pub fn show_plan(plan: Plan) {
   for change in plan.replacements { say("  {describe(change)}") }
 }
 
+// This goes to standard error, which is what a nightly job usually mails to its owner.
+pub fn show_hold(hold: Hold, brake: Brake, plan: Plan) {
+  reason = match hold {
+    :emptied => "the source looks emptied"
+    :problems => "something couldn't be read or copied"
+    :over_limit => "the limit is {brake.limit}"
+  }
+
+  warn("holding back {plan.deletions.size.with_noun("deletion", "deletions")}: {reason}")
+  if not plan.replacements.is_empty() {
+    waiting = plan.replacements.size.with_noun("change", "changes")
+    warn("also holding back {waiting} where an entry has changed type")
+  }
+
+  if brake.approval is some(code) { warn("the approval {code} isn't for these deletions") }
+  warn("to go ahead, run again with --approve {brakes.approval_code(plan.deletions)}")
+}
+
 pub fn describe(change: Change) -> Text {
   what = name_entry(change.path, change.entry)
   match change.action {
@@ -56,7 +75,7 @@ pub fn describe(change: Change) -> Text {
   }
 }
 
-fn describe_deletion(deletion: Deletion) -> Text {
+pub fn describe_deletion(deletion: Deletion) -> Text {
   "delete {name_entry(deletion.path, deletion.entry)}"
 }
 

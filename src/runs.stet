@@ -1,7 +1,8 @@
 // One run, from the scans to the last change.
 import io
+import ./brakes { Brake, Evidence, Hold }
 import ./contents
-import ./plans { Plan }
+import ./plans { Deletion, Plan }
 import ./report { Tally }
 import ./scan
 import ./trees { Tree }
@@ -10,35 +11,64 @@ import ./writes { Folders }
 pub table Outcome | exit_code: u8 {
   complete        | 0
   incomplete      | 1
+  held            | 3
 }
 
-fn outcome_of(tally: Tally) -> Outcome {
-  if tally.problems > 0 { :incomplete } else { :complete }
-}
+data Survey { plan: Plan, source_files: Size, mirror_files: Size }
 
-// Shows the plan, and changes nothing.
-pub fn preview(folders: Folders) -> Outcome {
+// Shows the plan and whether the brake would hold, and changes nothing.
+pub fn preview(folders: Folders, brake: Brake) -> Outcome {
   var tally = Tally.new()
-  report.show_plan(make_plan(folders, edit tally))
-  outcome_of(tally)
+  survey = make_survey(folders, edit tally)
+  report.show_plan(survey.plan)
+  conclude(survey.plan, brake, check_brake(brake, survey, tally), tally)
 }
 
 // Fails only if the top of a tree can't be listed, and then nothing has changed.
-pub fn carry_out(folders: Folders) -> Outcome {
+pub fn carry_out(folders: Folders, brake: Brake) -> Outcome {
   var tally = Tally.new()
-  plan = make_plan(folders, edit tally)
+  survey = make_survey(folders, edit tally)
+  plan = survey.plan
   report.show_plan(plan)
 
+  // All that can be done without deleting comes first, so that the brake knows of its failures.
   writes.apply(folders, plan.changes, edit tally)
   sync(folders.mirror, edit tally)
+  for deletion in plan.deletions { confirm_gone(folders.source, deletion, edit tally) }
+
+  hold = check_brake(brake, survey, tally)
+  if hold is none {
+    delete_all(folders.mirror, plan.deletions, edit tally)
+    writes.apply(folders, plan.replacements, edit tally)
+    sync(folders.mirror, edit tally)
+  }
+
   tally.show()
-  outcome_of(tally)
+  conclude(plan, brake, hold, tally)
 }
 
-fn make_plan(folders: Folders, edit tally: Tally) -> Plan {
+fn check_brake(brake: Brake, survey: Survey, tally: Tally) -> Hold? {
+  brake.check(survey.plan.deletions, Evidence {
+    source_files: survey.source_files,
+    mirror_files: survey.mirror_files,
+    problems: tally.problems,
+  })
+}
+
+fn conclude(plan: Plan, brake: Brake, hold: Hold?, tally: Tally) -> Outcome {
+  if hold is some(reason) {
+    report.show_hold(reason, brake, plan)
+    return :held
+  }
+
+  if tally.problems > 0 { :incomplete } else { :complete }
+}
+
+fn make_survey(folders: Folders, edit tally: Tally) -> Survey {
   source = read_tree(folders.source, edit tally)
   mirror = read_tree(folders.mirror, edit tally)
-  plans.compare(source, mirror, path => is_same_file(folders, path))
+  plan = plans.compare(source, mirror, path => is_same_file(folders, path))
+  Survey { plan, source_files: source.file_count(), mirror_files: mirror.file_count() }
 }
 
 fn read_tree(top: io.Folder, edit tally: Tally) -> Tree {
@@ -55,6 +85,28 @@ fn read_tree(top: io.Folder, edit tally: Tally) -> Tree {
 // A file that can't be compared is copied again, which either mends it or reports the failure.
 fn is_same_file(folders: Folders, path: Str) -> Bool {
   contents.has_same_bytes(folders.source.open(path), folders.mirror.open(path)) catch _ { false }
+}
+
+// The scan may be hours old by now, so this looks at the source again.
+fn confirm_gone(source: io.Folder, deletion: Deletion, edit tally: Tally) {
+  found = source.stat(deletion.path) catch e {
+    // A link has replaced a folder on the way.
+    if e.reason is not :link { tally.note_problem("can't read {e.unquoted()}") }
+    return
+  }
+
+  if found is some(stat) and scan.kind_of(stat.kind) == deletion.entry.kind() {
+    tally.note_problem("{source.name_of(deletion.path)} has come back")
+  }
+}
+
+// No removal is recursive, so a folder stays if it holds anything that the plan doesn't list.
+fn delete_all(mirror: io.Folder, deletions: [Deletion], edit tally: Tally) {
+  for deletion in deletions {
+    tally.attempt(report.describe_deletion(deletion), () => {
+      mirror.remove(deletion.path, durable: false)
+    })
+  }
 }
 
 fn sync(mirror: io.Folder, edit tally: Tally) {

@@ -2,7 +2,7 @@
 import file_details
 import io
 import system
-import ./trees { Entry, Tree }
+import ./trees { Entry, Kind, Tree }
 
 // Fails if the top itself can't be listed. Any other failure becomes an unreadable entry.
 pub fn read_tree(top: io.Folder) -> Tree {
@@ -34,4 +34,11 @@ fn read_entry(top: io.Folder, path: Str) -> (Entry, List<Text>) {
     :link => (:link(system.decode_file_name(file_details.link_target_in(top, path))), [])
     :pipe | :socket | :char_device | :block_device | :unknown => (:special, [])
   }
+}
+
+pub table kind_of(kind: system.FileKind) -> Kind {
+  :file   => :file
+  :folder => :folder
+  :link   => :link
+  else    => :special
 }

@@ -22,6 +22,11 @@ pub fn Entry.kind(self) -> Kind {
 
 pub data Tree { entries: Map<Text, Entry> = Map() }
 
+// Links count as files.
+pub fn Tree.file_count(self) -> Size {
+  @entries.count((_, entry) => entry is :file(_, _) | :link(_))
+}
+
 pub fn join(folder: Str, name: Str) -> Text {
   if folder.is_empty() { name } else { "{folder}/{name}" }
 }

@@ -1,0 +1,43 @@
+// Decides whether a run's deletions go ahead. Either all of them do, or none.
+import codec
+import sha256
+import ./plans { Deletion }
+
+// What the owner asked for.
+pub data Brake { limit: Size, approval: Text? }
+
+// What a run has found out by the time that it would delete.
+pub data Evidence { source_files: Size, mirror_files: Size, problems: Int }
+
+pub type Hold = emptied | problems | over_limit
+
+// Returns the reason to hold the deletions back, or none if they may go ahead.
+pub fn Brake.check(self, deletions: [Deletion], evidence: Evidence) -> Hold? {
+  if deletions.is_empty() or @approval == approval_code(deletions) { return none }
+  if looks_emptied(evidence) { return :emptied }
+  if evidence.problems > 0 { return :problems }
+  if deletions.size > @limit { return :over_limit }
+  none
+}
+
+// This doesn't go by the share of the copy that would be deleted. A held run still adds files,
+// which would shrink that share, and the next run would let the same deletions through.
+fn looks_emptied(evidence: Evidence) -> Bool {
+  evidence.source_files == 0 or evidence.source_files * 4 < evidence.mirror_files
+}
+
+// Names exactly these deletions, so that an approval that's left in a crontab allows no others.
+pub fn approval_code(deletions: [Deletion]) -> Text {
+  var hash = sha256.Sha256.new()
+  for deletion in deletions {
+    version = match deletion.entry {
+      :file(size, modified) => "{size} {modified}"
+      :link(target) => target
+      :folder | :special | :unreadable(_) => ""
+    }
+
+    hash.add("{deletion.path}\0{deletion.entry.kind().name}\0{version}\0")
+  }
+
+  codec.hex(hash.digest()[..8])
+}
