@@ -1,5 +1,7 @@
 // Compares what files hold.
+import codec
 import io
+import sha256
 
 const chunk_size = 256 * 1024
 
@@ -17,4 +19,10 @@ pub fn has_same_bytes(first: io.File, second: io.File) -> Bool {
   }
 
   true
+}
+
+pub fn digest(file: io.File) -> Text {
+  var hash = sha256.Sha256.new()
+  file.read_with(chunk => hash.add(chunk))
+  codec.hex(hash.digest())
 }

@@ -67,8 +67,8 @@ test "a run shows its plan, carries it out and lists what changed" with scenario
           add folder new
           add file new/a
         Changed:
-          update link l
           add folder new
+          update link l
           update file edited
           add file new/a
         Finished with 4 changes and 0 problems.
@@ -188,5 +188,67 @@ test "a file that comes back while others are copied isn't deleted" with scenari
 
     if operation == 120 { expect was_copying is none }  // So no operation was left out.
     if was_copying == true { expect io.exists("to/back") }
+  })
+}
+
+fn inode_of(path: Path) -> Int { io.stat(path)?.inode else panic("it's missing") }
+
+test "a renamed folder is moved and not copied, and counts as no deletion" with scenarios {
+  with_trees("new/d/a=1 new/l->x new/z=1", "old/d/a=1 old/l->x old/z=1", () => {
+    inode = inode_of("to/old/z")
+    result = run_command("from to --max-deletions 0")
+    expect result.exit_code == 0
+    expect result.stdout.cut_text("Changed:\n").0 == """
+      Plan:
+        add folder new
+        add folder new/d
+        rename file old/d/a -> new/d/a
+        rename link old/l -> new/l
+        rename file old/z -> new/z
+        remove emptied folder old/d
+        remove emptied folder old
+
+      """
+    expect sketch_of("to") == sketch_of("from")
+    expect inode_of("to/new/z") == inode
+  })
+}
+
+test "a file of the same size with other bytes isn't renamed" with scenarios {
+  with_trees("new=ab", "old=ac", () => {
+    expect run_command("from to -n").stdout == "Plan:\n  add file new\n  delete file old\n"
+  })
+}
+
+test "renames get through changes of type, even in a circle" with scenarios {
+  (before, after) = each(
+    ("a=1", "a/a=1"),
+    ("a/a/a=1", "a=1"),
+    ("a=1 b/x=2", "a/x=2 b=1"),
+    ("a=1 b=2", "a/x=2 b/x=1"),
+  )
+
+  with_trees(after, before, () => {
+    result = run_command("from to --max-deletions 0")
+    expect result.exit_code == 0 and not result.stdout.contains("add file")
+    expect sketch_of("to") == after
+  })
+}
+
+test "nothing is renamed out of a folder that can't be read" with scenarios {
+  with_trees("locked/a=1 b=1", "locked/a=1", () => {
+    file_details.chmod("from/locked", 0)
+    expect run_command("from to").exit_code == 1
+    expect sketch_of("to") == "b=1 locked/a=1"
+  })
+}
+
+test "a rename between two disks becomes a copy, and the next run finishes" with scenarios {
+  with_trees("disk/a=1", "a=1 disk/", () => {
+    main_host().edit_disk(disk => disk.mount("to/disk"))
+    expect run_command("from to").exit_code == 1
+    expect sketch_of("to") == "a=1 disk/a=1"
+    expect run_command("from to").exit_code == 0
+    expect sketch_of("to") == "disk/a=1"
   })
 }

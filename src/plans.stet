@@ -2,7 +2,7 @@
 // `copy` is a keyword.
 import ./trees { Entry, Kind, Tree }
 
-pub type Action = add | update
+pub type Action = add | update | rename(from: Text)
 
 // `entry` is what the path should hold afterward.
 pub data Change { path: Text, entry: Entry, action: Action }
@@ -12,8 +12,9 @@ pub data Deletion { path: Text, entry: Entry }
 
 // The lists are carried out in this order.
 pub data Plan {
-  changes: List<Change> = [],       // A folder comes before what's in it.
-  deletions: List<Deletion> = [],   // A folder comes after what's in it.
+  changes: List<Change> = [],  // A folder comes before what's in it.
+  vacated: List<Text> = [],  // Renames empty these folders, so removing them deletes nothing.
+  deletions: List<Deletion> = [],  // A folder comes after what's in it.
   replacements: List<Change> = [],  // These wait until an entry of another type is out of the way.
 }
 
@@ -67,4 +68,35 @@ fn find_deletions(source: Tree, mirror: Tree) -> List<Deletion> {
 fn is_gone(source: Tree, path: Str, kind: Kind) -> Bool {
   if source.entries.get(path) is some(entry) and entry.kind() == kind { return false }
   not source.is_unknown(path)
+}
+
+// Turns additions into renames, and drops the deletions that those make needless. `renames` has the
+// old path for each new one.
+pub fn Plan.with_renames(self, renames: Map<Text, Text>) -> Plan {
+  moved = Set.of(renames.values())
+  var vacated = List<Text>(), deletions = List<Deletion>()
+  var moved_from = Set<Text>(), deleted_from = Set<Text>()
+  for deletion in @deletions {
+    path = deletion.path
+    is_vacated = moved_from.has(path) and not deleted_from.has(path)
+    if is_vacated { vacated.push(path) }
+    if is_vacated or moved.has(path) {
+      moved_from.add(trees.parent_of(path))
+    } else {
+      deleted_from.add(trees.parent_of(path))
+      deletions.push(deletion)
+    }
+  }
+
+  Plan {
+    changes: @changes.map(change => as_rename(change, renames)),
+    vacated,
+    deletions,
+    replacements: @replacements.map(change => as_rename(change, renames)),
+  }
+}
+
+fn as_rename(change: Change, renames: Map<Text, Text>) -> Change {
+  from = renames.get(change.path) else return change
+  Change { ..change, action: :rename(from) }
 }

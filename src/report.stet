@@ -45,6 +45,7 @@ pub fn show_plan(plan: Plan) {
 
   say("Plan:")
   for change in plan.changes { say("  {describe(change)}") }
+  for path in plan.vacated { say("  {describe_vacated(path)}") }
   for deletion in plan.deletions { say("  {describe_deletion(deletion)}") }
   for change in plan.replacements { say("  {describe(change)}") }
 }
@@ -72,8 +73,11 @@ pub fn describe(change: Change) -> Text {
   match change.action {
     :add => "add {what}"
     :update => "update {what}"
+    :rename(from) => "rename {name_entry(from, change.entry)} -> {change.path}"
   }
 }
+
+pub fn describe_vacated(path: Str) -> Text { "remove emptied folder {path}" }
 
 pub fn describe_deletion(deletion: Deletion) -> Text {
   "delete {name_entry(deletion.path, deletion.entry)}"

@@ -2,11 +2,13 @@
 import io
 import ./brakes { Brake, Evidence, Hold }
 import ./contents
+import ./matches { Match }
+import ./pairing
 import ./plans { Deletion, Plan }
 import ./report { Tally }
 import ./scan
 import ./trees { Tree }
-import ./writes { Folders }
+import ./writes { Folders, Matches }
 
 pub table Outcome | exit_code: u8 {
   complete        | 0
@@ -32,17 +34,25 @@ pub fn carry_out(folders: Folders, brake: Brake) -> Outcome {
   report.show_plan(plan)
 
   // All that can be done without deleting comes first, so that the brake knows of its failures.
-  writes.apply(folders, plan.changes, edit tally)
-  sync(folders.mirror, edit tally)
+  var matched = confirm_renames(folders, plan, edit tally)
+  writes.apply(folders, plan.changes, matched, edit tally)
+  writes.sync(folders.mirror, edit tally)
   for deletion in plan.deletions { confirm_gone(folders.source, deletion, edit tally) }
 
   hold = check_brake(brake, survey, tally)
   if hold is none {
-    delete_all(folders.mirror, plan.deletions, edit tally)
-    writes.apply(folders, plan.replacements, edit tally)
-    sync(folders.mirror, edit tally)
+    writes.park(folders, plan.replacements, edit matched, edit tally)
   }
 
+  // A held run does this too. Otherwise the next would count these folders as deletions, and the
+  // approval that this one prints wouldn't fit.
+  writes.remove_vacated(folders.mirror, plan.vacated, edit tally)
+  if hold is none {
+    delete_all(folders.mirror, plan.deletions, edit tally)
+    writes.apply(folders, plan.replacements, matched, edit tally)
+  }
+
+  writes.sync(folders.mirror, edit tally)
   tally.show()
   conclude(plan, brake, hold, tally)
 }
@@ -67,7 +77,13 @@ fn conclude(plan: Plan, brake: Brake, hold: Hold?, tally: Tally) -> Outcome {
 fn make_survey(folders: Folders, edit tally: Tally) -> Survey {
   source = read_tree(folders.source, edit tally)
   mirror = read_tree(folders.mirror, edit tally)
-  plan = plans.compare(source, mirror, path => is_same_file(folders, path))
+  draft = plans.compare(source, mirror, path => is_same_file(folders, path))
+  renames = pairing.find_renames(draft, (side, path) => match side {
+    :source => digest_of(folders.source, path, edit tally)
+    :mirror => digest_of(folders.mirror, path, edit tally)
+  })
+
+  plan = draft.with_renames(renames)
   Survey { plan, source_files: source.file_count(), mirror_files: mirror.file_count() }
 }
 
@@ -85,6 +101,34 @@ fn read_tree(top: io.Folder, edit tally: Tally) -> Tree {
 // A file that can't be compared is copied again, which either mends it or reports the failure.
 fn is_same_file(folders: Folders, path: Str) -> Bool {
   contents.has_same_bytes(folders.source.open(path), folders.mirror.open(path)) catch _ { false }
+}
+
+fn digest_of(top: io.Folder, path: Str, edit tally: Tally) -> Text? {
+  contents.digest(top.open(path)) catch e {
+    tally.note_problem("can't read {e.unquoted()}")
+    return none
+  }
+}
+
+// A rename that fails this leaves its old entry where it is, for the next run to judge.
+fn confirm_renames(folders: Folders, plan: Plan, edit tally: Tally) -> Matches {
+  var matched = Map<Text, Match>()
+  for change in plan.changes + plan.replacements {
+    :rename(from) = change.action else continue
+    found = matches.confirm(
+      folders.source, folders.mirror, from, change.path, change.entry,
+    ) catch e {
+      tally.note_failure("can't {report.describe(change)}", e)
+      continue
+    }
+
+    match found {
+      some(confirmed) => matched[change.path] = confirmed
+      none => tally.note_problem("can't {report.describe(change)}: they no longer match")
+    }
+  }
+
+  matched
 }
 
 // The scan may be hours old by now, so this looks at the source again.
@@ -107,8 +151,4 @@ fn delete_all(mirror: io.Folder, deletions: [Deletion], edit tally: Tally) {
       mirror.remove(deletion.path, durable: false)
     })
   }
-}
-
-fn sync(mirror: io.Folder, edit tally: Tally) {
-  mirror.sync_tree() catch e { tally.note_failure("can't get the changes onto the disk", e) }
 }

@@ -36,6 +36,8 @@ pub fn parent_of(path: Str) -> Str {
   folder
 }
 
+pub fn name_of(path: Str) -> Str { path.cut_last('/').1 else path }
+
 // Whether the path, or a folder above it, couldn't be read. Its absence then means nothing.
 pub fn Tree.is_unknown(self, path: Str) -> Bool {
   var above = path

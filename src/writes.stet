@@ -4,6 +4,7 @@ import file_changes { SaveBatch, SaveOptions }
 import io
 import system
 import unix { FileControl }
+import ./matches { Match }
 import ./plans { Change }
 import ./report { Tally }
 import ./trees
@@ -13,21 +14,74 @@ pub data Folders { source: io.Folder, mirror: io.Folder }
 // A sync takes far longer than writing a small file, so this many files share one.
 const batch_size = 200
 
-// A change that fails is reported, and the others go ahead.
-pub fn apply(folders: Folders, changes: [Change], edit tally: Tally) {
-  var files = List<Change>()
+// The renames that have been confirmed, by their new paths.
+pub type Matches = Map<Text, Match>
+
+// A change that fails is reported, and the others go ahead. A rename that wasn't confirmed, or
+// can't be made, becomes an addition.
+pub fn apply(folders: Folders, changes: [Change], matched: Matches, edit tally: Tally) {
   for change in changes {
-    match change.entry {
-      :file(_, _) => files.push(change)
-      :folder => tally.attempt(report.describe(change), () => make_folder(folders, change))
-      :link(target) => {
-        tally.attempt(report.describe(change), () => make_link(folders, change, target))
-      }
-      :special | :unreadable(_) => panic("a plan only copies files, folders and links")
+    if change.entry is :folder {
+      tally.attempt(report.describe(change), () => make_folder(folders, change))
+    }
+  }
+
+  // Otherwise a power cut could lose a new folder, with the files that were moved into it.
+  if changes.any(change => change.action is :rename(_)) { sync(folders.mirror, edit tally) }
+
+  var files = List<Change>()
+  for planned in changes {
+    if try_rename(folders, planned, matched, edit tally) { continue }
+
+    change = if planned.action is :rename(_) { Change { ..planned, action: :add } } else { planned }
+    if change.entry is :file(_, _) { files.push(change) }
+    if change.entry is :link(target) {
+      tally.attempt(report.describe(change), () => make_link(folders, change, target))
     }
   }
 
   for batch in files.chunks(batch_size) { copy_files(folders, batch, edit tally) }
+}
+
+pub fn sync(mirror: io.Folder, edit tally: Tally) {
+  mirror.sync_tree() catch e { tally.note_failure("can't get the changes onto the disk", e) }
+}
+
+fn try_rename(folders: Folders, change: Change, matched: Matches, edit tally: Tally) -> Bool {
+  confirmed = matched.get(change.path) else return false
+  confirmed.finish(folders.mirror) catch e {
+    tally.note_failure("can't {report.describe(change)}", e)
+    return false
+  }
+
+  tally.note_change(report.describe(change))
+  true
+}
+
+// Moves aside what the replacements will rename, since it may be in their way, as when the file `a`
+// becomes `a/a`. After a crash, the next run finds each as a file that was renamed.
+pub fn park(folders: Folders, replacements: [Change], edit matched: Matches, edit tally: Tally) {
+  waiting = Set.of(replacements.map(change => change.path))
+  for change in replacements {
+    edit confirmed = matched.get(change.path) else continue
+    var folder = trees.parent_of(change.path)
+    while waiting.has(folder) { folder = trees.parent_of(folder) }
+    confirmed.park(folders.mirror, spare_path(folders, folder)) catch e {
+      tally.note_failure("can't move {confirmed.from} aside", e)
+    }
+  }
+}
+
+// A folder stays if one of its renames hasn't happened.
+pub fn remove_vacated(mirror: io.Folder, paths: [Text], edit tally: Tally) {
+  for path in paths {
+    was_removed = mirror.remove_folder_if_empty(path, durable: false) catch e {
+      tally.note_failure("can't {report.describe_vacated(path)}", e)
+      continue
+    }
+
+    if was_removed { tally.note_change(report.describe_vacated(path)) }
+  }
 }
 
 fn make_folder(folders: Folders, change: Change) {

@@ -1,0 +1,27 @@
+// The only way to move an entry within the copy.
+import file_details
+import io
+import ./contents
+import ./trees { Entry }
+
+// The copy's entry at `from` was found to hold exactly what the source's does at `to`.
+pub type Match { pub readonly from: Text, pub readonly to: Text }
+
+// Returns none if they differ. `entry` is the source's.
+pub fn confirm(source: io.Folder, mirror: io.Folder, from: Str, to: Str, entry: Entry) -> Match? {
+  is_same = if entry is :link(_) {
+    file_details.link_target_in(source, to) == file_details.link_target_in(mirror, from)
+  } else {
+    contents.has_same_bytes(source.open(to), mirror.open(from))
+  }
+
+  if is_same { Match { from, to } } else { none }
+}
+
+// Moves the entry out of the way, to a name that's free.
+pub fn Match.park(edit self, mirror: io.Folder, at: Str) {
+  mirror.rename_new(@from, at, durable: false)
+  @from = at
+}
+
+pub fn Match.finish(self, mirror: io.Folder) { mirror.rename_new(@from, @to, durable: false) }
