@@ -31,9 +31,9 @@ pub fn approval_code(deletions: [Deletion]) -> Text {
   var hash = sha256.Sha256.new()
   for deletion in deletions {
     version = match deletion.entry {
-      :file(size, modified) => "{size} {modified}"
+      :file(size, held) => if held.modified is some(time) { "{size} {time}" } else { "{size}" }
       :link(target) => target
-      :folder | :special | :unreadable(_) => ""
+      :folder(_) | :special | :unreadable(_) => ""
     }
 
     hash.add("{deletion.path}\0{deletion.entry.kind().name}\0{version}\0")

@@ -1,7 +1,7 @@
-import system { FileTime }
+import ./attributes { Attributes }
 
 fn deleting(paths: Str, size: Int = 1) -> List<Deletion> {
-  paths.words().map(path => Deletion { path, entry: :file(size, FileTime.from_seconds(0)) })
+  paths.words().map(path => Deletion { path, entry: :file(size, Attributes { mode: 0o644 }) })
 }
 
 const calm = Evidence { source_files: 10, mirror_files: 10, problems: 0 }

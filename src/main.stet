@@ -1,9 +1,11 @@
 // mirror SOURCE COPY
 import cli
 import io
+import unix { Process }
+import ./attributes { Runner }
 import ./brakes { Brake }
 import ./report
-import ./runs { Outcome }
+import ./runs { Outcome, Settings }
 import ./writes { Folders }
 
 // Makes the folder COPY match the folder SOURCE.
@@ -11,6 +13,7 @@ data Options {
   source: cli.File,
   mirror: cli.File,
   dry_run: Bool,  // show the plan, and change nothing
+  quick: Bool,  // don't compare the bytes of files that have the same size and time
   max_deletions: Size = 100,  // the most entries that a run may delete without approval
   approve: Text?,  // go ahead with the deletions for which an earlier run printed this code
 }
@@ -29,6 +32,11 @@ fn is_within(path: Path, folder: Path) -> Bool {
   "{io.real_path(path)}/".starts_with("{io.real_path(folder).trim_suffix("/")}/")
 }
 
+fn find_runner() -> Runner {
+  :ok(groups) = Process.groups() else fail Refusal { message: "can't tell this user's groups" }
+  Runner { is_root: Process.user() == 0, groups: groups + [Process.group()] }
+}
+
 // A missing copy isn't made, since that's how a disk that isn't mounted often looks.
 fn run(options: Options) -> Outcome {
   (source_path, mirror_path) = (options.source.path(), options.mirror.path())
@@ -41,10 +49,15 @@ fn run(options: Options) -> Outcome {
     fail Refusal { message: "the source and the copy overlap" }
   }
 
-  brake = Brake { limit: options.max_deletions, approval: options.approve }
+  settings = Settings {
+    brake: Brake { limit: options.max_deletions, approval: options.approve },
+    runner: find_runner(),
+    is_quick: options.quick,
+  }
+
   if options.dry_run {
     folders = Folders { source, mirror: io.Folder.open_to_read(mirror_path) }
-    return runs.preview(folders, brake)
+    return runs.preview(folders, settings)
   }
 
   folders = Folders { source, mirror: io.Folder.open_to_edit(mirror_path) }
@@ -52,7 +65,7 @@ fn run(options: Options) -> Outcome {
     fail Refusal { message: "another run is using the copy" }
   }
 
-  runs.carry_out(folders, brake)
+  runs.carry_out(folders, settings)
 }
 
 fn main() -> u8 {

@@ -1,7 +1,9 @@
 // These tests run the real main on a simulated machine, to mirror the folder `from` in `to`.
 import file_details
 import sim
+import system { FileTime }
 import server/scenarios { CommandResult, check_concurrent, main_host, run_command }
+import ./attributes { Attributes }
 import ./sketches { draw, sketch_of }
 
 fn with_trees(source: Str, mirror: Str, scene: fn()) {
@@ -250,5 +252,41 @@ test "a rename between two disks becomes a copy, and the next run finishes" with
     expect sketch_of("to") == "a=1 disk/a=1"
     expect run_command("from to").exit_code == 0
     expect sketch_of("to") == "disk/a=1"
+  })
+}
+
+fn attributes_of(path: Path) -> Attributes {
+  Attributes.of(file_details.metadata(path, false) else panic("it's missing"))
+}
+
+test "an added, updated, renamed or unchanged file gets the source's attributes" with scenarios {
+  with_trees("d/a=1", each("", "d/a=2", "old=1", "d/a=1"), () => {
+    from = io.Folder.open_to_edit("from")
+    time = FileTime.from_seconds(5, 6)
+    file_details.set_metadata(from, "d/a", mode: 0o440, modified: time, user: 7, group: 8)
+    file_details.set_metadata(from, "d", mode: 0o750, user: 7)
+    expect run_command("from to").exit_code == 0
+    expect attributes_of("to/d/a") == Attributes { mode: 0o440, user: 7, group: 8, modified: time }
+    expect attributes_of("to/d") == attributes_of("from/d")
+    expect run_command("from to -n").stdout == "Nothing to change.\n"
+  })
+}
+
+test "a file's other hard links keep their bytes and their mode" with scenarios {
+  with_trees("a=1", each("a=1", "a=2"), () => {
+    file_details.make_hard_link("to/a", "snapshot")
+    before = (io.read("snapshot"), attributes_of("snapshot"))
+    file_details.chmod("from/a", 0o600)
+    expect run_command("from to").exit_code == 0
+    expect attributes_of("to/a").mode == 0o600
+    expect (io.read("snapshot"), attributes_of("snapshot")) == before
+  })
+}
+
+test "--quick trusts a file's size and time, but never for a rename" with scenarios {
+  with_trees("a=1 b=2 new=3", "a=4 b=5 old=6", () => {
+    file_details.set_times("from/b", FileTime.from_seconds(9), FileTime.from_seconds(9))
+    expect run_command("from to --quick").exit_code == 0
+    expect sketch_of("to") == "a=4 b=2 new=3"
   })
 }

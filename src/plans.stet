@@ -1,8 +1,9 @@
 // Works out what would make the copy match the source. The code calls the copy `mirror`, since
 // `copy` is a keyword.
+import ./attributes { Runner }
 import ./trees { Entry, Kind, Tree }
 
-pub type Action = add | update | rename(from: Text)
+pub type Action = add | update | set_attributes | rename(from: Text)
 
 // `entry` is what the path should hold afterward.
 pub data Change { path: Text, entry: Entry, action: Action }
@@ -23,16 +24,18 @@ pub fn Plan.is_empty(self) -> Bool {
 }
 
 // `is_same_file` is asked about each path that has a file of the same size in both trees.
-pub fn compare(source: Tree, mirror: Tree, is_same_file: fn(Str) -> Bool) -> Plan {
+pub fn compare(source: Tree, mirror: Tree, runner: Runner, is_same_file: fn(Str) -> Bool) -> Plan {
   var changes = List<Change>(), replacements = List<Change>(), waiting = Set<Text>()
   for path in source.entries.keys().sorted() {
-    entry = source.entries[path]
+    entry = source.entries[path].for_copy(runner)
     if entry is :special | :unreadable(_) or mirror.is_unknown(path) { continue }
 
     present = mirror.entries.get(path)
     if present is some(held) and held.kind() == entry.kind() {
       if is_outdated(held, entry, () => is_same_file(path)) {
         changes.push(Change { path, entry, action: :update })
+      } else if entry.attributes() is some(wanted) and held.attributes()?.meets(wanted) == false {
+        changes.push(Change { path, entry, action: :set_attributes })
       }
     } else if present is not none or waiting.has(trees.parent_of(path)) {
       waiting.add(path)

@@ -73,6 +73,7 @@ pub fn describe(change: Change) -> Text {
   match change.action {
     :add => "add {what}"
     :update => "update {what}"
+    :set_attributes => "set attributes of {what}"
     :rename(from) => "rename {name_entry(from, change.entry)} -> {change.path}"
   }
 }

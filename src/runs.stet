@@ -1,5 +1,6 @@
 // One run, from the scans to the last change.
 import io
+import ./attributes { Runner }
 import ./brakes { Brake, Evidence, Hold }
 import ./contents
 import ./matches { Match }
@@ -16,20 +17,23 @@ pub table Outcome | exit_code: u8 {
   held            | 3
 }
 
+// With `is_quick`, two files that have the same size and time are taken to have the same bytes.
+pub data Settings { brake: Brake, runner: Runner, is_quick: Bool }
+
 data Survey { plan: Plan, source_files: Size, mirror_files: Size }
 
 // Shows the plan and whether the brake would hold, and changes nothing.
-pub fn preview(folders: Folders, brake: Brake) -> Outcome {
+pub fn preview(folders: Folders, settings: Settings) -> Outcome {
   var tally = Tally.new()
-  survey = make_survey(folders, edit tally)
+  survey = make_survey(folders, settings, edit tally)
   report.show_plan(survey.plan)
-  conclude(survey.plan, brake, check_brake(brake, survey, tally), tally)
+  conclude(survey.plan, settings.brake, check_brake(settings.brake, survey, tally), tally)
 }
 
 // Fails only if the top of a tree can't be listed, and then nothing has changed.
-pub fn carry_out(folders: Folders, brake: Brake) -> Outcome {
+pub fn carry_out(folders: Folders, settings: Settings) -> Outcome {
   var tally = Tally.new()
-  survey = make_survey(folders, edit tally)
+  survey = make_survey(folders, settings, edit tally)
   plan = survey.plan
   report.show_plan(plan)
 
@@ -39,7 +43,7 @@ pub fn carry_out(folders: Folders, brake: Brake) -> Outcome {
   writes.sync(folders.mirror, edit tally)
   for deletion in plan.deletions { confirm_gone(folders.source, deletion, edit tally) }
 
-  hold = check_brake(brake, survey, tally)
+  hold = check_brake(settings.brake, survey, tally)
   if hold is none {
     writes.park(folders, plan.replacements, edit matched, edit tally)
   }
@@ -54,7 +58,7 @@ pub fn carry_out(folders: Folders, brake: Brake) -> Outcome {
 
   writes.sync(folders.mirror, edit tally)
   tally.show()
-  conclude(plan, brake, hold, tally)
+  conclude(plan, settings.brake, hold, tally)
 }
 
 fn check_brake(brake: Brake, survey: Survey, tally: Tally) -> Hold? {
@@ -74,10 +78,14 @@ fn conclude(plan: Plan, brake: Brake, hold: Hold?, tally: Tally) -> Outcome {
   if tally.problems > 0 { :incomplete } else { :complete }
 }
 
-fn make_survey(folders: Folders, edit tally: Tally) -> Survey {
+fn make_survey(folders: Folders, settings: Settings, edit tally: Tally) -> Survey {
   source = read_tree(folders.source, edit tally)
   mirror = read_tree(folders.mirror, edit tally)
-  draft = plans.compare(source, mirror, path => is_same_file(folders, path))
+  draft = plans.compare(source, mirror, settings.runner, path => {
+    (settings.is_quick and source.time_of(path) == mirror.time_of(path))
+      or is_same_file(folders, path)
+  })
+
   renames = pairing.find_renames(draft, (side, path) => match side {
     :source => digest_of(folders.source, path, edit tally)
     :mirror => digest_of(folders.mirror, path, edit tally)

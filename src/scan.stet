@@ -2,6 +2,7 @@
 import file_details
 import io
 import system
+import ./attributes { Attributes }
 import ./trees { Entry, Kind, Tree }
 
 // Fails if the top itself can't be listed. Any other failure becomes an unreadable entry.
@@ -26,10 +27,10 @@ fn read_entry(top: io.Folder, path: Str) -> (Entry, List<Text>) {
   // it doesn't count as removed.
   found = file_details.metadata_in(top, path) else fail top.error(path, :missing)
   match found.kind {
-    :folder => (:folder, top.list_names(path))
+    :folder => (:folder(Attributes.of(found)), top.list_names(path))
     :file => {
       _ = top.open(path)  // This finds an unreadable file before anything is planned for it.
-      (:file(found.size, found.modified), [])
+      (:file(found.size, Attributes.of(found)), [])
     }
     :link => (:link(system.decode_file_name(file_details.link_target_in(top, path))), [])
     :pipe | :socket | :char_device | :block_device | :unknown => (:special, [])

@@ -5,7 +5,7 @@ import io
 import system
 import unix { FileControl }
 
-// Adds the entries to the folder, with any folders above them.
+// Adds the entries to the folder, with any folders above them. All files get the same time.
 pub fn draw(top: Path, sketch: Str) {
   folder = io.Folder.open_or_create(top)
   for word in sketch.words() {
@@ -14,6 +14,7 @@ pub fn draw(top: Path, sketch: Str) {
     if link.cut_last('/') is (above, some(_)) { folder.make_folders(above) }
     if text is some(contents) {
       folder.save(path, contents)
+      file_details.set_metadata(folder, path, modified: system.FileTime.from_seconds(1000))
     } else if target is some(leads_to) {
       folder.with_parent(link, (parent, name) => {
         expect FileControl.any_link_in(leads_to, parent.handle, name) == :done

@@ -1,11 +1,13 @@
 // What a scan found in a folder. Paths are relative to its top, as in a/b.txt, and the top is "".
 import system { FileTime }
+import ./attributes { Attributes, Runner }
 
 pub type Kind = file | folder | link | special | unreadable
 
 pub type Entry =
-  | file(size: Int, modified: FileTime)
-  | folder  // All of its names were listed, and each has an entry of its own.
+  | file(size: Int, attributes: Attributes)
+  // All of its names were listed, and each has an entry of its own.
+  | folder(attributes: Attributes)
   | link(target: Text)
   | special                   // a pipe, a socket or a device
   | unreadable(reason: Text)  // Nothing is known about this, or about what's below it.
@@ -13,14 +15,28 @@ pub type Entry =
 pub fn Entry.kind(self) -> Kind {
   match self {
     :file(_, _) => :file
-    :folder => :folder
+    :folder(_) => :folder
     :link(_) => :link
     :special => :special
     :unreadable(_) => :unreadable
   }
 }
 
+pub fn Entry.for_copy(self, runner: Runner) -> Entry {
+  match self {
+    :file(size, held) => :file(size, held.for_copy(false, runner))
+    :folder(held) => :folder(held.for_copy(true, runner))
+    :link(_) | :special | :unreadable(_) => self
+  }
+}
+
+pub fn Entry.attributes(self) -> Attributes? {
+  if self is :file(_, held) | :folder(held) { held } else { none }
+}
+
 pub data Tree { entries: Map<Text, Entry> = Map() }
+
+pub fn Tree.time_of(self, path: Str) -> FileTime? { (try @entries[path].attributes()).modified }
 
 // Links count as files.
 pub fn Tree.file_count(self) -> Size {
@@ -50,7 +66,8 @@ pub fn Tree.is_unknown(self, path: Str) -> Bool {
 }
 
 test "only what's at or below an unreadable folder is unknown" {
-  tree = Tree { entries: Map.of_pairs([("a", Entry.folder), ("a/b", Entry.unreadable("denied"))]) }
+  folder = Entry.folder(Attributes { mode: 0o755 })
+  tree = Tree { entries: Map.of_pairs([("a", folder), ("a/b", Entry.unreadable("denied"))]) }
   expect tree.is_unknown(each("a/b", "a/b/c", "a/b/c/d"))
   expect not tree.is_unknown(each("a", "a/bc", "b", "b/a/b"))
 }

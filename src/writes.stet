@@ -1,9 +1,11 @@
 // Adds and updates entries in the copy. Nothing here is durable until the copy is synced, but a
 // file only gets its name once its bytes are.
 import file_changes { SaveBatch, SaveOptions }
+import file_details
 import io
 import system
 import unix { FileControl }
+import ./attributes { Attributes }
 import ./matches { Match }
 import ./plans { Change }
 import ./report { Tally }
@@ -21,8 +23,8 @@ pub type Matches = Map<Text, Match>
 // can't be made, becomes an addition.
 pub fn apply(folders: Folders, changes: [Change], matched: Matches, edit tally: Tally) {
   for change in changes {
-    if change.entry is :folder {
-      tally.attempt(report.describe(change), () => make_folder(folders, change))
+    if change.entry is :folder(wanted) {
+      tally.attempt(report.describe(change), () => make_folder(folders.mirror, change, wanted))
     }
   }
 
@@ -31,9 +33,7 @@ pub fn apply(folders: Folders, changes: [Change], matched: Matches, edit tally: 
 
   var files = List<Change>()
   for planned in changes {
-    if try_rename(folders, planned, matched, edit tally) { continue }
-
-    change = if planned.action is :rename(_) { Change { ..planned, action: :add } } else { planned }
+    change = try_in_place(folders.mirror, planned, matched, edit tally) else continue
     if change.entry is :file(_, _) { files.push(change) }
     if change.entry is :link(target) {
       tally.attempt(report.describe(change), () => make_link(folders, change, target))
@@ -47,15 +47,49 @@ pub fn sync(mirror: io.Folder, edit tally: Tally) {
   mirror.sync_tree() catch e { tally.note_failure("can't get the changes onto the disk", e) }
 }
 
-fn try_rename(folders: Folders, change: Change, matched: Matches, edit tally: Tally) -> Bool {
-  confirmed = matched.get(change.path) else return false
-  confirmed.finish(folders.mirror) catch e {
-    tally.note_failure("can't {report.describe(change)}", e)
-    return false
+// Does what it can with a file or a link that the copy already has, and returns what's left to
+// write.
+fn try_in_place(mirror: io.Folder, change: Change, matched: Matches, edit tally: Tally) -> Change? {
+  if change.action is :add | :update { return change }
+  if change.action is :rename(_) {
+    addition = Change { ..change, action: :add }
+    confirmed = matched.get(change.path) else return addition
+    confirmed.finish(mirror) catch e {
+      tally.note_failure("can't {report.describe(change)}", e)
+      return addition
+    }
+
+    tally.note_change(report.describe(change))
   }
 
-  tally.note_change(report.describe(change))
-  true
+  :file(_, wanted) = change.entry else return none
+
+  // If this fails, a fresh copy either mends it or reports the failure.
+  set_file_attributes(mirror, change.path, wanted) catch _ {
+    return Change { ..change, action: :update }
+  }
+
+  if change.action is :set_attributes { tally.note_change(report.describe(change)) }
+  none
+}
+
+// Refuses a file with a second hard link, which may be in a snapshot or in the source.
+fn set_file_attributes(mirror: io.Folder, path: Str, wanted: Attributes) {
+  found = file_details.metadata_in(mirror, path) else fail mirror.error(path, :missing)
+  if Attributes.of(found).meets(wanted) { return }
+  if found.kind is not :file or found.links > 1 { fail mirror.error(path, :changed) }
+  set_attributes(mirror, path, wanted)
+}
+
+fn set_attributes(mirror: io.Folder, path: Str, wanted: Attributes) {
+  file_details.set_metadata(
+    mirror,
+    path,
+    mode: wanted.mode,
+    modified: wanted.modified,
+    user: wanted.user,
+    group: wanted.group,
+  )
 }
 
 // Moves aside what the replacements will rename, since it may be in their way, as when the file `a`
@@ -84,8 +118,13 @@ pub fn remove_vacated(mirror: io.Folder, paths: [Text], edit tally: Tally) {
   }
 }
 
-fn make_folder(folders: Folders, change: Change) {
-  folders.mirror.make_folders(change.path, durable: false)
+// Like a new file, a new folder is private until it has its attributes.
+fn make_folder(mirror: io.Folder, change: Change, wanted: Attributes) {
+  if change.action is :add {
+    mirror.make_folders(change.path, mode: 0o700, durable: false)
+  }
+
+  set_attributes(mirror, change.path, wanted)
 }
 
 fn make_link(folders: Folders, change: Change, target: Str) {
@@ -135,7 +174,13 @@ fn copy_files(folders: Folders, changes: [Change], edit tally: Tally) {
     return
   }
 
-  for change in staged { tally.note_change(report.describe(change)) }
+  for change in staged {
+    tally.note_change(report.describe(change))
+    wanted = change.entry.attributes() else panic("a file has attributes")
+    set_file_attributes(folders.mirror, change.path, wanted) catch e {
+      tally.note_failure("can't set attributes of file {change.path}", e)
+    }
+  }
 }
 
 fn stage(folders: Folders, change: Change, edit batch: SaveBatch) {
