@@ -290,3 +290,12 @@ test "--quick trusts a file's size and time, but never for a rename" with scenar
     expect sketch_of("to") == "a=4 b=2 new=3"
   })
 }
+
+test "a pipe in the source is skipped, and the run says so" with scenarios {
+  with_trees("a=1 p|", "", () => {
+    result = run_command("from to")
+    expect result.exit_code == 0
+    expect result.stdout.starts_with("Skipping a pipe, socket or device: p\n")
+    expect sketch_of("to") == "a=1"
+  })
+}

@@ -3,7 +3,7 @@ import io
 import system
 import ./brakes { Brake, Hold }
 import ./plans { Change, Deletion, Plan }
-import ./trees { Entry }
+import ./trees { Entry, Tree }
 
 pub fn say(line: Str) { Console.line(system.unquoted_line(line)) }
 
@@ -38,6 +38,14 @@ pub fn Tally.attempt(edit self, what: Str, work: fn() fails io.Error) {
 pub fn Tally.show(self) {
   changes = @changes.with_noun("change", "changes")
   say("Finished with {changes} and {@problems.with_noun("problem", "problems")}.")
+}
+
+pub fn show_skipped(source: Tree) {
+  for path, entry in source.entries {
+    if entry is :special { say("Skipping a pipe, socket or device: {path}") }
+  }
+
+  for path in source.drafts { say("Skipping an unfinished file: {path}") }
 }
 
 pub fn show_plan(plan: Plan) {

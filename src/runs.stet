@@ -20,7 +20,7 @@ pub table Outcome | exit_code: u8 {
 // With `is_quick`, two files that have the same size and time are taken to have the same bytes.
 pub data Settings { brake: Brake, runner: Runner, is_quick: Bool }
 
-data Survey { plan: Plan, source_files: Size, mirror_files: Size }
+data Survey { plan: Plan, source_files: Size, mirror_files: Size, drafts: List<Text> }
 
 // Shows the plan and whether the brake would hold, and changes nothing.
 pub fn preview(folders: Folders, settings: Settings) -> Outcome {
@@ -36,6 +36,8 @@ pub fn carry_out(folders: Folders, settings: Settings) -> Outcome {
   survey = make_survey(folders, settings, edit tally)
   plan = survey.plan
   report.show_plan(plan)
+
+  writes.remove_drafts(folders.mirror, survey.drafts, edit tally)
 
   // All that can be done without deleting comes first, so that the brake knows of its failures.
   var matched = confirm_renames(folders, plan, edit tally)
@@ -81,6 +83,8 @@ fn conclude(plan: Plan, brake: Brake, hold: Hold?, tally: Tally) -> Outcome {
 fn make_survey(folders: Folders, settings: Settings, edit tally: Tally) -> Survey {
   source = read_tree(folders.source, edit tally)
   mirror = read_tree(folders.mirror, edit tally)
+  report.show_skipped(source)
+
   draft = plans.compare(source, mirror, settings.runner, path => {
     (settings.is_quick and source.time_of(path) == mirror.time_of(path))
       or is_same_file(folders, path)
@@ -92,7 +96,12 @@ fn make_survey(folders: Folders, settings: Settings, edit tally: Tally) -> Surve
   })
 
   plan = draft.with_renames(renames)
-  Survey { plan, source_files: source.file_count(), mirror_files: mirror.file_count() }
+  Survey {
+    plan,
+    source_files: source.file_count(),
+    mirror_files: mirror.file_count(),
+    drafts: mirror.drafts,
+  }
 }
 
 fn read_tree(top: io.Folder, edit tally: Tally) -> Tree {

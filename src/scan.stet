@@ -1,5 +1,6 @@
 // Reads a folder into a Tree, without following any link.
 import file_details
+import file_trees
 import io
 import system
 import ./attributes { Attributes }
@@ -14,7 +15,11 @@ pub fn read_tree(top: io.Folder) -> Tree {
       path = trees.join(folder, name)
       (entry, inside) = read_entry(top, path) catch e { (Entry.unreadable("{e.reason}"), []) }
       if not inside.is_empty() { waiting.push((path, inside)) }
-      tree.entries[path] = entry
+      if entry is :file(_, _) and file_trees.is_unfinished(name) {
+        tree.drafts.push(path)
+      } else {
+        tree.entries[path] = entry
+      }
     }
   }
 

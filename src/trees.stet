@@ -34,7 +34,10 @@ pub fn Entry.attributes(self) -> Attributes? {
   if self is :file(_, held) | :folder(held) { held } else { none }
 }
 
-pub data Tree { entries: Map<Text, Entry> = Map() }
+pub data Tree {
+  entries: Map<Text, Entry> = Map(),
+  drafts: List<Text> = [],  // the hidden files of saves that haven't finished, which aren't entries
+}
 
 pub fn Tree.time_of(self, path: Str) -> FileTime? { (try @entries[path].attributes()).modified }
 

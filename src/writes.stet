@@ -2,6 +2,7 @@
 // file only gets its name once its bytes are.
 import file_changes { SaveBatch, SaveOptions }
 import file_details
+import file_trees
 import io
 import system
 import unix { FileControl }
@@ -103,6 +104,14 @@ pub fn park(folders: Folders, replacements: [Change], edit matched: Matches, edi
     confirmed.park(folders.mirror, spare_path(folders, folder)) catch e {
       tally.note_failure("can't move {confirmed.from} aside", e)
     }
+  }
+}
+
+// Removes the half-written files of a run that was killed. They would otherwise trip the brake.
+pub fn remove_drafts(mirror: io.Folder, drafts: [Text], edit tally: Tally) {
+  for path in drafts {
+    if not file_trees.is_unfinished(trees.name_of(path)) { panic("only drafts are listed") }
+    tally.attempt("remove unfinished file {path}", () => mirror.remove(path, durable: false))
   }
 }
 

@@ -1,0 +1,156 @@
+// Whole runs on generated trees and failing disks, judged by what's on the disk afterward.
+import file_details
+import system { FakeDisk, FakeLog, FakeStdout }
+import ./sketches { draw, sketch_of }
+
+with Fs, Disk, FileInfo, FileControl = FakeDisk.new()
+with Stdout, Console = FakeStdout.new(), Log = FakeLog.new()
+
+fn run(limit: Size = 100, approval: Text? = none) -> Outcome {
+  folders = Folders { source: io.Folder.open_to_read("from"), mirror: io.Folder.open_to_edit("to") }
+  brake = Brake { limit, approval }
+  carry_out(folders, Settings { brake, runner: Runner { is_root: true }, is_quick: false })
+}
+
+// Runs, and approves the deletions if they're held.
+fn run_approved(limit: Size = 100) -> Outcome {
+  outcome = run(limit)
+  if outcome is :held { run(limit, printed_code()) } else { outcome }
+}
+
+fn printed_code() -> Text { (Log.lines.last() else "").cut_last(' ').1 else "" }
+
+// There are few names and contents, so that two trees share many. "a.b" sorts between "a" and
+// "a/b".
+table Name | text: Str {
+  a        | "a"
+  b        | "b"
+  dotted   | "a.b"
+}
+
+table Leaf | text: Str {
+  one      | "=1"
+  two      | "=2"
+  long     | "=33"
+  blank    | "="
+  link     | "->a"
+  climb    | "->.."
+  folder   | "/"
+}
+
+data Item { first: Name, second: Name?, third: Name?, leaf: Leaf }
+
+// Leaves out each item that would collide with an earlier one.
+fn sketch(items: [Item]) -> Text {
+  var paths = List<Text>(), words = List<Text>()
+  for item in items {
+    path = [some(item.first), item.second, item.third].filter_map(name => name?.text).join("/")
+    if paths.any(other => "{path}/".starts_with(other) or other.starts_with("{path}/")) { continue }
+    paths.push("{path}/")
+    words.push("{path}{item.leaf.text}")
+  }
+
+  words.join(" ")
+}
+
+// Returns each path with its kind, as in "a/b file".
+fn entries_of(top: Path) -> List<Text> {
+  io.walk(top, _ => true).map(entry => "{entry.name} {entry.stat.kind.name}")
+}
+
+// Whether each file that the copy had is still there, or has moved to where the source has it.
+fn has_lost_nothing(before: Str) -> Bool {
+  (source, now) = (sketch_of("from").words().map(word => Text(word)), entries_of("to"))
+  after = sketch_of("to")
+  before.words().all(word => {
+    (path, some(text)) = word.cut('=') else return true
+    now.has("{path} file") or after.words().any(w => w.ends_with("={text}") and source.has(w))
+  })
+}
+
+test "any copy comes to match any source" (source: List<Item>, mirror: List<Item>, limit: u8) {
+  draw("from", sketch(source))
+  draw("to", sketch(mirror))
+  (wanted, before) = (sketch_of("from"), sketch_of("to"))
+
+  if run(limit % 3) is :held {
+    expect has_lost_nothing(before)
+    expect not Stdout.out.contains("Changed:") or not changes_printed().contains("delete")
+    expect run(limit % 3, printed_code()) == :complete
+  } else {
+    expect changes_printed().count("  delete ") <= limit % 3
+  }
+
+  expect Log.lines.all(line => not line.contains("can't"))
+  expect sketch_of("to") == wanted and sketch_of("from") == wanted
+
+  Stdout.out.clear()
+  expect run(0) == :complete
+  expect Stdout.out.starts_with("Nothing to change.")
+}
+
+fn changes_printed() -> Text { Stdout.out.utf8_lossy().cut_text("Changed:").1 else "" }
+
+test "what's below an unreadable folder never changes" (source: List<Item>, mirror: List<Item>) {
+  draw("from", sketch(source))
+  draw("to", sketch(mirror))
+  draw("from/locked", sketch(source))
+  draw("to/locked", "{sketch(source.reversed())} only-here=1")
+  before = sketch_of("to/locked")
+  file_details.chmod("from/locked", 0)
+  expect run_approved() == :incomplete
+  expect sketch_of("to/locked") == before
+}
+
+// These have an update, an addition, a deletion, renames and changes of type.
+const busy_source = "a/a=1 d=22 edit=new l->y moved/m=3 new=444"
+const busy_mirror = "a=1 d/x=5555 edit=old gone=66666 l->x old/m=3"
+
+test "after a crash at any point, every file is whole and the next run finishes" {
+  draw("from", busy_source)
+  draw("to", busy_mirror)
+  io.sync_tree(".")
+  changes = each(0..=90)
+  Disk.power_loss_after = changes
+  outcome = run() catch _ { Outcome.incomplete }
+  if changes == 90 { expect outcome == :complete }  // So no point was left out.
+  Disk.restart(each(0..4))
+
+  after = sketch_of("to")
+  if outcome is :complete { expect after == busy_source }
+  for word in after.words() {
+    is_hidden = word.starts_with(".") or word.contains("/.")
+    is_whole = busy_source.words().has(word) or busy_mirror.words().has(word)
+    expect is_hidden or is_whole or word.ends_with("/")
+  }
+
+  // The files that are only renamed are never without a copy.
+  expect after.contains("=1") and after.contains("=3")
+
+  // A renamed file's old name may be back, and is then a deletion. A half-written file never is.
+  Stdout.out.clear()
+  expect run() == :complete
+  expect not changes_printed().lines().any(line => line.contains("delete") and line.ends_with("~"))
+  expect sketch_of("to") == busy_source
+}
+
+test "whichever call fails, success means a match, and the next run finishes" {
+  set_time_limit(120s)
+  draw("from", busy_source)
+  draw("to", busy_mirror)
+  call = each(0..=700)
+  Fs.failing_calls = [call]
+  outcome = run() catch _ { Outcome.incomplete }
+  if call == 700 { expect not Fs.failing_calls.is_empty() }  // So no call was left out.
+  Fs.failing_calls = []
+
+  after = sketch_of("to")
+  if outcome is :complete { expect after == busy_source }
+  if outcome is :held {
+    expect after.contains("gone=66666") and after.contains("d/x=5555")
+  }
+
+  expect after.contains("=1") and after.contains("=3") and after.contains("edit=")
+  expect run() == :complete
+  expect sketch_of("to") == busy_source and sketch_of("from") == busy_source
+}
