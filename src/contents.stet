@@ -1,7 +1,6 @@
 // Compares what files hold.
-import codec
 import io
-import sha256
+import xxh
 
 const chunk_size = 256 * 1024
 
@@ -21,8 +20,9 @@ pub fn has_same_bytes(first: io.File, second: io.File) -> Bool {
   true
 }
 
-pub fn digest(file: io.File) -> Text {
-  var hash = sha256.Sha256.new()
+// This only suggests which files to compare, so it's chosen for speed.
+pub fn digest(file: io.File) -> u64 {
+  var hash = xxh.Xxh64.new()
   file.read_with(chunk => hash.add(chunk))
-  codec.hex(hash.digest())
+  hash.digest()
 }

@@ -9,7 +9,7 @@ data Candidate { path: Text, likeness: Text }
 
 // Returns the old path for each new one. `digest_of` is only asked about files whose size is on
 // both sides, and returns none for one that it can't read.
-pub fn find_renames(plan: Plan, digest_of: fn(Side, Str) -> Text?) -> Map<Text, Text> {
+pub fn find_renames(plan: Plan, digest_of: fn(Side, Str) -> u64?) -> Map<Text, Text> {
   additions = (plan.changes + plan.replacements).filter(change => change.action is :add)
   new_sizes = Set.of(additions.filter_map(change => size_of(change.entry)))
   old_sizes = Set.of(plan.deletions.filter_map(deletion => size_of(deletion.entry)))
@@ -32,9 +32,9 @@ fn size_of(entry: Entry) -> Int? {
   if entry is :file(size, _) { size } else { none }
 }
 
-fn candidate(path: Str, entry: Entry, sizes: Set<Int>, digest: fn() -> Text?) -> Candidate? {
+fn candidate(path: Str, entry: Entry, sizes: Set<Int>, digest: fn() -> u64?) -> Candidate? {
   match entry {
-    :file(size, _) if sizes.has(size) => Candidate { path, likeness: "file {try digest()}" }
+    :file(size, _) if sizes.has(size) => Candidate { path, likeness: "file {size} {try digest()}" }
     :link(target) => Candidate { path, likeness: "link {target}" }
     else => none
   }

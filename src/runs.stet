@@ -120,7 +120,7 @@ fn is_same_file(folders: Folders, path: Str) -> Bool {
   contents.has_same_bytes(folders.source.open(path), folders.mirror.open(path)) catch _ { false }
 }
 
-fn digest_of(top: io.Folder, path: Str, edit tally: Tally) -> Text? {
+fn digest_of(top: io.Folder, path: Str, edit tally: Tally) -> u64? {
   contents.digest(top.open(path)) catch e {
     tally.note_problem("can't read {e.unquoted()}")
     return none

@@ -154,3 +154,17 @@ test "whichever call fails, success means a match, and the next run finishes" {
   expect run() == :complete
   expect sketch_of("to") == busy_source and sketch_of("from") == busy_source
 }
+
+test "a rename that's proposed wrongly, as by a clash of digests, isn't made" {
+  draw("from", "new=1")
+  draw("to", "old=2")
+  folders = Folders { source: io.Folder.open_to_read("from"), mirror: io.Folder.open_to_edit("to") }
+  (source, mirror) = (scan.read_tree(folders.source), scan.read_tree(folders.mirror))
+  draft = plans.compare(source, mirror, Runner { is_root: true }, _ => false)
+  plan = draft.with_renames(pairing.find_renames(draft, (_, _) => 0))
+
+  var tally = Tally.new()
+  matched = confirm_renames(folders, plan, edit tally)
+  writes.apply(folders, plan.changes, matched, edit tally)
+  expect tally.problems == 1 and sketch_of("to") == "new=1 old=2"
+}
