@@ -5,7 +5,7 @@ import unix { Process }
 import ./attributes { Runner }
 import ./brakes { Brake }
 import ./report
-import ./runs { Outcome, Settings }
+import ./runs { Outcome, Refusal, Settings }
 import ./writes { Folders }
 
 // Makes the folder COPY match the folder SOURCE.
@@ -24,16 +24,13 @@ Options is cli.Cli {
 
 const cannot_start: u8 = 2
 
-// The reason why a run can't start.
-type Refusal { message: Text }
-
 // `io.is_within` would need the right to edit the source, which the limits don't give.
 fn is_within(path: Path, folder: Path) -> Bool {
   "{io.real_path(path)}/".starts_with("{io.real_path(folder).trim_suffix("/")}/")
 }
 
 fn find_runner() -> Runner {
-  :ok(groups) = Process.groups() else fail Refusal { message: "can't tell this user's groups" }
+  :ok(groups) = Process.groups() else fail Refusal.no_groups
   Runner { is_root: Process.user() == 0, groups: groups + [Process.group()] }
 }
 
@@ -41,12 +38,10 @@ fn find_runner() -> Runner {
 fn run(options: Options) -> Outcome {
   (source_path, mirror_path) = (options.source.path(), options.mirror.path())
   source = io.Folder.open_to_read(source_path)
-  if not io.exists(mirror_path) {
-    fail Refusal { message: "{mirror_path.display()} is missing: mount its disk, or make it first" }
-  }
+  if not io.exists(mirror_path) { fail Refusal.no_copy }
 
   if is_within(source_path, mirror_path) or is_within(mirror_path, source_path) {
-    fail Refusal { message: "the source and the copy overlap" }
+    fail Refusal.overlap
   }
 
   settings = Settings {
@@ -61,9 +56,7 @@ fn run(options: Options) -> Outcome {
   }
 
   folders = Folders { source, mirror: io.Folder.open_to_edit(mirror_path) }
-  _lock = folders.mirror.lock(wait: 0s) catch io.Error { reason: :busy, .. } {
-    fail Refusal { message: "another run is using the copy" }
-  }
+  _lock = folders.mirror.lock(wait: 0s) catch io.Error { reason: :busy, .. } { fail Refusal.in_use }
 
   runs.carry_out(folders, settings)
 }

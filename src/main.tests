@@ -51,7 +51,7 @@ test "a run doesn't start without both folders, or with one inside the other" wi
     file_details.make_symlink("from", "alias")
     expect run_command("missing to")
       == CommandResult { exit_code: 2, stderr: "mirror: missing: no such file or folder\n" }
-    expect run_command("from new").stderr.starts_with("mirror: new is missing")
+    expect run_command("from new").stderr.starts_with("mirror: the copy's folder is missing")
     expect not io.exists("new")
     expect run_command(each("from from", "from from/a", "from/a from", "from alias/a"))
       == CommandResult { exit_code: 2, stderr: "mirror: the source and the copy overlap\n" }

@@ -17,6 +17,14 @@ pub table Outcome | exit_code: u8 {
   held            | 3
 }
 
+// Why a run doesn't start.
+pub table Refusal | message: Str {
+  no_copy         | "the copy's folder is missing: mount its disk, or make it first"
+  overlap         | "the source and the copy overlap"
+  in_use          | "another run is using the copy"
+  no_groups       | "can't tell this user's groups"
+}
+
 // With `is_quick`, two files that have the same size and time are taken to have the same bytes.
 pub data Settings { brake: Brake, runner: Runner, is_quick: Bool }
 
@@ -30,7 +38,7 @@ pub fn preview(folders: Folders, settings: Settings) -> Outcome {
   conclude(survey.plan, settings.brake, check_brake(settings.brake, survey, tally), tally)
 }
 
-// Fails only if the top of a tree can't be listed, and then nothing has changed.
+// If this fails, it has changed nothing.
 pub fn carry_out(folders: Folders, settings: Settings) -> Outcome {
   var tally = Tally.new()
   survey = make_survey(folders, settings, edit tally)
@@ -83,6 +91,9 @@ fn conclude(plan: Plan, brake: Brake, hold: Hold?, tally: Tally) -> Outcome {
 fn make_survey(folders: Folders, settings: Settings, edit tally: Tally) -> Survey {
   source = read_tree(folders.source, edit tally)
   mirror = read_tree(folders.mirror, edit tally)
+
+  // Paths can't show that a folder is mounted in both trees.
+  if source.folder_ids.has_any(mirror.folder_ids) { fail Refusal.overlap }
   report.show_skipped(source)
 
   draft = plans.compare(source, mirror, settings.runner, path => {

@@ -168,3 +168,17 @@ test "a rename that's proposed wrongly, as by a clash of digests, isn't made" {
   writes.apply(folders, plan.changes, matched, edit tally)
   expect tally.problems == 1 and sketch_of("to") == "new=1 old=2"
 }
+
+// The fake disk can't mount a folder twice, but two handles show the same thing.
+test "trees that share a folder are refused" {
+  draw("from", "a=1 b/c=2")
+  folders = Folders {
+    source: io.Folder.open_to_read("from"),
+    mirror: io.Folder.open_to_edit("from/b"),
+  }
+
+  brake = Brake { limit: 100, approval: none }
+  settings = Settings { brake, runner: Runner { is_root: true }, is_quick: false }
+  expect carry_out(folders, settings) fails Refusal.overlap
+  expect sketch_of("from") == "a=1 b/c=2"
+}

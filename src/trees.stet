@@ -37,6 +37,7 @@ pub fn Entry.attributes(self) -> Attributes? {
 pub data Tree {
   entries: Map<Text, Entry> = Map(),
   drafts: List<Text> = [],  // the hidden files of saves that haven't finished, which aren't entries
+  folder_ids: Set<(Int, Int)> = Set(),  // each folder's device and inode, the top's included
 }
 
 pub fn Tree.time_of(self, path: Str) -> FileTime? { (try @entries[path].attributes()).modified }
