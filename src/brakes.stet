@@ -7,17 +7,32 @@ import ./plans { Deletion }
 pub data Brake { limit: Size, approval: Text? }
 
 // What a run has found out by the time that it would delete.
-pub data Evidence { source_files: Size, mirror_files: Size, problems: Int }
+pub data Evidence {
+  source_files: Size,
+  mirror_files: Size,
+  is_source_readable: Bool,
+  problems: Int,
+}
 
-pub type Hold = emptied | problems | over_limit
+pub type Hold = unreadable | emptied | problems | over_limit
 
 // Returns the reason to hold the deletions back, or none if they may go ahead.
 pub fn Brake.check(self, deletions: [Deletion], evidence: Evidence) -> Hold? {
-  if deletions.is_empty() or @approval == approval_code(deletions) { return none }
+  // Without approval, nothing goes past the limit, or while the source is in doubt.
+  claim if result is none and not deletions.is_empty() and not @approves(deletions) {
+    deletions.size <= @limit and evidence.is_source_readable and evidence.source_files > 0
+  }
+
+  if deletions.is_empty() or @approves(deletions) { return none }
+  if not evidence.is_source_readable { return :unreadable }
   if looks_emptied(evidence) { return :emptied }
   if evidence.problems > 0 { return :problems }
   if deletions.size > @limit { return :over_limit }
   none
+}
+
+pub fn Brake.approves(self, deletions: [Deletion]) -> Bool {
+  @approval is some(code) and code == approval_code(deletions)
 }
 
 // This doesn't go by the share of the copy that would be deleted. A held run still adds files,

@@ -4,7 +4,7 @@ fn deleting(paths: Str, size: Int = 1) -> List<Deletion> {
   paths.words().map(path => Deletion { path, entry: :file(size, Attributes { mode: 0o644 }) })
 }
 
-const calm = Evidence { source_files: 10, mirror_files: 10, problems: 0 }
+const calm = Evidence { source_files: 10, mirror_files: 10, is_source_readable: true, problems: 0 }
 const two = Brake { limit: 2, approval: none }
 
 test "the limit itself is allowed, and one more isn't" {

@@ -5,15 +5,29 @@ import xxh
 const chunk_size = 256 * 1024
 
 pub fn has_same_bytes(first: io.File, second: io.File) -> Bool {
+  claim never uses files except [files.read]
+  claim every ours: List<u8>, theirs: List<u8> {
+    if succeeds and io.holds(first.name, ours) and io.holds(second.name, theirs) {
+      result == (ours == theirs)
+    }
+  }
+
   size = first.size()
   if second.size() != size { return false }
 
   var at = 0
   while at < size {
+    invariant 0 <= at <= size
+    invariant every ours: List<u8>, theirs: List<u8> {
+      if io.holds(first.name, ours) and io.holds(second.name, theirs) {
+        ours.size == size and theirs.size == size and ours[..at] == theirs[..at]
+      }
+    }
+
     length = min(chunk_size, size - at)
-    ours = first.read_exact(at, length) else fail first.error(:changed)
-    theirs = second.read_exact(at, length) else fail second.error(:changed)
-    if ours != theirs { return false }
+    our_chunk = first.read_exact(at, length) else fail first.error(:changed)
+    their_chunk = second.read_exact(at, length) else fail second.error(:changed)
+    if our_chunk != their_chunk { return false }
     at += length
   }
 

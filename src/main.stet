@@ -4,6 +4,7 @@ import io
 import unix { Process }
 import ./attributes { Runner }
 import ./brakes { Brake }
+import ./matches
 import ./report
 import ./runs { Outcome, Refusal, Settings }
 import ./writes { Folders }
@@ -22,6 +23,12 @@ Options is cli.Cli {
   source as "SOURCE", mirror as "COPY", dry_run as "-n --dry-run", approve as "--approve CODE"
 }
 
+// Nothing gets around the brake, or around the comparison before a rename.
+claim never uses io.Folder.remove except [runs.carry_out]
+claim never uses io.Folder.remove_tree
+claim never uses io.Folder.rename_new except [matches.Match.park, matches.Match.finish]
+claim never uses io.Folder.rename except [writes.make_link]
+
 const cannot_start: u8 = 2
 
 // `io.is_within` would need the right to edit the source, which the limits don't give.
@@ -36,6 +43,10 @@ fn find_runner() -> Runner {
 
 // A missing copy isn't made, since that's how a disk that isn't mounted often looks.
 fn run(options: Options) -> Outcome {
+  claim if options.dry_run {
+    io.Folder.open_to_edit never called and runs.carry_out never called
+  }
+
   (source_path, mirror_path) = (options.source.path(), options.mirror.path())
   source = io.Folder.open_to_read(source_path)
   if not io.exists(mirror_path) { fail Refusal.no_copy }

@@ -156,7 +156,7 @@ test "an unreadable folder holds back all deletions, and approval spares its cop
   with_trees("a=1 locked/new=2", "a=1 locked/old=3 z=4", () => {
     file_details.chmod("from/locked", each(0, 0o100))
     held = run_command("from to")
-    expect held.stderr.contains("something couldn't be read")
+    expect held.stderr.contains("part of the source couldn't be read")
     expect sketch_of("to") == "a=1 locked/old=3 z=4"
 
     expect run_command("from to {approval_in(held)}").exit_code == 1

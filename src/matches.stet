@@ -9,6 +9,17 @@ pub type Match { pub readonly from: Text, pub readonly to: Text }
 
 // Returns none if they differ. `entry` is the source's.
 pub fn confirm(source: io.Folder, mirror: io.Folder, from: Str, to: Str, entry: Entry) -> Match? {
+  claim never uses files except [files.read]
+  claim if succeeds and result is some(found) { found.from == from and found.to == to }
+  claim every wanted: List<u8>, held: List<u8> {
+    if succeeds
+        and entry is not :link(_)
+        and io.holds(source.name_of(to), wanted)
+        and io.holds(mirror.name_of(from), held) {
+      (result is not none) == (wanted == held)
+    }
+  }
+
   is_same = if entry is :link(_) {
     file_details.link_target_in(source, to) == file_details.link_target_in(mirror, from)
   } else {

@@ -23,8 +23,32 @@ pub fn Plan.is_empty(self) -> Bool {
   @changes.is_empty() and @deletions.is_empty() and @replacements.is_empty()
 }
 
+// The source has no such entry, and that isn't just because something couldn't be read.
+pub spec fn has_left(source: Tree, deletion: Deletion) -> Bool {
+  not source.hides(deletion.path)
+    and not (source.entries.get(deletion.path) is some(entry)
+      and entry.kind() == deletion.entry.kind())
+}
+
+pub spec fn moves_nothing_hidden(changes: [Change], source: Tree) -> Bool {
+  every change in changes {
+    if change.action is :rename(from) { not source.hides(from) }
+  }
+}
+
+// The plan deletes only what has left the source, and takes nothing from below an unreadable
+// folder.
+pub spec fn Plan.is_safe_for(self, source: Tree) -> Bool {
+  (every deletion in @deletions { has_left(source, deletion) })
+    and (every path in @vacated { not source.hides(path) })
+    and moves_nothing_hidden(@changes, source)
+    and moves_nothing_hidden(@replacements, source)
+}
+
 // `is_same_file` is asked about each path that has a file of the same size in both trees.
 pub fn compare(source: Tree, mirror: Tree, runner: Runner, is_same_file: fn(Str) -> Bool) -> Plan {
+  claim result.is_safe_for(source)
+
   var changes = List<Change>(), replacements = List<Change>(), waiting = Set<Text>()
   for path in source.entries.keys().sorted() {
     entry = source.entries[path].for_copy(runner)
@@ -57,6 +81,8 @@ fn is_outdated(held: Entry, wanted: Entry, has_same_bytes: fn() -> Bool) -> Bool
 }
 
 fn find_deletions(source: Tree, mirror: Tree) -> List<Deletion> {
+  claim every deletion in result { has_left(source, deletion) }
+
   var deletions = List<Deletion>()
   for path, entry in mirror.entries {
     if entry is not :unreadable(_) and is_gone(source, path, entry.kind()) {
@@ -76,7 +102,14 @@ fn is_gone(source: Tree, path: Str, kind: Kind) -> Bool {
 // Turns additions into renames, and drops the deletions that those make needless. `renames` has the
 // old path for each new one.
 pub fn Plan.with_renames(self, renames: Map<Text, Text>) -> Plan {
+  claim every source: Tree {
+    if @is_safe_for(source) { result.is_safe_for(source) }
+  }
+
   moved = Set.of(renames.values())
+  doomed = Set.of(@deletions.map(deletion => deletion.path))
+  if not doomed.has_all(moved) { panic("only what would be deleted is renamed") }
+
   var vacated = List<Text>(), deletions = List<Deletion>()
   var moved_from = Set<Text>(), deleted_from = Set<Text>()
   for deletion in @deletions {

@@ -62,7 +62,8 @@ pub fn show_plan(plan: Plan) {
 pub fn show_hold(hold: Hold, brake: Brake, plan: Plan) {
   reason = match hold {
     :emptied => "the source looks emptied"
-    :problems => "something couldn't be read or copied"
+    :unreadable => "part of the source couldn't be read"
+    :problems => "the run has had a problem"
     :over_limit => "the limit is {brake.limit}"
   }
 

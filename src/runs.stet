@@ -28,10 +28,21 @@ pub table Refusal | message: Str {
 // With `is_quick`, two files that have the same size and time are taken to have the same bytes.
 pub data Settings { brake: Brake, runner: Runner, is_quick: Bool }
 
-data Survey { plan: Plan, source_files: Size, mirror_files: Size, drafts: List<Text> }
+type Survey { source: Tree, mirror: Tree, plan: Plan }
+  claim @plan.is_safe_for(@source)
+
+// What an owner would expect of any run that deletes without asking.
+spec fn is_routine(survey: Survey, limit: Int) -> Bool {
+  survey.plan.deletions.size <= limit
+    and (every _, entry in survey.source.entries { entry is not :unreadable(_) })
+    and survey.source.file_count() > 0
+    and survey.source.file_count() * 4 >= survey.mirror.file_count()
+}
 
 // Shows the plan and whether the brake would hold, and changes nothing.
 pub fn preview(folders: Folders, settings: Settings) -> Outcome {
+  claim never uses files except [files.read]
+
   var tally = Tally.new()
   survey = make_survey(folders, settings, edit tally)
   report.show_plan(survey.plan)
@@ -40,12 +51,24 @@ pub fn preview(folders: Folders, settings: Settings) -> Outcome {
 
 // If this fails, it has changed nothing.
 pub fn carry_out(folders: Folders, settings: Settings) -> Outcome {
+  claim never uses io.Folder.remove except [delete_all, writes.remove_drafts]
+  claim delete_all.calls.size <= 1
+  claim before delete_all(_, deletions, _) {
+    any make_survey(_, _, _) returned survey {
+      deletions == survey.plan.deletions
+        and (every deletion in deletions { plans.has_left(survey.source, deletion) })
+        and (deletions.is_empty()
+          or is_routine(survey, settings.brake.limit)
+          or settings.brake.approves(deletions))
+    }
+  }
+
   var tally = Tally.new()
   survey = make_survey(folders, settings, edit tally)
   plan = survey.plan
   report.show_plan(plan)
 
-  writes.remove_drafts(folders.mirror, survey.drafts, edit tally)
+  writes.remove_drafts(folders.mirror, survey.mirror.drafts, edit tally)
 
   // All that can be done without deleting comes first, so that the brake knows of its failures.
   var matched = confirm_renames(folders, plan, edit tally)
@@ -73,8 +96,9 @@ pub fn carry_out(folders: Folders, settings: Settings) -> Outcome {
 
 fn check_brake(brake: Brake, survey: Survey, tally: Tally) -> Hold? {
   brake.check(survey.plan.deletions, Evidence {
-    source_files: survey.source_files,
-    mirror_files: survey.mirror_files,
+    source_files: survey.source.file_count(),
+    mirror_files: survey.mirror.file_count(),
+    is_source_readable: survey.source.is_readable(),
     problems: tally.problems,
   })
 }
@@ -106,13 +130,7 @@ fn make_survey(folders: Folders, settings: Settings, edit tally: Tally) -> Surve
     :mirror => digest_of(folders.mirror, path, edit tally)
   })
 
-  plan = draft.with_renames(renames)
-  Survey {
-    plan,
-    source_files: source.file_count(),
-    mirror_files: mirror.file_count(),
-    drafts: mirror.drafts,
-  }
+  Survey { source, mirror, plan: draft.with_renames(renames) }
 }
 
 fn read_tree(top: io.Folder, edit tally: Tally) -> Tree {
@@ -174,6 +192,8 @@ fn confirm_gone(source: io.Folder, deletion: Deletion, edit tally: Tally) {
 
 // No removal is recursive, so a folder stays if it holds anything that the plan doesn't list.
 fn delete_all(mirror: io.Folder, deletions: [Deletion], edit tally: Tally) {
+  claim before io.Folder.remove(_, path, _) { deletions.any(deletion => deletion.path == path) }
+
   for deletion in deletions {
     tally.attempt(report.describe_deletion(deletion), () => {
       mirror.remove(deletion.path, durable: false)

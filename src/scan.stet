@@ -32,6 +32,11 @@ pub fn read_tree(top: io.Folder) -> Tree {
 
 // Returns the entry, and the names in it if it's a folder.
 fn read_entry(top: io.Folder, path: Str, edit folder_ids: Set<(Int, Int)>) -> (Entry, List<Text>) {
+  // A folder is only recorded with the names from a listing that worked.
+  claim if succeeds and result.0 is :folder(_) {
+    any io.Folder.list_names(_, listed) returned names { listed == path and names == result.1 }
+  }
+
   // A name that's listed and then missing may have moved to a folder that was scanned earlier, so
   // it doesn't count as removed.
   found = file_details.metadata_in(top, path) else fail top.error(path, :missing)

@@ -42,6 +42,8 @@ pub data Tree {
 
 pub fn Tree.time_of(self, path: Str) -> FileTime? { (try @entries[path].attributes()).modified }
 
+pub fn Tree.is_readable(self) -> Bool { @entries.all((_, entry) => entry is not :unreadable(_)) }
+
 // Links count as files.
 pub fn Tree.file_count(self) -> Size {
   @entries.count((_, entry) => entry is :file(_, _) | :link(_))
@@ -58,10 +60,28 @@ pub fn parent_of(path: Str) -> Str {
 
 pub fn name_of(path: Str) -> Str { path.cut_last('/').1 else path }
 
+pub spec fn is_at_or_below(path: Str, folder: Str) -> Bool {
+  0 < folder.size <= path.size
+    and path.bytes[..folder.size] == folder.bytes
+    and (path.size == folder.size or path.bytes[folder.size] == '/')
+}
+
+// What `is_unknown` means, for claims.
+pub spec fn Tree.hides(self, path: Str) -> Bool {
+  any folder, entry in @entries { entry is :unreadable(_) and is_at_or_below(path, folder) }
+}
+
 // Whether the path, or a folder above it, couldn't be read. Its absence then means nothing.
 pub fn Tree.is_unknown(self, path: Str) -> Bool {
+  claim result == @hides(path)
+
   var above = path
   while not above.is_empty() {
+    invariant above.is_empty() or is_at_or_below(path, above)
+    invariant every folder, entry in @entries {
+      if entry is :unreadable(_) and is_at_or_below(path, folder) { folder.size <= above.size }
+    }
+
     if @entries.get(above) is some(:unreadable(_)) { return true }
     above = parent_of(above)
   }

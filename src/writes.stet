@@ -109,6 +109,8 @@ pub fn park(folders: Folders, replacements: [Change], edit matched: Matches, edi
 
 // Removes the half-written files of a run that was killed. They would otherwise trip the brake.
 pub fn remove_drafts(mirror: io.Folder, drafts: [Text], edit tally: Tally) {
+  claim before io.Folder.remove(_, path, _) { file_trees.is_unfinished(trees.name_of(path)) }
+
   for path in drafts {
     if not file_trees.is_unfinished(trees.name_of(path)) { panic("only drafts are listed") }
     tally.attempt("remove unfinished file {path}", () => mirror.remove(path, durable: false))
