@@ -177,18 +177,11 @@ test "a failed copy holds back the deletions, and approving them makes room" wit
 
 test "a file that comes back while others are copied isn't deleted" with scenarios {
   with_trees("a=1 new=2", "a=1 back=3", () => {
-    operation = each(1..=120)
-    (_, was_copying) = sim.pause_at_file_operation(
-      operation,
-      1m,
-      () => run_command("from to"),
-      _ => {
-        io.save("from/back", "3")
-        not io.exists("to/new")
-      },
-    )
+    (_, was_copying) = run_with_meddling(() => {
+      io.save("from/back", "3")
+      not io.exists("to/new")
+    })
 
-    if operation == 120 { expect was_copying is none }  // So no operation was left out.
     if was_copying == true { expect io.exists("to/back") }
   })
 }
@@ -297,5 +290,52 @@ test "a pipe in the source is skipped, and the run says so" with scenarios {
     expect result.exit_code == 0
     expect result.stdout.starts_with("Skipping a pipe, socket or device: p\n")
     expect sketch_of("to") == "a=1"
+  })
+}
+
+// Runs `meddle` before one file operation of a run, and returns the run's result and its own. A
+// test that calls this is run for each operation.
+fn run_with_meddling(meddle: concurrent fn() -> Bool) -> (CommandResult, Bool?) {
+  operation = each(1..=200)
+  results = sim.pause_at_file_operation(operation, 1m, () => run_command("from to"), _ => meddle())
+  if operation == 200 { expect results.1 is none }  // So no operation was left out.
+  results
+}
+
+test "an entry stays if its replacement becomes unreadable during the run" with scenarios {
+  with_trees("new=1 t/u=2", "t=3", () => {
+    (result, was_copying) = run_with_meddling(() => {
+      file_details.chmod("from/t/u", 0)
+      not io.exists("to/new")
+    })
+
+    if was_copying == true {
+      expect result.exit_code == 3 and sketch_of("to") == "new=1 t=3"
+    }
+  })
+}
+
+test "a file that's rewritten while it's copied doesn't arrive as a mix" with scenarios {
+  (first, second) = ("1".repeat(600_000), "2".repeat(600_000))
+  with_trees("a={first}", "a=old", () => {
+    _ = run_with_meddling(() => {
+      io.open_to_write("from/a").write_at(0, second)
+      true
+    })
+
+    copied = io.read_text("to/a")
+    expect copied == first or copied == second or copied == "old"
+  })
+}
+
+test "the copy of a read-only folder can still be updated" with scenarios {
+  with_trees("d/a=1", "", () => {
+    file_details.chmod("from/d", 0o555)
+    file_details.chmod("from/d/a", 0o444)
+    expect run_command("from to").exit_code == 0
+    file_details.chmod("from/d/a", 0o644)
+    io.open_to_write("from/d/a", create: false).write_at(0, "2")
+    expect run_command("from to").exit_code == 0
+    expect sketch_of("to") == "d/a=2"
   })
 }

@@ -5,7 +5,7 @@ import ./brakes { Brake, Evidence, Hold }
 import ./contents
 import ./matches { Match }
 import ./pairing
-import ./plans { Deletion, Plan }
+import ./plans { Change, Deletion, Plan }
 import ./report { Tally }
 import ./scan
 import ./trees { Tree }
@@ -75,6 +75,7 @@ pub fn carry_out(folders: Folders, settings: Settings) -> Outcome {
   writes.apply(folders, plan.changes, matched, edit tally)
   writes.sync(folders.mirror, edit tally)
   for deletion in plan.deletions { confirm_gone(folders.source, deletion, edit tally) }
+  for change in plan.replacements { confirm_readable(folders.source, change, edit tally) }
 
   hold = check_brake(settings.brake, survey, tally)
   if hold is none {
@@ -187,6 +188,14 @@ fn confirm_gone(source: io.Folder, deletion: Deletion, edit tally: Tally) {
 
   if found is some(stat) and scan.kind_of(stat.kind) == deletion.entry.kind() {
     tally.note_problem("{source.name_of(deletion.path)} has come back")
+  }
+}
+
+// A replacement is copied after the deletions, which is too late for the brake to learn of a bad
+// disk.
+fn confirm_readable(source: io.Folder, change: Change, edit tally: Tally) {
+  if change.action is :add and change.entry is :file(_, _) {
+    _ = digest_of(source, change.path, edit tally)
   }
 }
 

@@ -24,9 +24,7 @@ pub type Matches = Map<Text, Match>
 // can't be made, becomes an addition.
 pub fn apply(folders: Folders, changes: [Change], matched: Matches, edit tally: Tally) {
   for change in changes {
-    if change.entry is :folder(wanted) {
-      tally.attempt(report.describe(change), () => make_folder(folders.mirror, change, wanted))
-    }
+    if change.entry is :folder(wanted) { make_folder(folders.mirror, change, wanted, edit tally) }
   }
 
   // Otherwise a power cut could lose a new folder, with the files that were moved into it.
@@ -130,12 +128,19 @@ pub fn remove_vacated(mirror: io.Folder, paths: [Text], edit tally: Tally) {
 }
 
 // Like a new file, a new folder is private until it has its attributes.
-fn make_folder(mirror: io.Folder, change: Change, wanted: Attributes) {
-  if change.action is :add {
-    mirror.make_folders(change.path, mode: 0o700, durable: false)
+fn make_folder(mirror: io.Folder, change: Change, wanted: Attributes, edit tally: Tally) {
+  if change.action is :set_attributes {
+    return tally.attempt(report.describe(change), () => set_attributes(mirror, change.path, wanted))
   }
 
-  set_attributes(mirror, change.path, wanted)
+  mirror.make_folders(change.path, mode: 0o700, durable: false) catch e {
+    return tally.note_failure("can't {report.describe(change)}", e)
+  }
+
+  tally.note_change(report.describe(change))
+  set_attributes(mirror, change.path, wanted) catch e {
+    tally.note_failure("can't set attributes of folder {change.path}", e)
+  }
 }
 
 fn make_link(folders: Folders, change: Change, target: Str) {
