@@ -14,5 +14,31 @@
 3. When planned deletions exceed my limit, none of them happen without my approval.
 4. If the source looks emptied or partly unreadable, nothing is deleted without my approval.
 5. Nothing outside the copy is ever changed, and a dry run changes nothing at all.
-6. When a run reports success, the copy matches the source, whatever has changed type.
+6. When a run reports success, the copy matches the source, whatever has changed type. With
+   `--quick`, I accept that a file whose size and time agree isn't looked at.
 7. A crash never leaves half a file under a real name, and the next run finishes the work.
+
+## Other rules
+- Each file, link and folder that's deleted counts as one, and so does the old form of an entry that
+  has changed type. A folder that renames alone have emptied doesn't count, but an empty folder
+  inside a renamed one does, with the old folders above it.
+- Only an addition and a deletion make a rename. A file that's moved over another is an update and a
+  deletion. A link is renamed if its target is the same.
+- A rename that can't be made, as between two disks, is reported and becomes a copy. The old name is
+  left for the next run to delete.
+- Links are copied as they are, and never followed below SOURCE or COPY. Pipes, sockets, devices and
+  Stet programs' unfinished saves (`.NAME.….saving~`) are skipped, with a line that says so.
+- Files and folders keep their permissions, and files their modification times. Set-ID bits are
+  dropped, and the owner can always read a copied file and change a copied folder.
+- Owners are only kept when root runs it, and groups when root or a member does. A group that isn't
+  kept gets no more rights than everybody had.
+- COPY's own permissions are never changed. ACLs, extended attributes, hard links and the holes in
+  sparse files aren't mirrored, so keep COPY private if the source relies on ACLs.
+- A disk that refuses permissions or links, such as exFAT, gets the files' bytes, and each refusal
+  is a problem. One that ignores case can't follow a rename that only changes case.
+- An entry of the copy that can't be read is left alone, and is a problem. So unless root runs it,
+  COPY should be a folder on a disk, and not the top that has lost+found.
+- A file that vanishes during the scan, or changes while it's copied, is a problem, and its old copy
+  stays.
+- A second run on the same copy exits at once with 2. A dry run doesn't wait or lock, and exits with
+  3 if the deletions would be held.
