@@ -2,6 +2,7 @@
 import file_details
 import sim
 import system { FileTime }
+import unix { FakeProcess }
 import server/scenarios { CommandResult, check_concurrent, main_host, run_command }
 import ./attributes { Attributes }
 import ./sketches { draw, sketch_of }
@@ -338,4 +339,9 @@ test "the copy of a read-only folder can still be updated" with scenarios {
     expect run_command("from to").exit_code == 0
     expect sketch_of("to") == "d/a=2"
   })
+}
+
+test "the runner is root only as user 0, and is in its own group too"
+    with Process = FakeProcess { own_user: 7, own_group: 0, own_groups: [8] } {
+  expect find_runner() == Runner { is_root: false, groups: [8, 0] }
 }

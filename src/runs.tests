@@ -1,57 +1,33 @@
 // Whole runs on generated trees and failing disks, judged by what's on the disk afterward.
 import file_details
 import system { FakeDisk, FakeLog, FakeStdout }
+import ./samples { Item, Person, Picture, Spot, draw_pair, picture_of, sketch }
 import ./sketches { draw, sketch_of }
 
 with Fs, Disk, FileInfo, FileControl = FakeDisk.new()
 with Stdout, Console = FakeStdout.new(), Log = FakeLog.new()
 
-fn run(limit: Size = 100, approval: Text? = none) -> Outcome {
-  folders = Folders { source: io.Folder.open_to_read("from"), mirror: io.Folder.open_to_edit("to") }
-  brake = Brake { limit, approval }
-  carry_out(folders, Settings { brake, runner: Runner { is_root: true }, is_quick: false })
+fn open_folders() -> Folders {
+  Folders { source: io.Folder.open_to_read("from"), mirror: io.Folder.open_to_edit("to") }
+}
+
+// The run is by whoever the disk's user is.
+fn settings_for(limit: Size, approval: Text? = none, is_quick: Bool = false) -> Settings {
+  runner = Runner { is_root: Fs.user == 0, groups: [Fs.group] }
+  Settings { brake: Brake { limit, approval }, runner, is_quick }
+}
+
+fn run(limit: Size = 100, approval: Text? = none, is_quick: Bool = false) -> Outcome {
+  carry_out(open_folders(), settings_for(limit, approval, is_quick))
 }
 
 // Runs, and approves the deletions if they're held.
-fn run_approved(limit: Size = 100) -> Outcome {
-  outcome = run(limit)
-  if outcome is :held { run(limit, printed_code()) } else { outcome }
+fn run_approved(limit: Size = 100, is_quick: Bool = false) -> Outcome {
+  outcome = run(limit, none, is_quick)
+  if outcome is :held { run(limit, printed_code(), is_quick) } else { outcome }
 }
 
 fn printed_code() -> Text { (Log.lines.last() else "").cut_last(' ').1 else "" }
-
-// There are few names and contents, so that two trees share many. "a.b" sorts between "a" and
-// "a/b".
-table Name | text: Str {
-  a        | "a"
-  b        | "b"
-  dotted   | "a.b"
-}
-
-table Leaf | text: Str {
-  one      | "=1"
-  two      | "=2"
-  long     | "=33"
-  blank    | "="
-  link     | "->a"
-  climb    | "->.."
-  folder   | "/"
-}
-
-data Item { first: Name, second: Name?, third: Name?, leaf: Leaf }
-
-// Leaves out each item that would collide with an earlier one.
-fn sketch(items: [Item]) -> Text {
-  var paths = List<Text>(), words = List<Text>()
-  for item in items {
-    path = [some(item.first), item.second, item.third].filter_map(name => name?.text).join("/")
-    if paths.any(other => "{path}/".starts_with(other) or other.starts_with("{path}/")) { continue }
-    paths.push("{path}/")
-    words.push("{path}{item.leaf.text}")
-  }
-
-  words.join(" ")
-}
 
 // Returns each path with its kind, as in "a/b file".
 fn entries_of(top: Path) -> List<Text> {
@@ -90,6 +66,62 @@ test "any copy comes to match any source" (source: List<Item>, mirror: List<Item
 }
 
 fn changes_printed() -> Text { Stdout.out.utf8_lossy().cut_text("Changed:").1 else "" }
+
+fn draw_for(runner: Person, spots: [Spot]) {
+  Fs.ignores_modes = true
+  draw_pair(spots, runner)
+  (Fs.user, Fs.group, Fs.ignores_modes) = (runner.id, runner.id, runner is :root)
+}
+
+fn expect_match(source: Picture, runner: Person = :root) {
+  mirror = picture_of("to")
+  expect mirror.keys() == source.keys()
+  for path, original in source {
+    expect mirror[path].holds_same(original)
+    expect mirror[path].is_dressed_like(original, runner)
+  }
+}
+
+test "success means a match in every attribute, whoever runs it" (spots: List<Spot>) {
+  (runner, is_quick) = (each(Person.root, Person.clerk), each(false, true))
+  draw_for(runner, spots)
+  (source, before) = (picture_of("from"), picture_of("to"))
+  changes = Disk.changes_tried
+  _ = preview(open_folders(), settings_for(0, is_quick: is_quick))
+  expect Disk.changes_tried == changes
+
+  outcome = run_approved(is_quick: is_quick)
+  expect picture_of("from") == source
+
+  // Only root can empty a read-only folder that the source no longer has.
+  is_stuck = runner is not :root and before.any((path, node) => {
+    node.kind is :folder
+      and (node.mode & 0o200) == 0
+      and source.get(path)?.kind != some(:folder)
+      and before.keys().any(other => other.starts_with("{path}/"))
+  })
+
+  expect (outcome is :complete) == not is_stuck
+  if is_stuck { return }
+
+  // A quick run keeps the old bytes exactly where the size and the time agree.
+  var wanted = copy source
+  for path, held in before {
+    edit node = wanted.get(path) else continue
+    looks_same = held.text.size == node.text.size and held.modified == node.modified
+    if is_quick and held.kind is :file and node.kind is :file and looks_same {
+      node.text = held.text
+    }
+  }
+
+  expect_match(wanted, runner)
+  Stdout.out.clear()
+  expect run(0, is_quick: is_quick) == :complete
+  expect Stdout.out.starts_with("Nothing to change.")
+
+  expect run(0) == :complete
+  expect_match(source, runner)
+}
 
 test "what's below an unreadable folder never changes" (source: List<Item>, mirror: List<Item>) {
   draw("from", sketch(source))
@@ -158,7 +190,7 @@ test "whichever call fails, success means a match, and the next run finishes" {
 test "a rename that's proposed wrongly, as by a clash of digests, isn't made" {
   draw("from", "new=1")
   draw("to", "old=2")
-  folders = Folders { source: io.Folder.open_to_read("from"), mirror: io.Folder.open_to_edit("to") }
+  folders = open_folders()
   (source, mirror) = (scan.read_tree(folders.source), scan.read_tree(folders.mirror))
   draft = plans.compare(source, mirror, Runner { is_root: true }, _ => false)
   plan = draft.with_renames(pairing.find_renames(draft, (_, _) => 0))

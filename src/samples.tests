@@ -1,0 +1,170 @@
+// Generated trees for the tests of whole runs, and a way to see all that's in a tree. None of this
+// calls the program's code.
+import file_details
+import io
+import system { FileKind, FileTime }
+import ./sketches { draw }
+
+// There are few names and contents, so that two trees share many. "a.b" sorts between "a" and
+// "a/b".
+pub table Name | text: Str {
+  a            | "a"
+  b            | "b"
+  dotted       | "a.b"
+}
+
+pub table Leaf | text: Str {
+  one          | "=1"
+  two          | "=2"
+  long         | "=33"
+  blank        | "="
+  link         | "->a"
+  climb        | "->.."
+  folder       | "/"
+}
+
+pub data Item { first: Name, second: Name?, third: Name?, leaf: Leaf }
+
+fn Item.path(self) -> Text {
+  [some(@first), @second, @third].filter_map(name => name?.text).join("/")
+}
+
+// Leaves out each item that would collide with an earlier one.
+pub fn sketch(items: [Item]) -> Text {
+  var paths = List<Text>(), words = List<Text>()
+  for item in items {
+    path = item.path()
+    if paths.any(other => "{path}/".starts_with(other) or other.starts_with("{path}/")) { continue }
+    paths.push("{path}/")
+    words.push("{path}{item.leaf.text}")
+  }
+
+  words.join(" ")
+}
+
+pub table Permissions | mode: Int {
+  usual               | 0o644
+  private             | 0o600
+  read_only           | 0o444
+  for_group           | 0o2670
+  set_user            | 0o4755
+  sticky              | 0o1777
+  not_owner           | 0o064
+}
+
+// Each is a user and a group. `clerk` is the one who runs the program when root doesn't.
+pub table Person | id: Int {
+  root           | 0
+  clerk          | 7
+  stranger       | 9
+}
+
+pub table Age  | seconds: Int | nanos: Int {
+  usual        | 1000         | 0
+  a_tick_later | 1000         | 1
+  before_1970  | -5           | 0
+}
+
+pub data Version { leaf: Leaf, permissions: Permissions, owner: Person, group: Person, age: Age }
+
+// One path, and what each tree has there.
+pub data Spot { first: Name, second: Name?, third: Name?, source: Version?, mirror: Version? }
+
+// Draws the folders `from` and `to`, so that `runner` can read both. It has to be called as root.
+pub fn draw_pair(spots: [Spot], runner: Person = :root) {
+  draw_side("from", spots, runner, spot => spot.source)
+
+  // Only root could have filled the copy with other people's files.
+  owned = spots.map(spot => Spot {
+    ..spot,
+    mirror: spot.mirror.map(held => if runner is :root {
+      held
+    } else {
+      Version { ..held, owner: runner }
+    }),
+  })
+
+  draw_side("to", owned, runner, spot => spot.mirror)
+}
+
+fn draw_side(top: Path, spots: [Spot], runner: Person, side: fn(Spot) -> Version?) {
+  versions = spots.filter_map(spot => {
+    version = try side(spot)
+    (
+      Item { first: spot.first, second: spot.second, third: spot.third, leaf: version.leaf },
+      version,
+    )
+  })
+
+  draw(top, sketch(versions.map(pair => pair.0)))
+  folder = io.Folder.open_to_edit(top)
+  file_details.set_metadata(folder, user: runner.id, group: runner.id)
+  for entry in folder.walk(enter: _ => true).reversed() {
+    file_details.set_metadata(folder, entry.name, user: runner.id, group: runner.id)
+    (_, version) = versions.first_where(pair => pair.0.path() == entry.name) else continue
+    if entry.stat.kind is :link { continue }
+
+    to_read = if entry.stat.kind is :folder { 0o500 } else { 0o400 }
+    file_details.set_metadata(
+      folder,
+      entry.name,
+      mode: version.permissions.mode | (if version.owner == runner { to_read } else { 0 }),
+      modified: FileTime.from_seconds(version.age.seconds, version.age.nanos),
+      user: version.owner.id,
+      group: version.group.id,
+    )
+  }
+}
+
+// `text` is a file's contents or a link's target.
+pub data Node {
+  kind: FileKind,
+  text: Text,
+  mode: Int,
+  user: Int,
+  group: Int,
+  modified: FileTime,
+  inode: Int,
+}
+
+// What's in a tree, by path.
+pub type Picture = Map<Text, Node>
+
+pub fn picture_of(top: Path) -> Picture {
+  folder = io.Folder.open_to_read(top)
+  var picture = Map<Text, Node>()
+  for entry in folder.walk(enter: _ => true) {
+    found = file_details.metadata_in(folder, entry.name) else panic("it was listed")
+    picture[entry.name] = Node {
+      kind: found.kind,
+      text: match found.kind {
+        :file => folder.read(entry.name).utf8_lossy()
+        :link => file_details.link_target_in(folder, entry.name).utf8_lossy()
+        else => ""
+      },
+      mode: found.mode,
+      user: found.user,
+      group: found.group,
+      modified: found.modified,
+      inode: found.inode,
+    }
+  }
+
+  picture
+}
+
+pub fn Node.holds_same(self, other: Node) -> Bool { @kind == other.kind and @text == other.text }
+
+// Whether this has the attributes that NOTES.md promises for a copy of `original`.
+pub fn Node.is_dressed_like(self, original: Node, runner: Person) -> Bool {
+  if @kind is :link { return true }
+
+  keeps_group = runner is :root or original.group == runner.id
+  (sticky, owner) = (original.mode / 0o1000 % 2, original.mode / 0o100 % 8)
+  (group, others) = (original.mode / 0o10 % 8, original.mode % 8)
+  top_digits = if @kind is :folder { sticky * 8 + 7 } else { owner | 4 }
+  @mode == top_digits * 0o100 + (if keeps_group { group } else { group & others }) * 0o10 + others
+    and @user == (if runner is :root { original.user } else { runner.id })
+    and (not keeps_group or @group == original.group)
+    and (@kind is :folder or @modified == original.modified)
+}
