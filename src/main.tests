@@ -345,3 +345,25 @@ test "the runner is root only as user 0, and is in its own group too"
     with Process = FakeProcess { own_user: 7, own_group: 0, own_groups: [8] } {
   expect find_runner() == Runner { is_root: false, groups: [8, 0] }
 }
+
+test "an unfinished file is cleared, but not from the copy of an unreadable folder" with scenarios {
+  draft = ".a.0123456789abcdef.saving~"
+  with_trees("{draft}=1 locked/", "{draft}=2 locked/{draft}=3", () => {
+    file_details.chmod("from/locked", 0)
+    result = run_command("from to")
+    expect result.exit_code == 1
+    expect result.stdout.starts_with("Skipping an unfinished file: {draft}\n")
+    expect sketch_of("to") == "locked/{draft}=3"
+  })
+}
+
+test "a folder that holds something unreadable isn't taken to be emptied by renames"
+    with scenarios {
+  with_trees("a=1 b=2", "b=2 gone=3 old/a=1 old/locked=4", () => {
+    file_details.chmod("to/old/locked", 0)
+    held = run_command("from to")
+    expect held.stderr.contains("holding back 2 deletions")
+    expect run_command("from to {approval_in(held)}").exit_code == 1
+    expect not io.exists("to/gone") and io.exists("to/old/locked")
+  })
+}

@@ -13,6 +13,7 @@ pub data Deletion { path: Text, entry: Entry }
 
 // The lists are carried out in this order.
 pub data Plan {
+  drafts: List<Text> = [],  // A run that was killed left these files half written.
   changes: List<Change> = [],  // A folder comes before what's in it.
   vacated: List<Text> = [],  // Renames empty these folders, so removing them deletes nothing.
   deletions: List<Deletion> = [],  // A folder comes after what's in it.
@@ -40,6 +41,7 @@ pub spec fn moves_nothing_hidden(changes: [Change], source: Tree) -> Bool {
 // folder.
 pub spec fn Plan.is_safe_for(self, source: Tree) -> Bool {
   (every deletion in @deletions { has_left(source, deletion) })
+    and (every path in @drafts { not source.hides(path) })
     and (every path in @vacated { not source.hides(path) })
     and moves_nothing_hidden(@changes, source)
     and moves_nothing_hidden(@replacements, source)
@@ -69,7 +71,8 @@ pub fn compare(source: Tree, mirror: Tree, runner: Runner, is_same_file: fn(Str)
     }
   }
 
-  Plan { changes, deletions: find_deletions(source, mirror), replacements }
+  drafts = mirror.drafts.filter(path => not source.is_unknown(path))
+  Plan { drafts, changes, deletions: find_deletions(source, mirror), replacements }
 }
 
 fn is_outdated(held: Entry, wanted: Entry, has_same_bytes: fn() -> Bool) -> Bool {
@@ -101,7 +104,7 @@ fn is_gone(source: Tree, path: Str, kind: Kind) -> Bool {
 
 // Turns additions into renames, and drops the deletions that those make needless. `renames` has the
 // old path for each new one.
-pub fn Plan.with_renames(self, renames: Map<Text, Text>) -> Plan {
+pub fn Plan.with_renames(self, renames: Map<Text, Text>, mirror: Tree) -> Plan {
   claim every source: Tree {
     if @is_safe_for(source) { result.is_safe_for(source) }
   }
@@ -110,21 +113,27 @@ pub fn Plan.with_renames(self, renames: Map<Text, Text>) -> Plan {
   doomed = Set.of(@deletions.map(deletion => deletion.path))
   if not doomed.has_all(moved) { panic("only what would be deleted is renamed") }
 
-  var vacated = List<Text>(), deletions = List<Deletion>()
-  var moved_from = Set<Text>(), deleted_from = Set<Text>()
+  // Renames can't empty a folder that holds something unreadable, or something to be deleted.
+  var occupied = Set<Text>()
+  for path, entry in mirror.entries {
+    if entry is :unreadable(_) { occupied.add(trees.parent_of(path)) }
+  }
+
+  var vacated = List<Text>(), deletions = List<Deletion>(), moved_from = Set<Text>()
   for deletion in @deletions {
     path = deletion.path
-    is_vacated = moved_from.has(path) and not deleted_from.has(path)
+    is_vacated = moved_from.has(path) and not occupied.has(path)
     if is_vacated { vacated.push(path) }
     if is_vacated or moved.has(path) {
       moved_from.add(trees.parent_of(path))
     } else {
-      deleted_from.add(trees.parent_of(path))
+      occupied.add(trees.parent_of(path))
       deletions.push(deletion)
     }
   }
 
   Plan {
+    drafts: @drafts,
     changes: @changes.map(change => as_rename(change, renames)),
     vacated,
     deletions,

@@ -68,7 +68,7 @@ pub fn carry_out(folders: Folders, settings: Settings) -> Outcome {
   plan = survey.plan
   report.show_plan(plan)
 
-  writes.remove_drafts(folders.mirror, survey.mirror.drafts, edit tally)
+  writes.remove_drafts(folders.mirror, plan.drafts, edit tally)
 
   // All that can be done without deleting comes first, so that the brake knows of its failures.
   var matched = confirm_renames(folders, plan, edit tally)
@@ -131,7 +131,7 @@ fn make_survey(folders: Folders, settings: Settings, edit tally: Tally) -> Surve
     :mirror => digest_of(folders.mirror, path, edit tally)
   })
 
-  Survey { source, mirror, plan: draft.with_renames(renames) }
+  Survey { source, mirror, plan: draft.with_renames(renames, mirror) }
 }
 
 fn read_tree(top: io.Folder, edit tally: Tally) -> Tree {

@@ -134,6 +134,99 @@ test "what's below an unreadable folder never changes" (source: List<Item>, mirr
   expect sketch_of("to/locked") == before
 }
 
+// Makes one entry of a tree unreadable. Its mode lets it be written or entered, or neither.
+data Lock { is_in_copy: Bool, entry: u8, can_write: Bool, can_enter: Bool }
+
+const draft_name = ".a.0123456789abcdef.saving~"
+
+fn is_under(path: Str, tops: [Text]) -> Bool { tops.any(top => "{path}/".starts_with("{top}/")) }
+
+// Returns the paths that it locked, in either tree.
+fn lock_all(locks: [Lock]) -> List<Text> {
+  var locked = List<Text>()
+  for lock in locks {
+    top: Path = if lock.is_in_copy { "to" } else { "from" }
+    paths = picture_of(top).filter_map((path, node) => {
+      if node.kind is :link or path.ends_with(draft_name) { none } else { Text(path) }
+    })
+
+    if paths.is_empty() { continue }
+    path = paths[lock.entry % paths.size]
+    mode = (if lock.can_write { 0o200 } else { 0 }) + (if lock.can_enter { 0o100 } else { 0 })
+    file_details.set_metadata(io.Folder.open_to_edit(top), path, mode: mode, user: Fs.user)
+    locked.push(path)
+  }
+
+  locked
+}
+
+fn is_aside(path: Str) -> Bool { path.contains(".mirror-") }
+
+// Whether a run deleted nothing. An entry may have been updated, or be moved or on its way to where
+// the source has it, and a folder may have gone once all that was in it had moved.
+fn has_kept(before: Picture, after: Picture, source: Picture) -> Bool {
+  before.all((path, held) => {
+    if path.ends_with(draft_name) { return true }
+    if held.kind is :folder and before.keys().any(other => other.starts_with("{path}/")) {
+      return true
+    }
+
+    if after.get(path) is some(node) and node.kind == held.kind {
+      if node.holds_same(held) or source.get(path)?.holds_same(node) == true { return true }
+    }
+
+    after.any((to, node) => {
+      is_wanted = is_aside(to) or source.get(to)?.holds_same(held) == true
+      is_wanted and node.inode == held.inode and node.holds_same(held)
+    })
+  })
+}
+
+test "whatever is locked, on either side, the copy of it stays as it is" (
+  spots: List<Spot>,
+  first: Lock,
+  second: Lock?,
+) {
+  draw_for(:root, spots)
+  mirror = io.Folder.open_to_edit("to")
+  for path, node in picture_of("to") {
+    if node.kind is not :folder { continue }
+    file_details.set_metadata(mirror, path, mode: node.mode | 0o700)
+    mirror.save("{path}/{draft_name}", "half")
+  }
+
+  locked = lock_all([some(first), second].filter_map(lock => lock))
+  if locked.is_empty() { return }
+  (source, before) = (picture_of("from"), picture_of("to"))
+
+  for is_approved in [false, true] {
+    Fs.ignores_modes = false
+    expect run(1000, if is_approved { printed_code() } else { none }) is not :complete
+    Fs.ignores_modes = true
+
+    after = picture_of("to")
+    expect is_approved or has_kept(before, after, source)
+    for path in before.keys() + after.keys() {
+      if is_under(path, locked) { expect after.get(path) == before.get(path) }
+    }
+  }
+
+  // The rest was done, apart from a folder that has to stay for what's locked in it.
+  after = picture_of("to")
+  stuck = locked.flat_map(path => before.keys().filter(above => {
+    is_under(path, [above]) and source.get(above)?.kind != some(:folder)
+  }))
+
+  for path in source.keys() + after.keys() {
+    if is_aside(path) {
+      // It was moved aside for a place that didn't become free.
+      expect source.any((to, node) => is_under(to, stuck) and node.holds_same(after[path]))
+    } else if not is_under(path, locked + stuck) {
+      expect after[path].holds_same(source[path])
+    }
+  }
+}
+
 // These have an update, an addition, a deletion, renames and changes of type.
 const busy_source = "a/a=1 d=22 edit=new l->y moved/m=3 new=444"
 const busy_mirror = "a=1 d/x=5555 edit=old gone=66666 l->x old/m=3"
@@ -193,7 +286,7 @@ test "a rename that's proposed wrongly, as by a clash of digests, isn't made" {
   folders = open_folders()
   (source, mirror) = (scan.read_tree(folders.source), scan.read_tree(folders.mirror))
   draft = plans.compare(source, mirror, Runner { is_root: true }, _ => false)
-  plan = draft.with_renames(pairing.find_renames(draft, (_, _) => 0))
+  plan = draft.with_renames(pairing.find_renames(draft, (_, _) => 0), mirror)
 
   var tally = Tally.new()
   matched = confirm_renames(folders, plan, edit tally)

@@ -30,3 +30,9 @@ test "whichever call fails, every entry is either found or unknown" {
     expect tree.entries.has(path) or tree.is_unknown(path)
   }
 }
+
+test "a folder that can be listed but not entered has unreadable entries, and isn't empty" {
+  draw("top", "a/b/c=1 a/d=2")
+  file_details.chmod("top/a", 0o400)
+  expect scanned() == ["a folder", "a/b unreadable", "a/d unreadable"]
+}
