@@ -22,6 +22,8 @@
 - Each file, link and folder that's deleted counts as one, and so does the old form of an entry that
   has changed type. A folder that renames alone have emptied doesn't count, but an empty folder
   inside a renamed one does, with the old folders above it.
+- If an approved run is cut short among its deletions, those that are left are a new list, which the
+  brake judges afresh. So finishing may take a second approval.
 - Only an addition and a deletion make a rename. A file that's moved over another is an update and a
   deletion. A link is renamed if its target is the same.
 - A rename that can't be made, as between two disks, is reported and becomes a copy. The old name is

@@ -1,5 +1,6 @@
 // Whole runs on generated trees and failing disks, judged by what's on the disk afterward.
 import file_details
+import sim
 import system { FakeDisk, FakeLog, FakeStdout }
 import ./samples { Item, Person, Picture, Spot, draw_pair, picture_of, sketch }
 import ./sketches { draw, sketch_of }
@@ -139,6 +140,8 @@ data Lock { is_in_copy: Bool, entry: u8, can_write: Bool, can_enter: Bool }
 
 const draft_name = ".a.0123456789abcdef.saving~"
 
+fn is_draft(path: Str) -> Bool { path.ends_with(".saving~") }
+
 fn is_under(path: Str, tops: [Text]) -> Bool { tops.any(top => "{path}/".starts_with("{top}/")) }
 
 // Returns the paths that it locked, in either tree.
@@ -147,7 +150,7 @@ fn lock_all(locks: [Lock]) -> List<Text> {
   for lock in locks {
     top: Path = if lock.is_in_copy { "to" } else { "from" }
     paths = picture_of(top).filter_map((path, node) => {
-      if node.kind is :link or path.ends_with(draft_name) { none } else { Text(path) }
+      if node.kind is :link or is_draft(path) { none } else { Text(path) }
     })
 
     if paths.is_empty() { continue }
@@ -166,7 +169,7 @@ fn is_aside(path: Str) -> Bool { path.contains(".mirror-") }
 // the source has it, and a folder may have gone once all that was in it had moved.
 fn has_kept(before: Picture, after: Picture, source: Picture) -> Bool {
   before.all((path, held) => {
-    if path.ends_with(draft_name) { return true }
+    if is_draft(path) { return true }
     if held.kind is :folder and before.keys().any(other => other.starts_with("{path}/")) {
       return true
     }
@@ -175,9 +178,11 @@ fn has_kept(before: Picture, after: Picture, source: Picture) -> Bool {
       if node.holds_same(held) or source.get(path)?.holds_same(node) == true { return true }
     }
 
+    // A file that has moved is copied afresh if its attributes can't be set, so its inode may be
+    // new.
     after.any((to, node) => {
       is_wanted = is_aside(to) or source.get(to)?.holds_same(held) == true
-      is_wanted and node.inode == held.inode and node.holds_same(held)
+      is_wanted and node.holds_same(held) and before.get(to)?.inode != some(node.inode)
     })
   })
 }
@@ -306,4 +311,120 @@ test "trees that share a folder are refused" {
   settings = Settings { brake, runner: Runner { is_root: true }, is_quick: false }
   expect carry_out(folders, settings) fails Refusal.overlap
   expect sketch_of("from") == "a=1 b/c=2"
+}
+
+// With a limit of 0, any deletion is held unless it's approved.
+table Night | limit: Size {
+  routine   | 1000
+  held      | 0
+  approved  | 0
+}
+
+type Fault = kill | power_cut | failed_call
+
+// Returns the approval that the night's run is given.
+fn approval_for(night: Night) -> Text? {
+  if night is :approved and preview(open_folders(), settings_for(0)) is :held {
+    return printed_code()
+  }
+
+  none
+}
+
+// Returns how many points of the night's run the fault could strike at, and removes the trees.
+fn rehearse(night: Night, fault: Fault) -> Int {
+  approval = approval_for(night)
+  (changes, plenty) = (Disk.changes_tried, 1_000_000)
+  Fs.failing_calls = [plenty]
+  _ = run(night.limit, approval)
+  points = if fault is :failed_call {
+    plenty - Fs.failing_calls[0]
+  } else {
+    Disk.changes_tried - changes
+  }
+
+  Fs.failing_calls = []
+  io.remove_tree("from")
+  io.remove_tree("to")
+  points
+}
+
+// At the point after the last, the fault strikes once the run has ended.
+fn check_fault(night: Night, fault: Fault, point: Int) {
+  io.sync_tree(".")
+  (source, before, approval) = (picture_of("from"), picture_of("to"), approval_for(night))
+  match fault {
+    :kill => Disk.snapshot_at = point
+    :power_cut => Disk.power_loss_after = point
+    :failed_call => Fs.failing_calls = [point]
+  }
+
+  outcome = run(night.limit, approval) catch _ { Outcome.incomplete }
+  Fs.failing_calls = []
+  if fault is :power_cut { Disk.restart(Sim.below(8)) }
+  if fault is :kill {
+    with Fs, Disk, FileInfo, FileControl = Fs.at_snapshot() {
+      check_aftermath(night, approval, :incomplete, source, before)
+    }
+  } else {
+    check_aftermath(night, approval, outcome, source, before)
+  }
+}
+
+fn check_aftermath(
+  night: Night,
+  approval: Text?,
+  outcome: Outcome,
+  source: Picture,
+  before: Picture,
+) {
+  after = picture_of("to")
+  if outcome is :complete { expect_match(source) }
+  if outcome is :held or night is :held { expect has_kept(before, after, source) }
+
+  // What has a real name is whole, and what both trees had is still there.
+  for path, node in after {
+    if is_aside(path) or is_draft(path) { continue }
+    expect [source.get(path), before.get(path)].any(whole => whole?.holds_same(node) == true)
+  }
+
+  for path, node in before {
+    if source.get(path)?.kind == some(node.kind) { expect after.has(path) }
+  }
+
+  // Only the brake can stop the next run, and then its own code releases it.
+  if run(night.limit, approval) is :held {
+    expect night is not :routine or Log.lines.any(line => line.contains("looks emptied"))
+    expect has_kept(after, picture_of("to"), source)
+    expect run(night.limit, printed_code()) == :complete
+  }
+
+  expect_match(source)
+  expect picture_of("from") == source
+}
+
+type FewSpots = List<Spot> where it.size <= 10
+
+test "any run, held, approved or not, recovers from a fault at any point" (spots: FewSpots) {
+  set_time_limit(120s)
+  (night, fault) = (each(Night.all), each(Fault.all))
+  draw_for(:root, spots)
+  points = rehearse(night, fault)
+  draw_for(:root, spots)
+  check_fault(night, fault, Sim.below(points + 1))
+}
+
+fn draw_busy() {
+  draw("from", busy_source)
+  draw("to", busy_mirror)
+}
+
+// The tests above try every point of a routine run, with a power cut and with a failed call.
+test "a held or an approved run recovers from a fault at each of its points" {
+  set_time_limit(120s)
+  (night, fault) = (each(Night.held, Night.approved), each(Fault.all))
+  draw_busy()
+  points = rehearse(night, fault)
+  draw_busy()
+  check_fault(night, fault, each(0..=points))
 }
