@@ -29,10 +29,10 @@ pub fn confirm(source: io.Folder, mirror: io.Folder, from: Str, to: Str, entry: 
   if is_same { Match { from, to } } else { none }
 }
 
-// Moves the entry out of the way, to a name that's free.
-pub fn Match.park(edit self, mirror: io.Folder, at: Str) {
+// Moves the entry out of the way, to a name that's free, and returns the match for its new place.
+pub fn Match.park(self, mirror: io.Folder, at: Str) -> Match {
   mirror.rename_new(@from, at, durable: false)
-  @from = at
+  Match { from: at, to: @to }
 }
 
 pub fn Match.finish(self, mirror: io.Folder) { mirror.rename_new(@from, @to, durable: false) }

@@ -71,15 +71,16 @@ pub fn carry_out(folders: Folders, settings: Settings) -> Outcome {
   writes.remove_drafts(folders.mirror, plan.drafts, edit tally)
 
   // All that can be done without deleting comes first, so that the brake knows of its failures.
-  var matched = confirm_renames(folders, plan, edit tally)
+  matched = confirm_renames(folders, plan, edit tally)
   writes.apply(folders, plan.changes, matched, edit tally)
   writes.sync(folders.mirror, edit tally)
   for deletion in plan.deletions { confirm_gone(folders.source, deletion, edit tally) }
   for change in plan.replacements { confirm_readable(folders.source, change, edit tally) }
 
   hold = check_brake(settings.brake, survey, tally)
+  var parked = Map<Text, Match>()
   if hold is none {
-    writes.park(folders, plan.replacements, edit matched, edit tally)
+    parked = writes.park(folders, plan.replacements, matched, edit tally)
   }
 
   // A held run does this too. Otherwise the next would count these folders as deletions, and the
@@ -87,7 +88,7 @@ pub fn carry_out(folders: Folders, settings: Settings) -> Outcome {
   writes.remove_vacated(folders.mirror, plan.vacated, edit tally)
   if hold is none {
     delete_all(folders.mirror, plan.deletions, edit tally)
-    writes.apply(folders, plan.replacements, matched, edit tally)
+    writes.apply(folders, plan.replacements, parked, edit tally)
   }
 
   writes.sync(folders.mirror, edit tally)

@@ -1,7 +1,8 @@
 // Whole runs on generated trees and failing disks, judged by what's on the disk afterward.
 import file_details
 import sim
-import system { FakeDisk, FakeLog, FakeStdout }
+import system { FakeDisk, FakeLog, FakeStdout, OpenFile }
+import unix { FileControl }
 import ./samples { Item, Person, Picture, Spot, draw_pair, picture_of, sketch }
 import ./sketches { draw, sketch_of }
 
@@ -427,4 +428,54 @@ test "a held or an approved run recovers from a fault at each of its points" {
   points = rehearse(night, fault)
   draw_busy()
   check_fault(night, fault, each(0..=points))
+}
+
+// As on NFS when a reply is lost, one rename is made and then reported to have failed.
+type LostReply { renames_left: Int }
+
+LostReply is FileControl {
+  fn rename_new_in(
+    edit self,
+    from_folder: OpenFile,
+    from: [u8],
+    to_folder: OpenFile,
+    to: [u8],
+  ) -> FileControl.rename_new_in {
+    reply = FileControl.rename_new_in(from_folder, from, to_folder, to)
+    @renames_left -= 1
+    if @renames_left == -1 { :failed(:missing) } else { reply }
+  }
+
+  forward reopen,
+    check_write_access_in,
+    open_append,
+    append,
+    set_crash_log,
+    set_crash_file,
+    make_pipe_in,
+    remove_in,
+    remove_folder_in,
+    swap_in,
+    link_in,
+    symlink_in,
+    any_link_in,
+    chmod_in,
+    chown_in,
+    set_times_in,
+    flock,
+    sync_filesystem,
+    send_to_drive,
+    set_attribute,
+    clone_file
+}
+
+test "a rename never takes what has replaced the entry that was compared" {
+  draw("from", each("a->x b/c=1", "a/x=2 b/c=1"))
+  draw("to", "a=1 b=3")
+  source = picture_of("from")
+  with FileControl = LostReply { renames_left: each(0, 1) } { _ = run_approved() }
+
+  for path, node in picture_of("to") { expect is_aside(path) or node.holds_same(source[path]) }
+  expect run() == :complete
+  expect_match(source)
 }

@@ -93,16 +93,28 @@ fn set_attributes(mirror: io.Folder, path: Str, wanted: Attributes) {
 
 // Moves aside what the replacements will rename, since it may be in their way, as when the file `a`
 // becomes `a/a`. After a crash, the next run finds each as a file that was renamed.
-pub fn park(folders: Folders, replacements: [Change], edit matched: Matches, edit tally: Tally) {
+//
+// Only those that were moved are returned. A move that fails may still have happened, and another
+// entry could then take the old name.
+pub fn park(
+  folders: Folders,
+  replacements: [Change],
+  matched: Matches,
+  edit tally: Tally,
+) -> Matches {
+  var parked = Map<Text, Match>()
   waiting = Set.of(replacements.map(change => change.path))
   for change in replacements {
-    edit confirmed = matched.get(change.path) else continue
+    confirmed = matched.get(change.path) else continue
     var folder = trees.parent_of(change.path)
     while waiting.has(folder) { folder = trees.parent_of(folder) }
-    confirmed.park(folders.mirror, spare_path(folders, folder)) catch e {
+    parked[change.path] = confirmed.park(folders.mirror, spare_path(folders, folder)) catch e {
       tally.note_failure("can't move {confirmed.from} aside", e)
+      continue
     }
   }
+
+  parked
 }
 
 // Removes the half-written files of a run that was killed. They would otherwise trip the brake.
