@@ -77,15 +77,18 @@ pub fn carry_out(folders: Folders, settings: Settings) -> Outcome {
   for deletion in plan.deletions { confirm_gone(folders.source, deletion, edit tally) }
   for change in plan.replacements { confirm_readable(folders.source, change, edit tally) }
 
-  hold = check_brake(settings.brake, survey, tally)
+  may_replace = check_brake(settings.brake, survey, tally) is none
   var parked = Map<Text, Match>()
-  if hold is none {
+  if may_replace {
     parked = writes.park(folders, plan.replacements, matched, edit tally)
   }
 
   // A held run does this too. Otherwise the next would count these folders as deletions, and the
   // approval that this one prints wouldn't fit.
   writes.remove_vacated(folders.mirror, plan.vacated, edit tally)
+
+  // Nothing that can fail may come between this and the deletions.
+  hold = check_brake(settings.brake, survey, tally)
   if hold is none {
     delete_all(folders.mirror, plan.deletions, edit tally)
     writes.apply(folders, plan.replacements, parked, edit tally)

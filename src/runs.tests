@@ -479,3 +479,19 @@ test "a rename never takes what has replaced the entry that was compared" {
   expect run() == :complete
   expect_match(source)
 }
+
+test "whichever call fails, no deletion follows the problem without approval" {
+  set_time_limit(120s)
+  draw_busy()
+  points = rehearse(:routine, :failed_call)
+  draw_busy()
+  Fs.failing_calls = [each(0..points)]
+  Log.lines.clear()
+  outcome = run() catch _ { return }
+  Fs.failing_calls = []
+
+  // Only the deletions, the replacements and the last sync come after the brake.
+  first = Log.lines.first() else return
+  late = ["can't delete ", " a/a:", "folder a:", "file d:", "onto the disk"]
+  if not late.any(part => first.contains(part)) { expect outcome is :held and io.exists("to/gone") }
+}
