@@ -40,7 +40,8 @@
 - COPY's own permissions are never changed. ACLs, extended attributes, hard links and the holes in
   sparse files aren't mirrored, so keep COPY private if the source relies on ACLs.
 - A disk that refuses permissions or links, such as exFAT, gets the files' bytes, and each refusal
-  is a problem. One that ignores case can't follow a rename that only changes case.
+  is a problem. One that ignores case can't follow a rename that only changes case, or hold two
+  names that only differ in case, and that's a problem too.
 - An entry of the copy that can't be read is left alone, and is a problem. So unless root runs it,
   COPY should be a folder on a disk, and not the top that has lost+found.
 - A file that vanishes during the scan, or changes while it's copied, is a problem, and its old copy

@@ -495,3 +495,11 @@ test "whichever call fails, no deletion follows the problem without approval" {
   late = ["can't delete ", " a/a:", "folder a:", "file d:", "onto the disk"]
   if not late.any(part => first.contains(part)) { expect outcome is :held and io.exists("to/gone") }
 }
+
+test "a disk that ignores case doesn't pass one folder off as two" {
+  draw("from", each("D/ k=1", "D/a=2 d/b=3 k=1"))
+  draw("to", "d/ k=1")
+  wanted = sketch_of("from")
+  Fs.ignores_case = true
+  expect run() is not :complete or sketch_of("to") == wanted
+}

@@ -145,7 +145,7 @@ fn make_folder(mirror: io.Folder, change: Change, wanted: Attributes, edit tally
     return tally.attempt(report.describe(change), () => set_attributes(mirror, change.path, wanted))
   }
 
-  mirror.make_folders(change.path, mode: 0o700, durable: false) catch e {
+  create_folder(mirror, change.path) catch e {
     return tally.note_failure("can't {report.describe(change)}", e)
   }
 
@@ -153,6 +153,12 @@ fn make_folder(mirror: io.Folder, change: Change, wanted: Attributes, edit tally
   set_attributes(mirror, change.path, wanted) catch e {
     tally.note_failure("can't set attributes of folder {change.path}", e)
   }
+}
+
+// A disk that ignores case may have the folder under another spelling, which isn't a match.
+fn create_folder(mirror: io.Folder, path: Str) {
+  if mirror.exists(path) { fail mirror.error(path, :exists) }
+  mirror.make_folders(path, mode: 0o700, durable: false)
 }
 
 fn make_link(folders: Folders, change: Change, target: Str) {
