@@ -7,13 +7,73 @@ import unix { Metadata }
 import ./attributes { Attributes }
 import ./trees { Entry, Kind, Tree }
 
+// Whatever couldn't be listed or looked at is recorded as unreadable.
+spec fn has_marked_failures(tree: Tree) -> Bool {
+  (every io.Folder.list_names(_, path) failed _ { tree.entries.get(path) is some(:unreadable(_)) })
+    and (every read_entry(_, path, _) failed _ { tree.entries.get(path) is some(:unreadable(_)) })
+}
+
+spec fn was_listed(path: Str) -> Bool {
+  any io.Folder.list_names(_, listed) returned _ { listed == path }
+}
+
+spec fn has_listed_each_folder(tree: Tree) -> Bool {
+  was_listed("")
+    and every path, entry in tree.entries { entry is not :folder(_) or was_listed(path) }
+}
+
+spec fn was_found_as(path: Str, kind: Kind) -> Bool {
+  any file_details.metadata_in(_, seen) returned some(found) {
+    seen == path and kind_of(found.kind) == kind
+  }
+}
+
+// Nothing is passed off as another kind of entry, which would have its copy deleted.
+spec fn has_true_kinds(tree: Tree) -> Bool {
+  (every path, entry in tree.entries {
+    entry is :unreadable(_) or was_found_as(path, entry.kind())
+  }) and (every path in tree.drafts { was_found_as(path, :file) })
+}
+
+spec fn has_recorded(tree: Tree, folder: Str, names: [Text]) -> Bool {
+  every name in names { tree.has_seen(trees.join(folder, name)) }
+}
+
 // Fails if the top itself can't be listed. Any other failure becomes an unreadable entry.
 pub fn read_tree(top: io.Folder) -> Tree {
+  claim never uses files except [files.read]
+  claim if succeeds {
+    has_marked_failures(result) and has_listed_each_folder(result)
+  }
+
+  claim if succeeds { has_true_kinds(result) }
+
+  // No name is left out, so a folder only looks empty if its listing was.
+  claim if succeeds {
+    every io.Folder.list_names(_, folder) returned names { has_recorded(result, folder, names) }
+  }
+
   var tree = Tree { folder_ids: Set.of([id_of(file_details.metadata_of(top))]) }
   var waiting: List<(Text, List<Text>)> = [("", top.list_names())]
   while waiting.pop() is some((folder, names)) {
-    for name in names {
+    invariant has_marked_failures(tree) and has_listed_each_folder(tree) and has_true_kinds(tree)
+    invariant every io.Folder.list_names(_, listed) returned found {
+      has_recorded(tree, listed, found) or waiting.has((listed, found))
+    }
+
+    for at, name in names {
+      invariant has_marked_failures(tree) and has_listed_each_folder(tree) and has_true_kinds(tree)
+      invariant has_recorded(tree, folder, names[..at])
+      invariant every io.Folder.list_names(_, listed) returned found {
+        has_recorded(tree, listed, found)
+          or waiting.has((listed, found))
+          or (listed == folder and found == names)
+      }
+
+      // A folder that's changing may list a name twice.
       path = trees.join(folder, name)
+      if tree.entries.has(path) { continue }
+
       (entry, inside) = read_entry(top, path, edit tree.folder_ids) catch e {
         (Entry.unreadable("{e.reason}"), [])
       }

@@ -40,6 +40,8 @@ pub data Tree {
   folder_ids: Set<(Int, Int)> = Set(),  // each folder's device and inode, the top's included
 }
 
+pub spec fn Tree.has_seen(self, path: Str) -> Bool { @entries.has(path) or @drafts.has(path) }
+
 pub fn Tree.time_of(self, path: Str) -> FileTime? { (try @entries[path].attributes()).modified }
 
 pub fn Tree.is_readable(self) -> Bool { @entries.all((_, entry) => entry is not :unreadable(_)) }
