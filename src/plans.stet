@@ -47,14 +47,62 @@ pub spec fn Plan.is_safe_for(self, source: Tree) -> Bool {
     and moves_nothing_hidden(@replacements, source)
 }
 
+// The copy has an entry there that has left the source, so it's due to go.
+pub spec fn is_surplus(source: Tree, mirror: Tree, path: Str) -> Bool {
+  mirror.entries.get(path) is some(held)
+    and not source.hides(path)
+    and not source.has_kind(path, held.kind())
+}
+
+// It writes what the source has at that path. It only alters an entry of the same type, and only
+// moves one that's due to go.
+pub spec fn is_called_for(change: Change, source: Tree, mirror: Tree) -> Bool {
+  not source.hides(change.path)
+    and source.has_kind(change.path, change.entry.kind())
+    and match change.action {
+      :add => true
+      :update | :set_attributes => mirror.has_kind(change.path, change.entry.kind())
+      :rename(from) => is_surplus(source, mirror, from)
+    }
+}
+
+// What comes before the deletions doesn't write where something is due to go, so it can't get
+// around the brake, or disturb an entry that's waiting to be renamed.
+pub spec fn Plan.fits(self, source: Tree, mirror: Tree) -> Bool {
+  (every change in @changes {
+    is_called_for(change, source, mirror) and not is_surplus(source, mirror, change.path)
+  })
+    and (every change in @replacements { is_called_for(change, source, mirror) })
+    and (every deletion in @deletions { is_surplus(source, mirror, deletion.path) })
+    and (every path in @vacated { is_surplus(source, mirror, path) })
+}
+
+pub spec fn moves_from(changes: [Change], path: Str) -> Bool {
+  any change in changes { change.action is :rename(from) and from == path }
+}
+
+// Whether the entry goes without being counted as a deletion.
+pub spec fn Plan.clears(self, path: Str) -> Bool {
+  moves_from(@changes, path) or moves_from(@replacements, path) or @vacated.has(path)
+}
+
+// A folder only escapes the count if a rename takes something out of it, or out of one below it.
+pub spec fn Plan.vacates_by_renames(self) -> Bool {
+  every folder in @vacated {
+    any path: Text { @clears(path) and trees.parent_of(path) == folder }
+  }
+}
+
 // `is_same_file` is asked about each path that has a file of the same size in both trees.
 pub fn compare(source: Tree, mirror: Tree, runner: Runner, is_same_file: fn(Str) -> Bool) -> Plan {
   claim result.is_safe_for(source)
+  claim result.fits(source, mirror) and result.vacated.is_empty()
 
   var changes = List<Change>(), replacements = List<Change>(), waiting = Set<Text>()
   for path in source.entries.keys().sorted() {
     entry = source.entries[path].for_copy(runner)
-    if entry is :special | :unreadable(_) or mirror.is_unknown(path) { continue }
+    if entry is :special | :unreadable(_) { continue }
+    if source.is_unknown(path) or mirror.is_unknown(path) { continue }
 
     present = mirror.entries.get(path)
     if present is some(held) and held.kind() == entry.kind() {
@@ -85,6 +133,7 @@ fn is_outdated(held: Entry, wanted: Entry, has_same_bytes: fn() -> Bool) -> Bool
 
 fn find_deletions(source: Tree, mirror: Tree) -> List<Deletion> {
   claim every deletion in result { has_left(source, deletion) }
+  claim every deletion in result { is_surplus(source, mirror, deletion.path) }
 
   var deletions = List<Deletion>()
   for path, entry in mirror.entries {
@@ -109,9 +158,54 @@ pub fn Plan.with_renames(self, renames: Map<Text, Text>, mirror: Tree) -> Plan {
     if @is_safe_for(source) { result.is_safe_for(source) }
   }
 
-  moved = Set.of(renames.values())
+  claim every source: Tree {
+    if @fits(source, mirror) { result.fits(source, mirror) }
+  }
+
+  claim result.vacates_by_renames()
+
+  changes = @changes.map(change => as_rename(change, renames))
+  replacements = @replacements.map(change => as_rename(change, renames))
+  moved = moved_by(changes).union(moved_by(replacements))
   doomed = Set.of(@deletions.map(deletion => deletion.path))
   if not doomed.has_all(moved) { panic("only what would be deleted is renamed") }
+
+  prove every path in moved {
+    any deletion in @deletions { deletion.path == path }
+  }
+
+  prove every change in changes {
+    if change.action is :rename(from) { moved.has(from) }
+  }
+
+  prove every change in replacements {
+    if change.action is :rename(from) { moved.has(from) }
+  }
+
+  prove every source: Tree {
+    if @is_safe_for(source) {
+      every path in moved { not source.hides(path) }
+    }
+  }
+
+  prove every source: Tree {
+    if @fits(source, mirror) {
+      every path in moved { is_surplus(source, mirror, path) }
+    }
+  }
+
+  (vacated, deletions) = sort_out(@deletions, moved, mirror)
+  Plan { drafts: @drafts, changes, vacated, deletions, replacements }
+}
+
+// Returns the folders that the moves will empty, and the deletions that are still needed.
+fn sort_out(doomed: [Deletion], moved: Set<Text>, mirror: Tree) -> (List<Text>, List<Deletion>) {
+  claim every path in result.0 {
+    any deletion in doomed { deletion.path == path }
+  }
+
+  claim every deletion in result.1 { doomed.has(deletion) }
+  claim every folder in result.0 { is_above_any(folder, moved, result.0) }
 
   // Renames can't empty a folder that holds something unreadable, or something to be deleted.
   var occupied = Set<Text>()
@@ -120,7 +214,10 @@ pub fn Plan.with_renames(self, renames: Map<Text, Text>, mirror: Tree) -> Plan {
   }
 
   var vacated = List<Text>(), deletions = List<Deletion>(), moved_from = Set<Text>()
-  for deletion in @deletions {
+  for deletion in doomed {
+    invariant every folder in moved_from { is_above_any(folder, moved, vacated) }
+    invariant every folder in vacated { moved_from.has(folder) }
+
     path = deletion.path
     is_vacated = moved_from.has(path) and not occupied.has(path)
     if is_vacated { vacated.push(path) }
@@ -132,13 +229,23 @@ pub fn Plan.with_renames(self, renames: Map<Text, Text>, mirror: Tree) -> Plan {
     }
   }
 
-  Plan {
-    drafts: @drafts,
-    changes: @changes.map(change => as_rename(change, renames)),
-    vacated,
-    deletions,
-    replacements: @replacements.map(change => as_rename(change, renames)),
+  (vacated, deletions)
+}
+
+spec fn is_above_any(folder: Str, moved: Set<Text>, vacated: [Text]) -> Bool {
+  (any path in moved { trees.parent_of(path) == folder })
+    or any path in vacated { trees.parent_of(path) == folder }
+}
+
+fn moved_by(changes: [Change]) -> Set<Text> {
+  claim every path: Text { result.has(path) == moves_from(changes, path) }
+
+  var moved = Set<Text>()
+  for change in changes {
+    if change.action is :rename(from) { moved.add(from) }
   }
+
+  moved
 }
 
 fn as_rename(change: Change, renames: Map<Text, Text>) -> Change {

@@ -30,6 +30,7 @@ pub data Settings { brake: Brake, runner: Runner, is_quick: Bool }
 
 type Survey { source: Tree, mirror: Tree, plan: Plan }
   claim @plan.is_safe_for(@source)
+  claim @plan.fits(@source, @mirror) and @plan.vacates_by_renames()
 
 // What an owner would expect of any run that deletes without asking.
 spec fn is_routine(survey: Survey, limit: Int) -> Bool {

@@ -42,6 +42,10 @@ pub data Tree {
 
 pub spec fn Tree.has_seen(self, path: Str) -> Bool { @entries.has(path) or @drafts.has(path) }
 
+pub spec fn Tree.has_kind(self, path: Str, kind: Kind) -> Bool {
+  @entries.get(path) is some(entry) and entry.kind() == kind
+}
+
 pub fn Tree.time_of(self, path: Str) -> FileTime? { (try @entries[path].attributes()).modified }
 
 pub fn Tree.is_readable(self) -> Bool { @entries.all((_, entry) => entry is not :unreadable(_)) }
@@ -70,6 +74,7 @@ pub spec fn is_at_or_below(path: Str, folder: Str) -> Bool {
 
 // What `is_unknown` means, for claims.
 pub spec fn Tree.hides(self, path: Str) -> Bool {
+  opaque
   any folder, entry in @entries { entry is :unreadable(_) and is_at_or_below(path, folder) }
 }
 
