@@ -29,6 +29,10 @@ claim never uses io.Folder.remove_tree
 claim never uses io.Folder.rename_new except [matches.Match.park, matches.Match.finish]
 claim never uses io.Folder.rename except [writes.make_link]
 
+// These are all the ways in which a run changes the disk. `runs.carry_out` says when it may use
+// each.
+claim never uses files except [files.read, io.Folder.open_to_edit, io.Folder.lock, runs.carry_out]
+
 const cannot_start: u8 = 2
 
 // `io.is_within` would need the right to edit the source, which the limits don't give.

@@ -20,6 +20,18 @@ pub fn confirm(source: io.Folder, mirror: io.Folder, from: Str, to: Str, entry: 
     }
   }
 
+  claim if succeeds and result is not none and entry is :link(_) {
+    any file_details.link_target_in(ours, wanted_at) returned wanted {
+      any file_details.link_target_in(theirs, held_at) returned held {
+        ours.name == source.name
+          and wanted_at == to
+          and theirs.name == mirror.name
+          and held_at == from
+          and wanted == held
+      }
+    }
+  }
+
   is_same = if entry is :link(_) {
     file_details.link_target_in(source, to) == file_details.link_target_in(mirror, from)
   } else {
@@ -27,6 +39,13 @@ pub fn confirm(source: io.Folder, mirror: io.Folder, from: Str, to: Str, entry: 
   }
 
   if is_same { Match { from, to } } else { none }
+}
+
+// The comparison of the copy's `from` with the source's `to` has passed.
+pub spec fn was_confirmed(source: io.Folder, mirror: io.Folder, from: Str, to: Str) -> Bool {
+  any confirm(ours, theirs, held_at, wanted_at, _) returned some(_) {
+    ours.name == source.name and theirs.name == mirror.name and held_at == from and wanted_at == to
+  }
 }
 
 // Moves the entry out of the way, to a name that's free, and returns the match for its new place.

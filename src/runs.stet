@@ -1,4 +1,6 @@
 // One run, from the scans to the last change.
+import file_changes
+import file_details
 import io
 import ./attributes { Runner }
 import ./brakes { Brake, Evidence, Hold }
@@ -8,7 +10,7 @@ import ./pairing
 import ./plans { Change, Deletion, Plan }
 import ./report { Tally }
 import ./scan
-import ./trees { Tree }
+import ./trees { Kind, Tree }
 import ./writes { Folders, Matches }
 
 pub table Outcome | exit_code: u8 {
@@ -40,6 +42,13 @@ spec fn is_routine(survey: Survey, limit: Int) -> Bool {
     and survey.source.file_count() * 4 >= survey.mirror.file_count()
 }
 
+// The scan found such an entry in the source, and not below anything unreadable.
+spec fn source_shows(path: Str, kind: Kind) -> Bool {
+  any make_survey(_, _, _) returned survey {
+    survey.source.has_kind(path, kind) and not survey.source.hides(path)
+  }
+}
+
 // Shows the plan and whether the brake would hold, and changes nothing.
 pub fn preview(folders: Folders, settings: Settings) -> Outcome {
   claim never uses files except [files.read]
@@ -63,6 +72,72 @@ pub fn carry_out(folders: Folders, settings: Settings) -> Outcome {
           or settings.brake.approves(deletions))
     }
   }
+
+  // These are the only other ways in which it changes the copy.
+  claim never uses files except [
+    files.read,
+    io.Folder.remove,
+    io.Folder.remove_folder_if_empty,
+    io.Folder.rename,
+    io.Folder.rename_new,
+    io.Folder.make_folders,
+    io.Folder.sync_tree,
+    file_details.set_metadata,
+    file_changes.save_many,
+    writes.stage,
+    writes.create_link,
+  ]
+
+  claim make_survey.calls.size <= 1
+  claim before io.Folder.remove(_, path, _) {
+    any make_survey(_, _, _) returned survey { not survey.source.hides(path) }
+  }
+
+  claim before io.Folder.remove_folder_if_empty(_, path, _) {
+    any make_survey(_, _, _) returned survey { survey.plan.vacated.has(path) }
+  }
+
+  // A rename takes an entry to the place that it was compared with, at once or by a spare name.
+  claim before io.Folder.rename_new(_, from, to, _, _) {
+    any matches.confirm(source, mirror, compared, place, _) returned some(_) {
+      is_first_move = from == compared and (to == place or writes.is_spare(to))
+      is_second_move = writes.was_moved(compared, from) and to == place
+      source.name == folders.source.name
+        and mirror.name == folders.mirror.name
+        and (is_first_move or is_second_move)
+    }
+  }
+
+  // What's compared is due to go, so nothing is written over it before the deletions. From then on,
+  // its old name may be another entry's.
+  claim before matches.confirm(_, _, from, to, entry) {
+    source_shows(to, entry.kind()) and any make_survey(_, _, _) returned survey {
+      plans.is_surplus(survey.source, survey.mirror, from)
+    }
+  }
+
+  claim before io.Folder.rename_new(_, from, _, _, _) {
+    delete_all never called or writes.is_spare(from)
+  }
+
+  claim before writes.apply(_, changes, _, _) {
+    any make_survey(_, _, _) returned survey { changes == survey.plan.changes or delete_all called }
+  }
+
+  // A link is only replaced by the source's link, and a file by the source's file.
+  claim before io.Folder.rename(_, _, path, _, _) {
+    source_shows(path, :link)
+      and any make_survey(_, _, _) returned survey { survey.mirror.has_kind(path, :link) }
+  }
+
+  claim before io.Folder.rename(_, from, _, _, _) { writes.is_spare(from) }
+  claim before writes.stage(_, change, _) { source_shows(change.path, :file) }
+  claim before io.Folder.make_folders(_, path, _, _) { source_shows(path, :folder) }
+  claim before file_details.set_metadata(_, path, _, _, _, _, _) {
+    source_shows(path, :file) or source_shows(path, :folder)
+  }
+
+  claim before writes.create_link(_, path, _) { source_shows(path, :link) or writes.is_spare(path) }
 
   var tally = Tally.new()
   survey = make_survey(folders, settings, edit tally)
@@ -118,7 +193,16 @@ fn conclude(plan: Plan, brake: Brake, hold: Hold?, tally: Tally) -> Outcome {
   if tally.problems > 0 { :incomplete } else { :complete }
 }
 
+spec fn was_scanned(folder: io.Folder, tree: Tree) -> Bool {
+  any scan.read_tree(top) returned found { top.name == folder.name and identical(found, tree) }
+}
+
 fn make_survey(folders: Folders, settings: Settings, edit tally: Tally) -> Survey {
+  claim never uses files except [files.read]
+  claim if succeeds {
+    was_scanned(folders.source, result.source) and was_scanned(folders.mirror, result.mirror)
+  }
+
   source = read_tree(folders.source, edit tally)
   mirror = read_tree(folders.mirror, edit tally)
 
@@ -162,10 +246,21 @@ fn digest_of(top: io.Folder, path: Str, edit tally: Tally) -> u64? {
   }
 }
 
+spec fn are_confirmed(folders: Folders, matched: Matches) -> Bool {
+  every to, found in matched {
+    found.to == to and matches.was_confirmed(folders.source, folders.mirror, found.from, to)
+  }
+}
+
 // A rename that fails this leaves its old entry where it is, for the next run to judge.
 fn confirm_renames(folders: Folders, plan: Plan, edit tally: Tally) -> Matches {
+  claim writes.is_by_new_path(result)
+  claim are_confirmed(folders, result)
+
   var matched = Map<Text, Match>()
   for change in plan.changes + plan.replacements {
+    invariant are_confirmed(folders, matched)
+
     :rename(from) = change.action else continue
     found = matches.confirm(
       folders.source, folders.mirror, from, change.path, change.entry,

@@ -10,7 +10,7 @@ import ./attributes { Attributes }
 import ./matches { Match }
 import ./plans { Change }
 import ./report { Tally }
-import ./trees
+import ./trees { Kind }
 
 pub data Folders { source: io.Folder, mirror: io.Folder }
 
@@ -20,9 +20,52 @@ const batch_size = 200
 // The renames that have been confirmed, by their new paths.
 pub type Matches = Map<Text, Match>
 
+pub spec fn is_by_new_path(matched: Matches) -> Bool {
+  every to, found in matched { found.to == to }
+}
+
+pub spec fn was_moved(from: Str, to: Str) -> Bool {
+  any io.Folder.rename_new(_, old_path, new_path, _, _) returned _ {
+    old_path == from and new_path == to
+  }
+}
+
+// Each of `parked` is where one of `matched` was moved aside to, and is bound for the same place.
+spec fn follows(parked: Matches, matched: Matches) -> Bool {
+  every to, aside in parked {
+    matched.get(to) is some(found) and was_moved(found.from, aside.from) and is_spare(aside.from)
+  }
+}
+
+spec fn lists(changes: [Change], path: Str, kind: Kind) -> Bool {
+  any change in changes { change.path == path and change.entry.kind() == kind }
+}
+
+pub spec fn is_spare(path: Str) -> Bool {
+  any spare_path(_, _) returned spare { spare == path }
+}
+
 // A change that fails is reported, and the others go ahead. A rename that wasn't confirmed, or
 // can't be made, becomes an addition.
 pub fn apply(folders: Folders, changes: [Change], matched: Matches, edit tally: Tally) {
+  proved require is_by_new_path(matched)
+  claim before io.Folder.rename_new(_, from, to, _, _) {
+    matched.get(to) is some(found) and found.from == from
+  }
+
+  claim before stage(_, change, _) { lists(changes, change.path, :file) }
+  claim before io.Folder.make_folders(_, path, _, _) { lists(changes, path, :folder) }
+  claim before create_link(_, path, _) { lists(changes, path, :link) or is_spare(path) }
+  claim before file_details.set_metadata(_, path, _, _, _, _, _) {
+    lists(changes, path, :file) or lists(changes, path, :folder)
+  }
+
+  claim before io.Folder.rename(_, _, path, _, _) {
+    any change in changes {
+      change.path == path and change.entry is :link(_) and change.action is :update
+    }
+  }
+
   for change in changes {
     if change.entry is :folder(wanted) { make_folder(folders.mirror, change, wanted, edit tally) }
   }
@@ -32,6 +75,8 @@ pub fn apply(folders: Folders, changes: [Change], matched: Matches, edit tally: 
 
   var files = List<Change>()
   for planned in changes {
+    invariant every file in files { lists(changes, file.path, :file) }
+
     change = try_in_place(folders.mirror, planned, matched, edit tally) else continue
     if change.entry is :file(_, _) { files.push(change) }
     if change.entry is :link(target) {
@@ -39,7 +84,10 @@ pub fn apply(folders: Folders, changes: [Change], matched: Matches, edit tally: 
     }
   }
 
-  for batch in files.chunks(batch_size) { copy_files(folders, batch, edit tally) }
+  for batch in files.chunks(batch_size) {
+    prove every file in batch { lists(changes, file.path, :file) }
+    copy_files(folders, batch, edit tally)
+  }
 }
 
 pub fn sync(mirror: io.Folder, edit tally: Tally) {
@@ -102,9 +150,18 @@ pub fn park(
   matched: Matches,
   edit tally: Tally,
 ) -> Matches {
+  proved require is_by_new_path(matched)
+  claim is_by_new_path(result)
+  claim follows(result, matched)
+  claim before io.Folder.rename_new(_, from, to, _, _) {
+    is_spare(to) and any _, found in matched { found.from == from }
+  }
+
   var parked = Map<Text, Match>()
   waiting = Set.of(replacements.map(change => change.path))
   for change in replacements {
+    invariant follows(parked, matched)
+
     confirmed = matched.get(change.path) else continue
     var folder = trees.parent_of(change.path)
     while waiting.has(folder) { folder = trees.parent_of(folder) }
@@ -119,7 +176,9 @@ pub fn park(
 
 // Removes the half-written files of a run that was killed. They would otherwise trip the brake.
 pub fn remove_drafts(mirror: io.Folder, drafts: [Text], edit tally: Tally) {
-  claim before io.Folder.remove(_, path, _) { file_trees.is_unfinished(trees.name_of(path)) }
+  claim before io.Folder.remove(_, path, _) {
+    drafts.has(path) and file_trees.is_unfinished(trees.name_of(path))
+  }
 
   for path in drafts {
     if not file_trees.is_unfinished(trees.name_of(path)) { panic("only drafts are listed") }
@@ -171,6 +230,9 @@ fn make_link(folders: Folders, change: Change, target: Str) {
 
 // The target is kept as it is, wherever it leads. This program never follows it.
 fn create_link(mirror: io.Folder, path: Str, target: Str) {
+  claim never uses files except [files.read, FileControl.any_link_in]
+  claim before io.Folder.with_parent(_, at, _) { at == path }
+
   mirror.with_parent(path, (parent, name) => {
     made = FileControl.any_link_in(
       system.raw_name_bytes(target),
@@ -190,9 +252,15 @@ fn spare_path(folders: Folders, folder: Str) -> Text {
 }
 
 fn copy_files(folders: Folders, changes: [Change], edit tally: Tally) {
+  claim before file_details.set_metadata(_, path, _, _, _, _, _) {
+    changes.any(change => change.path == path)
+  }
+
   var staged = List<Change>()
   file_changes.save_many(
     batch => for change in changes {
+      invariant every done in staged { changes.has(done) }
+
       stage(folders, change, edit batch) catch e {
         tally.note_failure("can't {report.describe(change)}", e)
         continue
@@ -208,6 +276,7 @@ fn copy_files(folders: Folders, changes: [Change], edit tally: Tally) {
     return
   }
 
+  prove every done in staged { changes.has(done) }
   for change in staged {
     tally.note_change(report.describe(change))
     wanted = change.entry.attributes() else panic("a file has attributes")
@@ -218,6 +287,13 @@ fn copy_files(folders: Folders, changes: [Change], edit tally: Tally) {
 }
 
 fn stage(folders: Folders, change: Change, edit batch: SaveBatch) {
+  // A save replaces nothing but a plain file, and an addition not even that.
+  claim never uses files except [files.read, SaveBatch.stage]
+  claim before io.Folder.with_parent(_, path, _) { path == change.path }
+  claim before SaveBatch.stage(_, _, _, options, _) {
+    options.overwrite is :nothing or (options.overwrite is :any_file and change.action is :update)
+  }
+
   original = folders.source.open(change.path)
   options = SaveOptions { overwrite: if change.action is :update { :any_file } else { :nothing } }
   folders.mirror.with_parent(change.path, (parent, name) => {
