@@ -23,6 +23,17 @@ pub fn Brake.check(self, deletions: [Deletion], evidence: Evidence) -> Hold? {
     deletions.size <= @limit and evidence.is_source_readable and evidence.source_files > 0
   }
 
+  // It only holds for a reason, and an approval always releases it.
+  claim match result {
+    none => deletions.is_empty() or @approves(deletions) or evidence.problems <= 0
+    some(:unreadable) => not evidence.is_source_readable
+    some(:emptied) => evidence.source_files * 4 < max(evidence.mirror_files, 1)
+    some(:problems) => evidence.problems > 0
+    some(:over_limit) => deletions.size > @limit
+  }
+
+  claim if deletions.is_empty() or @approves(deletions) { result is none }
+
   if deletions.is_empty() or @approves(deletions) { return none }
   if not evidence.is_source_readable { return :unreadable }
   if looks_emptied(evidence) { return :emptied }
@@ -32,6 +43,8 @@ pub fn Brake.check(self, deletions: [Deletion], evidence: Evidence) -> Hold? {
 }
 
 pub fn Brake.approves(self, deletions: [Deletion]) -> Bool {
+  claim if @approval is none { not result }
+
   @approval is some(code) and code == approval_code(deletions)
 }
 

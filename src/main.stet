@@ -51,6 +51,10 @@ fn run(options: Options) -> Outcome {
     io.Folder.open_to_edit never called and runs.carry_out never called
   }
 
+  claim before runs.carry_out(_, settings) {
+    settings.brake.limit == options.max_deletions and settings.brake.approval == options.approve
+  }
+
   (source_path, mirror_path) = (options.source.path(), options.mirror.path())
   source = io.Folder.open_to_read(source_path)
   if not io.exists(mirror_path) { fail Refusal.no_copy }

@@ -10,7 +10,7 @@ pub fn say(line: Str) { Console.line(system.unquoted_line(line)) }
 pub fn warn(line: Str) { Log.line("mirror: {system.unquoted_line(line)}") }
 
 // Lists each change and each problem as it happens, and counts them.
-pub type Tally { pub readonly changes: Int = 0, pub readonly problems: Int = 0 }
+pub type Tally { pub readonly changes: Int = 0, pub readonly problems: Size = 0 }
 
 pub fn Tally.new() -> Tally { Tally {} }
 

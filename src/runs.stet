@@ -73,6 +73,13 @@ pub fn carry_out(folders: Folders, settings: Settings) -> Outcome {
     }
   }
 
+  // A problem holds the deletions, and is never reported as success.
+  claim before delete_all(_, deletions, _) {
+    deletions.is_empty() or settings.brake.approves(deletions) or not writes.has_had_problem()
+  }
+
+  claim if succeeds and result is :complete { delete_all called and not writes.has_had_problem() }
+
   // These are the only other ways in which it changes the copy.
   claim never uses files except [
     files.read,
@@ -150,8 +157,7 @@ pub fn carry_out(folders: Folders, settings: Settings) -> Outcome {
   matched = confirm_renames(folders, plan, edit tally)
   writes.apply(folders, plan.changes, matched, edit tally)
   writes.sync(folders.mirror, edit tally)
-  for deletion in plan.deletions { confirm_gone(folders.source, deletion, edit tally) }
-  for change in plan.replacements { confirm_readable(folders.source, change, edit tally) }
+  recheck_source(folders.source, plan, edit tally)
 
   may_replace = check_brake(settings.brake, survey, tally) is none
   var parked = Map<Text, Match>()
@@ -198,6 +204,7 @@ spec fn was_scanned(folder: io.Folder, tree: Tree) -> Bool {
 }
 
 fn make_survey(folders: Folders, settings: Settings, edit tally: Tally) -> Survey {
+  claim writes.has_counted(old tally, tally)
   claim never uses files except [files.read]
   claim if succeeds {
     was_scanned(folders.source, result.source) and was_scanned(folders.mirror, result.mirror)
@@ -224,8 +231,12 @@ fn make_survey(folders: Folders, settings: Settings, edit tally: Tally) -> Surve
 }
 
 fn read_tree(top: io.Folder, edit tally: Tally) -> Tree {
+  claim writes.has_counted(old tally, tally)
+
   tree = scan.read_tree(top)
   for path, entry in tree.entries {
+    invariant writes.has_counted(old tally, tally)
+
     if entry is :unreadable(reason) {
       tally.note_problem("can't read {top.name_of(path)}: {reason}")
     }
@@ -254,11 +265,13 @@ spec fn are_confirmed(folders: Folders, matched: Matches) -> Bool {
 
 // A rename that fails this leaves its old entry where it is, for the next run to judge.
 fn confirm_renames(folders: Folders, plan: Plan, edit tally: Tally) -> Matches {
+  claim writes.has_counted(old tally, tally)
   claim writes.is_by_new_path(result)
   claim are_confirmed(folders, result)
 
   var matched = Map<Text, Match>()
   for change in plan.changes + plan.replacements {
+    invariant writes.has_counted(old tally, tally)
     invariant are_confirmed(folders, matched)
 
     :rename(from) = change.action else continue
@@ -276,6 +289,22 @@ fn confirm_renames(folders: Folders, plan: Plan, edit tally: Tally) -> Matches {
   }
 
   matched
+}
+
+fn recheck_source(source: io.Folder, plan: Plan, edit tally: Tally) {
+  claim writes.has_counted(old tally, tally)
+
+  for deletion in plan.deletions {
+    invariant writes.has_counted(old tally, tally)
+
+    confirm_gone(source, deletion, edit tally)
+  }
+
+  for change in plan.replacements {
+    invariant writes.has_counted(old tally, tally)
+
+    confirm_readable(source, change, edit tally)
+  }
 }
 
 // The scan may be hours old by now, so this looks at the source again.
@@ -301,9 +330,12 @@ fn confirm_readable(source: io.Folder, change: Change, edit tally: Tally) {
 
 // No removal is recursive, so a folder stays if it holds anything that the plan doesn't list.
 fn delete_all(mirror: io.Folder, deletions: [Deletion], edit tally: Tally) {
+  claim writes.has_counted(old tally, tally)
   claim before io.Folder.remove(_, path, _) { deletions.any(deletion => deletion.path == path) }
 
   for deletion in deletions {
+    invariant writes.has_counted(old tally, tally)
+
     tally.attempt(report.describe_deletion(deletion), () => {
       mirror.remove(deletion.path, durable: false)
     })

@@ -37,6 +37,25 @@ spec fn follows(parked: Matches, matched: Matches) -> Bool {
   }
 }
 
+// A problem was reported, or should have been, since a change to the copy failed.
+pub spec fn has_had_problem() -> Bool {
+  Tally.note_problem called
+    or stage failed _
+    or create_link failed _
+    or io.Folder.make_folders failed _
+    or io.Folder.remove failed _
+    or io.Folder.remove_folder_if_empty failed _
+    or io.Folder.rename failed _
+    or io.Folder.rename_new failed _
+    or io.Folder.sync_tree failed _
+    or file_changes.save_many failed _
+}
+
+pub spec fn has_counted(earlier: Tally, tally: Tally) -> Bool {
+  tally.problems >= earlier.problems
+    and (tally.problems > earlier.problems or not has_had_problem())
+}
+
 spec fn lists(changes: [Change], path: Str, kind: Kind) -> Bool {
   any change in changes { change.path == path and change.entry.kind() == kind }
 }
@@ -49,6 +68,7 @@ pub spec fn is_spare(path: Str) -> Bool {
 // can't be made, becomes an addition.
 pub fn apply(folders: Folders, changes: [Change], matched: Matches, edit tally: Tally) {
   proved require is_by_new_path(matched)
+  claim has_counted(old tally, tally)
   claim before io.Folder.rename_new(_, from, to, _, _) {
     matched.get(to) is some(found) and found.from == from
   }
@@ -67,6 +87,8 @@ pub fn apply(folders: Folders, changes: [Change], matched: Matches, edit tally: 
   }
 
   for change in changes {
+    invariant has_counted(old tally, tally)
+
     if change.entry is :folder(wanted) { make_folder(folders.mirror, change, wanted, edit tally) }
   }
 
@@ -75,6 +97,7 @@ pub fn apply(folders: Folders, changes: [Change], matched: Matches, edit tally: 
 
   var files = List<Change>()
   for planned in changes {
+    invariant has_counted(old tally, tally)
     invariant every file in files { lists(changes, file.path, :file) }
 
     change = try_in_place(folders.mirror, planned, matched, edit tally) else continue
@@ -85,6 +108,8 @@ pub fn apply(folders: Folders, changes: [Change], matched: Matches, edit tally: 
   }
 
   for batch in files.chunks(batch_size) {
+    invariant has_counted(old tally, tally)
+
     prove every file in batch { lists(changes, file.path, :file) }
     copy_files(folders, batch, edit tally)
   }
@@ -151,6 +176,7 @@ pub fn park(
   edit tally: Tally,
 ) -> Matches {
   proved require is_by_new_path(matched)
+  claim has_counted(old tally, tally)
   claim is_by_new_path(result)
   claim follows(result, matched)
   claim before io.Folder.rename_new(_, from, to, _, _) {
@@ -160,6 +186,7 @@ pub fn park(
   var parked = Map<Text, Match>()
   waiting = Set.of(replacements.map(change => change.path))
   for change in replacements {
+    invariant has_counted(old tally, tally)
     invariant follows(parked, matched)
 
     confirmed = matched.get(change.path) else continue
@@ -176,11 +203,14 @@ pub fn park(
 
 // Removes the half-written files of a run that was killed. They would otherwise trip the brake.
 pub fn remove_drafts(mirror: io.Folder, drafts: [Text], edit tally: Tally) {
+  claim has_counted(old tally, tally)
   claim before io.Folder.remove(_, path, _) {
     drafts.has(path) and file_trees.is_unfinished(trees.name_of(path))
   }
 
   for path in drafts {
+    invariant has_counted(old tally, tally)
+
     if not file_trees.is_unfinished(trees.name_of(path)) { panic("only drafts are listed") }
     tally.attempt("remove unfinished file {path}", () => mirror.remove(path, durable: false))
   }
@@ -188,7 +218,11 @@ pub fn remove_drafts(mirror: io.Folder, drafts: [Text], edit tally: Tally) {
 
 // A folder stays if one of its renames hasn't happened.
 pub fn remove_vacated(mirror: io.Folder, paths: [Text], edit tally: Tally) {
+  claim has_counted(old tally, tally)
+
   for path in paths {
+    invariant has_counted(old tally, tally)
+
     was_removed = mirror.remove_folder_if_empty(path, durable: false) catch e {
       tally.note_failure("can't {report.describe_vacated(path)}", e)
       continue
@@ -252,24 +286,19 @@ fn spare_path(folders: Folders, folder: Str) -> Text {
 }
 
 fn copy_files(folders: Folders, changes: [Change], edit tally: Tally) {
+  claim has_counted(old tally, tally)
   claim before file_details.set_metadata(_, path, _, _, _, _, _) {
     changes.any(change => change.path == path)
   }
 
   var staged = List<Change>()
-  file_changes.save_many(
-    batch => for change in changes {
-      invariant every done in staged { changes.has(done) }
+  file_changes.save_many(batch => {
+    staged = stage_all(folders, changes, edit batch, edit tally)
+  }) catch e {
+    if staged.is_empty() { return tally.note_failure("can't save files", e) }
+    for at, change in staged {
+      invariant tally.problems >= (old tally).problems + at
 
-      stage(folders, change, edit batch) catch e {
-        tally.note_failure("can't {report.describe(change)}", e)
-        continue
-      }
-
-      staged.push(change)
-    }
-  ) catch e {
-    for change in staged {
       tally.note_failure("may have failed to {report.describe(change)}", e)
     }
 
@@ -278,12 +307,39 @@ fn copy_files(folders: Folders, changes: [Change], edit tally: Tally) {
 
   prove every done in staged { changes.has(done) }
   for change in staged {
+    invariant has_counted(old tally, tally)
+
     tally.note_change(report.describe(change))
     wanted = change.entry.attributes() else panic("a file has attributes")
     set_file_attributes(folders.mirror, change.path, wanted) catch e {
       tally.note_failure("can't set attributes of file {change.path}", e)
     }
   }
+}
+
+// Returns the changes that are now waiting in the batch.
+fn stage_all(
+  folders: Folders,
+  changes: [Change],
+  edit batch: SaveBatch,
+  edit tally: Tally,
+) -> List<Change> {
+  claim has_counted(old tally, tally)
+  claim every change in result { changes.has(change) }
+
+  var staged = List<Change>()
+  for change in changes {
+    invariant has_counted(old tally, tally)
+
+    stage(folders, change, edit batch) catch e {
+      tally.note_failure("can't {report.describe(change)}", e)
+      continue
+    }
+
+    staged.push(change)
+  }
+
+  staged
 }
 
 fn stage(folders: Folders, change: Change, edit batch: SaveBatch) {
