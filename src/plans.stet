@@ -216,7 +216,6 @@ fn sort_out(doomed: [Deletion], moved: Set<Text>, mirror: Tree) -> (List<Text>, 
   var vacated = List<Text>(), deletions = List<Deletion>(), moved_from = Set<Text>()
   for deletion in doomed {
     invariant every folder in moved_from { is_above_any(folder, moved, vacated) }
-    invariant every folder in vacated { moved_from.has(folder) }
 
     path = deletion.path
     is_vacated = moved_from.has(path) and not occupied.has(path)

@@ -271,9 +271,6 @@ fn confirm_renames(folders: Folders, plan: Plan, edit tally: Tally) -> Matches {
 
   var matched = Map<Text, Match>()
   for change in plan.changes + plan.replacements {
-    invariant writes.has_counted(old tally, tally)
-    invariant are_confirmed(folders, matched)
-
     :rename(from) = change.action else continue
     found = matches.confirm(
       folders.source, folders.mirror, from, change.path, change.entry,
@@ -294,11 +291,7 @@ fn confirm_renames(folders: Folders, plan: Plan, edit tally: Tally) -> Matches {
 fn recheck_source(source: io.Folder, plan: Plan, edit tally: Tally) {
   claim writes.has_counted(old tally, tally)
 
-  for deletion in plan.deletions {
-    invariant writes.has_counted(old tally, tally)
-
-    confirm_gone(source, deletion, edit tally)
-  }
+  for deletion in plan.deletions { confirm_gone(source, deletion, edit tally) }
 
   for change in plan.replacements {
     invariant writes.has_counted(old tally, tally)

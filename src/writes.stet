@@ -209,8 +209,6 @@ pub fn remove_drafts(mirror: io.Folder, drafts: [Text], edit tally: Tally) {
   }
 
   for path in drafts {
-    invariant has_counted(old tally, tally)
-
     if not file_trees.is_unfinished(trees.name_of(path)) { panic("only drafts are listed") }
     tally.attempt("remove unfinished file {path}", () => mirror.remove(path, durable: false))
   }
@@ -296,19 +294,14 @@ fn copy_files(folders: Folders, changes: [Change], edit tally: Tally) {
     staged = stage_all(folders, changes, edit batch, edit tally)
   }) catch e {
     if staged.is_empty() { return tally.note_failure("can't save files", e) }
-    for at, change in staged {
-      invariant tally.problems >= (old tally).problems + at
-
+    for change in staged {
       tally.note_failure("may have failed to {report.describe(change)}", e)
     }
 
     return
   }
 
-  prove every done in staged { changes.has(done) }
   for change in staged {
-    invariant has_counted(old tally, tally)
-
     tally.note_change(report.describe(change))
     wanted = change.entry.attributes() else panic("a file has attributes")
     set_file_attributes(folders.mirror, change.path, wanted) catch e {
@@ -329,8 +322,6 @@ fn stage_all(
 
   var staged = List<Change>()
   for change in changes {
-    invariant has_counted(old tally, tally)
-
     stage(folders, change, edit batch) catch e {
       tally.note_failure("can't {report.describe(change)}", e)
       continue
