@@ -55,6 +55,10 @@ fn run(options: Options) -> Outcome {
     settings.brake.limit == options.max_deletions and settings.brake.approval == options.approve
   }
 
+  claim if succeeds and not options.dry_run {
+    any runs.carry_out(_, _) returned outcome { outcome == result }
+  }
+
   (source_path, mirror_path) = (options.source.path(), options.mirror.path())
   source = io.Folder.open_to_read(source_path)
   if not io.exists(mirror_path) { fail Refusal.no_copy }
@@ -81,6 +85,8 @@ fn run(options: Options) -> Outcome {
 }
 
 fn main() -> u8 {
+  claim if result == 0 { run never called or run returned :complete }
+
   options = cli.read<Options>("mirror") catch e { return cli.report(e) }
   outcome = run(options) catch e {
     match e {

@@ -51,6 +51,7 @@ pub spec fn has_had_problem() -> Bool {
     or file_changes.save_many failed _
 }
 
+// The count hasn't fallen, and has risen if the function that claims this had a problem.
 pub spec fn has_counted(earlier: Tally, tally: Tally) -> Bool {
   tally.problems >= earlier.problems
     and (tally.problems > earlier.problems or not has_had_problem())
