@@ -28,15 +28,17 @@
   deletion. A link is renamed if its target is the same.
 - A rename that can't be made, as between two disks, is reported and becomes a copy. The old name is
   left for the next run to delete.
-- Where a type changes, an entry that's being renamed waits under a name like `.mirror-1a2b3c4d5e6f`.
-  If the run can't finish the rename, it stays there, and the next run takes it up.
+- Where a type changes, an entry that's being renamed waits under a name like
+  `.mirror-1a2b3c4d5e6f`. If the run can't finish the rename, it stays there, and the next run takes
+  it up.
 - Links are copied as they are, and never followed below SOURCE or COPY. Pipes, sockets, devices and
   Stet programs' unfinished saves (`.NAME.….saving~`) are skipped, with a line that says so. Such a
-  save in the copy is removed without the brake, unless it's below an unreadable folder of the source.
+  save in the copy is removed without the brake, unless it's below an unreadable folder of the
+  source.
 - Files and folders keep their permissions, and files their modification times. Set-ID bits are
   dropped, and the owner can always read a copied file and change a copied folder.
-- Owners are only kept when root runs it, and groups when root or a member does. A group that isn't
-  kept gets no more rights than everybody had.
+- A link's owner isn't kept. Other owners are only kept when root runs it, and groups when root or a
+  member does. A group that isn't kept gets no more rights than everybody had.
 - COPY's own permissions are never changed. ACLs, extended attributes, hard links and the holes in
   sparse files aren't mirrored, so keep COPY private if the source relies on ACLs.
 - A disk that refuses permissions or links, such as exFAT, gets the files' bytes, and each refusal

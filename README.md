@@ -44,23 +44,46 @@ with the code that was printed. Yours will differ from the one above, as it fits
 of deletions. Even then, the copy of an unreadable folder is left alone.
 
 ## What's proved
-- Given what the scans found, no plan deletes anything at or below an unreadable path of the source,
-  or an entry that the source still has with the same type. A rename only takes what would otherwise
-  be deleted, which is checked on every run. The scan only records a folder with the names from a
-  listing that worked. The rest of the scan is only tested.
-- A run only deletes the entries in its plan's list, and none of them without approval if the list is
-  over the limit, or the scan found the source emptied or partly unreadable. Counting the files and
-  matching the approval code are only tested. The brake doesn't cover removing an empty folder that
-  renames have left, or a hidden, half-written file from a run that was killed.
-- The comparison before a file's rename passes exactly when the two files have the same bytes, if
-  both can be read and neither changes meanwhile. The compiler checks that a rename needs its result.
+The proofs are about the calls that a run makes, given what its scans saw. They don't cover somebody
+else changing the copy during a run, or what the system does with a call.
 
-The compiler also checks that a dry run's work only reads. That nothing outside COPY can be written
-is checked at run time, on every call.
+- **Unreadable isn't empty.** A scan records each entry that it couldn't list or look at as
+  unreadable. It only records a folder after a listing that worked, leaves out none of the names, and
+  gives each the type that the system reported. Nothing at or below an unreadable path of the source
+  is deleted, moved, written or given new attributes. Where the temporary `.mirror-…` names are put is
+  only tested.
+- **Renames.** Each rename takes an entry that has left the source to the place that it was compared
+  with, directly or by way of a temporary name, and only after that comparison has passed. Once the
+  deletions begin, entries are only taken from temporary names. Two files pass exactly when they have
+  the same bytes, if both can be read and neither changes meanwhile. Two links only pass if their
+  targets are the same. That a plan only renames what it would otherwise delete is checked on every
+  run, and stops it if not.
+- **The brake.** A run only deletes the entries in its plan's list, and the source has none of those
+  with the same type. Without approval it deletes none of them if the list is over your limit, if the
+  scan found the source emptied or partly unreadable, or if a problem has been reported or a write,
+  rename, removal or sync has failed so far. Counting the files, that a code fits only its own list,
+  and that a run isn't held without cause, are only tested.
+- **No way around the brake.** A save can only replace a plain file, where the source has a file. A
+  link only replaces what the scan found to be a link, where the source has one. Two kinds of removal
+  aren't braked: an empty folder that has left the source and is above something that the plan
+  renames, and an entry that's named like an unfinished save. That the renames alone were to empty
+  such a folder is only tested.
+- **Success.** A run never exits with 0 after a problem, a hold, or a failed write, rename, removal or
+  sync. That the plan leaves nothing out, and that a failure to set attributes is mended or reported,
+  are only tested.
+
+The compiler checks that a run has no other way to change the disk, and that a dry run's work only
+reads. That nothing outside COPY can be written is checked at run time, on every call.
 
 ## What's only tested
-- The copy ends up matching, on generated pairs of trees and on a real disk, with its attributes.
-- Renames are found, links are compared, and problems that arise during a run hold the deletions.
-- After a power cut or a failed call at any point of a sample run, no file is half written under its
-  real name, and the next run finishes the work.
+- The copy ends up matching, on generated pairs of trees and on a real disk. The generated ones vary
+  permissions, owners and times, and run as root or not, with and without `--quick`. Runs that aren't
+  root's are only tried on a simulated disk, as are the locks and faults below.
+- With any one or two entries of either tree unreadable, their copies stay, and the rest is done.
+- After a kill, a power cut or a failed call, no file is half written under its real name, a held run
+  has lost nothing, and the next run finishes the work, with a new approval if the brake asks for one.
+  That's tried at random points of routine, held and approved runs on generated trees, and at every
+  point of held and approved runs on one sample. A routine run on that sample gets a power cut and a
+  failed call at every point.
+- Renames are found.
 - Two runs on one copy don't interfere.
