@@ -189,6 +189,7 @@ pub fn park(
   for change in replacements {
     invariant has_counted(old tally, tally)
     invariant follows(parked, matched)
+    invariant is_by_new_path(parked)  // Without this, the proof takes a long search.
 
     confirmed = matched.get(change.path) else continue
     var folder = trees.parent_of(change.path)
