@@ -329,6 +329,18 @@ test "a file that's rewritten while it's copied doesn't arrive as a mix" with sc
   })
 }
 
+test "a file that's made private and rewritten during a run isn't exposed" with scenarios {
+  with_trees("a=public", "", () => {
+    _ = run_with_meddling(() => {
+      file_details.chmod("from/a", 0o600)
+      io.save("from/a", "secret")
+      true
+    })
+
+    expect sketch_of("to") != "a=secret" or attributes_of("to/a").mode == 0o600
+  })
+}
+
 test "the copy of a read-only folder can still be updated" with scenarios {
   with_trees("d/a=1", "", () => {
     file_details.chmod("from/d", 0o555)
