@@ -341,6 +341,47 @@ test "a file that's made private and rewritten during a run isn't exposed" with 
   })
 }
 
+// Two people's files, of the same size.
+table Edition | text: Str | mode: Int | owner: Int | seconds: Int {
+  open        | "11"      | 0o664     | 7          | 2000
+  private     | "22"      | 0o600     | 8          | 3000
+}
+
+fn write_edition(path: Str, edition: Edition) {
+  from = io.Folder.open_to_edit("from")
+  from.open_to_write(path).write_at(0, edition.text)
+  file_details.set_metadata(
+    from,
+    path,
+    mode: edition.mode,
+    modified: FileTime.from_seconds(edition.seconds),
+    user: edition.owner,
+    group: edition.owner,
+  )
+}
+
+fn version_of(path: Path) -> (Text, Attributes)? {
+  if io.stat(path)?.kind == some(:file) { (io.read_text(path), attributes_of(path)) } else { none }
+}
+
+test "however a file gets into the copy, its bytes come with their own attributes" with scenarios {
+  set_time_limit(120s)
+  mirror = each("", "a=0", "a=11", "a=22", "old=11", "old=22", "a/old=22", "a/")
+  with_trees("", mirror, () => {
+    write_edition("a", :open)
+    (held, first, is_replaced) = (version_of("to/a"), version_of("from/a"), each(false, true))
+    (result, _) = run_with_meddling(() => {
+      if is_replaced { io.remove("from/a") }
+      write_edition("a", :private)
+      true
+    })
+
+    copied = version_of("to/a")
+    is_untouched = result.exit_code != 0 and copied == held
+    expect copied == first or copied == version_of("from/a") or is_untouched
+  })
+}
+
 test "the copy of a read-only folder can still be updated" with scenarios {
   with_trees("d/a=1", "", () => {
     file_details.chmod("from/d", 0o555)
