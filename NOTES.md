@@ -47,6 +47,7 @@
 - An entry of the copy that can't be read is left alone, and is a problem. So unless root runs it,
   COPY should be a folder on a disk, and not the top that has lost+found.
 - A file that vanishes during the scan, or changes while it's copied, is a problem, and its old copy
-  stays.
+  stays. One that changes between the scan and its turn is copied as it is then, with the
+  permissions, owner and time that it has then. A folder gets those that the scan saw.
 - A second run on the same copy exits at once with 2. A dry run doesn't wait or lock, and exits with
   3 if the deletions would be held.

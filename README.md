@@ -85,5 +85,7 @@ reads. That nothing outside COPY can be written is checked at run time, on every
   That's tried at random points of routine, held and approved runs on generated trees, and at every
   point of held and approved runs on one sample. A routine run on that sample gets a power cut and a
   failed call at every point.
+- A file that changes during a run gets the bytes and the attributes of one version, or its old copy
+  stays and the run says so.
 - Renames are found.
 - Two runs on one copy don't interfere.

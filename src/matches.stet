@@ -2,10 +2,12 @@
 import file_details
 import io
 import ./contents
+import ./scan
 import ./trees { Entry }
 
-// The copy's entry at `from` was found to hold exactly what the source's does at `to`.
-pub type Match { pub readonly from: Text, pub readonly to: Text }
+// The copy's entry at `from` was found to hold exactly what the source's does at `to`. `entry`
+// is the source's, as it was then.
+pub type Match { pub readonly from: Text, pub readonly to: Text, pub readonly entry: Entry }
 
 // Returns none if they differ. `entry` is the source's.
 pub fn confirm(source: io.Folder, mirror: io.Folder, from: Str, to: Str, entry: Entry) -> Match? {
@@ -32,13 +34,16 @@ pub fn confirm(source: io.Folder, mirror: io.Folder, from: Str, to: Str, entry: 
     }
   }
 
-  is_same = if entry is :link(_) {
-    file_details.link_target_in(source, to) == file_details.link_target_in(mirror, from)
-  } else {
-    contents.has_same_bytes(source.open(to), mirror.open(from))
+  if entry is :link(_) {
+    is_same = file_details.link_target_in(source, to) == file_details.link_target_in(mirror, from)
+    return if is_same { Match { from, to, entry } } else { none }
   }
 
-  if is_same { Match { from, to } } else { none }
+  original = source.open(to)
+  compared = scan.entry_of(original)
+  if not contents.has_same_bytes(original, mirror.open(from)) { return none }
+  if scan.entry_of(original) != compared { fail original.error(:changed) }
+  Match { from, to, entry: compared }
 }
 
 // The comparison of the copy's `from` with the source's `to` has passed.
@@ -51,7 +56,7 @@ pub spec fn was_confirmed(source: io.Folder, mirror: io.Folder, from: Str, to: S
 // Moves the entry out of the way, to a name that's free, and returns the match for its new place.
 pub fn Match.park(self, mirror: io.Folder, at: Str) -> Match {
   mirror.rename_new(@from, at, durable: false)
-  Match { from: at, to: @to }
+  Match { ..self, from: at }
 }
 
 pub fn Match.finish(self, mirror: io.Folder) { mirror.rename_new(@from, @to, durable: false) }

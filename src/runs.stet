@@ -10,7 +10,7 @@ import ./pairing
 import ./plans { Change, Deletion, Plan }
 import ./report { Tally }
 import ./scan
-import ./trees { Kind, Tree }
+import ./trees { Entry, Kind, Tree }
 import ./writes { Folders, Matches }
 
 pub table Outcome | exit_code: u8 {
@@ -127,7 +127,7 @@ pub fn carry_out(folders: Folders, settings: Settings) -> Outcome {
     delete_all never called or writes.is_spare(from)
   }
 
-  claim before writes.apply(_, changes, _, _) {
+  claim before writes.apply(_, changes, _, _, _) {
     any make_survey(_, _, _) returned survey { changes == survey.plan.changes or delete_all called }
   }
 
@@ -155,7 +155,7 @@ pub fn carry_out(folders: Folders, settings: Settings) -> Outcome {
 
   // All that can be done without deleting comes first, so that the brake knows of its failures.
   matched = confirm_renames(folders, plan, edit tally)
-  writes.apply(folders, plan.changes, matched, edit tally)
+  writes.apply(folders, plan.changes, matched, settings.runner, edit tally)
   writes.sync(folders.mirror, edit tally)
   recheck_source(folders.source, plan, edit tally)
 
@@ -173,7 +173,7 @@ pub fn carry_out(folders: Folders, settings: Settings) -> Outcome {
   hold = check_brake(settings.brake, survey, tally)
   if hold is none {
     delete_all(folders.mirror, plan.deletions, edit tally)
-    writes.apply(folders, plan.replacements, parked, edit tally)
+    writes.apply(folders, plan.replacements, parked, settings.runner, edit tally)
   }
 
   writes.sync(folders.mirror, edit tally)
@@ -219,7 +219,7 @@ fn make_survey(folders: Folders, settings: Settings, edit tally: Tally) -> Surve
 
   draft = plans.compare(source, mirror, settings.runner, path => {
     (settings.is_quick and source.time_of(path) == mirror.time_of(path))
-      or is_same_file(folders, path)
+      or is_same_file(folders, path, source.entries[path])
   })
 
   renames = pairing.find_renames(draft, (side, path) => match side {
@@ -245,9 +245,16 @@ fn read_tree(top: io.Folder, edit tally: Tally) -> Tree {
   tree
 }
 
-// A file that can't be compared is copied again, which either mends it or reports the failure.
-fn is_same_file(folders: Folders, path: Str) -> Bool {
-  contents.has_same_bytes(folders.source.open(path), folders.mirror.open(path)) catch _ { false }
+// A file that can't be compared is copied again, which either mends it or reports the failure. So
+// is one that has changed since the scan, since the plan has the attributes that the scan saw.
+fn is_same_file(folders: Folders, path: Str, scanned: Entry) -> Bool {
+  {
+    original = folders.source.open(path)
+    contents.has_same_bytes(original, folders.mirror.open(path))
+      and scan.entry_of(original) == scanned
+  } catch _ {
+    false
+  }
 }
 
 fn digest_of(top: io.Folder, path: Str, edit tally: Tally) -> u64? {

@@ -114,6 +114,13 @@ fn read_entry(top: io.Folder, path: Str, edit folder_ids: Set<(Int, Int)>) -> (E
   }
 }
 
+// What an open file is now. By the time that its bytes are read, it may not be what the scan saw,
+// and the old permissions could then show them to the wrong people.
+pub fn entry_of(file: io.File) -> Entry {
+  found = file_details.metadata_of(file)
+  :file(found.size, Attributes.of(found))
+}
+
 fn id_of(found: Metadata) -> (Int, Int) { (found.device, found.inode) }
 
 pub table kind_of(kind: system.FileKind) -> Kind {

@@ -6,11 +6,12 @@ import file_trees
 import io
 import system
 import unix { FileControl }
-import ./attributes { Attributes }
+import ./attributes { Attributes, Runner }
 import ./matches { Match }
 import ./plans { Change }
 import ./report { Tally }
-import ./trees { Kind }
+import ./scan
+import ./trees { Entry, Kind }
 
 pub data Folders { source: io.Folder, mirror: io.Folder }
 
@@ -67,7 +68,13 @@ pub spec fn is_spare(path: Str) -> Bool {
 
 // A change that fails is reported, and the others go ahead. A rename that wasn't confirmed, or
 // can't be made, becomes an addition.
-pub fn apply(folders: Folders, changes: [Change], matched: Matches, edit tally: Tally) {
+pub fn apply(
+  folders: Folders,
+  changes: [Change],
+  matched: Matches,
+  runner: Runner,
+  edit tally: Tally,
+) {
   proved require is_by_new_path(matched)
   claim has_counted(old tally, tally)
   claim before io.Folder.rename_new(_, from, to, _, _) {
@@ -101,7 +108,7 @@ pub fn apply(folders: Folders, changes: [Change], matched: Matches, edit tally: 
     invariant has_counted(old tally, tally)
     invariant every file in files { lists(changes, file.path, :file) }
 
-    change = try_in_place(folders.mirror, planned, matched, edit tally) else continue
+    change = try_in_place(folders.mirror, planned, matched, runner, edit tally) else continue
     if change.entry is :file(_, _) { files.push(change) }
     if change.entry is :link(target) {
       tally.attempt(report.describe(change), () => make_link(folders, change, target))
@@ -112,7 +119,7 @@ pub fn apply(folders: Folders, changes: [Change], matched: Matches, edit tally: 
     invariant has_counted(old tally, tally)
 
     prove every file in batch { lists(changes, file.path, :file) }
-    copy_files(folders, batch, edit tally)
+    copy_files(folders, batch, runner, edit tally)
   }
 }
 
@@ -122,8 +129,16 @@ pub fn sync(mirror: io.Folder, edit tally: Tally) {
 
 // Does what it can with a file or a link that the copy already has, and returns what's left to
 // write.
-fn try_in_place(mirror: io.Folder, change: Change, matched: Matches, edit tally: Tally) -> Change? {
+fn try_in_place(
+  mirror: io.Folder,
+  change: Change,
+  matched: Matches,
+  runner: Runner,
+  edit tally: Tally,
+) -> Change? {
   if change.action is :add | :update { return change }
+
+  var entry = change.entry
   if change.action is :rename(_) {
     addition = Change { ..change, action: :add }
     confirmed = matched.get(change.path) else return addition
@@ -133,9 +148,11 @@ fn try_in_place(mirror: io.Folder, change: Change, matched: Matches, edit tally:
     }
 
     tally.note_change(report.describe(change))
+    entry = confirmed.entry.for_copy(runner)
   }
 
-  :file(_, wanted) = change.entry else return none
+  if change.entry is not :file(_, _) { return none }
+  wanted = entry.attributes() else panic("a file has attributes")
 
   // If this fails, a fresh copy either mends it or reports the failure.
   set_file_attributes(mirror, change.path, wanted) catch _ {
@@ -285,57 +302,60 @@ fn spare_path(folders: Folders, folder: Str) -> Text {
   }
 }
 
-fn copy_files(folders: Folders, changes: [Change], edit tally: Tally) {
+// A file that's waiting in a batch. `original` is the source's entry, as it was when it was read.
+data Staged { change: Change, original: Entry }
+
+fn copy_files(folders: Folders, changes: [Change], runner: Runner, edit tally: Tally) {
   claim has_counted(old tally, tally)
   claim before file_details.set_metadata(_, path, _, _, _, _, _) {
     changes.any(change => change.path == path)
   }
 
-  var staged = List<Change>()
+  var staged = List<Staged>()
   file_changes.save_many(batch => {
     staged = stage_all(folders, changes, edit batch, edit tally)
   }) catch e {
     if staged.is_empty() { return tally.note_failure("can't save files", e) }
-    for change in staged {
-      tally.note_failure("may have failed to {report.describe(change)}", e)
+    for file in staged {
+      tally.note_failure("may have failed to {report.describe(file.change)}", e)
     }
 
     return
   }
 
-  for change in staged {
-    tally.note_change(report.describe(change))
-    wanted = change.entry.attributes() else panic("a file has attributes")
-    set_file_attributes(folders.mirror, change.path, wanted) catch e {
-      tally.note_failure("can't set attributes of file {change.path}", e)
+  for file in staged {
+    tally.note_change(report.describe(file.change))
+    wanted = file.original.for_copy(runner).attributes() else panic("a file has attributes")
+    set_file_attributes(folders.mirror, file.change.path, wanted) catch e {
+      tally.note_failure("can't set attributes of file {file.change.path}", e)
     }
   }
 }
 
-// Returns the changes that are now waiting in the batch.
 fn stage_all(
   folders: Folders,
   changes: [Change],
   edit batch: SaveBatch,
   edit tally: Tally,
-) -> List<Change> {
+) -> List<Staged> {
   claim has_counted(old tally, tally)
-  claim every change in result { changes.has(change) }
+  claim every file in result { changes.has(file.change) }
 
-  var staged = List<Change>()
+  var staged = List<Staged>()
   for change in changes {
-    stage(folders, change, edit batch) catch e {
+    original = stage(folders, change, edit batch) catch e {
       tally.note_failure("can't {report.describe(change)}", e)
       continue
     }
 
-    staged.push(change)
+    staged.push(Staged { change, original })
   }
 
   staged
 }
 
-fn stage(folders: Folders, change: Change, edit batch: SaveBatch) {
+// Returns the source's entry, as it was when its bytes were read.
+fn stage(folders: Folders, change: Change, edit batch: SaveBatch) -> Entry {
   // A save replaces nothing but a plain file, and an addition not even that.
   claim never uses files except [files.read, SaveBatch.stage]
   claim before io.Folder.with_parent(_, path, _) { path == change.path }
@@ -345,9 +365,13 @@ fn stage(folders: Folders, change: Change, edit batch: SaveBatch) {
 
   original = folders.source.open(change.path)
   options = SaveOptions { overwrite: if change.action is :update { :any_file } else { :nothing } }
+  entry = scan.entry_of(original)
   folders.mirror.with_parent(change.path, (parent, name) => {
     batch.stage(parent, name, options, add => {
-      original.fail_if_changed(() => original.read_with(chunk => add(chunk)))
+      original.read_with(chunk => add(chunk))
+      if scan.entry_of(original) != entry { fail original.error(:changed) }
     })
   })
+
+  entry
 }
