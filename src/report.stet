@@ -5,7 +5,12 @@ import ./brakes { Brake, Hold }
 import ./plans { Change, Deletion, Plan }
 import ./trees { Entry, Tree }
 
-pub fn say(line: Str) { Console.line(system.unquoted_line(line)) }
+// No line waits in a buffer, where a kill would lose it.
+pub fn say(line: Str) {
+  claim after Console.line(_) returned _ { Stdout.flush called }
+
+  Console.line(system.unquoted_line(line))
+}
 
 pub fn warn(line: Str) { Log.line("mirror: {system.unquoted_line(line)}") }
 
