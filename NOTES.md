@@ -49,5 +49,7 @@
 - A file that vanishes during the scan, or changes while it's copied, is a problem, and its old copy
   stays. One that changes between the scan and its turn is copied as it is then, with the
   permissions, owner and time that it has then. A folder gets those that the scan saw.
+- A run that's killed has printed its plan and what it had changed, apart from the change that it
+  was making. Files are saved up to 200 at a time, so that may be as many files.
 - A second run on the same copy exits at once with 2. A dry run doesn't wait or lock, and exits with
   3 if the deletions would be held.

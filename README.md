@@ -32,6 +32,7 @@ whose size and time agree. Problems and holds go to standard error.
 | 2 | The run didn't start, and nothing changed |
 | 3 | Deletions were held back |
 | 101 | The output couldn't be written, or the program has a bug |
+| 141 | Whatever read the output has gone, as with `head`, which stops the run like a kill |
 
 ## The brake
 Additions, updates and renames go ahead, but every deletion is held back if:

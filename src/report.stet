@@ -10,6 +10,7 @@ pub fn say(line: Str) {
   claim after Console.line(_) returned _ { Stdout.flush called }
 
   Console.line(system.unquoted_line(line))
+  _ = Stdout.flush()  // Lost output is reported when the program exits.
 }
 
 pub fn warn(line: Str) { Log.line("mirror: {system.unquoted_line(line)}") }
