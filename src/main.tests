@@ -420,3 +420,10 @@ test "a folder that holds something unreadable isn't taken to be emptied by rena
     expect not io.exists("to/gone") and io.exists("to/old/locked")
   })
 }
+
+test "a file named like an unfinished tree is copied, and its deletion is braked" with scenarios {
+  with_trees("a=1 .partial-tree-of-life=2", "a=1 .partial-tree-of-oak=3", () => {
+    expect run_command("from to --max-deletions 0").exit_code == 3
+    expect sketch_of("to") == ".partial-tree-of-life=2 .partial-tree-of-oak=3 a=1"
+  })
+}
