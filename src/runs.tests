@@ -503,3 +503,39 @@ test "a disk that ignores case doesn't pass one folder off as two" {
   Fs.ignores_case = true
   expect run() is not :complete or sketch_of("to") == wanted
 }
+
+table Stem    | text: Str {
+  none_at_all | ""
+  plain       | "a"
+  hidden      | ".a"
+  tree        | ".partial-tree-of-a"
+  partial     | ".partial-a"
+  aside       | ".mirror-0123456789ab"
+}
+
+table Tag  | text: Str {
+  untagged | ""
+  full     | ".0123456789abcdef"
+  short    | ".2027"
+  wordy    | ".minutes-of-march"
+}
+
+table Ending | text: Str {
+  saving     | ".saving~"
+  nearly     | ".saving"
+  backup     | "~"
+  temporary  | ".tmp"
+}
+
+test "only a name that a run's own save could have is skipped, or escapes the brake" {
+  (stem, tag, ending) = (each(Stem.all), each(Tag.all), each(Ending.all))
+  name = "{stem.text}{tag.text}{ending.text}"
+  draw("from", "new/{name}=1 old/")
+  draw("to", "new/ old/{name}=2")
+
+  if stem.text.starts_with(".") and tag is :full and ending is :saving {
+    expect run(0) == :complete and sketch_of("to") == "new/ old/"
+  } else {
+    expect run(0) == :held and sketch_of("to") == "new/{name}=1 old/{name}=2"
+  }
+}
