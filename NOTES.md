@@ -32,9 +32,9 @@
   `.mirror-1a2b3c4d5e6f`. If the run can't finish the rename, it stays there, and the next run takes
   it up.
 - Links are copied as they are, and never followed below SOURCE or COPY. Pipes, sockets, devices and
-  Stet programs' unfinished saves (`.NAME.….saving~`) are skipped, with a line that says so. Such a
-  save in the copy is removed without the brake, unless it's below an unreadable folder of the
-  source.
+  Stet programs' unfinished saves (`.NAME.TAG.saving~`, where TAG is 16 hex digits) are skipped,
+  with a line that says so. Such a save in the copy is removed without the brake, unless it's below
+  an unreadable folder of the source.
 - Files and folders keep their permissions, and files their modification times. Set-ID bits are
   dropped, and the owner can always read a copied file and change a copied folder.
 - A link's owner isn't kept. Other owners are only kept when root runs it, and groups when root or a

@@ -1,6 +1,5 @@
 // Reads a folder into a Tree, without following any link.
 import file_details
-import file_trees
 import io
 import system
 import unix { Metadata }
@@ -79,7 +78,7 @@ pub fn read_tree(top: io.Folder) -> Tree {
       }
 
       if not inside.is_empty() { waiting.push((path, inside)) }
-      if entry is :file(_, _) and file_trees.is_unfinished(name) {
+      if entry is :file(_, _) and trees.is_draft_name(name) {
         tree.drafts.push(path)
       } else {
         tree.entries[path] = entry

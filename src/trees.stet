@@ -66,6 +66,14 @@ pub fn parent_of(path: Str) -> Str {
 
 pub fn name_of(path: Str) -> Str { path.cut_last('/').1 else path }
 
+// A save writes to a file such as .NAME.0123456789abcdef.saving~ until it has finished. The
+// library's `is_unfinished` also takes in names that no run makes, which may be a user's files.
+pub fn is_draft_name(name: Str) -> Bool {
+  stem = name.strip_suffix(".saving~") else return false
+  (hidden, some(tag)) = stem.cut_last('.') else return false
+  hidden.starts_with(".") and tag.size == 16 and tag.bytes.all(c => c is '0'..='9' | 'a'..='f')
+}
+
 pub spec fn is_at_or_below(path: Str, folder: Str) -> Bool {
   0 < folder.size <= path.size
     and path.bytes[..folder.size] == folder.bytes

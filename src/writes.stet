@@ -2,7 +2,6 @@
 // file only gets its name once its bytes are.
 import file_changes { SaveBatch, SaveOptions }
 import file_details
-import file_trees
 import io
 import system
 import unix { FileControl }
@@ -224,11 +223,11 @@ pub fn park(
 pub fn remove_drafts(mirror: io.Folder, drafts: [Text], edit tally: Tally) {
   claim has_counted(old tally, tally)
   claim before io.Folder.remove(_, path, _) {
-    drafts.has(path) and file_trees.is_unfinished(trees.name_of(path))
+    drafts.has(path) and trees.is_draft_name(trees.name_of(path))
   }
 
   for path in drafts {
-    if not file_trees.is_unfinished(trees.name_of(path)) { panic("only drafts are listed") }
+    if not trees.is_draft_name(trees.name_of(path)) { panic("only drafts are listed") }
     tally.attempt("remove unfinished file {path}", () => mirror.remove(path, durable: false))
   }
 }
