@@ -427,3 +427,10 @@ test "a file named like an unfinished tree is copied, and its deletion is braked
     expect sketch_of("to") == ".partial-tree-of-life=2 .partial-tree-of-oak=3 a=1"
   })
 }
+
+test "the plan lists the removal of an unfinished file" with scenarios {
+  draft = ".a.0123456789abcdef.saving~"
+  with_trees("a=1", "{draft}=2 a=1", () => {
+    expect run_command("from to -n").stdout == "Plan:\n  remove unfinished file {draft}\n"
+  })
+}
