@@ -69,6 +69,22 @@ test "any copy comes to match any source" (source: List<Item>, mirror: List<Item
 
 fn changes_printed() -> Text { Stdout.out.utf8_lossy().cut_text("Changed:").1 else "" }
 
+fn listed_in(text: Str) -> List<Text> {
+  text.lines().filter_map(line => Text(try line.strip_prefix("  "))).sorted()
+}
+
+test "a dry run lists exactly the changes that a run then makes" (spots: List<Spot>) {
+  draw_for(:root, spots)
+  for path, node in picture_of("to") {
+    if node.kind is :folder and Sim.below(2) == 0 { draw("to", "{path}/{draft_name}=half") }
+  }
+
+  _ = preview(open_folders(), settings_for(1000))
+  (planned, approval) = (listed_in(Stdout.out.utf8_lossy()), printed_code())
+  expect run(1000, approval) == :complete
+  expect listed_in(changes_printed()) == planned
+}
+
 fn draw_for(runner: Person, spots: [Spot]) {
   Fs.ignores_modes = true
   draw_pair(spots, runner)
