@@ -88,5 +88,6 @@ reads. That nothing outside COPY can be written is checked at run time, on every
   failed call at every point.
 - A file that changes during a run gets the bytes and the attributes of one version, or its old copy
   stays and the run says so.
+- A dry run lists exactly the changes that a run then makes, if root runs it and nothing goes wrong.
 - Renames are found.
 - Two runs on one copy don't interfere.

@@ -20,9 +20,7 @@ pub data Plan {
   replacements: List<Change> = [],  // These wait until an entry of another type is out of the way.
 }
 
-pub fn Plan.is_empty(self) -> Bool {
-  @changes.is_empty() and @deletions.is_empty() and @replacements.is_empty()
-}
+pub fn Plan.is_empty(self) -> Bool { self == Plan {} }
 
 // The source has no such entry, and that isn't just because something couldn't be read.
 pub spec fn has_left(source: Tree, deletion: Deletion) -> Bool {

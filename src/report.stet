@@ -58,6 +58,7 @@ pub fn show_plan(plan: Plan) {
   if plan.is_empty() { return say("Nothing to change.") }
 
   say("Plan:")
+  for path in plan.drafts { say("  {describe_draft(path)}") }
   for change in plan.changes { say("  {describe(change)}") }
   for path in plan.vacated { say("  {describe_vacated(path)}") }
   for deletion in plan.deletions { say("  {describe_deletion(deletion)}") }
@@ -92,6 +93,8 @@ pub fn describe(change: Change) -> Text {
     :rename(from) => "rename {name_entry(from, change.entry)} -> {change.path}"
   }
 }
+
+pub fn describe_draft(path: Str) -> Text { "remove unfinished file {path}" }
 
 pub fn describe_vacated(path: Str) -> Text { "remove emptied folder {path}" }
 

@@ -228,7 +228,7 @@ pub fn remove_drafts(mirror: io.Folder, drafts: [Text], edit tally: Tally) {
 
   for path in drafts {
     if not trees.is_draft_name(trees.name_of(path)) { panic("only drafts are listed") }
-    tally.attempt("remove unfinished file {path}", () => mirror.remove(path, durable: false))
+    tally.attempt(report.describe_draft(path), () => mirror.remove(path, durable: false))
   }
 }
 
