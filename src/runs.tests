@@ -555,3 +555,18 @@ test "only a name that a run's own save could have is skipped, or escapes the br
     expect run(0) == :held and sketch_of("to") == "new/{name}=1 old/{name}=2"
   }
 }
+
+fn calls_made_by_run() -> Int {
+  plenty = 1_000_000_000
+  Fs.failing_calls = [plenty]
+  expect run() == :complete
+  plenty - Fs.failing_calls[0]
+}
+
+// Most of these paths are longer than the system takes in one call.
+test "making a deep tree takes not much more than looking it over" {
+  draw("from", "{"d".repeat(250)}/".repeat(60))
+  draw("to", "")
+  (first, second) = (calls_made_by_run(), calls_made_by_run())
+  expect first <= 2 * second
+}
