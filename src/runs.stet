@@ -87,11 +87,11 @@ pub fn carry_out(folders: Folders, settings: Settings) -> Outcome {
     io.Folder.remove_folder_if_empty,
     io.Folder.rename,
     io.Folder.rename_new,
-    io.Folder.make_folders,
     io.Folder.sync_tree,
     file_details.set_metadata,
     file_changes.save_many,
     writes.stage,
+    writes.create_folder,
     writes.create_link,
   ]
 
@@ -139,7 +139,7 @@ pub fn carry_out(folders: Folders, settings: Settings) -> Outcome {
 
   claim before io.Folder.rename(_, from, _, _, _) { writes.is_spare(from) }
   claim before writes.stage(_, change, _) { source_shows(change.path, :file) }
-  claim before io.Folder.make_folders(_, path, _, _) { source_shows(path, :folder) }
+  claim before writes.create_folder(_, path) { source_shows(path, :folder) }
   claim before file_details.set_metadata(_, path, _, _, _, _, _) {
     source_shows(path, :file) or source_shows(path, :folder)
   }
@@ -177,6 +177,7 @@ pub fn carry_out(folders: Folders, settings: Settings) -> Outcome {
   }
 
   writes.sync(folders.mirror, edit tally)
+  prove tally.problems > 0 or not writes.has_had_problem()
   tally.show()
   conclude(plan, settings.brake, hold, tally)
 }

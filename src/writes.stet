@@ -42,7 +42,7 @@ pub spec fn has_had_problem() -> Bool {
   Tally.note_problem called
     or stage failed _
     or create_link failed _
-    or io.Folder.make_folders failed _
+    or create_folder failed _
     or io.Folder.remove failed _
     or io.Folder.remove_folder_if_empty failed _
     or io.Folder.rename failed _
@@ -81,7 +81,7 @@ pub fn apply(
   }
 
   claim before stage(_, change, _) { lists(changes, change.path, :file) }
-  claim before io.Folder.make_folders(_, path, _, _) { lists(changes, path, :folder) }
+  claim before create_folder(_, path) { lists(changes, path, :folder) }
   claim before create_link(_, path, _) { lists(changes, path, :link) or is_spare(path) }
   claim before file_details.set_metadata(_, path, _, _, _, _, _) {
     lists(changes, path, :file) or lists(changes, path, :folder)
@@ -264,10 +264,19 @@ fn make_folder(mirror: io.Folder, change: Change, wanted: Attributes, edit tally
   }
 }
 
-// A disk that ignores case may have the folder under another spelling, which isn't a match.
+// Given the whole path, `make_folders` would walk to each folder above, which is slow in a deep
+// tree.
 fn create_folder(mirror: io.Folder, path: Str) {
-  if mirror.exists(path) { fail mirror.error(path, :exists) }
-  mirror.make_folders(path, mode: 0o700, durable: false)
+  claim never uses files except [files.read, io.Folder.make_folders]
+  claim before io.Folder.with_parent(_, at, _) { at == path }
+
+  mirror.with_parent(path, (parent, name) => {
+    claim before io.Folder.make_folders(_, made, _, _) { made == name }
+
+    // A disk that ignores case may have the folder under another spelling, which isn't a match.
+    if parent.exists(name) { fail parent.error(name, :exists) }
+    parent.make_folders(name, mode: 0o700, durable: false)
+  })
 }
 
 fn make_link(folders: Folders, change: Change, target: Str) {
