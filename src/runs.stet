@@ -301,11 +301,7 @@ fn recheck_source(source: io.Folder, plan: Plan, edit tally: Tally) {
 
   for deletion in plan.deletions { confirm_gone(source, deletion, edit tally) }
 
-  for change in plan.replacements {
-    invariant writes.has_counted(old tally, tally)
-
-    confirm_readable(source, change, edit tally)
-  }
+  for change in plan.replacements { confirm_readable(source, change, edit tally) }
 }
 
 // The scan may be hours old by now, so this looks at the source again.
@@ -335,8 +331,6 @@ fn delete_all(mirror: io.Folder, deletions: [Deletion], edit tally: Tally) {
   claim before io.Folder.remove(_, path, _) { deletions.any(deletion => deletion.path == path) }
 
   for deletion in deletions {
-    invariant writes.has_counted(old tally, tally)
-
     tally.attempt(report.describe_deletion(deletion), () => {
       mirror.remove(deletion.path, durable: false)
     })

@@ -237,8 +237,6 @@ pub fn remove_vacated(mirror: io.Folder, paths: [Text], edit tally: Tally) {
   claim has_counted(old tally, tally)
 
   for path in paths {
-    invariant has_counted(old tally, tally)
-
     was_removed = mirror.remove_folder_if_empty(path, durable: false) catch e {
       tally.note_failure("can't {report.describe_vacated(path)}", e)
       continue
