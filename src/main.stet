@@ -48,6 +48,7 @@ fn find_runner() -> Runner {
 // A missing copy isn't made, since that's how a disk that isn't mounted often looks.
 fn run(options: Options) -> Outcome {
   claim never uses Console except [report.say]
+  claim never uses Stdout except [report.say]
   claim if options.dry_run {
     io.Folder.open_to_edit never called and runs.carry_out never called
   }
