@@ -2,14 +2,28 @@
 
 ## Open questions
 - **May an approval release deletions while something is unreadable?** Today it does, or one locked
-  folder would stop all deletions for good. What's inside that folder is never among them.
+  folder would stop all deletions for good. The copy at that folder's own path is never among them.
+  But if it was also moved, as from dept/locked to team/locked, its copy under the old name is. An
+  approval then deletes the only copy of files that can't be copied again. The alternative is to
+  refuse approvals while a folder that the copy lacks is unreadable.
 - **When does a source look emptied?** Today, when it has no files, or fewer than a quarter as many
   as the copy. Links count as files.
 - **Should overwriting count against the limit?** Today it doesn't, since the spec only brakes
   deletions. So if every source file is scrambled or cut to nothing in place, the copy follows.
+- **Should a run refuse a COPY that's more open than SOURCE?** Today it doesn't, so keep COPY
+  private. Otherwise others may read files that SOURCE's own permissions or ACLs hide, or that are
+  held or moved aside in a folder that's more open than the one that they came from.
+- **Should an approval only work once?** Today its code works whenever the same list of deletions
+  comes up, even if a run finds that one of them has come back. So keep it out of the nightly job.
+- **Should empty folders count against the limit?** Today they do, so renaming a folder that has 120
+  empty ones in it is held.
+- **Should there be a way to leave out owners and permissions?** Today a disk that refuses them has
+  every file copied again each night, and every deletion held.
+- **May a run unlock a read-only folder of the copy, to delete it?** Today it doesn't, so unless
+  root runs it, that's a problem every night. A run never makes such a folder itself.
 
 ## Rules that must always hold
-1. A folder that couldn't be read is never treated as empty: my copy of it stays as it is.
+1. A folder that couldn't be read is never treated as empty: my copy at that path stays as it is.
 2. A rename replaces a copy only when the bytes match exactly.
 3. When planned deletions exceed my limit, none of them happen without my approval.
 4. If the source looks emptied or partly unreadable, nothing is deleted without my approval.
@@ -42,8 +56,10 @@
 - COPY's own permissions are never changed. ACLs, extended attributes, hard links and the holes in
   sparse files aren't mirrored, so keep COPY private if the source relies on ACLs.
 - A disk that refuses permissions or links, such as exFAT, gets the files' bytes, and each refusal
-  is a problem. One that ignores case can't follow a rename that only changes case, or hold two
-  names that only differ in case, and that's a problem too.
+  is a problem. One that ignores case can't follow a folder's rename that only changes case, or hold
+  two names that only differ in case, and that's a problem too.
+- A time that the copy's disk can't hold is set as nearly as it can be. That isn't a problem, but
+  each run lists it again.
 - An entry of the copy that can't be read is left alone, and is a problem. So unless root runs it,
   COPY should be a folder on a disk, and not the top that has lost+found.
 - A file that vanishes during the scan, or changes while it's copied, is a problem, and its old copy

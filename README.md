@@ -42,7 +42,8 @@ Additions, updates and renames go ahead, but every deletion is held back if:
 
 An entry that has changed type waits too, since its old form has to be deleted. To go ahead, run again
 with the code that was printed. Yours will differ from the one above, as it fits only that exact list
-of deletions. Even then, the copy of an unreadable folder is left alone.
+of deletions. Even then, the copy at an unreadable folder's path is left alone. If that folder was
+also moved, its copy under the old name is among the deletions, so read the list first.
 
 ## What's proved
 The proofs are about the calls that a run makes, given what its scans saw. They don't cover somebody
@@ -70,8 +71,10 @@ else changing the copy during a run, or what the system does with a call.
   renames, and an entry that's named like an unfinished save. That the renames alone were to empty
   such a folder is only tested.
 - **Success.** A run never exits with 0 after a problem, a hold, or a failed write, rename, removal or
-  sync. That the plan leaves nothing out, and that a failure to set attributes is mended or reported,
-  are only tested.
+  sync. That the plan leaves nothing out, that a file gets the right bytes and attributes, and that a
+  failure to set attributes is mended or reported, are only tested.
+- **The log.** Each line that a run prints on standard output is flushed at once. What the lines say
+  is only tested.
 
 The compiler checks that a run has no other way to change the disk, and that a dry run's work only
 reads. That nothing outside COPY can be written is checked at run time, on every call.
