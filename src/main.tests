@@ -3,7 +3,7 @@ import file_details
 import sim
 import system { FileTime }
 import unix { FakeProcess }
-import server/scenarios { CommandResult, check_concurrent, main_host, run_command }
+import server/scenarios { CommandResult, check_concurrent, main_host, read_file, run_command }
 import ./attributes { Attributes }
 import ./sketches { draw, sketch_of }
 
@@ -432,5 +432,38 @@ test "the plan lists the removal of an unfinished file" with scenarios {
   draft = ".a.0123456789abcdef.saving~"
   with_trees("a=1", "{draft}=2 a=1", () => {
     expect run_command("from to -n").stdout == "Plan:\n  remove unfinished file {draft}\n"
+  })
+}
+
+const office = "a.txt=1 dept/locked/pay.txt=22 team/"
+
+fn no_approval_for(path: Str) -> Text {
+  "mirror: no approval is taken while {path} can't be read and has no copy\n"
+}
+
+test "no approval deletes the only copy of what was moved and locked" with scenarios {
+  (moved, place, mode, unreadable) = each(
+    ("dept/locked", "team/locked", 0, "team/locked"),
+    ("dept/locked", "team/locked", 0o444, "team/locked/pay.txt"),
+    ("dept/locked/pay.txt", "team/pay.txt", 0, "team/pay.txt"),
+  )
+
+  with_trees(office, office, () => {
+    // The same deletions come up if it's just moved out of the source, so this is their code.
+    top = io.Folder.open_to_edit(".")
+    top.rename("from/{moved}", "outside")
+    approval = approval_in(run_command("from to -n --max-deletions 0"))
+    top.rename("outside", "from/{place}")
+    file_details.set_metadata(top, "from/{place}", mode: mode)
+
+    result = run_command("from to {each(approval, "--approve wrong", "")} {each("", "-n")}")
+    expect read_file("to/dept/locked/pay.txt") == "22"
+    deletions = if moved == "dept/locked" { "2 deletions" } else { "1 deletion" }
+    expect result.exit_code == 3
+    expect result.stderr == """
+      mirror: can't read from/{unreadable}: access is denied
+      mirror: holding back {deletions}: part of the source couldn't be read
+      {no_approval_for(unreadable)}
+      """
   })
 }
