@@ -42,6 +42,13 @@ spec fn is_routine(survey: Survey, limit: Int) -> Bool {
     and survey.source.file_count() * 4 >= survey.mirror.file_count()
 }
 
+// An unreadable entry that the copy lacks may have been moved from any of the copy's paths.
+spec fn has_copy_of_each_unreadable(survey: Survey) -> Bool {
+  every path, entry in survey.source.entries {
+    entry is not :unreadable(_) or survey.mirror.has_seen(path)
+  }
+}
+
 // The scan found such an entry in the source, and not below anything unreadable.
 spec fn source_shows(path: Str, kind: Kind) -> Bool {
   any make_survey(_, _, _) returned survey {
@@ -71,6 +78,12 @@ pub fn carry_out(folders: Folders, settings: Settings) -> Outcome {
           or is_routine(survey, settings.brake.limit)
           or settings.brake.approves(deletions))
     }
+  }
+
+  // Not even an approval deletes what may be the only backup of something unreadable.
+  claim before delete_all(_, deletions, _) {
+    deletions.is_empty()
+      or any make_survey(_, _, _) returned survey { has_copy_of_each_unreadable(survey) }
   }
 
   // A problem holds the deletions, and is never reported as success.

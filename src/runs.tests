@@ -249,6 +249,53 @@ test "whatever is locked, on either side, the copy of it stays as it is" (
   }
 }
 
+// Returns the code for the next run's deletions, whether or not a run would print it.
+fn fitting_code() -> Text {
+  var tally = Tally.new()
+  brakes.approval_code(make_survey(open_folders(), settings_for(0), edit tally).plan.deletions)
+}
+
+// Moves an entry to a new name in some folder, or to a new folder there. Then the entry, that new
+// folder or something below them gets the mode `rights` for its owner.
+data Move { entry: u8, folder: u8, has_new_folder: Bool, locked: u8, rights: u8 }
+
+test "whatever is moved and locked, an approval leaves a copy of it" (
+  items: List<Item>,
+  move: Move,
+) {
+  for top in ["from", "to"] {
+    draw("./{top}", "{sketch(items)} dept/locked/pay=4444 team/")
+  }
+
+  (from, before) = (io.Folder.open_to_edit("from"), picture_of("to"))
+  moved = before.keys()[move.entry % before.size]
+  folders =
+    before.keys().filter(path => before[path].kind is :folder and not is_under(path, [moved]))
+  arrival = trees.join(folders.get(move.folder % (folders.size + 1)) else "", "new")
+  if move.has_new_folder { from.make_folders(arrival) }
+  place = if move.has_new_folder { "{arrival}/inner" } else { arrival }
+  from.rename(moved, place)
+
+  lockable = picture_of("from").filter_map((path, node) => {
+    if is_under(path, [arrival]) and node.kind is not :link { Text(path) } else { none }
+  })
+
+  if lockable.is_empty() { return }
+  file_details.set_metadata(
+    from,
+    lockable[move.locked % lockable.size],
+    mode: move.rights % 8 * 0o100,
+  )
+  _ = run(1000, fitting_code())
+
+  Fs.ignores_modes = true
+  after = picture_of("to")
+  for path, held in before {
+    if held.kind is :folder { continue }
+    expect after.any((_, node) => node.inode == held.inode and node.holds_same(held))
+  }
+}
+
 // These have an update, an addition, a deletion, renames and changes of type.
 const busy_source = "a/a=1 d=22 edit=new l->y moved/m=3 new=444"
 const busy_mirror = "a=1 d/x=5555 edit=old gone=66666 l->x old/m=3"
