@@ -1,11 +1,6 @@
 # Notes
 
 ## Open questions
-- **May an approval release deletions while something is unreadable?** Today it does, or one locked
-  folder would stop all deletions for good. The copy at that folder's own path is never among them.
-  But if it was also moved, as from dept/locked to team/locked, its copy under the old name is. An
-  approval then deletes the only copy of files that can't be copied again. The alternative is to
-  refuse approvals while a folder that the copy lacks is unreadable.
 - **When does a source look emptied?** Today, when it has no files, or fewer than a quarter as many
   as the copy. Links count as files.
 - **Should overwriting count against the limit?** Today it doesn't, since the spec only brakes
@@ -24,6 +19,8 @@
 
 ## Rules that must always hold
 1. A folder that couldn't be read is never treated as empty: my copy at that path stays as it is.
+   While something unreadable in the source has nothing at its path in my copy, nothing is deleted,
+   even with approval.
 2. A rename replaces a copy only when the bytes match exactly.
 3. When planned deletions exceed my limit, none of them happen without my approval.
 4. If the source looks emptied or partly unreadable, nothing is deleted without my approval.
@@ -36,6 +33,10 @@
 - Each file, link and folder that's deleted counts as one, and so does the old form of an entry that
   has changed type. A folder that renames alone have emptied doesn't count, but an empty folder
   inside a renamed one does, with the old folders above it.
+- What's below an unreadable folder of the copy can't be seen, so it doesn't count as a copy of an
+  unreadable entry. Approval waits until one of the two can be read.
+- While no approval is taken, unfinished saves and folders that renames have emptied are still
+  removed, as in any held run.
 - If an approved run is cut short among its deletions, those that are left are a new list, which the
   brake judges afresh. So finishing may take a second approval.
 - Only an addition and a deletion make a rename. A file that's moved over another is an update and a

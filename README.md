@@ -42,8 +42,22 @@ Additions, updates and renames go ahead, but every deletion is held back if:
 
 An entry that has changed type waits too, since its old form has to be deleted. To go ahead, run again
 with the code that was printed. Yours will differ from the one above, as it fits only that exact list
-of deletions. Even then, the copy at an unreadable folder's path is left alone. If that folder was
-also moved, its copy under the old name is among the deletions, so read the list first.
+of deletions. Even then, the copy at an unreadable path is left alone.
+
+### When no approval is taken
+An entry that can't be read may have been moved, and its only backup would then be among the
+deletions. So while the scan finds one in the source, and the copy has nothing at its path, all
+deletions are held whatever code you give. In place of a code, the run prints a line for each:
+
+    mirror: no approval is taken while team/locked can't be read and has no copy
+
+There are three ways out:
+- make the entry readable;
+- move its old copy to the path in that line, by hand; or
+- if it never had a copy, put an empty folder or file at that path in COPY.
+
+Something that's moved into or onto an unreadable path that the copy already has still looks deleted,
+and an approval deletes its old copy. So read the list first.
 
 ## What's proved
 The proofs are about the calls that a run makes, given what its scans saw. They don't cover somebody
@@ -54,6 +68,8 @@ else changing the copy during a run, or what the system does with a call.
   gives each the type that the system reported. Nothing at or below an unreadable path of the source
   is deleted, moved, written or given new attributes. Where the temporary `.mirror-…` names are put is
   only tested.
+- **The only backup.** If the scan of the source found an unreadable entry, and the scan of the copy
+  found nothing at its path, none of the plan's deletions happen, even with approval.
 - **Renames.** Each rename takes an entry that has left the source to the place that it was compared
   with, directly or by way of a temporary name, and only after that comparison has passed. Once the
   deletions begin, entries are only taken from temporary names. Two files pass exactly when they have
@@ -83,7 +99,8 @@ reads. That nothing outside COPY can be written is checked at run time, on every
 - The copy ends up matching, on generated pairs of trees and on a real disk. The generated ones vary
   permissions, owners and times, and run as root or not, with and without `--quick`. Runs that aren't
   root's are only tried on a simulated disk, as are the locks and faults below.
-- With any one or two entries of either tree unreadable, their copies stay, and the rest is done.
+- With any one or two entries of either tree unreadable, their copies stay, and the rest is done,
+  apart from what waits for an approval that isn't taken.
 - After a kill, a power cut or a failed call, no file is half written under its real name, a held run
   has lost nothing, and the next run finishes the work, with a new approval if the brake asks for one.
   That's tried at random points of routine, held and approved runs on generated trees, and at every

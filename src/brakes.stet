@@ -11,10 +11,11 @@ pub data Evidence {
   source_files: Size,
   mirror_files: Size,
   is_source_readable: Bool,
+  uncopied: List<Text>,  // the source's unreadable paths at which the copy has nothing
   problems: Int,
 }
 
-pub type Hold = unreadable | emptied | problems | over_limit
+pub type Hold = uncopied(paths: List<Text>) | unreadable | emptied | problems | over_limit
 
 // Returns the reason to hold the deletions back, or none if they may go ahead.
 pub fn Brake.check(self, deletions: [Deletion], evidence: Evidence) -> Hold? {
@@ -23,18 +24,26 @@ pub fn Brake.check(self, deletions: [Deletion], evidence: Evidence) -> Hold? {
     deletions.size <= @limit and evidence.is_source_readable and evidence.source_files > 0
   }
 
-  // It only holds for a reason, and an approval always releases it.
+  // What can't be read may have been moved there, so any deletion could be of its only backup.
+  claim if result is none { deletions.is_empty() or evidence.uncopied.is_empty() }
+
+  // It only holds for a reason, and an approval releases it from all the others.
   claim match result {
     none => deletions.is_empty() or @approves(deletions) or evidence.problems <= 0
+    some(:uncopied(paths)) => paths == evidence.uncopied and not paths.is_empty()
     some(:unreadable) => not evidence.is_source_readable
     some(:emptied) => evidence.source_files * 4 < max(evidence.mirror_files, 1)
     some(:problems) => evidence.problems > 0
     some(:over_limit) => deletions.size > @limit
   }
 
-  claim if deletions.is_empty() or @approves(deletions) { result is none }
+  claim if deletions.is_empty() or (@approves(deletions) and evidence.uncopied.is_empty()) {
+    result is none
+  }
 
-  if deletions.is_empty() or @approves(deletions) { return none }
+  if deletions.is_empty() { return none }
+  if not evidence.uncopied.is_empty() { return :uncopied(evidence.uncopied) }
+  if @approves(deletions) { return none }
   if not evidence.is_source_readable { return :unreadable }
   if looks_emptied(evidence) { return :emptied }
   if evidence.problems > 0 { return :problems }

@@ -467,3 +467,64 @@ test "no approval deletes the only copy of what was moved and locked" with scena
       """
   })
 }
+
+test "each unreadable entry that has no copy is named, and only deletions wait" with scenarios {
+  source = "a/x=1 a.b=2 added=3 edited=44 kept/ moved=555 t/u=6 z/"
+  with_trees(source, "edited=4 gone=7777 kept/ old=555 t=88888", () => {
+    for path in ["z", "kept", "a/x", "a.b"] {
+      file_details.set_metadata(io.Folder.open_to_edit("from"), path, mode: 0)
+    }
+
+    result = run_command("from to --approve wrong")
+    expect result.exit_code == 3
+    expect result.stderr.cut_text("couldn't be read\n").1 == """
+      mirror: also holding back 2 changes where an entry has changed type
+      {["a.b", "a/x", "z"].map(path => no_approval_for(path)).join("")}
+      """
+    expect sketch_of("to") == "a/ added=3 edited=44 gone=7777 kept/ moved=555 t=88888"
+  })
+}
+
+test "a run with no deletions isn't held by an unreadable entry that has no copy" with scenarios {
+  with_trees("locked/ new=1", "old=1", () => {
+    file_details.chmod("from/locked", 0)
+    result = run_command("from to {each("", "--approve wrong")}")
+    expect result.exit_code == 1
+    expect result.stderr == "mirror: can't read from/locked: access is denied\n"
+    expect sketch_of("to") == "new=1"
+  })
+}
+
+type WayOut = make_readable | move_copy | empty_folder | empty_file
+
+test "approval works again once the entry can be read, or has a copy" with scenarios {
+  with_trees("a=1 team/locked/pay=22", "a=1 dept/locked/pay=22 gone=333 team/", () => {
+    file_details.chmod("from/team/locked", 0)
+    expect run_command("from to").stderr.ends_with(no_approval_for("team/locked"))
+
+    way_out = each(WayOut.all)
+    match way_out {
+      :make_readable => file_details.chmod("from/team/locked", 0o755)
+      :move_copy => io.rename("to/dept/locked", "to/team/locked")
+      :empty_folder => draw("to", "team/locked/")
+      :empty_file => draw("to", "team/locked=")
+    }
+
+    approval = approval_in(run_command("from to --max-deletions 0"))
+    result = run_command("from to --max-deletions 0 {approval}")
+    expect result.exit_code == if way_out is :make_readable { 0 } else { 1 }
+    expect sketch_of("to") == match way_out {
+      :make_readable | :move_copy => "a=1 team/locked/pay=22"
+      :empty_folder => "a=1 team/locked/"
+      :empty_file => "a=1 team/locked="
+    }
+  })
+}
+
+test "what may be in an unreadable folder of the copy doesn't count as a copy" with scenarios {
+  with_trees("a=1 team/locked/", "a=1 gone=2 team/locked/", () => {
+    file_details.chmod("from/team/locked", 0)
+    file_details.chmod("to/team", 0)
+    expect run_command("from to").stderr.ends_with(no_approval_for("team/locked"))
+  })
+}

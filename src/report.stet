@@ -69,7 +69,7 @@ pub fn show_plan(plan: Plan) {
 pub fn show_hold(hold: Hold, brake: Brake, plan: Plan) {
   reason = match hold {
     :emptied => "the source looks emptied"
-    :unreadable => "part of the source couldn't be read"
+    :unreadable | :uncopied(_) => "part of the source couldn't be read"
     :problems => "the run has had a problem"
     :over_limit => "the limit is {brake.limit}"
   }
@@ -78,6 +78,14 @@ pub fn show_hold(hold: Hold, brake: Brake, plan: Plan) {
   if not plan.replacements.is_empty() {
     waiting = plan.replacements.size.with_noun("change", "changes")
     warn("also holding back {waiting} where an entry has changed type")
+  }
+
+  if hold is :uncopied(paths) {
+    for path in paths {
+      warn("no approval is taken while {path} can't be read and has no copy")
+    }
+
+    return
   }
 
   if brake.approval is some(code) { warn("the approval {code} isn't for these deletions") }

@@ -200,6 +200,7 @@ fn check_brake(brake: Brake, survey: Survey, tally: Tally) -> Hold? {
     source_files: survey.source.file_count(),
     mirror_files: survey.mirror.file_count(),
     is_source_readable: survey.source.is_readable(),
+    uncopied: survey.source.unreadable_missing_from(survey.mirror),
     problems: tally.problems,
   })
 }

@@ -180,6 +180,17 @@ fn lock_all(locks: [Lock]) -> List<Text> {
   locked
 }
 
+fn is_locked_in(tree: Picture, path: Str) -> Bool {
+  tree.get(path) is some(node)
+    and node.kind is not :link
+    and node.user == Fs.user
+    and (node.mode & 0o400) == 0
+}
+
+fn is_in_sight(tree: Picture, path: Str) -> Bool {
+  not tree.keys().any(above => path.starts_with("{above}/") and is_locked_in(tree, above))
+}
+
 fn is_aside(path: Str) -> Bool { path.contains(".mirror-") }
 
 // Whether a run deleted nothing. An entry may have been updated, or be moved or on its way to where
@@ -221,20 +232,39 @@ test "whatever is locked, on either side, the copy of it stays as it is" (
   if locked.is_empty() { return }
   (source, before) = (picture_of("from"), picture_of("to"))
 
+  // A scan finds what's locked in the source, and nothing at that path in the copy.
+  is_uncopied = locked.any(path => {
+    is_locked_in(source, path)
+      and is_in_sight(source, path)
+      and not (before.has(path) and is_in_sight(before, path))
+  })
+
   for is_approved in [false, true] {
     Fs.ignores_modes = false
-    expect run(1000, if is_approved { printed_code() } else { none }) is not :complete
+    code = if is_uncopied { fitting_code() } else { printed_code() }
+    expect run(1000, if is_approved { code } else { none }) is not :complete
     Fs.ignores_modes = true
 
     after = picture_of("to")
-    expect is_approved or has_kept(before, after, source)
+    expect (is_approved and not is_uncopied) or has_kept(before, after, source)
     for path in before.keys() + after.keys() {
       if is_under(path, locked) { expect after.get(path) == before.get(path) }
     }
   }
 
-  // The rest was done, apart from a folder that has to stay for what's locked in it.
+  // If no approval was taken, all that needs no deletion was still done.
   after = picture_of("to")
+  if is_uncopied {
+    retyped =
+      before.keys().filter(path => source.has(path) and source[path].kind != before[path].kind)
+    for path, node in source {
+      if not is_under(path, locked + retyped) { expect after[path].holds_same(node) }
+    }
+
+    return
+  }
+
+  // Otherwise the rest was done, apart from a folder that has to stay for what's locked in it.
   stuck = locked.flat_map(path => before.keys().filter(above => {
     is_under(path, [above]) and source.get(above)?.kind != some(:folder)
   }))

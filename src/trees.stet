@@ -40,7 +40,7 @@ pub data Tree {
   folder_ids: Set<(Int, Int)> = Set(),  // each folder's device and inode, the top's included
 }
 
-pub spec fn Tree.has_seen(self, path: Str) -> Bool { @entries.has(path) or @drafts.has(path) }
+pub fn Tree.has_seen(self, path: Str) -> Bool { @entries.has(path) or @drafts.has(path) }
 
 pub spec fn Tree.has_kind(self, path: Str, kind: Kind) -> Bool {
   @entries.get(path) is some(entry) and entry.kind() == kind
@@ -49,6 +49,20 @@ pub spec fn Tree.has_kind(self, path: Str, kind: Kind) -> Bool {
 pub fn Tree.time_of(self, path: Str) -> FileTime? { (try @entries[path].attributes()).modified }
 
 pub fn Tree.is_readable(self) -> Bool { @entries.all((_, entry) => entry is not :unreadable(_)) }
+
+// Returns the unreadable paths at which `other` isn't known to have anything, in order.
+pub fn Tree.unreadable_missing_from(self, other: Tree) -> List<Text> {
+  claim every path: Text {
+    result.has(path) == (@has_kind(path, :unreadable) and not other.has_seen(path))
+  }
+
+  var paths = List<Text>()
+  for path, entry in @entries {
+    if entry is :unreadable(_) and not other.has_seen(path) { paths.push(path) }
+  }
+
+  paths.sorted()
+}
 
 // Links count as files.
 pub fn Tree.file_count(self) -> Size {
