@@ -528,3 +528,34 @@ test "what may be in an unreadable folder of the copy doesn't count as a copy" w
     expect run_command("from to").stderr.ends_with(no_approval_for("team/locked"))
   })
 }
+
+// Gives the copy's folders a mode.
+fn set_modes(folders: Str, mode: Int) {
+  for path in folders.words() {
+    file_details.set_metadata(io.Folder.open_to_edit("to"), path, mode: mode)
+  }
+}
+
+test "a read-only folder that has left the source is deleted" with scenarios {
+  with_trees("a.txt=newer", "a.txt=old ro/x=x", () => {
+    set_modes("ro", each(0o755, 0o555))
+    changes = "  update file a.txt\n  delete file ro/x\n  delete folder ro\n"
+    expect run_command("from to") == CommandResult {
+      stdout: "Plan:\n{changes}Changed:\n{changes}Finished with 3 changes and 0 problems.\n",
+    }
+
+    expect sketch_of("to") == "a.txt=newer"
+  })
+}
+
+test "a read-only folder that was renamed is moved and not copied" with scenarios {
+  with_trees("new/x=x", "ro/x=x", () => {
+    set_modes("ro", each(0o755, 0o555))
+    changes = "  add folder new\n  rename file ro/x -> new/x\n  remove emptied folder ro\n"
+    expect run_command("from to --max-deletions 0") == CommandResult {
+      stdout: "Plan:\n{changes}Changed:\n{changes}Finished with 3 changes and 0 problems.\n",
+    }
+
+    expect sketch_of("to") == "new/x=x"
+  })
+}
