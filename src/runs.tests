@@ -108,19 +108,8 @@ test "success means a match in every attribute, whoever runs it" (spots: List<Sp
   _ = preview(open_folders(), settings_for(0, is_quick: is_quick))
   expect Disk.changes_tried == changes
 
-  outcome = run_approved(is_quick: is_quick)
+  expect run_approved(is_quick: is_quick) == :complete
   expect picture_of("from") == source
-
-  // Only root can empty a read-only folder that the source no longer has.
-  is_stuck = runner is not :root and before.any((path, node) => {
-    node.kind is :folder
-      and (node.mode & 0o200) == 0
-      and source.get(path)?.kind != some(:folder)
-      and before.keys().any(other => other.starts_with("{path}/"))
-  })
-
-  expect (outcome is :complete) == not is_stuck
-  if is_stuck { return }
 
   // A quick run keeps the old bytes exactly where the size and the time agree.
   var wanted = copy source
@@ -646,4 +635,66 @@ test "making a deep tree takes not much more than looking it over" {
   draw("to", "")
   (first, second) = (calls_made_by_run(), calls_made_by_run())
   expect first <= 2 * second
+}
+
+// Whether each folder that's left, and that the source doesn't have, kept its mode. One that
+// something was taken from may have become writable by its owner.
+fn has_kept_modes(before: Picture, after: Picture, source: Picture) -> Bool {
+  before.all((folder, held) => {
+    node = after.get(folder) else return true
+    if held.kind is not :folder or node.inode != held.inode { return true }
+    if source.get(folder)?.kind == some(:folder) { return true }
+
+    was_taken_from =
+      before.keys().any(path => { trees.parent_of(path) == folder and not after.has(path) })
+
+    node.mode == held.mode or (was_taken_from and node.mode == (held.mode | 0o200))
+  })
+}
+
+// What's to be done to one of the copy's folders.
+data Quirk { is_read_only: Bool, has_draft: Bool }
+
+// Returns all that a user could see of a run, and removes the trees.
+fn watch_run(source: [Item], mirror: [Item], quirks: [Quirk], night: Night) -> (Outcome, Text) {
+  (Fs.user, Fs.group) = (Person.clerk.id, Person.clerk.id)
+  draw("from", sketch(source))
+  draw("to", sketch(mirror))
+  folders = picture_of("to")
+    .filter_map((path, node) => if node.kind is :folder { Text(path) } else { none })
+  for at, path in folders {
+    quirk = quirks[at % quirks.size]
+    if quirk.has_draft { draw("to", "{path}/{draft_name}=half") }
+    mode = if quirk.is_read_only { 0o1550 } else { 0o1750 }
+    file_details.set_metadata(io.Folder.open_to_edit("to"), path, mode: mode)
+  }
+
+  before = picture_of("to")
+  approval = approval_for(night)
+  expect picture_of("to") == before
+
+  Stdout.out.clear()
+  Log.lines.clear()
+  outcome = run(night.limit, approval)
+  seen = "{Stdout.out.utf8_lossy()}{Log.lines.join("\n")}\n{sketch_of("to")}"
+  expect has_kept_modes(before, picture_of("to"), picture_of("from"))
+  expect outcome is not :held or has_kept(before, picture_of("to"), picture_of("from"))
+
+  Fs.ignores_modes = true
+  io.remove_tree("from")
+  io.remove_tree("to")
+  Fs.ignores_modes = false
+  (outcome, seen)
+}
+
+type Quirks = List<Quirk> where it.size > 0
+
+test "whichever of the copy's folders are read-only, a run does and says the same" (
+  source: List<Item>,
+  mirror: List<Item>,
+  quirks: Quirks,
+) {
+  night = each(Night.all)
+  writable = quirks.map(quirk => Quirk { ..quirk, is_read_only: false })
+  expect watch_run(source, mirror, quirks, night) == watch_run(source, mirror, writable, night)
 }
