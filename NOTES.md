@@ -14,8 +14,6 @@
   empty ones in it is held.
 - **Should there be a way to leave out owners and permissions?** Today a disk that refuses them has
   every file copied again each night, and every deletion held.
-- **May a run unlock a read-only folder of the copy, to delete it?** Today it doesn't, so unless
-  root runs it, that's a problem every night. A run never makes such a folder itself.
 
 ## Rules that must always hold
 1. A folder that couldn't be read is never treated as empty: my copy at that path stays as it is.
@@ -28,6 +26,7 @@
 6. When a run reports success, the copy matches the source, whatever has changed type. With
    `--quick`, I accept that a file whose size and time agree isn't looked at.
 7. A crash never leaves half a file under a real name, and the next run finishes the work.
+8. Unlocking a folder never deletes anything that the brake would hold.
 
 ## Other rules
 - Each file, link and folder that's deleted counts as one, and so does the old form of an entry that
@@ -52,6 +51,10 @@
   an unreadable folder of the source.
 - Files and folders keep their permissions, and files their modification times. Set-ID bits are
   dropped, and the owner can always read a copied file and change a copied folder.
+- A read-only folder is also unlocked to remove an unfinished save from it. One that's still in the
+  source isn't unlocked but given a copied folder's permissions, in the plan, even if the run is held.
+- A run that's killed just after unlocking a folder may leave it writable with nothing taken. If the
+  owner isn't in the folder's group, the system drops its set-group-ID bit when it's unlocked.
 - A link's owner isn't kept. Other owners are only kept when root runs it, and groups when root or a
   member does. A group that isn't kept gets no more rights than everybody had.
 - COPY's own permissions are never changed. ACLs, extended attributes, hard links and the holes in

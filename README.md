@@ -59,6 +59,12 @@ There are three ways out:
 Something that's moved into or onto an unreadable path that the copy already has still looks deleted,
 and an approval deletes its old copy. So read the list first.
 
+## Read-only folders
+A copy that was seeded with `cp -a` may have read-only folders. If you own one, a run unlocks it to
+delete or rename what's in it, and it may then stay writable by you. One from which nothing is taken,
+as when its deletions are held, keeps its mode. A dry run unlocks nothing, and COPY itself and the
+copy at an unreadable path are never unlocked. Somebody else's read-only folder is a problem.
+
 ## What's proved
 The proofs are about the calls that a run makes, given what its scans saw. They don't cover somebody
 else changing the copy during a run, or what the system does with a call.
@@ -66,8 +72,8 @@ else changing the copy during a run, or what the system does with a call.
 - **Unreadable isn't empty.** A scan records each entry that it couldn't list or look at as
   unreadable. It only records a folder after a listing that worked, leaves out none of the names, and
   gives each the type that the system reported. Nothing at or below an unreadable path of the source
-  is deleted, moved, written or given new attributes. Where the temporary `.mirror-…` names are put is
-  only tested.
+  is deleted, moved, written, unlocked or given new attributes. Where the temporary `.mirror-…`
+  names are put is only tested.
 - **The only backup.** If the scan of the source found an unreadable entry, and the scan of the copy
   found nothing at its path, none of the plan's deletions happen, even with approval.
 - **Renames.** Each rename takes an entry that has left the source to the place that it was compared
@@ -86,9 +92,14 @@ else changing the copy during a run, or what the system does with a call.
   aren't braked: an empty folder that has left the source and is above something that the plan
   renames, and an entry that's named like an unfinished save. That the renames alone were to empty
   such a folder is only tested.
+- **Unlocking.** Attributes are only set where the source has a file or a folder, or on a folder below
+  COPY's top from which a removal or a rename has been tried in vain. The rules above cover both
+  that try and the next, so unlocking deletes nothing that the brake would hold. That it only adds
+  the owner's right to write, and is undone if nothing is taken, is only tested.
 - **Success.** A run never exits with 0 after a problem, a hold, or a failed write, rename, removal or
-  sync. That the plan leaves nothing out, that a file gets the right bytes and attributes, and that a
-  failure to set attributes is mended or reported, are only tested.
+  sync. Here and for the brake, a removal or a rename hasn't failed if its second try works. That the
+  plan leaves nothing out, that a file gets the right bytes and attributes, and that a failure to set
+  attributes is mended or reported, are only tested.
 - **The log.** Each line that a run prints on standard output is flushed at once. What the lines say
   is only tested.
 
@@ -98,7 +109,10 @@ reads. That nothing outside COPY can be written is checked at run time, on every
 ## What's only tested
 - The copy ends up matching, on generated pairs of trees and on a real disk. The generated ones vary
   permissions, owners and times, and run as root or not, with and without `--quick`. Runs that aren't
-  root's are only tried on a simulated disk, as are the locks and faults below.
+  root's are only tried on a simulated disk, as are the locks and faults below. One script tries
+  locked and read-only folders on a real disk, without root's right to ignore modes.
+- A run does and prints the same whether or not the copy's folders are read-only, on generated trees.
+- Whatever is moved to a new path and locked, an approved run leaves a copy of it.
 - With any one or two entries of either tree unreadable, their copies stay, and the rest is done,
   apart from what waits for an approval that isn't taken.
 - After a kill, a power cut or a failed call, no file is half written under its real name, a held run

@@ -7,6 +7,7 @@ import ./brakes { Brake }
 import ./matches
 import ./report
 import ./runs { Outcome, Refusal, Settings }
+import ./unlocks
 import ./writes { Folders }
 
 // Makes the folder COPY match the folder SOURCE.
@@ -28,6 +29,12 @@ claim never uses io.Folder.remove except [runs.carry_out]
 claim never uses io.Folder.remove_tree
 claim never uses io.Folder.rename_new except [matches.Match.park, matches.Match.finish]
 claim never uses io.Folder.rename except [writes.make_link]
+
+// A refusal that unlocking mends isn't a problem, so only these may tell whether such a call
+// failed.
+claim never uses io.Folder.remove except [unlocks.remove]
+claim never uses io.Folder.remove_folder_if_empty except [unlocks.remove_folder_if_empty]
+claim never uses io.Folder.rename_new except [unlocks.rename_new]
 
 // These are all the ways in which a run changes the disk. `runs.carry_out` says when it may use
 // each.

@@ -559,3 +559,68 @@ test "a read-only folder that was renamed is moved and not copied" with scenario
     expect sketch_of("to") == "new/x=x"
   })
 }
+
+fn mode_of(path: Path) -> Int { attributes_of(path).mode }
+
+test "a read-only folder whose deletions are held keeps its mode" with scenarios {
+  with_trees("a.txt=newer", "a.txt=old ro/x=x", () => {
+    mode = each(0o755, 0o555)
+    set_modes("ro", mode)
+    held = run_command("from to --max-deletions 1")
+    expect held.stdout == """
+      Plan:
+        update file a.txt
+        delete file ro/x
+        delete folder ro
+      Changed:
+        update file a.txt
+      Finished with 1 change and 0 problems.
+
+      """
+    expect sketch_of("to") == "a.txt=newer ro/x=x" and mode_of("to/ro") == mode
+    expect run_command("from to --max-deletions 1 {approval_in(held)}").exit_code == 0
+    expect sketch_of("to") == "a.txt=newer"
+  })
+}
+
+test "a held run only unlocks the folders that it takes something from" with scenarios {
+  with_trees("new=1", "ro/in/moved=1 ro/in/x=22 ro/stays/y=333", () => {
+    set_modes("ro ro/in ro/stays", 0o555)
+    expect run_command("from to --max-deletions 0").exit_code == 3
+    expect sketch_of("to") == "new=1 ro/in/x=22 ro/stays/y=333"
+    expect (mode_of("to/ro"), mode_of("to/ro/in"), mode_of("to/ro/stays")) == (0o555, 0o755, 0o555)
+  })
+}
+
+test "a folder is locked again if nothing can be taken from it after all" with scenarios {
+  // A folder can't be deleted, a rename can't be made, or a folder isn't emptied.
+  mirror = each("ro/in/locked=22", "ro/x=1", "ro/in/x=1")
+  with_trees("disk/x=1", "disk/ {mirror}", () => {
+    main_host().edit_disk(disk => disk.mount("to/disk"))
+    if io.exists("to/ro/in/locked") { file_details.chmod("to/ro/in/locked", 0) }
+    set_modes("ro", 0o1555)
+    first = run_command("from to")
+    result = if first.exit_code == 3 { run_command("from to {approval_in(first)}") } else { first }
+    expect result.exit_code == 1 and mode_of("to/ro") == 0o1555
+  })
+}
+
+test "COPY itself is never unlocked" with scenarios {
+  with_trees("a=1", "a=1 x=2", () => {
+    file_details.chmod("to", 0o555)
+    result = run_command("from to")
+    expect result.exit_code == 1
+    expect result.stderr == "mirror: can't delete file x: to/x: access is denied\n"
+    expect mode_of("to") == 0o555
+  })
+}
+
+test "the copy of an unreadable folder is never unlocked" with scenarios {
+  with_trees("a=1 locked/ new=22", "a=1 locked/in/x=22 ro/y=333", () => {
+    file_details.chmod("from/locked", 0)
+    set_modes("locked locked/in ro", 0o555)
+    expect run_command("from to {approval_in(run_command("from to"))}").exit_code == 1
+    expect sketch_of("to") == "a=1 locked/in/x=22 new=22"
+    expect mode_of("to/locked") == 0o555 and mode_of("to/locked/in") == 0o555
+  })
+}

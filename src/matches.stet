@@ -4,6 +4,7 @@ import io
 import ./contents
 import ./scan
 import ./trees { Entry }
+import ./unlocks
 
 // The copy's entry at `from` was found to hold exactly what the source's does at `to`. `entry`
 // is the source's, as it was then.
@@ -55,8 +56,8 @@ pub spec fn was_confirmed(source: io.Folder, mirror: io.Folder, from: Str, to: S
 
 // Moves the entry out of the way, to a name that's free, and returns the match for its new place.
 pub fn Match.park(self, mirror: io.Folder, at: Str) -> Match {
-  mirror.rename_new(@from, at, durable: false)
+  unlocks.rename_new(mirror, @from, at)
   Match { ..self, from: at }
 }
 
-pub fn Match.finish(self, mirror: io.Folder) { mirror.rename_new(@from, @to, durable: false) }
+pub fn Match.finish(self, mirror: io.Folder) { unlocks.rename_new(mirror, @from, @to) }

@@ -11,6 +11,7 @@ import ./plans { Change, Deletion, Plan }
 import ./report { Tally }
 import ./scan
 import ./trees { Entry, Kind, Tree }
+import ./unlocks
 import ./writes { Folders, Matches }
 
 pub table Outcome | exit_code: u8 {
@@ -153,11 +154,16 @@ pub fn carry_out(folders: Folders, settings: Settings) -> Outcome {
   claim before io.Folder.rename(_, from, _, _, _) { writes.is_spare(from) }
   claim before writes.stage(_, change, _) { source_shows(change.path, :file) }
   claim before writes.create_folder(_, path) { source_shows(path, :folder) }
+  claim before writes.create_link(_, path, _) { source_shows(path, :link) or writes.is_spare(path) }
+
+  // A folder is only unlocked for a removal or a rename that the claims above allow.
   claim before file_details.set_metadata(_, path, _, _, _, _, _) {
-    source_shows(path, :file) or source_shows(path, :folder)
+    source_shows(path, :file) or source_shows(path, :folder) or unlocks.was_refused_in(path)
   }
 
-  claim before writes.create_link(_, path, _) { source_shows(path, :link) or writes.is_spare(path) }
+  claim before file_details.set_metadata(_, path, _, _, _, _, _) {
+    any make_survey(_, _, _) returned survey { not survey.source.hides(path) }
+  }
 
   var tally = Tally.new()
   survey = make_survey(folders, settings, edit tally)
@@ -290,6 +296,7 @@ fn confirm_renames(folders: Folders, plan: Plan, edit tally: Tally) -> Matches {
   claim writes.has_counted(old tally, tally)
   claim writes.is_by_new_path(result)
   claim are_confirmed(folders, result)
+  claim every _, found in result { plan.clears(found.from) }
 
   var matched = Map<Text, Match>()
   for change in plan.changes + plan.replacements {
@@ -345,8 +352,6 @@ fn delete_all(mirror: io.Folder, deletions: [Deletion], edit tally: Tally) {
   claim before io.Folder.remove(_, path, _) { deletions.any(deletion => deletion.path == path) }
 
   for deletion in deletions {
-    tally.attempt(report.describe_deletion(deletion), () => {
-      mirror.remove(deletion.path, durable: false)
-    })
+    tally.attempt(report.describe_deletion(deletion), () => unlocks.remove(mirror, deletion.path))
   }
 }

@@ -427,9 +427,16 @@ fn rehearse(night: Night, fault: Fault) -> Int {
   }
 
   Fs.failing_calls = []
+  remove_trees()
+  points
+}
+
+fn remove_trees() {
+  ignored_modes = Fs.ignores_modes
+  Fs.ignores_modes = true
   io.remove_tree("from")
   io.remove_tree("to")
-  points
+  Fs.ignores_modes = ignored_modes
 }
 
 // At the point after the last, the fault strikes once the run has ended.
@@ -680,10 +687,7 @@ fn watch_run(source: [Item], mirror: [Item], quirks: [Quirk], night: Night) -> (
   expect has_kept_modes(before, picture_of("to"), picture_of("from"))
   expect outcome is not :held or has_kept(before, picture_of("to"), picture_of("from"))
 
-  Fs.ignores_modes = true
-  io.remove_tree("from")
-  io.remove_tree("to")
-  Fs.ignores_modes = false
+  remove_trees()
   (outcome, seen)
 }
 
@@ -697,4 +701,33 @@ test "whichever of the copy's folders are read-only, a run does and says the sam
   night = each(Night.all)
   writable = quirks.map(quirk => Quirk { ..quirk, is_read_only: false })
   expect watch_run(source, mirror, quirks, night) == watch_run(source, mirror, writable, night)
+}
+
+// The fake disk lets anybody change a mode, so this scripts what the system says to all but the
+// owner.
+test "a folder that can't be unlocked is a problem, with the deletion's own error" {
+  draw("from", "a=1")
+  draw("to", "a=1 ro/x=2")
+  file_details.chmod("to/ro", 0o555)
+  FileControl.chmod_in.answer_next(:failed(each(:denied, :read_only)))
+  expect run() == :incomplete
+  expect Log.lines[0] == "mirror: can't delete file ro/x: to/ro/x: access is denied"
+  expect sketch_of("to") == "a=1 ro/x=2" and picture_of("to")["ro"].mode == 0o555
+}
+
+test "a run on read-only folders recovers from a fault at each of its points" {
+  set_time_limit(120s)
+  (night, fault) = (each(Night.all), each(Fault.all))
+  draw_read_only()
+  points = rehearse(night, fault)
+  draw_read_only()
+  check_fault(night, fault, each(0..=points))
+}
+
+fn draw_read_only() {
+  draw("from", "d=1 new=22")
+  draw("to", "d/x=1 ro/gone=333 ro/in/old=22")
+  for path in ["d", "ro", "ro/in"] {
+    file_details.set_metadata(io.Folder.open_to_edit("to"), path, mode: 0o555)
+  }
 }

@@ -100,6 +100,11 @@ pub spec fn Tree.hides(self, path: Str) -> Bool {
   any folder, entry in @entries { entry is :unreadable(_) and is_at_or_below(path, folder) }
 }
 
+pub proof fn hiding_is_inherited(tree: Tree, path: Str) {
+  about tree.hides(parent_of(path))
+  claim if tree.hides(parent_of(path)) { tree.hides(path) }
+}
+
 // Whether the path, or a folder above it, couldn't be read. Its absence then means nothing.
 pub fn Tree.is_unknown(self, path: Str) -> Bool {
   claim result == @hides(path)

@@ -10,7 +10,8 @@ import ./matches { Match }
 import ./plans { Change }
 import ./report { Tally }
 import ./scan
-import ./trees { Entry, Kind }
+import ./trees { Entry, Kind, Tree }
+import ./unlocks
 
 pub data Folders { source: io.Folder, mirror: io.Folder }
 
@@ -37,16 +38,27 @@ spec fn follows(parked: Matches, matched: Matches) -> Bool {
   }
 }
 
+// Nothing was moved aside to below an unreadable path, unless its replacement is there too.
+spec fn stays_in_sight(parked: Matches, replacements: [Change]) -> Bool {
+  every _, aside in parked {
+    any change in replacements {
+      every tree: Tree {
+        if tree.hides(trees.parent_of(aside.from)) { tree.hides(change.path) }
+      }
+    }
+  }
+}
+
 // A problem was reported, or should have been, since a change to the copy failed.
 pub spec fn has_had_problem() -> Bool {
   Tally.note_problem called
     or stage failed _
     or create_link failed _
     or create_folder failed _
-    or io.Folder.remove failed _
-    or io.Folder.remove_folder_if_empty failed _
+    or unlocks.remove failed _
+    or unlocks.remove_folder_if_empty failed _
     or io.Folder.rename failed _
-    or io.Folder.rename_new failed _
+    or unlocks.rename_new failed _
     or io.Folder.sync_tree failed _
     or file_changes.save_many failed _
 }
@@ -84,7 +96,10 @@ pub fn apply(
   claim before create_folder(_, path) { lists(changes, path, :folder) }
   claim before create_link(_, path, _) { lists(changes, path, :link) or is_spare(path) }
   claim before file_details.set_metadata(_, path, _, _, _, _, _) {
-    lists(changes, path, :file) or lists(changes, path, :folder)
+    lists(changes, path, :file)
+      or lists(changes, path, :folder)
+      or (unlocks.was_refused_in(path)
+        and any _, found in matched { trees.parent_of(found.from) == path })
   }
 
   claim before io.Folder.rename(_, _, path, _, _) {
@@ -196,6 +211,7 @@ pub fn park(
   claim has_counted(old tally, tally)
   claim is_by_new_path(result)
   claim follows(result, matched)
+  claim stays_in_sight(result, replacements)
   claim before io.Folder.rename_new(_, from, to, _, _) {
     is_spare(to) and any _, found in matched { found.from == from }
   }
@@ -205,11 +221,19 @@ pub fn park(
   for change in replacements {
     invariant has_counted(old tally, tally)
     invariant follows(parked, matched)
+    invariant stays_in_sight(parked, replacements)
     invariant is_by_new_path(parked)  // Without this, the proof takes a long search.
 
     confirmed = matched.get(change.path) else continue
     var folder = trees.parent_of(change.path)
-    while waiting.has(folder) { folder = trees.parent_of(folder) }
+    while waiting.has(folder) {
+      invariant every tree: Tree {
+        if tree.hides(folder) { tree.hides(change.path) }
+      }
+
+      folder = trees.parent_of(folder)
+    }
+
     parked[change.path] = confirmed.park(folders.mirror, spare_path(folders, folder)) catch e {
       tally.note_failure("can't move {confirmed.from} aside", e)
       continue
@@ -228,7 +252,7 @@ pub fn remove_drafts(mirror: io.Folder, drafts: [Text], edit tally: Tally) {
 
   for path in drafts {
     if not trees.is_draft_name(trees.name_of(path)) { panic("only drafts are listed") }
-    tally.attempt(report.describe_draft(path), () => mirror.remove(path, durable: false))
+    tally.attempt(report.describe_draft(path), () => unlocks.remove(mirror, path))
   }
 }
 
@@ -237,7 +261,7 @@ pub fn remove_vacated(mirror: io.Folder, paths: [Text], edit tally: Tally) {
   claim has_counted(old tally, tally)
 
   for path in paths {
-    was_removed = mirror.remove_folder_if_empty(path, durable: false) catch e {
+    was_removed = unlocks.remove_folder_if_empty(mirror, path) catch e {
       tally.note_failure("can't {report.describe_vacated(path)}", e)
       continue
     }
@@ -302,6 +326,8 @@ fn create_link(mirror: io.Folder, path: Str, target: Str) {
 
 // Returns a path in the folder that neither tree uses.
 fn spare_path(folders: Folders, folder: Str) -> Text {
+  claim if succeeds { trees.parent_of(result) == folder }
+
   loop {
     path = trees.join(folder, ".mirror-{Random.below(1 << 48).hex(12)}")
     if not folders.source.exists(path) and not folders.mirror.exists(path) { return path }

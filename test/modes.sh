@@ -1,0 +1,54 @@
+#!/bin/sh
+# Tries locked and read-only folders on a real disk, with a program that has to obey their modes.
+set -eu
+
+# Root gives up the capabilities that let it ignore modes and owners.
+mirror() {
+  expected=$1
+  shift
+  set -- "$PROGRAM" s c "$@"
+  [ "$(id -u)" != 0 ] || set -- setpriv --bounding-set -dac_override,-dac_read_search,-fowner "$@"
+  code=0
+  "$@" > out 2> err || code=$?
+  [ "$code" = "$expected" ] || { echo "$*: exit code $code, not $expected"; cat out err; exit 1; }
+}
+
+mkdir -p s/dept/locked s/team c
+echo a > s/a.txt
+echo pay > s/dept/locked/pay.txt
+mirror 0
+
+# Even the code that fits these deletions is no use once the moved folder is locked.
+mv s/dept/locked aside
+mirror 3 --dry-run --max-deletions 0
+code_to_give=$(sed -n 's/.*--approve //p' err)
+mv aside s/team/locked
+chmod 000 s/team/locked
+mirror 3 --approve "$code_to_give"
+[ "$(tail -n 1 err)" = "mirror: no approval is taken while team/locked can't be read and has no copy" ]
+[ "$(cat c/dept/locked/pay.txt)" = pay ]
+chmod 755 s/team/locked
+mirror 0 --max-deletions 0
+
+# Read-only folders are left alone while their deletions are held, and then renamed or deleted.
+mkdir -p c/ro/in c/old/in s/new/in
+echo x > c/ro/in/x
+echo moved | tee c/old/in/y > s/new/in/y
+chmod 555 c/ro c/ro/in c/old c/old/in
+mirror 3 --max-deletions 0
+grep -q 'rename file old/in/y -> new/in/y' out
+[ ! -e c/old ]
+[ "$(stat -c %a c/ro c/ro/in | tr '\n' ' ')" = '555 555 ' ]
+mirror 0
+diff -r s c
+
+# Only root can make somebody else's folder.
+if [ "$(id -u)" = 0 ]; then
+  mkdir -p c/mine/theirs
+  echo z > c/mine/theirs/z
+  chmod 555 c/mine c/mine/theirs
+  chown 9 c/mine/theirs
+  mirror 1
+  grep -q "can't delete file mine/theirs/z: c/mine/theirs/z: access is denied" err
+  [ "$(stat -c %a c/mine c/mine/theirs | tr '\n' ' ')" = '555 555 ' ]
+fi
