@@ -1,24 +1,15 @@
 # Notes
 
 ## Open questions
-- **When does a source look emptied?** Today, when it has no files, or fewer than a quarter as many
-  as the copy. Links count as files.
-- **Should overwriting count against the limit?** Today it doesn't, since the spec only brakes
-  deletions. So if every source file is scrambled or cut to nothing in place, the copy follows.
-- **Should a run refuse a COPY that's more open than SOURCE?** Today it doesn't, so keep COPY
-  private. Otherwise others may read files that SOURCE's own permissions or ACLs hide, or that are
-  held or moved aside in a folder that's more open than the one that they came from.
-- **Should an approval only work once?** Today its code works whenever the same list of deletions
-  comes up, even if a run finds that one of them has come back. So keep it out of the nightly job.
-- **Should empty folders count against the limit?** Today they do, so renaming a folder that has 120
-  empty ones in it is held.
-- **Should there be a way to leave out owners and permissions?** Today a disk that refuses them has
-  every file copied again each night, and every deletion held.
+- **Should a read that fails after the scan stop an approval too?** Today only what the scan finds
+  does, and that opens each file but doesn't read it. A moved file that has a bad sector, or that's
+  locked during the run, is a problem, which holds the deletions. But an approval releases them, and
+  its old copy may be among them.
 
 ## Rules that must always hold
 1. A folder that couldn't be read is never treated as empty: my copy at that path stays as it is.
    While something unreadable in the source has nothing at its path in my copy, nothing is deleted,
-   even with approval.
+   even with approval. It's the scan that decides what's unreadable.
 2. A rename replaces a copy only when the bytes match exactly.
 3. When planned deletions exceed my limit, none of them happen without my approval.
 4. If the source looks emptied or partly unreadable, nothing is deleted without my approval.
@@ -29,6 +20,7 @@
 8. Unlocking a folder never deletes anything that the brake would hold.
 
 ## Other rules
+- Links count as files when a run judges whether the source looks emptied.
 - Each file, link and folder that's deleted counts as one, and so does the old form of an entry that
   has changed type. A folder that renames alone have emptied doesn't count, but an empty folder
   inside a renamed one does, with the old folders above it.

@@ -25,6 +25,15 @@ Both folders have to exist. A run prints its plan, carries it out and lists what
 `--dry-run` stops after the plan. A run compares every byte, unless `--quick` tells it to trust files
 whose size and time agree. Problems and holds go to standard error.
 
+A run needs up to 300 open files, since it saves up to 200 at a time. If `ulimit -Hn` is lower, some
+files may not be copied, and each is reported as a problem.
+
+Keep COPY private. A run doesn't refuse one that's more open than SOURCE, and others could then read
+files that SOURCE's own permissions or ACLs hide, or that are held in a more open folder.
+
+Owners and permissions can't be left out. On a disk that refuses them, such as exFAT, every file is
+copied again each night, and every deletion is held.
+
 | Exit code | Meaning |
 |-|-|
 | 0 | The copy matches, or a dry run found nothing in the way |
@@ -40,9 +49,13 @@ Additions, updates and renames go ahead, but every deletion is held back if:
 - part of the source can't be read, or the run has had any other problem so far; or
 - the source looks emptied: it has no files, or fewer than a quarter as many as the copy.
 
+Empty folders count against the limit, so renaming a folder that has 120 empty ones in it is held.
+Overwriting doesn't count, so if every source file is scrambled or cut to nothing, the copy follows.
+
 An entry that has changed type waits too, since its old form has to be deleted. To go ahead, run again
 with the code that was printed. Yours will differ from the one above, as it fits only that exact list
-of deletions. Even then, the copy at an unreadable path is left alone.
+of deletions. Even then, the copy at an unreadable path is left alone. A code works whenever its
+exact list comes up again, so keep it out of the nightly job.
 
 ### When no approval is taken
 An entry that can't be read may have been moved, and its only backup would then be among the
@@ -57,7 +70,8 @@ There are three ways out:
 - if it never had a copy, put an empty folder or file at that path in COPY.
 
 Something that's moved into or onto an unreadable path that the copy already has still looks deleted,
-and an approval deletes its old copy. So read the list first.
+and an approval deletes its old copy. The same goes for a moved file that the scan can open, but whose
+bytes then can't be read. So read the list first.
 
 ## Read-only folders
 A copy that was seeded with `cp -a` may have read-only folders. If you own one, a run unlocks it to
@@ -124,4 +138,5 @@ reads. That nothing outside COPY can be written is checked at run time, on every
   stays and the run says so.
 - A dry run lists exactly the changes that a run then makes, if root runs it and nothing goes wrong.
 - Renames are found.
+- A limit of 300 open files is enough.
 - Two runs on one copy don't interfere.

@@ -624,3 +624,43 @@ test "the copy of an unreadable folder is never unlocked" with scenarios {
     expect mode_of("to/locked") == 0o555 and mode_of("to/locked/in") == 0o555
   })
 }
+
+test "overwriting doesn't count against the limit, but an empty folder does" with scenarios {
+  with_trees("a.txt= b.txt=", "a.txt=one b.txt=two", () => {
+    changes = "  update file a.txt\n  update file b.txt\n"
+    expect run_command("from to --max-deletions 0") == CommandResult {
+      stdout: "Plan:\n{changes}Changed:\n{changes}Finished with 2 changes and 0 problems.\n",
+    }
+
+    draw("to", "empty/")
+    expect run_command("from to --max-deletions 0").exit_code == 3
+  })
+}
+
+test "a source with a quarter of the copy's files doesn't look emptied" with scenarios {
+  with_trees("a=newer", "a=a b=b c=c d=d", () => {
+    changes = "  update file a\n  delete file d\n  delete file c\n  delete file b\n"
+    expect run_command("from to") == CommandResult {
+      stdout: "Plan:\n{changes}Changed:\n{changes}Finished with 4 changes and 0 problems.\n",
+    }
+  })
+}
+
+test "a source with under a quarter of the copy's files looks emptied" with scenarios {
+  with_trees("a=newer", "a=a b=b c=c d=d e=e", () => {
+    result = run_command("from to")
+    expect result.exit_code == 3 and result.stderr.contains("the source looks emptied")
+    expect result.stdout == """
+      Plan:
+        update file a
+        delete file e
+        delete file d
+        delete file c
+        delete file b
+      Changed:
+        update file a
+      Finished with 1 change and 0 problems.
+
+      """
+  })
+}
