@@ -40,7 +40,7 @@ pub data Tree {
   folder_ids: Set<(Int, Int)> = Set(),  // each folder's device and inode, the top's included
 }
 
-pub fn Tree.has_seen(self, path: Str) -> Bool { @entries.has(path) or @drafts.has(path) }
+pub spec fn Tree.has_seen(self, path: Str) -> Bool { @entries.has(path) or @drafts.has(path) }
 
 pub spec fn Tree.has_kind(self, path: Str, kind: Kind) -> Bool {
   @entries.get(path) is some(entry) and entry.kind() == kind
@@ -58,7 +58,8 @@ pub fn Tree.unreadable_missing_from(self, other: Tree) -> List<Text> {
 
   var paths = List<Text>()
   for path, entry in @entries {
-    if entry is :unreadable(_) and not other.has_seen(path) { paths.push(path) }
+    if entry is not :unreadable(_) { continue }
+    if not other.entries.has(path) and not other.drafts.has(path) { paths.push(path) }
   }
 
   paths.sorted()
