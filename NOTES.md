@@ -44,7 +44,7 @@
 - Files and folders keep their permissions, and files their modification times. Set-ID bits are
   dropped, and the owner can always read a copied file and change a copied folder.
 - A read-only folder is also unlocked to remove an unfinished save from it. One that's still in the
-  source isn't unlocked but given a copied folder's permissions, in the plan, even if the run is held.
+  source gets a copied folder's permissions, as a change in the plan, even if the run is held.
 - A run that's killed just after unlocking a folder may leave it writable with nothing taken. If the
   owner isn't in the folder's group, the system drops its set-group-ID bit when it's unlocked.
 - A link's owner isn't kept. Other owners are only kept when root runs it, and groups when root or a
