@@ -649,7 +649,7 @@ test "making a deep tree takes not much more than looking it over" {
 fn has_kept_modes(before: Picture, after: Picture, source: Picture) -> Bool {
   before.all((folder, held) => {
     node = after.get(folder) else return true
-    if held.kind is not :folder or node.inode != held.inode { return true }
+    if held.kind is not :folder or node.kind is not :folder { return true }
     if source.get(folder)?.kind == some(:folder) { return true }
 
     was_taken_from =
