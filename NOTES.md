@@ -1,10 +1,12 @@
 # Notes
 
 ## Open questions
-- **Should a read that fails after the scan stop an approval too?** Today only what the scan finds
-  does, and that opens each file but doesn't read it. A moved file that has a bad sector, or that's
-  locked during the run, is a problem, which holds the deletions. But an approval releases them, and
-  its old copy may be among them.
+- **Should what can't be hard-linked into the history be copied there?** Today it counts as
+  something that can't be kept, so it's never deleted or overwritten with `--keep-days`. That's
+  everything on a disk without hard links or on a second disk mounted inside COPY, and usually
+  somebody else's file unless root runs it.
+- **Should a full disk be allowed to expire history?** A file that doesn't fit is a problem, and a
+  run with a problem expires nothing. So a full disk stays full until I remove history by hand.
 
 ## Rules that must always hold
 1. A folder that couldn't be read is never treated as empty: my copy at that path stays as it is.
@@ -18,6 +20,10 @@
    `--quick`, I accept that a file whose size and time agree isn't looked at.
 7. A crash never leaves half a file under a real name, and the next run finishes the work.
 8. Unlocking a folder never deletes anything that the brake would hold.
+9. With `--keep-days`, whatever a run deletes or overwrites is whole at its old path or in the
+   history, even after a crash.
+10. A kept version never changes or goes until it expires.
+11. A run that's held or has had a problem expires nothing.
 
 ## Other rules
 - Links count as files when a run judges whether the source looks emptied.
@@ -65,3 +71,17 @@
   was making. Files are saved up to 200 at a time, so that may be as many files.
 - A second run on the same copy exits at once with 2. A dry run doesn't wait or lock, and exits with
   3 if the deletions would be held.
+- Versions are kept before the first update, and before the first deletion. So a run that's killed,
+  or whose change then fails, may leave a version of something that's still in the copy.
+- A deletion that can't be kept fails like any other, and the rest go ahead. An update that can't be
+  kept comes before the brake, so it holds the deletions.
+- A file that's copied afresh because its attributes can't be set is listed as an update, but is only
+  kept if its bytes change. Pipes, sockets and devices are deleted without being kept.
+- Every folder that a run makes in the history is private to whoever ran it.
+- A run's start counts in whole seconds, so a folder that's exactly N days old doesn't expire. A name
+  is only a STAMP if it's a real date and time, and any kind of entry can take one.
+- With `--keep-days`, a history that can't be listed is a problem, and nothing can be kept in it.
+- An expiry that fails is a problem, so the later ones wait. One that fails or is cut short may leave
+  part of its folder for the next run. Read-only folders in an expired one are unlocked.
+- `--versions` ignores `.` steps and doubled slashes, and exits with 2 if PATH is empty or COPY can't
+  be opened. It follows no link, takes no lock, and doesn't say `No versions.` after a problem.
