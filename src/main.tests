@@ -664,3 +664,51 @@ test "a source with under a quarter of the copy's files looks emptied" with scen
       """
   })
 }
+
+// What a run prints if it makes the changes in the order of its plan.
+fn success(changes: [Str]) -> Text {
+  lines = changes.map(change => "  {change}\n").join("")
+  count = changes.size.with_noun("change", "changes")
+  "Plan:\n{lines}Changed:\n{lines}Finished with {count} and 0 problems.\n"
+}
+
+const long_ago = "2001-01-01T020000Z"
+
+test "the history isn't deleted, renamed from or counted, and the source's is skipped"
+    with scenarios {
+  with_trees(".mirror-history/2002-06-30T235959Z/z=z back.txt=x", "old.txt=other", () => {
+    draw("to/.mirror-history/{long_ago}", "b=b c=c d=d e=e x=x")
+    before = sketch_of("to/.mirror-history")
+    changes = success(["add file back.txt", "delete file old.txt"])
+    expect run_command("from to")
+      == CommandResult { stdout: "Skipping a history: .mirror-history\n{changes}" }
+    expect sketch_of("to/.mirror-history") == before
+  })
+}
+
+test "at the top, any entry with the history's name stands apart, even locked" with scenarios {
+  entry = ".mirror-history{each("=1", "/x=1", "->a", "|")}"
+  with_trees(".a| {entry}", entry, () => {
+    if not entry.contains("->") {
+      file_details.chmod("from/.mirror-history", 0)
+      file_details.chmod("to/.mirror-history", 0)
+    }
+
+    expect run_command("from to") == CommandResult {
+      stdout: """
+        Skipping a history: .mirror-history
+        Skipping a pipe, socket or device: .a
+        Nothing to change.
+        Finished with 0 changes and 0 problems.
+
+        """,
+    }
+  })
+}
+
+test "deeper down, the history's name is ordinary" with scenarios {
+  with_trees(".mirror-history2=1 d/.mirror-history/a=22", "d/.mirror-history/b=333", () => {
+    expect run_command("from to").stdout.starts_with("Plan:")
+    expect sketch_of("to") == sketch_of("from")
+  })
+}

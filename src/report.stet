@@ -47,6 +47,7 @@ pub fn Tally.show(self) {
 }
 
 pub fn show_skipped(source: Tree) {
+  if source.has_history { say("Skipping a history: {trees.history}") }
   for path, entry in source.entries {
     if entry is :special { say("Skipping a pipe, socket or device: {path}") }
   }

@@ -35,7 +35,9 @@ spec fn has_true_kinds(tree: Tree) -> Bool {
 }
 
 spec fn has_recorded(tree: Tree, folder: Str, names: [Text]) -> Bool {
-  every name in names { tree.has_seen(trees.join(folder, name)) }
+  every name in names {
+    tree.has_seen(trees.join(folder, name)) or trees.join(folder, name) == trees.history
+  }
 }
 
 // Fails if the top itself can't be listed. Any other failure becomes an unreadable entry.
@@ -47,7 +49,7 @@ pub fn read_tree(top: io.Folder) -> Tree {
 
   claim if succeeds { has_true_kinds(result) }
 
-  // No name is left out, so a folder only looks empty if its listing was.
+  // No name but the history's is left out, so a folder only looks empty if its listing was.
   claim if succeeds {
     every io.Folder.list_names(_, folder) returned names { has_recorded(result, folder, names) }
   }
@@ -69,8 +71,13 @@ pub fn read_tree(top: io.Folder) -> Tree {
           or (listed == folder and found == names)
       }
 
-      // A folder that's changing may list a name twice.
       path = trees.join(folder, name)
+      if path == trees.history {
+        tree.has_history = true
+        continue
+      }
+
+      // A folder that's changing may list a name twice.
       if tree.entries.has(path) { continue }
 
       (entry, inside) = read_entry(top, path, edit tree.folder_ids) catch e {

@@ -38,7 +38,11 @@ pub data Tree {
   entries: Map<Text, Entry> = Map(),
   drafts: List<Text> = [],  // the hidden files of saves that haven't finished, which aren't entries
   folder_ids: Set<(Int, Int)> = Set(),  // each folder's device and inode, the top's included
+  has_history: Bool = false,  // whether the top has something named `history`, which isn't an entry
 }
+
+// Where the copy keeps old versions. At the top of either tree, it's no part of the comparison.
+pub const history = ".mirror-history"
 
 pub spec fn Tree.has_seen(self, path: Str) -> Bool { @entries.has(path) or @drafts.has(path) }
 
