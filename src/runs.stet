@@ -2,6 +2,7 @@
 import file_changes
 import file_details
 import io
+import unix { FileControl }
 import ./attributes { Runner }
 import ./brakes { Brake, Evidence, Hold }
 import ./contents
@@ -101,7 +102,10 @@ pub fn carry_out(folders: Folders, settings: Settings) -> Outcome {
     io.Folder.remove_folder_if_empty,
     io.Folder.rename,
     io.Folder.rename_new,
+    io.Folder.sync,
     io.Folder.sync_tree,
+    FileControl.sync_filesystem,
+    file_changes.sync_reachable,
     file_details.set_metadata,
     file_changes.save_many,
     writes.stage,

@@ -731,3 +731,34 @@ fn draw_read_only() {
     file_details.set_metadata(io.Folder.open_to_edit("to"), path, mode: 0o555)
   }
 }
+
+test "a large history costs a run no calls, even on a disk that syncs file by file" {
+  Fs.syncs_like_mac = each(false, true)
+  draw("from", "a=1 d/b=2")
+  draw("to", "a=1 d/b=2 .mirror-history/2999-01-01T020000Z/a=0")
+  with_one = calls_made_by_run()
+  for n in 0..50 { draw("to/.mirror-history/2999-01-01T020000Z", "{n}/a=0") }
+  expect calls_made_by_run() == with_one
+}
+
+test "beside a history, a run's changes survive a power cut, however the disk syncs" {
+  Fs.syncs_like_mac = each(false, true)
+  draw_busy()
+  draw("to", ".mirror-history/")
+  io.sync_tree(".")
+  expect run() == :complete
+  Disk.restart(0)
+  io.remove("to/.mirror-history")
+  expect sketch_of("to") == busy_source
+
+  // With or without a history, the library's sync of a single file leaves out its mode and time.
+  if not Fs.syncs_like_mac { expect_match(picture_of("from")) }
+}
+
+test "beside a history, something unreadable in the copy doesn't fail the sync" {
+  Fs.syncs_like_mac = true
+  draw("from", "a=1 d/b=2")
+  draw("to", ".mirror-history/ a=1 d/b=2")
+  file_details.chmod("to/{each("a", "d")}", 0)
+  expect run() == :incomplete and Log.lines.size == 1
+}

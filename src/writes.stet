@@ -10,6 +10,7 @@ import ./matches { Match }
 import ./plans { Change }
 import ./report { Tally }
 import ./scan
+import ./syncs
 import ./trees { Entry, Kind, Tree }
 import ./unlocks
 
@@ -60,6 +61,7 @@ pub spec fn has_had_problem() -> Bool {
     or io.Folder.rename failed _
     or unlocks.rename_new failed _
     or io.Folder.sync_tree failed _
+    or syncs.sync_copy failed _
     or file_changes.save_many failed _
 }
 
@@ -138,7 +140,7 @@ pub fn apply(
 }
 
 pub fn sync(mirror: io.Folder, edit tally: Tally) {
-  mirror.sync_tree() catch e { tally.note_failure("can't get the changes onto the disk", e) }
+  syncs.sync_copy(mirror) catch e { tally.note_failure("can't get the changes onto the disk", e) }
 }
 
 // Does what it can with a file or a link that the copy already has, and returns what's left to
