@@ -4,6 +4,7 @@ import io
 import unix { Process }
 import ./attributes { Runner }
 import ./brakes { Brake }
+import ./histories { Days, Retention }
 import ./matches
 import ./report
 import ./runs { Outcome, Refusal, Settings }
@@ -18,10 +19,15 @@ data Options {
   quick: Bool,  // don't compare the bytes of files that have the same size and time
   max_deletions: Size = 100,  // the most entries that a run may delete without approval
   approve: Text?,  // go ahead with the deletions for which an earlier run printed this code
+  keep_days: Days?,  // keep what's deleted or overwritten in COPY/.mirror-history, for N days
 }
 
 Options is cli.Cli {
-  source as "SOURCE", mirror as "COPY", dry_run as "-n --dry-run", approve as "--approve CODE"
+  source as "SOURCE",
+  mirror as "COPY",
+  dry_run as "-n --dry-run",
+  approve as "--approve CODE",
+  keep_days as "--keep-days N"
 }
 
 // Nothing gets around the brake, or around the comparison before a rename.
@@ -68,6 +74,7 @@ fn run(options: Options) -> Outcome {
     any runs.carry_out(_, _) returned outcome { outcome == result }
   }
 
+  start = Clock.now()
   (source_path, mirror_path) = (options.source.path(), options.mirror.path())
   source = io.Folder.open_to_read(source_path)
   if not io.exists(mirror_path) { fail Refusal.no_copy }
@@ -80,6 +87,7 @@ fn run(options: Options) -> Outcome {
     brake: Brake { limit: options.max_deletions, approval: options.approve },
     runner: find_runner(),
     is_quick: options.quick,
+    retention: options.keep_days.map(days => Retention { days, start }),
   }
 
   if options.dry_run {

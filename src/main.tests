@@ -2,9 +2,11 @@
 import file_details
 import sim
 import system { FileTime }
+import time
 import unix { FakeProcess }
 import server/scenarios { CommandResult, check_concurrent, main_host, read_file, run_command }
 import ./attributes { Attributes }
+import ./samples { picture_of }
 import ./sketches { draw, sketch_of }
 
 fn with_trees(source: Str, mirror: Str, scene: fn()) {
@@ -710,5 +712,79 @@ test "deeper down, the history's name is ordinary" with scenarios {
   with_trees(".mirror-history2=1 d/.mirror-history/a=22", "d/.mirror-history/b=333", () => {
     expect run_command("from to").stdout.starts_with("Plan:")
     expect sketch_of("to") == sketch_of("from")
+  })
+}
+
+const tonight = "2030-01-06T020000Z"
+
+// Like `with_trees`, with the clock at `tonight`.
+fn with_trees_tonight(source: Str, mirror: Str, scene: fn()) {
+  with_trees(source, mirror, () => {
+    scenarios.move_clock((time.parse("2030-01-06T02:00:00.1Z") else panic("a time")) - Clock.now())
+    scene()
+  })
+}
+
+test "deleted files and links are kept as they were, and nothing else is" with scenarios {
+  mirror = ".a.0123456789abcdef.saving~=1 a=1 e/ l->a old=22 p| ro/x=333 t=4444"
+  with_trees_tonight("a=1 new=22 t/u=5", mirror, () => {
+    file_details.set_metadata(io.Folder.open_to_edit("to"), "ro/x", mode: 0o4440, user: 7, group: 8)
+    set_modes("ro", 0o555)
+    before = picture_of("to")
+    expect run_command("from to --keep-days 30").exit_code == 0
+    expect sketch_of("to/.mirror-history/{tonight}") == "l->a ro/x=333 t=4444"
+    expect picture_of("to/.mirror-history/{tonight}")["ro/x"] == before["ro/x"]
+    expect mode_of("to/.mirror-history") == 0o700
+    io.remove_tree("to/.mirror-history")
+    expect sketch_of("to") == sketch_of("from")
+  })
+}
+
+test "no history is made without the option, or with nothing to keep" with scenarios {
+  (mirror, options) = each(
+    ("a=22 gone=3", ""),
+    ("a=22 gone=3", "--keep-days 1 -n"),
+    ("a=1 gone=3", "--keep-days 1 --max-deletions 0"),
+    ("e/ old=1", "--keep-days 1"),
+  )
+
+  with_trees("a=1", mirror, () => {
+    file_details.chmod("from/a", 0o600)
+    expect run_command("from to {options}").exit_code == if options.contains("max") { 3 } else { 0 }
+    expect not io.exists("to/.mirror-history")
+  })
+}
+
+test "a run takes the next free second, whatever has taken its own" with scenarios {
+  taken = ".mirror-history/{tonight}/x=0 .mirror-history/2030-01-06T020001Z->nowhere"
+  with_trees_tonight("a=1", "{taken} a=1 x=2", () => {
+    expect run_command("from to --keep-days 1").exit_code == 0
+    expect sketch_of("to") == "{taken} .mirror-history/2030-01-06T020002Z/x=2 a=1"
+  })
+}
+
+test "what can't be kept isn't deleted, and the rest is" with scenarios {
+  with_trees_tonight("a=1 disk/", "a=1 b=2 disk/", () => {
+    main_host().edit_disk(disk => disk.mount("to/disk"))
+    draw("to", "disk/x=3")
+    result = run_command("from to --keep-days 1")
+    expect result.exit_code == 1
+    expect result.stderr.starts_with("mirror: can't delete file disk/x, since it can't be kept: ")
+    expect sketch_of("to").ends_with(" a=1 disk/x=3")
+    expect read_file("to/.mirror-history/{tonight}/b") == "2"
+  })
+}
+
+test "--keep-days needs at least a day, and a history that's a real folder" with scenarios {
+  mirror = ".mirror-history{each("=text", "->d", "|")} a.txt=old d/"
+  with_trees("a.txt=newer", mirror, () => {
+    expect run_command("from to --keep-days 30 {each("", "-n")}") == CommandResult {
+      exit_code: 2,
+      stderr: "mirror: the copy's .mirror-history isn't a real folder: move it out of the way\n",
+    }
+
+    expect sketch_of("to") == mirror
+    io.remove("to/.mirror-history")
+    expect run_command("from to --keep-days {each("0", "-1", "x")}").exit_code == 2
   })
 }

@@ -35,6 +35,10 @@ pub fn Tally.note_failure(edit self, message: Str, error: io.Error) {
   @note_problem("{message}: {error.unquoted()}")
 }
 
+pub fn Tally.note_unkept(edit self, what: Str, error: io.Error) {
+  @note_failure("can't {what}, since it can't be kept", error)
+}
+
 // Makes one change, and notes how it went.
 pub fn Tally.attempt(edit self, what: Str, work: fn() fails io.Error) {
   work() catch e { return @note_failure("can't {what}", e) }

@@ -6,6 +6,7 @@ import unix { FileControl }
 import ./attributes { Runner }
 import ./brakes { Brake, Evidence, Hold }
 import ./contents
+import ./histories { Keeping, Retention }
 import ./matches { Match }
 import ./pairing
 import ./plans { Change, Deletion, Plan }
@@ -27,12 +28,13 @@ pub table Refusal | message: Str {
   overlap         | "the source and the copy overlap"
   in_use          | "another run is using the copy"
   no_groups       | "can't tell this user's groups"
+  bad_history     | "the copy's .mirror-history isn't a real folder: move it out of the way"
 }
 
 // With `is_quick`, two files that have the same size and time are taken to have the same bytes.
-pub data Settings { brake: Brake, runner: Runner, is_quick: Bool }
+pub data Settings { brake: Brake, runner: Runner, is_quick: Bool, retention: Retention? = none }
 
-type Survey { source: Tree, mirror: Tree, plan: Plan }
+type Survey { source: Tree, mirror: Tree, plan: Plan, keeping: Keeping }
   claim @plan.is_safe_for(@source)
   claim @plan.fits(@source, @mirror) and @plan.vacates_by_renames()
 
@@ -103,11 +105,14 @@ pub fn carry_out(folders: Folders, settings: Settings) -> Outcome {
     io.Folder.rename,
     io.Folder.rename_new,
     io.Folder.sync,
+    io.Folder.sync_all,
     io.Folder.sync_tree,
     FileControl.sync_filesystem,
     file_changes.sync_reachable,
+    file_details.make_hard_link_in,
     file_details.set_metadata,
     file_changes.save_many,
+    histories.make_folders,
     writes.stage,
     writes.create_folder,
     writes.create_link,
@@ -195,7 +200,7 @@ pub fn carry_out(folders: Folders, settings: Settings) -> Outcome {
   // Nothing that can fail may come between this and the deletions.
   hold = check_brake(settings.brake, survey, tally)
   if hold is none {
-    delete_all(folders.mirror, plan.deletions, edit tally)
+    delete_all(folders.mirror, plan.deletions, survey.keeping, edit tally)
     writes.apply(folders, plan.replacements, parked, settings.runner, edit tally)
   }
 
@@ -235,6 +240,10 @@ fn make_survey(folders: Folders, settings: Settings, edit tally: Tally) -> Surve
     was_scanned(folders.source, result.source) and was_scanned(folders.mirror, result.mirror)
   }
 
+  if settings.retention is not none and histories.is_obstructed(folders.mirror) {
+    fail Refusal.bad_history
+  }
+
   source = read_tree(folders.source, edit tally)
   mirror = read_tree(folders.mirror, edit tally)
 
@@ -252,7 +261,16 @@ fn make_survey(folders: Folders, settings: Settings, edit tally: Tally) -> Surve
     :mirror => digest_of(folders.mirror, path, edit tally)
   })
 
-  Survey { source, mirror, plan: draft.with_renames(renames, mirror) }
+  keeping = read_history(folders.mirror, settings, edit tally)
+  Survey { source, mirror, plan: draft.with_renames(renames, mirror), keeping }
+}
+
+fn read_history(mirror: io.Folder, settings: Settings, edit tally: Tally) -> Keeping {
+  retention = settings.retention else return :off
+  histories.choose_folder(mirror, retention) catch e {
+    tally.note_problem("can't read {e.unquoted()}")
+    :blocked(e)
+  }
 }
 
 fn read_tree(top: io.Folder, edit tally: Tally) -> Tree {
@@ -351,11 +369,17 @@ fn confirm_readable(source: io.Folder, change: Change, edit tally: Tally) {
 }
 
 // No removal is recursive, so a folder stays if it holds anything that the plan doesn't list.
-fn delete_all(mirror: io.Folder, deletions: [Deletion], edit tally: Tally) {
+fn delete_all(mirror: io.Folder, deletions: [Deletion], keeping: Keeping, edit tally: Tally) {
   claim writes.has_counted(old tally, tally)
   claim before io.Folder.remove(_, path, _) { deletions.any(deletion => deletion.path == path) }
 
+  to_keep = deletions.filter(deletion => deletion.entry is :file(_, _) | :link(_))
+  unkept = histories.keep_all(mirror, keeping, to_keep.map(deletion => deletion.path))
   for deletion in deletions {
-    tally.attempt(report.describe_deletion(deletion), () => unlocks.remove(mirror, deletion.path))
+    what = report.describe_deletion(deletion)
+    match unkept.get(deletion.path) {
+      some(cause) => tally.note_unkept(what, cause)
+      none => tally.attempt(what, () => unlocks.remove(mirror, deletion.path))
+    }
   }
 }

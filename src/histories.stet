@@ -1,0 +1,83 @@
+// Keeps what a run deletes or overwrites, in a folder of the copy's history.
+//
+// A version is a second hard link to the old entry. So it has all of the entry's attributes, takes
+// no copying, and is on the disk before the entry leaves its path. Nothing changes a file in place
+// while it has two links, so a version stays as it is even if the entry never does leave.
+import file_details
+import io
+import ./stamps
+import ./trees
+
+pub type Days = Int where it >= 1, "has to be at least 1"
+
+// What `--keep-days` asks of the run that began at `start`.
+pub data Retention { days: Days, start: Moment }
+
+// Where a run keeps things. The folder is only made once there's something to keep.
+pub type Keeping =
+  | off
+  | into(folder: Text)
+  | blocked(cause: io.Error)  // The history can't be listed, so no stamp is known to be free.
+
+// Whether something other than a real folder has the history's name.
+pub fn is_obstructed(mirror: io.Folder) -> Bool {
+  mirror.stat(trees.history) is some(found) and found.kind is not :folder
+}
+
+fn list_names(mirror: io.Folder) -> List<Text> {
+  mirror.list_names(trees.history) catch io.Error { reason: :missing, .. } { [] }
+}
+
+pub fn choose_folder(mirror: io.Folder, retention: Retention) -> Keeping {
+  :into(trees.join(trees.history, stamps.first_free(retention.start, Set.of(list_names(mirror)))))
+}
+
+// Returns the failure for each path that couldn't be kept. The others are safe from a power cut.
+pub fn keep_all(mirror: io.Folder, keeping: Keeping, paths: [Text]) -> Map<Text, io.Error> {
+  match keeping {
+    :off => Map()
+    :into(folder) => link_all(mirror, folder, paths) catch e { fail_all(paths, e) }
+    :blocked(cause) => fail_all(paths, cause)
+  }
+}
+
+fn fail_all(paths: [Text], cause: io.Error) -> Map<Text, io.Error> {
+  var failures = Map<Text, io.Error>()
+  for path in paths { failures[path] = cause }
+  failures
+}
+
+// Fails if the links can't be synced.
+fn link_all(mirror: io.Folder, folder: Str, paths: [Text]) -> Map<Text, io.Error> {
+  var failures = Map<Text, io.Error>(), folders = Set.of([Text("")])
+  for path in paths {
+    version = trees.join(folder, path)
+    {
+      make_folders(mirror, trees.parent_of(version), edit folders)
+      file_details.make_hard_link_in(mirror, path, version)
+    } catch e {
+      failures[path] = e
+    }
+  }
+
+  if not paths.is_empty() { mirror.sync_all(folders.keys()) }
+  failures
+}
+
+// Makes the folder and those above it, unless they're in `ready`, and adds them to that. Given the
+// whole path, the library would walk to each folder above, which is slow in a deep tree.
+fn make_folders(mirror: io.Folder, path: Str, edit ready: Set<Text>) {
+  var missing = List<Text>(), above = path
+  while not ready.has(above) {
+    missing.push(above)
+    above = trees.parent_of(above)
+  }
+
+  for folder in reverse missing {
+    mirror.with_parent(folder, (parent, name) => {
+      parent.make_folders(name, mode: 0o700, durable: false)
+    })
+
+    ready.add(folder)
+  }
+}
