@@ -788,3 +788,63 @@ test "--keep-days needs at least a day, and a history that's a real folder" with
     expect run_command("from to --keep-days {each("0", "-1", "x")}").exit_code == 2
   })
 }
+
+test "keeping adds no lines, and the next run leaves the history alone" with scenarios {
+  with_trees_tonight("a.txt=newer", "a.txt=old gone/x=x", () => {
+    changes = success(["update file a.txt", "delete file gone/x", "delete folder gone"])
+    expect run_command("from to --keep-days 30") == CommandResult { stdout: changes }
+    expect run_command("from to --keep-days 30 --max-deletions 0")
+      == CommandResult { stdout: "Nothing to change.\nFinished with 0 changes and 0 problems.\n" }
+    expect sketch_of("to/.mirror-history") == "{tonight}/a.txt=old {tonight}/gone/x=x"
+  })
+}
+
+test "a held run keeps the files and links that it overwrites, as they were" with scenarios {
+  with_trees_tonight("d/a= l->new", "d/a=old gone=1 l->old", () => {
+    file_details.set_metadata(io.Folder.open_to_edit("to"), "d/a", mode: 0o440, user: 7, group: 8)
+    before = picture_of("to")
+    expect run_command("from to --keep-days 1 --max-deletions 0").exit_code == 3
+    expect sketch_of("to/.mirror-history/{tonight}") == "d/a=old l->old"
+    expect picture_of("to/.mirror-history/{tonight}")["d/a"] == before["d/a"]
+    expect sketch_of("to").ends_with(" d/a= gone=1 l->new")
+  })
+}
+
+test "what can't be kept isn't overwritten, and holds the deletions" with scenarios {
+  with_trees("a=new added=1 l->new", ".mirror-history/ a=old gone=22 l->old", () => {
+    match each(none, some(0), some(0o300), some(0o500)) {
+      some(mode) => set_modes(".mirror-history", mode)
+      none => main_host().edit_disk(disk => { disk.supports_links = false })
+    }
+
+    result = run_command("from to --keep-days 1")
+    expect result.stderr.contains("can't update file a, since it can't be kept")
+    expect result.stderr.contains("can't update link l, since it can't be kept")
+    expect run_command("from to --keep-days 1 {approval_in(result)}").exit_code == 1
+    set_modes(".mirror-history", 0o700)
+    expect sketch_of("to").ends_with("/ a=old added=1 gone=22 l->old")
+  })
+}
+
+test "the version that a failed update leaves doesn't change with the copy" with scenarios {
+  with_trees_tonight("a={"x".repeat(5000)}", "a=old", () => {
+    main_host().edit_disk(disk => { disk.free_bytes = 1000 })
+    expect run_command("from to --keep-days 1").exit_code == 1
+    history = picture_of("to/.mirror-history")
+    expect history["{tonight}/a"].text == "old"
+
+    draw("from", "a=old")
+    file_details.chmod("from/a", 0o600)
+    expect run_command("from to {each("", "--keep-days 1")}").exit_code == 0
+    expect mode_of("to/a") == 0o600 and picture_of("to/.mirror-history") == history
+  })
+}
+
+test "a file that's copied afresh for its attributes is kept if its bytes change" with scenarios {
+  with_trees_tonight("a=new", "a=old", () => {
+    file_details.make_hard_link("to/a", "snapshot")
+    file_details.chmod("from/a", 0o600)
+    expect run_command("from to --keep-days 1 --quick").exit_code == 0
+    expect sketch_of("to") == ".mirror-history/{tonight}/a=old a=new"
+  })
+}

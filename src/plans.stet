@@ -3,7 +3,9 @@
 import ./attributes { Runner }
 import ./trees { Entry, Kind, Tree }
 
-pub type Action = add | update | set_attributes | rename(from: Text)
+// No plan has a `refresh`. It's the new copy that a run makes of a file whose attributes it can't
+// set.
+pub type Action = add | update | set_attributes | rename(from: Text) | refresh
 
 // `entry` is what the path should hold afterward.
 pub data Change { path: Text, entry: Entry, action: Action }
@@ -61,6 +63,7 @@ pub spec fn is_called_for(change: Change, source: Tree, mirror: Tree) -> Bool {
       :add => true
       :update | :set_attributes => mirror.has_kind(change.path, change.entry.kind())
       :rename(from) => is_surplus(source, mirror, from)
+      :refresh => false
     }
 }
 

@@ -101,7 +101,7 @@ pub fn describe(change: Change) -> Text {
   what = name_entry(change.path, change.entry)
   match change.action {
     :add => "add {what}"
-    :update => "update {what}"
+    :update | :refresh => "update {what}"
     :set_attributes => "set attributes of {what}"
     :rename(from) => "rename {name_entry(from, change.entry)} -> {change.path}"
   }

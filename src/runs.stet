@@ -150,7 +150,7 @@ pub fn carry_out(folders: Folders, settings: Settings) -> Outcome {
     delete_all never called or writes.is_spare(from)
   }
 
-  claim before writes.apply(_, changes, _, _, _) {
+  claim before writes.apply(_, changes, _, _, _, _) {
     any make_survey(_, _, _) returned survey { changes == survey.plan.changes or delete_all called }
   }
 
@@ -161,7 +161,7 @@ pub fn carry_out(folders: Folders, settings: Settings) -> Outcome {
   }
 
   claim before io.Folder.rename(_, from, _, _, _) { writes.is_spare(from) }
-  claim before writes.stage(_, change, _) { source_shows(change.path, :file) }
+  claim before writes.stage(_, change, _, _) { source_shows(change.path, :file) }
   claim before writes.create_folder(_, path) { source_shows(path, :folder) }
   claim before writes.create_link(_, path, _) { source_shows(path, :link) or writes.is_spare(path) }
 
@@ -183,7 +183,7 @@ pub fn carry_out(folders: Folders, settings: Settings) -> Outcome {
 
   // All that can be done without deleting comes first, so that the brake knows of its failures.
   matched = confirm_renames(folders, plan, edit tally)
-  writes.apply(folders, plan.changes, matched, settings.runner, edit tally)
+  writes.apply(folders, plan.changes, matched, settings.runner, survey.keeping, edit tally)
   writes.sync(folders.mirror, edit tally)
   recheck_source(folders.source, plan, edit tally)
 
@@ -201,7 +201,7 @@ pub fn carry_out(folders: Folders, settings: Settings) -> Outcome {
   hold = check_brake(settings.brake, survey, tally)
   if hold is none {
     delete_all(folders.mirror, plan.deletions, survey.keeping, edit tally)
-    writes.apply(folders, plan.replacements, parked, settings.runner, edit tally)
+    writes.apply(folders, plan.replacements, parked, settings.runner, survey.keeping, edit tally)
   }
 
   writes.sync(folders.mirror, edit tally)

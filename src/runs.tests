@@ -378,7 +378,7 @@ test "a rename that's proposed wrongly, as by a clash of digests, isn't made" {
 
   var tally = Tally.new()
   matched = confirm_renames(folders, plan, edit tally)
-  writes.apply(folders, plan.changes, matched, Runner { is_root: true }, edit tally)
+  writes.apply(folders, plan.changes, matched, Runner { is_root: true }, :off, edit tally)
   expect tally.problems == 1 and sketch_of("to") == "new=1 old=2"
 }
 

@@ -6,6 +6,8 @@ import io
 import system
 import unix { FileControl }
 import ./attributes { Attributes, Runner }
+import ./contents
+import ./histories { Keeping }
 import ./matches { Match }
 import ./plans { Change }
 import ./report { Tally }
@@ -86,6 +88,7 @@ pub fn apply(
   changes: [Change],
   matched: Matches,
   runner: Runner,
+  keeping: Keeping,
   edit tally: Tally,
 ) {
   proved require is_by_new_path(matched)
@@ -94,7 +97,7 @@ pub fn apply(
     matched.get(to) is some(found) and found.from == from
   }
 
-  claim before stage(_, change, _) { lists(changes, change.path, :file) }
+  claim before stage(_, change, _, _) { lists(changes, change.path, :file) }
   claim before create_folder(_, path) { lists(changes, path, :folder) }
   claim before create_link(_, path, _) { lists(changes, path, :link) or is_spare(path) }
   claim before file_details.set_metadata(_, path, _, _, _, _, _) {
@@ -119,10 +122,18 @@ pub fn apply(
   // Otherwise a power cut could lose a new folder, with the files that were moved into it.
   if changes.any(change => change.action is :rename(_)) { sync(folders.mirror, edit tally) }
 
+  updates = changes.filter(change => change.action is :update)
+  unkept = histories.keep_all(folders.mirror, keeping, updates.map(change => change.path))
+
   var files = List<Change>()
   for planned in changes {
     invariant has_counted(old tally, tally)
     invariant every file in files { lists(changes, file.path, :file) }
+
+    if unkept.get(planned.path) is some(cause) {
+      tally.note_unkept(report.describe(planned), cause)
+      continue
+    }
 
     change = try_in_place(folders.mirror, planned, matched, runner, edit tally) else continue
     if change.entry is :file(_, _) { files.push(change) }
@@ -135,7 +146,7 @@ pub fn apply(
     invariant has_counted(old tally, tally)
 
     prove every file in batch { lists(changes, file.path, :file) }
-    copy_files(folders, batch, runner, edit tally)
+    copy_files(folders, batch, runner, keeping, edit tally)
   }
 }
 
@@ -172,14 +183,14 @@ fn try_in_place(
 
   // If this fails, a fresh copy either mends it or reports the failure.
   set_file_attributes(mirror, change.path, wanted) catch _ {
-    return Change { ..change, action: :update }
+    return Change { ..change, action: :refresh }
   }
 
   if change.action is :set_attributes { tally.note_change(report.describe(change)) }
   none
 }
 
-// Refuses a file with a second hard link, which may be in a snapshot or in the source.
+// Refuses a file with a second hard link, which may be in the history, a snapshot or the source.
 fn set_file_attributes(mirror: io.Folder, path: Str, wanted: Attributes) {
   found = file_details.metadata_in(mirror, path) else fail mirror.error(path, :missing)
   if Attributes.of(found).meets(wanted) { return }
@@ -339,7 +350,13 @@ fn spare_path(folders: Folders, folder: Str) -> Text {
 // A file that's waiting in a batch. `original` is the source's entry, as it was when it was read.
 data Staged { change: Change, original: Entry }
 
-fn copy_files(folders: Folders, changes: [Change], runner: Runner, edit tally: Tally) {
+fn copy_files(
+  folders: Folders,
+  changes: [Change],
+  runner: Runner,
+  keeping: Keeping,
+  edit tally: Tally,
+) {
   claim has_counted(old tally, tally)
   claim before file_details.set_metadata(_, path, _, _, _, _, _) {
     changes.any(change => change.path == path)
@@ -347,7 +364,7 @@ fn copy_files(folders: Folders, changes: [Change], runner: Runner, edit tally: T
 
   var staged = List<Staged>()
   file_changes.save_many(batch => {
-    staged = stage_all(folders, changes, edit batch, edit tally)
+    staged = stage_all(folders, changes, keeping, edit batch, edit tally)
   }) catch e {
     if staged.is_empty() { return tally.note_failure("can't save files", e) }
     for file in staged {
@@ -369,6 +386,7 @@ fn copy_files(folders: Folders, changes: [Change], runner: Runner, edit tally: T
 fn stage_all(
   folders: Folders,
   changes: [Change],
+  keeping: Keeping,
   edit batch: SaveBatch,
   edit tally: Tally,
 ) -> List<Staged> {
@@ -377,7 +395,7 @@ fn stage_all(
 
   var staged = List<Staged>()
   for change in changes {
-    original = stage(folders, change, edit batch) catch e {
+    original = stage(folders, change, keeping, edit batch) catch e {
       tally.note_failure("can't {report.describe(change)}", e)
       continue
     }
@@ -389,17 +407,23 @@ fn stage_all(
 }
 
 // Returns the source's entry, as it was when its bytes were read.
-fn stage(folders: Folders, change: Change, edit batch: SaveBatch) -> Entry {
+fn stage(folders: Folders, change: Change, keeping: Keeping, edit batch: SaveBatch) -> Entry {
   // A save replaces nothing but a plain file, and an addition not even that.
-  claim never uses files except [files.read, SaveBatch.stage]
+  claim never uses files except [files.read, SaveBatch.stage, histories.keep_all]
   claim before io.Folder.with_parent(_, path, _) { path == change.path }
   claim before SaveBatch.stage(_, _, _, options, _) {
-    options.overwrite is :nothing or (options.overwrite is :any_file and change.action is :update)
+    options.overwrite is :nothing
+      or (options.overwrite is :any_file and change.action is :update | :refresh)
   }
 
   original = folders.source.open(change.path)
-  options = SaveOptions { overwrite: if change.action is :update { :any_file } else { :nothing } }
+  replaces = change.action is :update | :refresh
+  options = SaveOptions { overwrite: if replaces { :any_file } else { :nothing } }
   entry = scan.entry_of(original)
+  if change.action is :refresh {
+    keep_if_different(folders.mirror, keeping, change.path, original)
+  }
+
   folders.mirror.with_parent(change.path, (parent, name) => {
     batch.stage(parent, name, options, add => {
       original.read_with(chunk => add(chunk))
@@ -408,4 +432,11 @@ fn stage(folders: Folders, change: Change, edit batch: SaveBatch) -> Entry {
   })
 
   entry
+}
+
+// A refresh usually changes only attributes, which keeps nothing. But a quick run hasn't compared
+// the bytes, and the source may have changed since the plan.
+fn keep_if_different(mirror: io.Folder, keeping: Keeping, path: Str, original: io.File) {
+  if keeping is :off or contents.has_same_bytes(original, mirror.open(path)) { return }
+  if histories.keep_all(mirror, keeping, [Text(path)]).get(path) is some(cause) { fail cause }
 }
