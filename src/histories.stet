@@ -1,12 +1,14 @@
-// Keeps what a run deletes or overwrites, in a folder of the copy's history.
+// Keeps what a run deletes or overwrites, in a folder of the copy's history, until it expires.
 //
 // A version is a second hard link to the old entry. So it has all of the entry's attributes, takes
 // no copying, and is on the disk before the entry leaves its path. Nothing changes a file in place
 // while it has two links, so a version stays as it is even if the entry never does leave.
 import file_details
 import io
+import ./report { Tally }
 import ./stamps
 import ./trees
+import ./unlocks
 
 pub type Days = Int where it >= 1, "has to be at least 1"
 
@@ -28,8 +30,35 @@ fn list_names(mirror: io.Folder) -> List<Text> {
   mirror.list_names(trees.history) catch io.Error { reason: :missing, .. } { [] }
 }
 
-pub fn choose_folder(mirror: io.Folder, retention: Retention) -> Keeping {
-  :into(trees.join(trees.history, stamps.first_free(retention.start, Set.of(list_names(mirror)))))
+// Returns where the run is to keep things, and the stamps that have expired, oldest first.
+pub fn read_top(mirror: io.Folder, retention: Retention) -> (Keeping, List<Text>) {
+  names = list_names(mirror)
+  var expired = List<Text>()
+  for name in names {
+    if retention.has_expired(name) and is_real_folder(mirror, name) { expired.push(name) }
+  }
+
+  (:into(path_of(stamps.first_free(retention.start, Set.of(names)))), expired)
+}
+
+fn path_of(stamp: Str) -> Text { trees.join(trees.history, stamp) }
+
+fn is_real_folder(mirror: io.Folder, stamp: Str) -> Bool {
+  mirror.stat(path_of(stamp)) is some(found) and found.kind is :folder
+}
+
+// The start counts in whole seconds, as a stamp does, so that nothing goes a moment early.
+fn Retention.has_expired(self, name: Str) -> Bool {
+  made = stamps.parse(name) else return false
+  (@start.seconds() - made.seconds()).ceil_div(24h.seconds()) > @days
+}
+
+// A run that has had a problem expires nothing, so this also stops at its own first failure.
+pub fn expire_all(mirror: io.Folder, expired: [Text], edit tally: Tally) {
+  for stamp in expired {
+    if tally.problems > 0 { return }
+    tally.attempt(report.describe_expiry(stamp), () => unlocks.remove_tree(mirror, path_of(stamp)))
+  }
 }
 
 // Returns the failure for each path that couldn't be kept. The others are safe from a power cut.

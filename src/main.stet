@@ -32,7 +32,7 @@ Options is cli.Cli {
 
 // Nothing gets around the brake, or around the comparison before a rename.
 claim never uses io.Folder.remove except [runs.carry_out]
-claim never uses io.Folder.remove_tree
+claim never uses io.Folder.remove_tree except [histories.expire_all]
 claim never uses io.Folder.rename_new except [matches.Match.park, matches.Match.finish]
 claim never uses io.Folder.rename except [writes.make_link]
 
@@ -40,6 +40,7 @@ claim never uses io.Folder.rename except [writes.make_link]
 // failed.
 claim never uses io.Folder.remove except [unlocks.remove]
 claim never uses io.Folder.remove_folder_if_empty except [unlocks.remove_folder_if_empty]
+claim never uses io.Folder.remove_tree except [unlocks.remove_tree]
 claim never uses io.Folder.rename_new except [unlocks.rename_new]
 
 // These are all the ways in which a run changes the disk. `runs.carry_out` says when it may use

@@ -20,6 +20,7 @@ pub data Plan {
   vacated: List<Text> = [],  // Renames empty these folders, so removing them deletes nothing.
   deletions: List<Deletion> = [],  // A folder comes after what's in it.
   replacements: List<Change> = [],  // These wait until an entry of another type is out of the way.
+  expired: List<Text> = [],  // the stamps of the history's folders that are due to go, oldest first
 }
 
 pub fn Plan.is_empty(self) -> Bool { self == Plan {} }
@@ -196,7 +197,7 @@ pub fn Plan.with_renames(self, renames: Map<Text, Text>, mirror: Tree) -> Plan {
   }
 
   (vacated, deletions) = sort_out(@deletions, moved, mirror)
-  Plan { drafts: @drafts, changes, vacated, deletions, replacements }
+  Plan { drafts: @drafts, changes, vacated, deletions, replacements, expired: @expired }
 }
 
 // Returns the folders that the moves will empty, and the deletions that are still needed.

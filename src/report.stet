@@ -68,6 +68,7 @@ pub fn show_plan(plan: Plan) {
   for path in plan.vacated { say("  {describe_vacated(path)}") }
   for deletion in plan.deletions { say("  {describe_deletion(deletion)}") }
   for change in plan.replacements { say("  {describe(change)}") }
+  for stamp in plan.expired { say("  {describe_expiry(stamp)}") }
 }
 
 // This goes to standard error, which is what a nightly job usually mails to its owner.
@@ -110,6 +111,8 @@ pub fn describe(change: Change) -> Text {
 pub fn describe_draft(path: Str) -> Text { "remove unfinished file {path}" }
 
 pub fn describe_vacated(path: Str) -> Text { "remove emptied folder {path}" }
+
+pub fn describe_expiry(stamp: Str) -> Text { "expire history {stamp}" }
 
 pub fn describe_deletion(deletion: Deletion) -> Text {
   "delete {name_entry(deletion.path, deletion.entry)}"

@@ -102,6 +102,7 @@ pub fn carry_out(folders: Folders, settings: Settings) -> Outcome {
     files.read,
     io.Folder.remove,
     io.Folder.remove_folder_if_empty,
+    io.Folder.remove_tree,
     io.Folder.rename,
     io.Folder.rename_new,
     io.Folder.sync,
@@ -205,6 +206,10 @@ pub fn carry_out(folders: Folders, settings: Settings) -> Outcome {
   }
 
   writes.sync(folders.mirror, edit tally)
+  if hold is none {
+    histories.expire_all(folders.mirror, plan.expired, edit tally)
+  }
+
   prove tally.problems > 0 or not writes.has_had_problem()
   tally.show()
   conclude(plan, settings.brake, hold, tally)
@@ -261,15 +266,15 @@ fn make_survey(folders: Folders, settings: Settings, edit tally: Tally) -> Surve
     :mirror => digest_of(folders.mirror, path, edit tally)
   })
 
-  keeping = read_history(folders.mirror, settings, edit tally)
-  Survey { source, mirror, plan: draft.with_renames(renames, mirror), keeping }
+  (keeping, expired) = read_history(folders.mirror, settings, edit tally)
+  Survey { source, mirror, plan: Plan { ..draft.with_renames(renames, mirror), expired }, keeping }
 }
 
-fn read_history(mirror: io.Folder, settings: Settings, edit tally: Tally) -> Keeping {
-  retention = settings.retention else return :off
-  histories.choose_folder(mirror, retention) catch e {
+fn read_history(mirror: io.Folder, settings: Settings, edit tally: Tally) -> (Keeping, List<Text>) {
+  retention = settings.retention else return (:off, [])
+  histories.read_top(mirror, retention) catch e {
     tally.note_problem("can't read {e.unquoted()}")
-    :blocked(e)
+    (:blocked(e), [])
   }
 }
 

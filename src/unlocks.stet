@@ -50,6 +50,18 @@ pub fn rename_new(mirror: io.Folder, from: Str, to: Str) {
   })
 }
 
+// All of it is due to go, so what's unlocked here isn't locked again.
+pub fn remove_tree(mirror: io.Folder, top: Str) {
+  mirror.remove_tree(top) catch io.Error { reason: :denied, .. } {
+    _ = unlock(mirror, top)
+    for entry in mirror.walk(top, enter: _ => true) {
+      if entry.stat.kind is :folder { _ = unlock(mirror, trees.join(top, entry.name)) }
+    }
+
+    mirror.remove_tree(top)
+  }
+}
+
 // `attempt` returns whether it took the entry at `path`. If it's denied, it gets a second try with
 // the entry's folder unlocked, and the folder only stays that way if the entry was taken.
 fn take_out(mirror: io.Folder, path: Str, attempt: fn() -> Bool fails io.Error) -> Bool {

@@ -60,6 +60,7 @@ pub spec fn has_had_problem() -> Bool {
     or create_folder failed _
     or unlocks.remove failed _
     or unlocks.remove_folder_if_empty failed _
+    or unlocks.remove_tree failed _
     or io.Folder.rename failed _
     or unlocks.rename_new failed _
     or io.Folder.sync_tree failed _
