@@ -26,7 +26,7 @@ pub fn is_obstructed(mirror: io.Folder) -> Bool {
   mirror.stat(trees.history) is some(found) and found.kind is not :folder
 }
 
-fn list_names(mirror: io.Folder) -> List<Text> {
+pub fn list_names(mirror: io.Folder) -> List<Text> {
   mirror.list_names(trees.history) catch io.Error { reason: :missing, .. } { [] }
 }
 
@@ -41,9 +41,9 @@ pub fn read_top(mirror: io.Folder, retention: Retention) -> (Keeping, List<Text>
   (:into(path_of(stamps.first_free(retention.start, Set.of(names)))), expired)
 }
 
-fn path_of(stamp: Str) -> Text { trees.join(trees.history, stamp) }
+pub fn path_of(stamp: Str) -> Text { trees.join(trees.history, stamp) }
 
-fn is_real_folder(mirror: io.Folder, stamp: Str) -> Bool {
+pub fn is_real_folder(mirror: io.Folder, stamp: Str) -> Bool {
   mirror.stat(path_of(stamp)) is some(found) and found.kind is :folder
 }
 

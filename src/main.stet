@@ -6,28 +6,39 @@ import ./attributes { Runner }
 import ./brakes { Brake }
 import ./histories { Days, Retention }
 import ./matches
-import ./report
+import ./report { Tally }
 import ./runs { Outcome, Refusal, Settings }
 import ./unlocks
+import ./versions
 import ./writes { Folders }
+
+const usual_limit = 100
 
 // Makes the folder COPY match the folder SOURCE.
 data Options {
   source: cli.File,
   mirror: cli.File,
-  dry_run: Bool,  // show the plan, and change nothing
-  quick: Bool,  // don't compare the bytes of files that have the same size and time
-  max_deletions: Size = 100,  // the most entries that a run may delete without approval
-  approve: Text?,  // go ahead with the deletions for which an earlier run printed this code
-  keep_days: Days?,  // keep what's deleted or overwritten in COPY/.mirror-history, for N days
+  dry_run: Bool,         // show the plan, and change nothing
+  quick: Bool,           // don't compare the bytes of files that have the same size and time
+  max_deletions: Size?,  // the most entries that a run may delete without approval (default: 100)
+  approve: Text?,        // go ahead with the deletions for which an earlier run printed this code
+  keep_days: Days?,      // keep what's deleted or overwritten in COPY/.mirror-history, for N days
+  versions: Text?,       // only list what's kept at or below this path of the copy, or . for all
 }
+  where versions is none
+      or (not dry_run
+        and not quick
+        and max_deletions is none
+        and approve is none
+        and keep_days is none), "--versions takes no other option"
 
 Options is cli.Cli {
   source as "SOURCE",
   mirror as "COPY",
   dry_run as "-n --dry-run",
   approve as "--approve CODE",
-  keep_days as "--keep-days N"
+  keep_days as "--keep-days N",
+  versions as "--versions PATH"
 }
 
 // Nothing gets around the brake, or around the comparison before a rename.
@@ -68,7 +79,8 @@ fn run(options: Options) -> Outcome {
   }
 
   claim before runs.carry_out(_, settings) {
-    settings.brake.limit == options.max_deletions and settings.brake.approval == options.approve
+    settings.brake.limit == (options.max_deletions else 100)
+      and settings.brake.approval == options.approve
   }
 
   claim if succeeds and not options.dry_run {
@@ -85,7 +97,7 @@ fn run(options: Options) -> Outcome {
   }
 
   settings = Settings {
-    brake: Brake { limit: options.max_deletions, approval: options.approve },
+    brake: Brake { limit: options.max_deletions else usual_limit, approval: options.approve },
     runner: find_runner(),
     is_quick: options.quick,
     retention: options.keep_days.map(days => Retention { days, start }),
@@ -102,11 +114,30 @@ fn run(options: Options) -> Outcome {
   runs.carry_out(folders, settings)
 }
 
+// This doesn't look at the source, which may be gone.
+fn list_versions(mirror_path: Path, wanted: Str) -> Outcome {
+  claim never uses files except [files.read]
+  claim never uses Console except [report.say]
+  claim never uses Stdout except [report.say]
+
+  path = versions.parse_path(wanted) else fail Refusal.bad_path
+  if not io.exists(mirror_path) { fail Refusal.no_copy }
+  mirror = io.Folder.open_to_read(mirror_path)
+  if histories.is_obstructed(mirror) { fail Refusal.bad_history }
+
+  var tally = Tally.new()
+  versions.show(mirror, path, edit tally)
+  if tally.problems > 0 { :incomplete } else { :complete }
+}
+
 fn main() -> u8 {
   claim if result == 0 { run never called or run returned :complete }
 
   options = cli.read<Options>("mirror") catch e { return cli.report(e) }
-  outcome = run(options) catch e {
+  outcome = match options.versions {
+    some(path) => list_versions(options.mirror.path(), path)
+    none => run(options)
+  } catch e {
     match e {
       Refusal(refusal) => report.warn(refusal.message)
       io.Error(error) => report.warn(error.unquoted())

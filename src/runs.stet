@@ -29,6 +29,7 @@ pub table Refusal | message: Str {
   in_use          | "another run is using the copy"
   no_groups       | "can't tell this user's groups"
   bad_history     | "the copy's .mirror-history isn't a real folder: move it out of the way"
+  bad_path        | "--versions takes a path that's relative to the copy's top, with no .. in it"
 }
 
 // With `is_quick`, two files that have the same size and time are taken to have the same bytes.
