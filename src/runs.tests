@@ -19,8 +19,13 @@ fn settings_for(limit: Size, approval: Text? = none, is_quick: Bool = false) -> 
   Settings { brake: Brake { limit, approval }, runner, is_quick }
 }
 
-fn run(limit: Size = 100, approval: Text? = none, is_quick: Bool = false) -> Outcome {
-  carry_out(open_folders(), settings_for(limit, approval, is_quick))
+fn run(
+  limit: Size = 100,
+  approval: Text? = none,
+  is_quick: Bool = false,
+  retention: Retention? = none,
+) -> Outcome {
+  carry_out(open_folders(), Settings { ..settings_for(limit, approval, is_quick), retention })
 }
 
 // Runs, and approves the deletions if they're held.
@@ -86,7 +91,7 @@ test "a dry run lists exactly the changes that a run then makes" (spots: List<Sp
 }
 
 fn draw_for(runner: Person, spots: [Spot]) {
-  Fs.ignores_modes = true
+  (Fs.user, Fs.group, Fs.ignores_modes) = (0, 0, true)
   draw_pair(spots, runner)
   (Fs.user, Fs.group, Fs.ignores_modes) = (runner.id, runner.id, runner is :root)
 }
@@ -415,11 +420,11 @@ fn approval_for(night: Night) -> Text? {
 }
 
 // Returns how many points of the night's run the fault could strike at, and removes the trees.
-fn rehearse(night: Night, fault: Fault) -> Int {
+fn rehearse(night: Night, fault: Fault, retention: Retention? = none) -> Int {
   approval = approval_for(night)
   (changes, plenty) = (Disk.changes_tried, 1_000_000)
   Fs.failing_calls = [plenty]
-  _ = run(night.limit, approval)
+  _ = run(night.limit, approval, retention: retention)
   points = if fault is :failed_call {
     plenty - Fs.failing_calls[0]
   } else {
@@ -439,16 +444,19 @@ fn remove_trees() {
   Fs.ignores_modes = ignored_modes
 }
 
-// At the point after the last, the fault strikes once the run has ended.
-fn check_fault(night: Night, fault: Fault, point: Int) {
-  io.sync_tree(".")
-  (source, before, approval) = (picture_of("from"), picture_of("to"), approval_for(night))
+fn schedule(fault: Fault, point: Int) {
   match fault {
     :kill => Disk.snapshot_at = point
     :power_cut => Disk.power_loss_after = point
     :failed_call => Fs.failing_calls = [point]
   }
+}
 
+// At the point after the last, the fault strikes once the run has ended.
+fn check_fault(night: Night, fault: Fault, point: Int) {
+  io.sync_tree(".")
+  (source, before, approval) = (picture_of("from"), picture_of("to"), approval_for(night))
+  schedule(fault, point)
   outcome = run(night.limit, approval) catch _ { Outcome.incomplete }
   Fs.failing_calls = []
   if fault is :power_cut { Disk.restart(Sim.below(8)) }
@@ -761,4 +769,133 @@ test "beside a history, something unreadable in the copy doesn't fail the sync" 
   draw("to", ".mirror-history/ a=1 d/b=2")
   file_details.chmod("to/{each("a", "d")}", 0)
   expect run() == :incomplete and Log.lines.size == 1
+}
+
+const a_month = Retention { days: 30, start: Moment.from_seconds(1_799_200_800) }
+const tonight = ".mirror-history/2027-01-06T020000Z"
+const expired_version = ".mirror-history/2001-01-01T020000Z/a"
+
+fn draw_history() {
+  draw("to", "{expired_version}=1 .mirror-history/2027-01-05T020000Z/a/b=2")
+}
+
+fn versions_in(picture: Picture, folder: Str) -> List<Text> {
+  picture.filter_map((path, node) => {
+    if node.kind is :folder { none } else { Text(try path.strip_prefix("{folder}/")) }
+  })
+}
+
+test "the history gets exactly what a run says that it deleted or overwrote" (spots: List<Spot>) {
+  (night, runner) = (each(Night.all), each(Person.root, Person.clerk))
+  var seen = List<(Outcome, Text)>()
+  for retention in [none, some(a_month)] {
+    draw_for(runner, spots)
+    (before, approval) = (picture_of("to"), approval_for(night))
+    Stdout.out.clear()
+    outcome = run(night.limit, approval, retention: retention)
+    seen.push((outcome, Stdout.out.utf8_lossy()))
+
+    lost = listed_in(changes_printed()).filter_map(line => {
+      ["update" | "delete", "file" | "link", path] = line.words().list() else return none
+      Text(path)
+    })
+
+    after = picture_of("to")
+    expect after.has(".mirror-history") == (retention is not none and not lost.is_empty())
+    if retention is not none {
+      expect versions_in(after, tonight).sorted() == lost.sorted()
+      for path in lost { expect after["{tonight}/{path}"] == before[path] }
+    }
+
+    remove_trees()
+  }
+
+  expect seen[0] == seen[1]
+}
+
+// The new path for each old one that the next run plans to rename.
+fn planned_renames() -> Map<Text, Text> {
+  Stdout.out.clear()
+  _ = preview(open_folders(), settings_for(1000))
+  Map.of_pairs(listed_in(Stdout.out.utf8_lossy()).filter_map(line => {
+    ["rename", _, from, "->", to] = line.words().list() else return none
+    (Text(from), Text(to))
+  }))
+}
+
+fn check_fault_while_keeping(night: Night, fault: Fault, point: Int) {
+  io.sync_tree(".")
+  (before, approval, renames) = (picture_of("to"), approval_for(night), planned_renames())
+  Log.lines.clear()
+  schedule(fault, point)
+  _ = run(night.limit, approval, retention: a_month) catch _ { Outcome.incomplete }
+  Fs.failing_calls = []
+  if fault is :power_cut { Disk.restart(Sim.below(8)) }
+
+  may_expire = Log.lines.all(line => line.contains("can't expire"))
+  if fault is :kill {
+    with Fs, Disk, FileInfo, FileControl = Fs.at_snapshot() {
+      check_history(before, renames, may_expire)
+    }
+  } else {
+    check_history(before, renames, may_expire)
+  }
+}
+
+fn check_history(before: Picture, renames: Map<Text, Text>, may_expire: Bool) {
+  (source, after) = (picture_of("from"), picture_of("to"))
+  for path, held in before {
+    if held.kind is :folder or (may_expire and path == expired_version) { continue }
+    if source.get(path)?.kind == some(held.kind) { expect after.has(path) }
+    if path.starts_with(".mirror-history/") { expect after[path] == held }
+
+    was_moved = renames.get(path) is some(to) and after.any((place, node) => {
+      (place == to or is_aside(trees.name_of(place))) and node.holds_same(held)
+    })
+
+    expect was_moved or after.get(path)?.holds_same(held) == true or after.has("{tonight}/{path}")
+  }
+
+  for path in versions_in(after, tonight) { expect after["{tonight}/{path}"] == before[path] }
+
+  // The next run finishes the work, and leaves every version as it is.
+  expect run(0, fitting_code(), retention: a_month) == :complete
+  finished = picture_of("to")
+  for version in versions_in(after, ".mirror-history") {
+    path = ".mirror-history/{version}"
+    if path == expired_version {
+      expect not finished.has(path)
+    } else {
+      expect finished[path] == after[path]
+    }
+  }
+
+  io.remove_tree("to/.mirror-history")
+  expect_match(source)
+}
+
+test "whatever fault strikes a run that keeps, nothing is lost" (
+  spots: FewSpots,
+  has_history: Bool,
+) {
+  set_time_limit(120s)
+  (night, fault) = (each(Night.all), each(Fault.all))
+  draw_for(:root, spots)
+  if has_history { draw_history() }
+  points = rehearse(night, fault, a_month)
+  draw_for(:root, spots)
+  if has_history { draw_history() }
+  check_fault_while_keeping(night, fault, Sim.below(points + 1))
+}
+
+test "a run that keeps loses nothing to a fault at any of its points" {
+  set_time_limit(120s)
+  (night, has_history) = each((Night.routine, false), (Night.approved, true), (Night.held, true))
+  fault = each(Fault.all)
+  draw_busy()
+  if has_history { draw_history() }
+  points = rehearse(night, fault, a_month)
+  draw_busy()
+  if has_history { draw_history() }
+  check_fault_while_keeping(night, fault, each(0..=points))
 }
