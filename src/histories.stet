@@ -9,6 +9,9 @@ import ./report { Tally }
 import ./stamps
 import ./trees
 import ./unlocks
+import ./writes
+
+const private_mode = 0o700
 
 pub type Days = Int where it >= 1, "has to be at least 1"
 
@@ -41,7 +44,13 @@ pub fn read_top(mirror: io.Folder, retention: Retention) -> (Keeping, List<Text>
   (:into(path_of(stamps.first_free(retention.start, Set.of(names)))), expired)
 }
 
-pub fn path_of(stamp: Str) -> Text { trees.join(trees.history, stamp) }
+pub fn path_of(stamp: Str) -> Text {
+  claim every path: Text {
+    if trees.is_at_or_below(path, result) { trees.is_in_history(path) }
+  }
+
+  trees.join(trees.history, stamp)
+}
 
 pub fn is_real_folder(mirror: io.Folder, stamp: Str) -> Bool {
   mirror.stat(path_of(stamp)) is some(found) and found.kind is :folder
@@ -55,7 +64,14 @@ fn Retention.has_expired(self, name: Str) -> Bool {
 
 // A run that has had a problem expires nothing, so this also stops at its own first failure.
 pub fn expire_all(mirror: io.Folder, expired: [Text], edit tally: Tally) {
+  claim writes.has_counted(old tally, tally)
+  claim before file_details.set_metadata(_, path, _, _, _, _, _) {
+    unlocks.is_in_refused_tree(path) and trees.is_in_history(path)
+  }
+
   for stamp in expired {
+    invariant writes.has_counted(old tally, tally)
+
     if tally.problems > 0 { return }
     tally.attempt(report.describe_expiry(stamp), () => unlocks.remove_tree(mirror, path_of(stamp)))
   }
@@ -76,9 +92,19 @@ fn fail_all(paths: [Text], cause: io.Error) -> Map<Text, io.Error> {
   failures
 }
 
-// Fails if the links can't be synced.
+// Fails if the history can't be made, or the links can't be synced.
 fn link_all(mirror: io.Folder, folder: Str, paths: [Text]) -> Map<Text, io.Error> {
-  var failures = Map<Text, io.Error>(), folders = Set.of([Text("")])
+  claim never uses files except [
+    files.read,
+    io.Folder.make_folders,
+    file_details.make_hard_link_in,
+    io.Folder.sync_all,
+  ]
+
+  if paths.is_empty() { return Map() }
+
+  mirror.make_folders(trees.history, mode: private_mode, durable: false)
+  var failures = Map<Text, io.Error>(), folders = Set.of([Text(""), Text(trees.history)])
   for path in paths {
     version = trees.join(folder, path)
     {
@@ -89,7 +115,7 @@ fn link_all(mirror: io.Folder, folder: Str, paths: [Text]) -> Map<Text, io.Error
     }
   }
 
-  if not paths.is_empty() { mirror.sync_all(folders.keys()) }
+  mirror.sync_all(folders.keys())
   failures
 }
 
@@ -103,10 +129,8 @@ fn make_folders(mirror: io.Folder, path: Str, edit ready: Set<Text>) {
   }
 
   for folder in reverse missing {
-    mirror.with_parent(folder, (parent, name) => {
-      parent.make_folders(name, mode: 0o700, durable: false)
-    })
-
+    parent = mirror.subfolder(trees.parent_of(folder))
+    parent.make_folders(trees.name_of(folder), mode: private_mode, durable: false)
     ready.add(folder)
   }
 }

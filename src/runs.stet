@@ -36,6 +36,7 @@ pub table Refusal | message: Str {
 pub data Settings { brake: Brake, runner: Runner, is_quick: Bool, retention: Retention? = none }
 
 type Survey { source: Tree, mirror: Tree, plan: Plan, keeping: Keeping }
+  claim @source.leaves_out_history() and @mirror.leaves_out_history()
   claim @plan.is_safe_for(@source)
   claim @plan.fits(@source, @mirror) and @plan.vacates_by_renames()
 
@@ -107,14 +108,12 @@ pub fn carry_out(folders: Folders, settings: Settings) -> Outcome {
     io.Folder.rename,
     io.Folder.rename_new,
     io.Folder.sync,
-    io.Folder.sync_all,
     io.Folder.sync_tree,
     FileControl.sync_filesystem,
     file_changes.sync_reachable,
-    file_details.make_hard_link_in,
     file_details.set_metadata,
     file_changes.save_many,
-    histories.make_folders,
+    histories.link_all,
     writes.stage,
     writes.create_folder,
     writes.create_link,
@@ -169,7 +168,10 @@ pub fn carry_out(folders: Folders, settings: Settings) -> Outcome {
 
   // A folder is only unlocked for a removal or a rename that the claims above allow.
   claim before file_details.set_metadata(_, path, _, _, _, _, _) {
-    source_shows(path, :file) or source_shows(path, :folder) or unlocks.was_refused_in(path)
+    source_shows(path, :file)
+      or source_shows(path, :folder)
+      or unlocks.was_refused_in(path)
+      or unlocks.is_in_refused_tree(path)
   }
 
   claim before file_details.set_metadata(_, path, _, _, _, _, _) {
@@ -382,6 +384,8 @@ fn delete_all(mirror: io.Folder, deletions: [Deletion], keeping: Keeping, edit t
   to_keep = deletions.filter(deletion => deletion.entry is :file(_, _) | :link(_))
   unkept = histories.keep_all(mirror, keeping, to_keep.map(deletion => deletion.path))
   for deletion in deletions {
+    invariant writes.has_counted(old tally, tally)
+
     what = report.describe_deletion(deletion)
     match unkept.get(deletion.path) {
       some(cause) => tally.note_unkept(what, cause)

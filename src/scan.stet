@@ -36,7 +36,7 @@ spec fn has_true_kinds(tree: Tree) -> Bool {
 
 spec fn has_recorded(tree: Tree, folder: Str, names: [Text]) -> Bool {
   every name in names {
-    tree.has_seen(trees.join(folder, name)) or trees.join(folder, name) == trees.history
+    tree.has_seen(trees.join(folder, name)) or trees.is_in_history(trees.join(folder, name))
   }
 }
 
@@ -48,6 +48,7 @@ pub fn read_tree(top: io.Folder) -> Tree {
   }
 
   claim if succeeds { has_true_kinds(result) }
+  claim if succeeds { result.leaves_out_history() }
 
   // No name but the history's is left out, so a folder only looks empty if its listing was.
   claim if succeeds {
@@ -57,12 +58,14 @@ pub fn read_tree(top: io.Folder) -> Tree {
   var tree = Tree { folder_ids: Set.of([id_of(file_details.metadata_of(top))]) }
   var waiting: List<(Text, List<Text>)> = [("", top.list_names())]
   while waiting.pop() is some((folder, names)) {
+    invariant tree.leaves_out_history()
     invariant has_marked_failures(tree) and has_listed_each_folder(tree) and has_true_kinds(tree)
     invariant every io.Folder.list_names(_, listed) returned found {
       has_recorded(tree, listed, found) or waiting.has((listed, found))
     }
 
     for at, name in names {
+      invariant tree.leaves_out_history()
       invariant has_marked_failures(tree) and has_listed_each_folder(tree) and has_true_kinds(tree)
       invariant has_recorded(tree, folder, names[..at])
       invariant every io.Folder.list_names(_, listed) returned found {
@@ -72,7 +75,7 @@ pub fn read_tree(top: io.Folder) -> Tree {
       }
 
       path = trees.join(folder, name)
-      if path == trees.history {
+      if trees.stands_apart(path) {
         tree.has_history = true
         continue
       }

@@ -5,6 +5,8 @@ import unix { FileControl }
 import ./trees
 
 pub fn sync_copy(mirror: io.Folder) {
+  claim if succeeds { io.Folder.sync_tree never failed }
+
   if not mirror.exists(trees.history) { return mirror.sync_tree() }
 
   match FileControl.sync_filesystem(mirror.handle) {
@@ -18,6 +20,8 @@ pub fn sync_copy(mirror: io.Folder) {
 // For a disk that can't be synced all at once, such as a network share. Like `sync_tree`, this
 // passes over what can't be opened, which the run hasn't changed.
 fn sync_each(mirror: io.Folder) {
+  claim if succeeds { io.Folder.sync_tree never failed }
+
   var files = List<Text>()
   for entry in mirror.list() {
     if entry.name == trees.history { continue }

@@ -44,6 +44,22 @@ pub data Tree {
 // Where the copy keeps old versions. At the top of either tree, it's no part of the comparison.
 pub const history = ".mirror-history"
 
+pub spec fn is_in_history(path: Str) -> Bool {
+  opaque
+  is_at_or_below(path, ".mirror-history")
+}
+
+pub fn stands_apart(path: Str) -> Bool {
+  claim result == is_in_history(path)
+
+  path.strip_prefix(history) is some(rest) and (rest.is_empty() or rest.starts_with("/"))
+}
+
+pub spec fn Tree.leaves_out_history(self) -> Bool {
+  (every path, _ in @entries { not is_in_history(path) })
+    and (every path in @drafts { not is_in_history(path) })
+}
+
 pub spec fn Tree.has_seen(self, path: Str) -> Bool { @entries.has(path) or @drafts.has(path) }
 
 pub spec fn Tree.has_kind(self, path: Str, kind: Kind) -> Bool {
@@ -108,6 +124,11 @@ pub spec fn Tree.hides(self, path: Str) -> Bool {
 pub proof fn hiding_is_inherited(tree: Tree, path: Str) {
   about tree.hides(parent_of(path))
   claim if tree.hides(parent_of(path)) { tree.hides(path) }
+}
+
+pub proof fn history_is_never_hidden(tree: Tree, path: Str) {
+  about tree.hides(path)
+  claim if tree.leaves_out_history() and is_in_history(path) { not tree.hides(path) }
 }
 
 // Whether the path, or a folder above it, couldn't be read. Its absence then means nothing.

@@ -11,6 +11,11 @@ pub spec fn was_refused_in(folder: Str) -> Bool {
     or (any io.Folder.rename_new(_, path, _, _, _) failed _ { is_directly_in(path, folder) })
 }
 
+// The system has refused to remove a whole tree, and this is its top or something in it.
+pub spec fn is_in_refused_tree(path: Str) -> Bool {
+  any io.Folder.remove_tree(_, top, _) failed _ { trees.is_at_or_below(path, top) }
+}
+
 spec fn is_directly_in(path: Str, folder: Str) -> Bool {
   not folder.is_empty() and trees.parent_of(path) == folder
 }
@@ -52,6 +57,16 @@ pub fn rename_new(mirror: io.Folder, from: Str, to: Str) {
 
 // All of it is due to go, so what's unlocked here isn't locked again.
 pub fn remove_tree(mirror: io.Folder, top: Str) {
+  require not top.is_empty()
+  claim if succeeds {
+    any io.Folder.remove_tree(_, removed, _) returned _ { removed == top }
+  }
+
+  claim before io.Folder.remove_tree(_, path, _) { path == top }
+  claim before file_details.set_metadata(_, path, _, _, _, _, _) {
+    is_in_refused_tree(path) and trees.is_at_or_below(path, top)
+  }
+
   mirror.remove_tree(top) catch io.Error { reason: :denied, .. } {
     _ = unlock(mirror, top)
     for entry in mirror.walk(top, enter: _ => true) {
