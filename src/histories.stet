@@ -77,8 +77,15 @@ pub fn expire_all(mirror: io.Folder, expired: [Text], edit tally: Tally) {
   }
 }
 
+// The entry has a second name in the history, and that's on the disk.
+pub spec fn was_kept(path: Str) -> Bool {
+  any link_all(_, _, paths) returned failures { paths.has(path) and not failures.has(path) }
+}
+
 // Returns the failure for each path that couldn't be kept. The others are safe from a power cut.
 pub fn keep_all(mirror: io.Folder, keeping: Keeping, paths: [Text]) -> Map<Text, io.Error> {
+  claim keeping is :off or every path in paths { result.has(path) or was_kept(path) }
+
   match keeping {
     :off => Map()
     :into(folder) => link_all(mirror, folder, paths) catch e { fail_all(paths, e) }
@@ -87,9 +94,17 @@ pub fn keep_all(mirror: io.Folder, keeping: Keeping, paths: [Text]) -> Map<Text,
 }
 
 fn fail_all(paths: [Text], cause: io.Error) -> Map<Text, io.Error> {
+  claim every path in paths { result.has(path) }
+
   var failures = Map<Text, io.Error>()
   for path in paths { failures[path] = cause }
   failures
+}
+
+spec fn was_linked(folder: Str, path: Str) -> Bool {
+  any file_details.make_hard_link_in(_, from, at) returned _ {
+    from == path and at == trees.join(folder, path)
+  }
 }
 
 // Fails if the history can't be made, or the links can't be synced.
@@ -101,11 +116,29 @@ fn link_all(mirror: io.Folder, folder: Str, paths: [Text]) -> Map<Text, io.Error
     io.Folder.sync_all,
   ]
 
+  claim if succeeds {
+    every path in paths { result.has(path) or was_linked(folder, path) }
+  }
+
+  claim before file_details.make_hard_link_in(_, _, _) { io.Folder.sync_all never called }
+  claim if succeeds and not paths.is_empty() { io.Folder.sync_all returned _ }
+  claim before io.Folder.sync_all(_, synced) {
+    every file_details.make_hard_link_in(_, _, at) returned _ { synced.has(trees.parent_of(at)) }
+  }
+
   if paths.is_empty() { return Map() }
 
   mirror.make_folders(trees.history, mode: private_mode, durable: false)
   var failures = Map<Text, io.Error>(), folders = Set.of([Text(""), Text(trees.history)])
-  for path in paths {
+  for done, path in paths {
+    invariant every earlier in paths[..done] {
+      failures.has(earlier) or was_linked(folder, earlier)
+    }
+
+    invariant every file_details.make_hard_link_in(_, _, at) returned _ {
+      folders.has(trees.parent_of(at))
+    }
+
     version = trees.join(folder, path)
     {
       make_folders(mirror, trees.parent_of(version), edit folders)
@@ -122,8 +155,13 @@ fn link_all(mirror: io.Folder, folder: Str, paths: [Text]) -> Map<Text, io.Error
 // Makes the folder and those above it, unless they're in `ready`, and adds them to that. Given the
 // whole path, the library would walk to each folder above, which is slow in a deep tree.
 fn make_folders(mirror: io.Folder, path: Str, edit ready: Set<Text>) {
+  claim every folder in old ready { ready.has(folder) }
+  claim if succeeds { ready.has(path) }
+
   var missing = List<Text>(), above = path
   while not ready.has(above) {
+    invariant above == path or missing.has(path)
+
     missing.push(above)
     above = trees.parent_of(above)
   }

@@ -83,6 +83,8 @@ fn run(options: Options) -> Outcome {
       and settings.brake.approval == options.approve
   }
 
+  claim before runs.carry_out(_, settings) { settings.retention?.days == options.keep_days }
+
   claim if succeeds and not options.dry_run {
     any runs.carry_out(_, _) returned outcome { outcome == result }
   }

@@ -76,6 +76,8 @@ pub spec fn Plan.fits(self, source: Tree, mirror: Tree) -> Bool {
   })
     and (every change in @replacements { is_called_for(change, source, mirror) })
     and (every deletion in @deletions { is_surplus(source, mirror, deletion.path) })
+    and (every deletion in @deletions { mirror.has_kind(deletion.path, deletion.entry.kind()) })
+    and (every path in @drafts { mirror.drafts.has(path) })
     and (every path in @vacated { is_surplus(source, mirror, path) })
 }
 
@@ -136,6 +138,7 @@ fn is_outdated(held: Entry, wanted: Entry, has_same_bytes: fn() -> Bool) -> Bool
 fn find_deletions(source: Tree, mirror: Tree) -> List<Deletion> {
   claim every deletion in result { has_left(source, deletion) }
   claim every deletion in result { is_surplus(source, mirror, deletion.path) }
+  claim every deletion in result { mirror.has_kind(deletion.path, deletion.entry.kind()) }
 
   var deletions = List<Deletion>()
   for path, entry in mirror.entries {

@@ -178,6 +178,26 @@ pub fn carry_out(folders: Folders, settings: Settings) -> Outcome {
     any make_survey(_, _, _) returned survey { not survey.source.hides(path) }
   }
 
+  // With `--keep-days`, no file or link is removed or replaced until it's kept. `writes.stage` says
+  // the same of a refresh that changes any bytes.
+  claim before io.Folder.remove(_, path, _) {
+    settings.retention is none
+      or histories.was_kept(path)
+      or any make_survey(_, _, _) returned survey {
+        survey.mirror.drafts.has(path)
+          or not (survey.mirror.has_kind(path, :file) or survey.mirror.has_kind(path, :link))
+      }
+  }
+
+  claim before io.Folder.rename(_, _, path, _, _) {
+    settings.retention is none or histories.was_kept(path)
+  }
+
+  claim before writes.stage(_, change, keeping, _) {
+    settings.retention is none
+      or (keeping is not :off and (change.action is not :update or histories.was_kept(change.path)))
+  }
+
   var tally = Tally.new()
   survey = make_survey(folders, settings, edit tally)
   plan = survey.plan
@@ -248,6 +268,8 @@ fn make_survey(folders: Folders, settings: Settings, edit tally: Tally) -> Surve
     was_scanned(folders.source, result.source) and was_scanned(folders.mirror, result.mirror)
   }
 
+  claim if succeeds { (result.keeping is :off) == (settings.retention is none) }
+
   if settings.retention is not none and histories.is_obstructed(folders.mirror) {
     fail Refusal.bad_history
   }
@@ -269,11 +291,16 @@ fn make_survey(folders: Folders, settings: Settings, edit tally: Tally) -> Surve
     :mirror => digest_of(folders.mirror, path, edit tally)
   })
 
+  plan = draft.with_renames(renames, mirror)
+  prove writes.has_counted(old tally, tally)
   (keeping, expired) = read_history(folders.mirror, settings, edit tally)
-  Survey { source, mirror, plan: Plan { ..draft.with_renames(renames, mirror), expired }, keeping }
+  Survey { source, mirror, plan: Plan { ..plan, expired }, keeping }
 }
 
 fn read_history(mirror: io.Folder, settings: Settings, edit tally: Tally) -> (Keeping, List<Text>) {
+  claim writes.has_counted(old tally, tally)
+  claim (result.0 is :off) == (settings.retention is none)
+
   retention = settings.retention else return (:off, [])
   histories.read_top(mirror, retention) catch e {
     tally.note_problem("can't read {e.unquoted()}")
@@ -283,6 +310,7 @@ fn read_history(mirror: io.Folder, settings: Settings, edit tally: Tally) -> (Ke
 
 fn read_tree(top: io.Folder, edit tally: Tally) -> Tree {
   claim writes.has_counted(old tally, tally)
+  claim if succeeds { result.leaves_out_history() and was_scanned(top, result) }
 
   tree = scan.read_tree(top)
   for path, entry in tree.entries {
@@ -380,6 +408,11 @@ fn confirm_readable(source: io.Folder, change: Change, edit tally: Tally) {
 fn delete_all(mirror: io.Folder, deletions: [Deletion], keeping: Keeping, edit tally: Tally) {
   claim writes.has_counted(old tally, tally)
   claim before io.Folder.remove(_, path, _) { deletions.any(deletion => deletion.path == path) }
+  claim before io.Folder.remove(_, path, _) {
+    keeping is :off or histories.was_kept(path) or any deletion in deletions {
+      deletion.path == path and deletion.entry is not :file(_, _) | :link(_)
+    }
+  }
 
   to_keep = deletions.filter(deletion => deletion.entry is :file(_, _) | :link(_))
   unkept = histories.keep_all(mirror, keeping, to_keep.map(deletion => deletion.path))

@@ -78,6 +78,12 @@ spec fn lists(changes: [Change], path: Str, kind: Kind) -> Bool {
   any change in changes { change.path == path and change.entry.kind() == kind }
 }
 
+spec fn are_updates_kept(changes: [Change]) -> Bool {
+  every change in changes {
+    change.action is not :update or histories.was_kept(change.path)
+  }
+}
+
 pub spec fn is_spare(path: Str) -> Bool {
   any spare_path(_, _) returned spare { spare == path }
 }
@@ -114,6 +120,12 @@ pub fn apply(
     }
   }
 
+  claim before io.Folder.rename(_, _, path, _, _) { keeping is :off or histories.was_kept(path) }
+  claim before stage(_, change, given, _) {
+    given == keeping
+      and (keeping is :off or change.action is not :update or histories.was_kept(change.path))
+  }
+
   for change in changes {
     invariant has_counted(old tally, tally)
 
@@ -130,6 +142,7 @@ pub fn apply(
   for planned in changes {
     invariant has_counted(old tally, tally)
     invariant every file in files { lists(changes, file.path, :file) }
+    invariant keeping is :off or are_updates_kept(files)
 
     if unkept.get(planned.path) is some(cause) {
       tally.note_unkept(report.describe(planned), cause)
@@ -147,6 +160,7 @@ pub fn apply(
     invariant has_counted(old tally, tally)
 
     prove every file in batch { lists(changes, file.path, :file) }
+    prove keeping is :off or are_updates_kept(batch)
     copy_files(folders, batch, runner, keeping, edit tally)
   }
 }
@@ -415,6 +429,16 @@ fn stage(folders: Folders, change: Change, keeping: Keeping, edit batch: SaveBat
   claim before SaveBatch.stage(_, _, _, options, _) {
     options.overwrite is :nothing
       or (options.overwrite is :any_file and change.action is :update | :refresh)
+  }
+
+  claim before SaveBatch.stage(_, _, _, _, _) {
+    keeping is :off
+      or change.action is not :refresh
+      or histories.was_kept(change.path)
+      or any contents.has_same_bytes(ours, theirs) returned true {
+        ours.name == folders.source.name_of(change.path)
+          and theirs.name == folders.mirror.name_of(change.path)
+      }
   }
 
   original = folders.source.open(change.path)
