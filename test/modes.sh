@@ -42,6 +42,16 @@ grep -q 'rename file old/in/y -> new/in/y' out
 mirror 0
 diff -r s c
 
+# A read-only file in a read-only folder is kept, and history that was made read-only expires.
+mkdir -p c/ro c/.mirror-history/2001-01-01T020000Z/in
+echo x | tee c/ro/x > c/.mirror-history/2001-01-01T020000Z/in/x
+chmod -R a-w c/ro c/.mirror-history/2001-01-01T020000Z
+chmod 444 c/ro/x
+mirror 0 --keep-days 1
+[ ! -e c/ro ]
+[ ! -e c/.mirror-history/2001-01-01T020000Z ]
+[ "$(stat -c %a c/.mirror-history/*/ro/x)" = 444 ]
+
 # Only root can make somebody else's folder.
 if [ "$(id -u)" = 0 ]; then
   mkdir -p c/mine/theirs

@@ -11,3 +11,8 @@ done
 
 (ulimit -n 300 && "$PROGRAM" from to > out)
 diff -r from to
+
+# Keeping the old versions needs no more.
+find from -type f -exec truncate -s 0 {} +
+(ulimit -n 300 && "$PROGRAM" from to --keep-days 1 > out)
+diff -r -x .mirror-history from to
