@@ -33,8 +33,19 @@ pub fn list_names(mirror: io.Folder) -> List<Text> {
   mirror.list_names(trees.history) catch io.Error { reason: :missing, .. } { [] }
 }
 
+// Its name is a stamp more than N times 24 hours before the run's start.
+pub spec fn is_due(name: Str, retention: Retention) -> Bool {
+  any stamps.parse(parsed) returned some(made) {
+    parsed == name and retention.start.micros() - made.micros() > retention.days * 86_400_000_000
+  }
+}
+
 // Returns where the run is to keep things, and the stamps that have expired, oldest first.
 pub fn read_top(mirror: io.Folder, retention: Retention) -> (Keeping, List<Text>) {
+  claim if succeeds {
+    every stamp in result.1 { is_due(stamp, retention) }
+  }
+
   names = list_names(mirror)
   var expired = List<Text>()
   for name in names {
@@ -58,6 +69,8 @@ pub fn is_real_folder(mirror: io.Folder, stamp: Str) -> Bool {
 
 // The start counts in whole seconds, as a stamp does, so that nothing goes a moment early.
 fn Retention.has_expired(self, name: Str) -> Bool {
+  claim if result { is_due(name, self) }
+
   made = stamps.parse(name) else return false
   (@start.seconds() - made.seconds()).ceil_div(24h.seconds()) > @days
 }
@@ -65,6 +78,12 @@ fn Retention.has_expired(self, name: Str) -> Bool {
 // A run that has had a problem expires nothing, so this also stops at its own first failure.
 pub fn expire_all(mirror: io.Folder, expired: [Text], edit tally: Tally) {
   claim writes.has_counted(old tally, tally)
+  claim before io.Folder.remove_tree(_, path, _) {
+    (old tally).problems == 0
+      and not writes.has_had_problem()
+      and any stamp in expired { path == trees.join(".mirror-history", stamp) }
+  }
+
   claim before file_details.set_metadata(_, path, _, _, _, _, _) {
     unlocks.is_in_refused_tree(path) and trees.is_in_history(path)
   }

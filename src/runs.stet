@@ -198,6 +198,21 @@ pub fn carry_out(folders: Folders, settings: Settings) -> Outcome {
       or (keeping is not :off and (change.action is not :update or histories.was_kept(change.path)))
   }
 
+  // Only history that's due is removed whole, and never by a run that's held or has had a problem.
+  claim before io.Folder.remove_tree(_, path, _) {
+    settings.retention is some(asked) and any stamp: Text {
+      path == trees.join(".mirror-history", stamp) and histories.is_due(stamp, asked)
+    }
+  }
+
+  claim before io.Folder.remove_tree(_, _, _) { delete_all called and not writes.has_had_problem() }
+  claim if succeeds and result is :held { io.Folder.remove_tree never called }
+
+  // Nothing else takes from the history or alters it. What the source shows is never in it.
+  claim before io.Folder.remove(_, path, _) { not trees.is_in_history(path) }
+  claim before io.Folder.remove_folder_if_empty(_, path, _) { not trees.is_in_history(path) }
+  claim before matches.confirm(_, _, from, _, _) { not trees.is_in_history(from) }
+
   var tally = Tally.new()
   survey = make_survey(folders, settings, edit tally)
   plan = survey.plan
@@ -257,6 +272,12 @@ fn conclude(plan: Plan, brake: Brake, hold: Hold?, tally: Tally) -> Outcome {
   if tally.problems > 0 { :incomplete } else { :complete }
 }
 
+spec fn are_due(expired: [Text], settings: Settings) -> Bool {
+  every stamp in expired {
+    settings.retention is some(asked) and histories.is_due(stamp, asked)
+  }
+}
+
 spec fn was_scanned(folder: io.Folder, tree: Tree) -> Bool {
   any scan.read_tree(top) returned found { top.name == folder.name and identical(found, tree) }
 }
@@ -269,6 +290,7 @@ fn make_survey(folders: Folders, settings: Settings, edit tally: Tally) -> Surve
   }
 
   claim if succeeds { (result.keeping is :off) == (settings.retention is none) }
+  claim if succeeds { are_due(result.plan.expired, settings) }
 
   if settings.retention is not none and histories.is_obstructed(folders.mirror) {
     fail Refusal.bad_history
@@ -300,6 +322,7 @@ fn make_survey(folders: Folders, settings: Settings, edit tally: Tally) -> Surve
 fn read_history(mirror: io.Folder, settings: Settings, edit tally: Tally) -> (Keeping, List<Text>) {
   claim writes.has_counted(old tally, tally)
   claim (result.0 is :off) == (settings.retention is none)
+  claim are_due(result.1, settings)
 
   retention = settings.retention else return (:off, [])
   histories.read_top(mirror, retention) catch e {

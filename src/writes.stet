@@ -207,6 +207,12 @@ fn try_in_place(
 
 // Refuses a file with a second hard link, which may be in the history, a snapshot or the source.
 fn set_file_attributes(mirror: io.Folder, path: Str, wanted: Attributes) {
+  claim before file_details.set_metadata(_, changed, _, _, _, _, _) {
+    any file_details.metadata_in(_, seen) returned some(file) {
+      seen == changed and file.links <= 1
+    }
+  }
+
   found = file_details.metadata_in(mirror, path) else fail mirror.error(path, :missing)
   if Attributes.of(found).meets(wanted) { return }
   if found.kind is not :file or found.links > 1 { fail mirror.error(path, :changed) }
