@@ -899,3 +899,16 @@ test "a run that keeps loses nothing to a fault at any of its points" {
   if has_history { draw_history() }
   check_fault_while_keeping(night, fault, each(0..=points))
 }
+
+// Beyond 32 folders, the library syncs them another way.
+test "versions in many folders survive a power cut, however the disk syncs" {
+  count = each(2, 40)
+  draw("from", List.filled_by(count, n => "{n}/in/a=new").join(" "))
+  draw("to", List.filled_by(count, n => "{n}/in/a=old {n}/out/b=gone").join(" "))
+  io.sync_tree(".")
+  before = sketch_of("to")
+  Fs.syncs_like_mac = each(false, true)
+  expect run(retention: a_month) == :complete
+  Disk.restart(0)
+  expect sketch_of("to/.mirror-history/2027-01-06T020000Z") == before
+}

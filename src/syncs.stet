@@ -6,6 +6,12 @@ import ./trees
 
 pub fn sync_copy(mirror: io.Folder) {
   claim if succeeds { io.Folder.sync_tree never failed }
+  claim if succeeds { sync_each never failed }
+  claim if succeeds {
+    io.Folder.sync_tree returned _
+      or FileControl.sync_filesystem returned :done
+      or sync_each returned _
+  }
 
   if not mirror.exists(trees.history) { return mirror.sync_tree() }
 
@@ -21,6 +27,9 @@ pub fn sync_copy(mirror: io.Folder) {
 // passes over what can't be opened, which the run hasn't changed.
 fn sync_each(mirror: io.Folder) {
   claim if succeeds { io.Folder.sync_tree never failed }
+  claim if succeeds {
+    io.Folder.sync never failed and file_changes.sync_reachable never failed
+  }
 
   var files = List<Text>()
   for entry in mirror.list() {
