@@ -4,7 +4,8 @@ Makes one folder match another, on Linux. It renames what was only moved, copes 
 become folders or links, and holds back deletions that look like a mistake. Build it with
 `stet release -o out/mirror`.
 
-    mirror SOURCE COPY [--dry-run] [--max-deletions N] [--approve CODE] [--quick]
+    mirror SOURCE COPY [--dry-run] [--max-deletions N] [--approve CODE] [--quick] [--keep-days N]
+    mirror SOURCE COPY --versions PATH
 
 Both folders have to exist. A run prints its plan, carries it out and lists what changed.
 
@@ -36,7 +37,7 @@ copied again each night, and every deletion is held.
 
 | Exit code | Meaning |
 |-|-|
-| 0 | The copy matches, or a dry run found nothing in the way |
+| 0 | The copy matches, a dry run found nothing in the way, or the versions were listed |
 | 1 | Something couldn't be read or changed, and the rest was done |
 | 2 | The run didn't start, and nothing changed |
 | 3 | Deletions were held back |
@@ -51,6 +52,7 @@ Additions, updates and renames go ahead, but every deletion is held back if:
 
 Empty folders count against the limit, so renaming a folder that has 120 empty ones in it is held.
 Overwriting doesn't count, so if every source file is scrambled or cut to nothing, the copy follows.
+Use `--keep-days` to be able to undo that.
 
 An entry that has changed type waits too, since its old form has to be deleted. To go ahead, run again
 with the code that was printed. Yours will differ from the one above, as it fits only that exact list
@@ -73,6 +75,49 @@ Something that's moved into or onto an unreadable path that the copy already has
 and an approval deletes its old copy. The same goes for a moved file that the scan can open, but whose
 bytes then can't be read. So read the list first.
 
+## The history
+With `--keep-days N`, a run keeps each file or link that it deletes or overwrites, as
+`COPY/.mirror-history/STAMP/PATH`. STAMP is the run's start in UTC, or the next free second. A file
+keeps its bytes, permissions, owner and time. Renames, changes of attributes alone, empty folders and
+unfinished saves keep nothing. A kept deletion still counts for the brake, and a held run keeps what
+it overwrites.
+
+A stamp's folder expires once it's more than N times 24 hours old, as the last change of a run.
+Anything else in the history is left alone. A dry run, a held run or one with a problem lists
+`expire history STAMP` in its plan, but expires nothing. So if the disk fills up, remove the oldest
+folders by hand. Without `--keep-days`, nothing is kept and nothing expires.
+
+`.mirror-history` at COPY's top is never part of the comparison, and one at SOURCE's top is skipped.
+If COPY's isn't a real folder, `--keep-days` and `--versions` exit with 2.
+
+What can't be kept isn't deleted or overwritten, and is a problem. A version is a hard link to the old
+file, so COPY has to be on one disk that has hard links, and unless root runs it, its files should be
+yours. Don't edit files in place in COPY, or through other hard links to them: after a run that was
+killed or failed, one may still be the same file as its version.
+
+### Getting things back
+`--versions PATH` lists what's kept at or below a path of the copy, by path and then newest first,
+with each size in bytes. `.` means everything. It changes nothing, works even if SOURCE is gone, and
+takes no other option. To get back one file:
+
+    $ mirror shared backup --versions docs/plan.txt
+    2027-01-06T020000Z file 1204 docs/plan.txt
+    2027-01-04T020000Z file 980 docs/plan.txt
+    $ cp -a backup/.mirror-history/2027-01-06T020000Z/docs/plan.txt shared/docs/
+
+A stamp's folder has things as they were before that run. To get back everything that a bad night
+overwrote or deleted:
+
+    $ (cd backup/.mirror-history/2027-01-06T020000Z && find . ! -type d -print0 |
+        tar -cf - --format=posix --null -T -) | tar -xpf - -C shared
+
+That also undoes any good edits to those files since the run before, so unpack into an empty folder
+if you want to choose. Restore to SOURCE, and the next run brings COPY along.
+
+The history doesn't keep folders' permissions, and its own folders are private. So don't `cp -a` one
+of them over SOURCE, which would lock everybody else out. The command above leaves the permissions of
+existing folders alone, but check those of any that it has to make.
+
 ## Read-only folders
 A copy that was seeded with `cp -a` may have read-only folders. If you own one, a run unlocks it to
 delete or rename what's in it, and it may then stay writable by you. One from which nothing is taken,
@@ -84,10 +129,10 @@ The proofs are about the calls that a run makes, given what its scans saw. They 
 else changing the copy during a run, or what the system does with a call.
 
 - **Unreadable isn't empty.** A scan records each entry that it couldn't list or look at as
-  unreadable. It only records a folder after a listing that worked, leaves out none of the names, and
-  gives each the type that the system reported. Nothing at or below an unreadable path of the source
-  is deleted, moved, written, unlocked or given new attributes. Where the temporary `.mirror-…`
-  names are put is only tested.
+  unreadable. It only records a folder after a listing that worked, leaves out no name but the
+  history's, and gives each the type that the system reported. Nothing at or below an unreadable path
+  of the source is deleted, moved, written, unlocked or given new attributes. Where the temporary
+  `.mirror-…` names are put is only tested.
 - **The only backup.** If the scan of the source found an unreadable entry, and the scan of the copy
   found nothing at its path, none of the plan's deletions happen, even with approval.
 - **Renames.** Each rename takes an entry that has left the source to the place that it was compared
@@ -96,20 +141,31 @@ else changing the copy during a run, or what the system does with a call.
   the same bytes, if both can be read and neither changes meanwhile. Two links only pass if their
   targets are the same. That a plan only renames what it would otherwise delete is checked on every
   run, and stops it if not.
-- **The brake.** A run only deletes the entries in its plan's list, and the source has none of those
-  with the same type. Without approval it deletes none of them if the list is over your limit, if the
-  scan found the source emptied or partly unreadable, or if a problem has been reported or a write,
-  rename, removal or sync has failed so far. Counting the files, that a code fits only its own list,
-  and that a run isn't held without cause, are only tested.
+- **The brake.** Outside the history, a run only deletes the entries in its plan's list, and the
+  source has none of those with the same type. Without approval it deletes none of them if the list
+  is over your limit, if the scan found the source emptied or partly unreadable, or if a problem has
+  been reported or a write, rename, removal or sync has failed so far. Counting the files, that a
+  code fits only its own list, and that a run isn't held without cause, are only tested.
 - **No way around the brake.** A save can only replace a plain file, where the source has a file. A
-  link only replaces what the scan found to be a link, where the source has one. Two kinds of removal
-  aren't braked: an empty folder that has left the source and is above something that the plan
-  renames, and an entry that's named like an unfinished save. That the renames alone were to empty
-  such a folder is only tested.
-- **Unlocking.** Attributes are only set where the source has a file or a folder, or on a folder below
-  COPY's top from which a removal or a rename has been tried in vain. The rules above cover both
+  link only replaces what the scan found to be a link, where the source has one. Three kinds of
+  removal aren't braked: expired history, an empty folder that has left the source and is above
+  something that the plan renames, and an entry that's named like an unfinished save. That the
+  renames alone were to empty such a folder is only tested.
+- **Unlocking.** Attributes are only set where the source has a file or a folder, on a folder below
+  COPY's top from which a removal or a rename has been tried in vain, or in expired history that
+  couldn't be removed. The rules above cover both
   that try and the next, so unlocking deletes nothing that the brake would hold. That it only adds
-  the owner's right to write, and is undone if nothing is taken, is only tested.
+  the owner's right to write, and outside the history is undone if nothing is taken, is only tested.
+- **Keeping.** With `--keep-days`, a file or a link that the scan found, other than an unfinished
+  save, is only removed or replaced once a hard link to it has been made, and that link's folder
+  synced. The exception is a file that has just been found to have the source's bytes. That the link
+  is under a free stamp in the history, that the folders above it are synced, and that a failure to
+  keep something counts as a problem, are only tested.
+- **Expiry.** A run only removes something from the history if it has `--keep-days`, and that's a
+  stamp more than N times 24 hours before its start. It never does if it's held, or after a problem.
+  Nothing in the history is chosen for a rename or saved over. Reading a stamp's time, that only
+  folders expire, that all that's due does go, and that a version keeps its attributes while it's
+  still linked to the copy, are only tested.
 - **Success.** A run never exits with 0 after a problem, a hold, or a failed write, rename, removal or
   sync. Here and for the brake, a removal or a rename hasn't failed if its second try works. That the
   plan leaves nothing out, that a file gets the right bytes and attributes, and that a failure to set
@@ -117,8 +173,9 @@ else changing the copy during a run, or what the system does with a call.
 - **The log.** Each line that a run prints on standard output is flushed at once. What the lines say
   is only tested.
 
-The compiler checks that a run has no other way to change the disk, and that a dry run's work only
-reads. That nothing outside COPY can be written is checked at run time, on every call.
+The compiler checks that a run has no other way to change the disk, and that a dry run's work and
+`--versions` only read. That nothing outside COPY can be written is checked at run time, on every
+call.
 
 ## What's only tested
 - The copy ends up matching, on generated pairs of trees and on a real disk. The generated ones vary
@@ -137,6 +194,14 @@ reads. That nothing outside COPY can be written is checked at run time, on every
 - A file that changes during a run gets the bytes and the attributes of one version, or its old copy
   stays and the run says so.
 - A dry run lists exactly the changes that a run then makes, if root runs it and nothing goes wrong.
+- The history gets exactly the files and links that a run lists as deleted or updated, with their
+  attributes, and keeping changes no output, on generated trees.
+- After a kill, a power cut or a failed call, each old file is whole at its path, in the history or
+  where it was being renamed to, a file that was being updated is still at its path, and the next run
+  leaves every version that isn't due as it is. That's tried at random points on generated trees, and
+  at every point on one sample.
+- What `--versions` lists, and that the commands above get everything back, on a real disk.
+- What's in a stamp's folder costs a run no calls until it expires.
 - Renames are found.
 - A limit of 300 open files is enough.
 - Two runs on one copy don't interfere.
