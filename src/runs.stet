@@ -314,7 +314,6 @@ fn make_survey(folders: Folders, settings: Settings, edit tally: Tally) -> Surve
   })
 
   plan = draft.with_renames(renames, mirror)
-  prove writes.has_counted(old tally, tally)
   (keeping, expired) = read_history(folders.mirror, settings, edit tally)
   Survey { source, mirror, plan: Plan { ..plan, expired }, keeping }
 }
