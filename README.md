@@ -144,8 +144,9 @@ else changing the copy during a run, or what the system does with a call.
 - **The brake.** Outside the history, a run only deletes the entries in its plan's list, and the
   source has none of those with the same type. Without approval it deletes none of them if the list
   is over your limit, if the scan found the source emptied or partly unreadable, or if a problem has
-  been reported or a write, rename, removal or sync has failed so far. Counting the files, that a
-  code fits only its own list, and that a run isn't held without cause, are only tested.
+  been reported or a write, rename, removal or sync has failed before the deletions, and their
+  keeping, begin. Counting the files, that a code fits only its own list, and that a run isn't held
+  without cause, are only tested.
 - **No way around the brake.** A save can only replace a plain file, where the source has a file. A
   link only replaces what the scan found to be a link, where the source has one. Three kinds of
   removal aren't braked: expired history, an empty folder that has left the source and is above
@@ -153,9 +154,9 @@ else changing the copy during a run, or what the system does with a call.
   renames alone were to empty such a folder is only tested.
 - **Unlocking.** Attributes are only set where the source has a file or a folder, on a folder below
   COPY's top from which a removal or a rename has been tried in vain, or in expired history that
-  couldn't be removed. The rules above cover both
-  that try and the next, so unlocking deletes nothing that the brake would hold. That it only adds
-  the owner's right to write, and outside the history is undone if nothing is taken, is only tested.
+  couldn't be removed. The rules above cover both that try and the next, so unlocking deletes nothing
+  that the brake would hold. That it only adds the owner's right to write, and outside the history is
+  undone if nothing is taken, is only tested.
 - **Keeping.** With `--keep-days`, a file or a link that the scan found, other than an unfinished
   save, is only removed or replaced once a hard link to it has been made, and that link's folder
   synced. The exception is a file that has just been found to have the source's bytes. That the link
@@ -166,10 +167,10 @@ else changing the copy during a run, or what the system does with a call.
   Nothing in the history is chosen for a rename or saved over. Reading a stamp's time, that only
   folders expire, that all that's due does go, and that a version keeps its attributes while it's
   still linked to the copy, are only tested.
-- **Success.** A run never exits with 0 after a problem, a hold, or a failed write, rename, removal or
-  sync. Here and for the brake, a removal or a rename hasn't failed if its second try works. That the
-  plan leaves nothing out, that a file gets the right bytes and attributes, and that a failure to set
-  attributes is mended or reported, are only tested.
+- **Success.** A run never exits with 0 after a problem, a hold, or a failed write, rename, removal
+  or sync. Here and for the brake, a removal or a rename hasn't failed if its second try works. That
+  the plan leaves nothing out, that a file gets the right bytes and attributes, and that a failure to
+  set attributes or to keep a version is mended or reported, are only tested.
 - **The log.** Each line that a run prints on standard output is flushed at once. What the lines say
   is only tested.
 
