@@ -1,12 +1,13 @@
 # Notes
 
 ## Open questions
-- **Should what can't be hard-linked into the history be copied there?** Today it counts as
-  something that can't be kept, so it's never deleted or overwritten with `--keep-days`. That's
-  everything on a disk without hard links or on a second disk mounted inside COPY, and usually
-  somebody else's file unless root runs it.
-- **Should a full disk be allowed to expire history?** A file that doesn't fit is a problem, and a
-  run with a problem expires nothing. So a full disk stays full until I remove history by hand.
+- **Should a file be able to replace a folder that holds something excluded?** If a folder has
+  become a file or a link in the source, and its copy still has a `Thumbs.db`, the copy can't both
+  match (rule 6) and leave that alone (rule 12). Today the folder stays, and the missing file is a
+  problem. So each run holds its deletions and expires nothing, until I move the folder by hand.
+- **Should patterns pass over a killed run's leftovers?** Today an unfinished save or a `.mirror-…`
+  name that a pattern such as `.*` matches is excluded like anything else. The next run copies the
+  real file afresh, and the leftover takes up room until a run without that pattern.
 
 ## Rules that must always hold
 1. A folder that couldn't be read is never treated as empty: my copy at that path stays as it is.
@@ -17,13 +18,15 @@
 4. If the source looks emptied or partly unreadable, nothing is deleted without my approval.
 5. Nothing outside the copy is ever changed, and a dry run changes nothing at all.
 6. When a run reports success, the copy matches the source, whatever has changed type. With
-   `--quick`, I accept that a file whose size and time agree isn't looked at.
+   `--quick`, I accept that a file whose size and time agree isn't looked at. What's excluded
+   doesn't have to match, and nor do the copy's folders that only stay to hold it.
 7. A crash never leaves half a file under a real name, and the next run finishes the work.
 8. Unlocking a folder never deletes anything that the brake would hold.
 9. With `--keep-days`, whatever a run deletes or overwrites is whole at its old path or in the
    history, even after a crash.
 10. A kept version never changes or goes until it expires.
 11. A run that's held or has had a problem expires nothing.
+12. Nothing that's excluded is copied, and what's excluded in my copy stays as it is.
 
 ## Other rules
 - Links count as files when a run judges whether the source looks emptied.
@@ -63,7 +66,7 @@
 - A time that the copy's disk can't hold is set as nearly as it can be. That isn't a problem, but
   each run lists it again.
 - An entry of the copy that can't be read is left alone, and is a problem. So unless root runs it,
-  COPY should be a folder on a disk, and not the top that has lost+found.
+  a COPY that's the top of a disk needs `--exclude /lost+found`.
 - A file that vanishes during the scan, or changes while it's copied, is a problem, and its old copy
   stays. One that changes between the scan and its turn is copied as it is then, with the
   permissions, owner and time that it has then. A folder gets those that the scan saw.
@@ -85,3 +88,9 @@
   part of its folder for the next run. Read-only folders in an expired one are unlocked.
 - `--versions` ignores `.` steps and doubled slashes, and exits with 2 if PATH is empty or COPY can't
   be opened. It follows no link, takes no lock, and doesn't say `No versions.` after a problem.
+- What's excluded is never looked at, so it isn't unreadable for rules 1 and 4, and counts in neither
+  tree when a run judges whether the source looks emptied.
+- A folder that has left the source stays in the copy while something excluded is below it. That's
+  no deletion, no problem and no line of output. The rest of what's in it goes as usual.
+- A `.mirror-history` at SOURCE's top isn't the history, so a pattern that matches it drops the line
+  that says it's skipped.
