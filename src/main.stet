@@ -4,6 +4,7 @@ import io
 import unix { Process }
 import ./attributes { Runner }
 import ./brakes { Brake }
+import ./exclusions { Pattern }
 import ./histories { Days, Retention }
 import ./matches
 import ./report { Tally }
@@ -18,19 +19,21 @@ const usual_limit = 100
 data Options {
   source: cli.File,
   mirror: cli.File,
-  dry_run: Bool,         // show the plan, and change nothing
-  quick: Bool,           // don't compare the bytes of files that have the same size and time
-  max_deletions: Size?,  // the most entries that a run may delete without approval (default: 100)
-  approve: Text?,        // go ahead with the deletions for which an earlier run printed this code
-  keep_days: Days?,      // keep what's deleted or overwritten in COPY/.mirror-history, for N days
-  versions: Text?,       // only list what's kept at or below this path of the copy, or . for all
+  dry_run: Bool,           // show the plan, and change nothing
+  quick: Bool,             // don't compare the bytes of files that have the same size and time
+  max_deletions: Size?,    // the most entries that a run may delete without approval (default: 100)
+  approve: Text?,          // go ahead with the deletions for which an earlier run printed this code
+  keep_days: Days?,        // keep what's deleted or overwritten in COPY/.mirror-history, for N days
+  exclude: List<Pattern>,  // leave out this name, or this /path from the top, with * as a wildcard
+  versions: Text?,         // only list what's kept at or below this path of the copy, or . for all
 }
   where versions is none
       or (not dry_run
         and not quick
         and max_deletions is none
         and approve is none
-        and keep_days is none), "--versions takes no other option"
+        and keep_days is none
+        and exclude.is_empty()), "--versions takes no other option"
 
 Options is cli.Cli {
   source as "SOURCE",
@@ -38,6 +41,7 @@ Options is cli.Cli {
   dry_run as "-n --dry-run",
   approve as "--approve CODE",
   keep_days as "--keep-days N",
+  exclude as "--exclude PATTERN",
   versions as "--versions PATH"
 }
 
@@ -105,12 +109,13 @@ fn run(options: Options) -> Outcome {
     retention: options.keep_days.map(days => Retention { days, start }),
   }
 
+  patterns = options.exclude
   if options.dry_run {
-    folders = Folders { source, mirror: io.Folder.open_to_read(mirror_path) }
+    folders = Folders { source, mirror: io.Folder.open_to_read(mirror_path), patterns }
     return runs.preview(folders, settings)
   }
 
-  folders = Folders { source, mirror: io.Folder.open_to_edit(mirror_path) }
+  folders = Folders { source, mirror: io.Folder.open_to_edit(mirror_path), patterns }
   _lock = folders.mirror.lock(wait: 0s) catch io.Error { reason: :busy, .. } { fail Refusal.in_use }
 
   runs.carry_out(folders, settings)

@@ -1000,6 +1000,7 @@ test "--versions refuses a path that could lead out, and any other option" with 
       " . --max-deletions 100",
       " . --approve x",
       " . --keep-days 1",
+      " . --exclude a",
     )
     result = run_command("from to --versions{rest}")
     expect result.exit_code == 2 and result.stdout == "" and result.stderr.contains("--versions")
@@ -1019,5 +1020,124 @@ test "the limit is 100 unless it's set" with scenarios {
   (count, exit_code) = each((100, 0), (101, 3))
   with_trees("a=1", "a=1 {List.filled_by(count, n => "{n}/").join(" ")}", () => {
     expect run_command("from to -n").exit_code == exit_code
+  })
+}
+
+test "excluded names are left alone, until a run without the option" with scenarios {
+  docs = "docs/Thumbs.db.txt=u docs/plan.docx=plan docs/thumbs.db=t"
+  with_trees("Thumbs.db=newer a.txt=a {docs} docs/~$plan.docx=lock", "Thumbs.db=old", () => {
+    expect run_command("from to --exclude Thumbs.db --exclude ~$*") == CommandResult {
+      stdout: """
+        Plan:
+          add file a.txt
+          add folder docs
+          add file docs/Thumbs.db.txt
+          add file docs/plan.docx
+          add file docs/thumbs.db
+        Changed:
+          add folder docs
+          add file a.txt
+          add file docs/Thumbs.db.txt
+          add file docs/plan.docx
+          add file docs/thumbs.db
+        Finished with 5 changes and 0 problems.
+
+        """,
+    }
+
+    expect sketch_of("to") == "Thumbs.db=old a.txt=a {docs}"
+    expect run_command("from to")
+      == CommandResult { stdout: success(["update file Thumbs.db", "add file docs/~$plan.docx"]) }
+  })
+}
+
+test "an excluded folder is no problem and no deletion, even if it's locked" with scenarios {
+  with_trees("hr/pay=pay team/hr/rota=rota", "gone.txt=gone hr/old=old lost+found/12=12", () => {
+    mode = each(0o755, 0o400, 0)
+    file_details.chmod("from/hr", mode)
+    set_modes("lost+found", mode)
+    changes = [
+      "add folder team",
+      "add folder team/hr",
+      "add file team/hr/rota",
+      "delete file gone.txt",
+    ]
+    expect run_command("from to --max-deletions 1 --exclude /hr --exclude /lost+found")
+      == CommandResult { stdout: success(changes) }
+
+    expect mode_of("to/lost+found") == mode
+    set_modes("lost+found", 0o700)
+    expect sketch_of("to") == "hr/old=old lost+found/12=12 team/hr/rota=rota"
+  })
+}
+
+test "a star stays within a name and matches a leading dot, and ? is itself" with scenarios {
+  with_trees(
+    ".bak=1 .old.bak=2 jobs/a/b/tmp=y jobs/a/tmp/x=x jobs/tmp=z v1=4 v?=3",
+    "z.bak=5",
+    () => {
+      result = run_command("from to --dry-run --exclude /jobs/*/tmp --exclude *.bak --exclude v?")
+      expect result == CommandResult {
+        stdout: """
+          Plan:
+            add folder jobs
+            add folder jobs/a
+            add folder jobs/a/b
+            add file jobs/a/b/tmp
+            add file jobs/tmp
+            add file v1
+
+          """,
+      }
+    },
+  )
+}
+
+test "nothing excluded is renamed, but it expires from the history" with scenarios {
+  with_trees(
+    "report.txt=report",
+    ".mirror-history/{long_ago}/draft.tmp=d report.tmp=report",
+    () => {
+      expect run_command("from to --keep-days 30 --exclude *.tmp")
+        == CommandResult { stdout: success(["add file report.txt", "expire history {long_ago}"]) }
+      expect sketch_of("to") == ".mirror-history/ report.tmp=report report.txt=report"
+      expect versions_of(".") == CommandResult { stdout: "No versions.\n" }
+    },
+  )
+}
+
+test "a pattern that matches the history doesn't stop keeping or expiry" with scenarios {
+  with_trees_tonight("a=new", ".mirror-history/{long_ago}/a=0 a=old", () => {
+    expect run_command("from to --keep-days 30 --exclude {each(".*", "/.mirror-history/*", "*Z")}")
+      == CommandResult { stdout: success(["update file a", "expire history {long_ago}"]) }
+    expect sketch_of("to") == ".mirror-history/{tonight}/a=old a=new"
+  })
+}
+
+const idle = "Nothing to change.\nFinished with 0 changes and 0 problems.\n"
+
+test "what would be skipped or cleared gets no line if it's excluded" with scenarios {
+  draft = ".a.0123456789abcdef.saving~"
+  with_trees("{draft}=1 .mirror-history/ .p|", "{draft}=2 .l->x .q|", () => {
+    expect run_command("from to --exclude .*") == CommandResult { stdout: idle }
+    expect sketch_of("to") == "{draft}=2 .l->x .q|"
+  })
+}
+
+test "excluded files count in neither tree when the source may look emptied" with scenarios {
+  (source, mirror, exit_code) =
+    each(("x/1=", "gone=2", 3), ("a=1", "gone=2 x/1= x/2= x/3= x/4=", 0))
+
+  with_trees(source, mirror, () => {
+    expect run_command("from to --exclude x").exit_code == exit_code
+  })
+}
+
+test "a bad pattern is refused, and nothing changes" with scenarios {
+  with_trees("a=a", "b=b", () => {
+    rest = each(" docs/tmp", " Thumbs.db --exclude /hr/", "=", " /", " /a//b", " .", " /a/../b")
+    result = run_command("from to --exclude{rest}")
+    expect result.exit_code == 2 and result.stdout == "" and result.stderr.contains("--exclude")
+    expect sketch_of("to") == "b=b"
   })
 }

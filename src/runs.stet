@@ -6,6 +6,7 @@ import unix { FileControl }
 import ./attributes { Runner }
 import ./brakes { Brake, Evidence, Hold }
 import ./contents
+import ./exclusions { Pattern }
 import ./histories { Keeping, Retention }
 import ./matches { Match }
 import ./pairing
@@ -279,7 +280,7 @@ spec fn are_due(expired: [Text], settings: Settings) -> Bool {
 }
 
 spec fn was_scanned(folder: io.Folder, tree: Tree) -> Bool {
-  any scan.read_tree(top) returned found { top.name == folder.name and identical(found, tree) }
+  any scan.read_tree(top, _) returned found { top.name == folder.name and identical(found, tree) }
 }
 
 fn make_survey(folders: Folders, settings: Settings, edit tally: Tally) -> Survey {
@@ -296,8 +297,8 @@ fn make_survey(folders: Folders, settings: Settings, edit tally: Tally) -> Surve
     fail Refusal.bad_history
   }
 
-  source = read_tree(folders.source, edit tally)
-  mirror = read_tree(folders.mirror, edit tally)
+  source = read_tree(folders.source, folders.patterns, edit tally)
+  mirror = read_tree(folders.mirror, folders.patterns, edit tally)
 
   // Paths can't show that a folder is mounted in both trees.
   if source.folder_ids.has_any(mirror.folder_ids) { fail Refusal.overlap }
@@ -330,11 +331,11 @@ fn read_history(mirror: io.Folder, settings: Settings, edit tally: Tally) -> (Ke
   }
 }
 
-fn read_tree(top: io.Folder, edit tally: Tally) -> Tree {
+fn read_tree(top: io.Folder, patterns: [Pattern], edit tally: Tally) -> Tree {
   claim writes.has_counted(old tally, tally)
   claim if succeeds { result.leaves_out_history() and was_scanned(top, result) }
 
-  tree = scan.read_tree(top)
+  tree = scan.read_tree(top, patterns)
   for path, entry in tree.entries {
     invariant writes.has_counted(old tally, tally)
 

@@ -377,7 +377,7 @@ test "a rename that's proposed wrongly, as by a clash of digests, isn't made" {
   draw("from", "new=1")
   draw("to", "old=2")
   folders = open_folders()
-  (source, mirror) = (scan.read_tree(folders.source), scan.read_tree(folders.mirror))
+  (source, mirror) = (scan.read_tree(folders.source, []), scan.read_tree(folders.mirror, []))
   draft = plans.compare(source, mirror, Runner { is_root: true }, _ => false)
   plan = draft.with_renames(pairing.find_renames(draft, (_, _) => 0), mirror)
 

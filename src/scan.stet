@@ -4,6 +4,7 @@ import io
 import system
 import unix { Metadata }
 import ./attributes { Attributes }
+import ./exclusions { Pattern }
 import ./trees { Entry, Kind, Tree }
 
 // Whatever couldn't be listed or looked at is recorded as unreadable.
@@ -34,14 +35,16 @@ spec fn has_true_kinds(tree: Tree) -> Bool {
   }) and (every path in tree.drafts { was_found_as(path, :file) })
 }
 
-spec fn has_recorded(tree: Tree, folder: Str, names: [Text]) -> Bool {
+spec fn has_recorded(tree: Tree, patterns: [Pattern], folder: Str, names: [Text]) -> Bool {
   every name in names {
-    tree.has_seen(trees.join(folder, name)) or trees.is_in_history(trees.join(folder, name))
+    tree.has_seen(trees.join(folder, name))
+      or trees.is_in_history(trees.join(folder, name))
+      or exclusions.leaves_out(patterns, trees.join(folder, name))
   }
 }
 
 // Fails if the top itself can't be listed. Any other failure becomes an unreadable entry.
-pub fn read_tree(top: io.Folder) -> Tree {
+pub fn read_tree(top: io.Folder, patterns: [Pattern]) -> Tree {
   claim never uses files except [files.read]
   claim if succeeds {
     has_marked_failures(result) and has_listed_each_folder(result)
@@ -50,9 +53,12 @@ pub fn read_tree(top: io.Folder) -> Tree {
   claim if succeeds { has_true_kinds(result) }
   claim if succeeds { result.leaves_out_history() }
 
-  // No name but the history's is left out, so a folder only looks empty if its listing was.
+  // No name is left out unless it's the history's or excluded, so no folder looks emptier than it
+  // is.
   claim if succeeds {
-    every io.Folder.list_names(_, folder) returned names { has_recorded(result, folder, names) }
+    every io.Folder.list_names(_, folder) returned names {
+      has_recorded(result, patterns, folder, names)
+    }
   }
 
   var tree = Tree { folder_ids: Set.of([id_of(file_details.metadata_of(top))]) }
@@ -61,20 +67,21 @@ pub fn read_tree(top: io.Folder) -> Tree {
     invariant tree.leaves_out_history()
     invariant has_marked_failures(tree) and has_listed_each_folder(tree) and has_true_kinds(tree)
     invariant every io.Folder.list_names(_, listed) returned found {
-      has_recorded(tree, listed, found) or waiting.has((listed, found))
+      has_recorded(tree, patterns, listed, found) or waiting.has((listed, found))
     }
 
     for at, name in names {
       invariant tree.leaves_out_history()
       invariant has_marked_failures(tree) and has_listed_each_folder(tree) and has_true_kinds(tree)
-      invariant has_recorded(tree, folder, names[..at])
+      invariant has_recorded(tree, patterns, folder, names[..at])
       invariant every io.Folder.list_names(_, listed) returned found {
-        has_recorded(tree, listed, found)
+        has_recorded(tree, patterns, listed, found)
           or waiting.has((listed, found))
           or (listed == folder and found == names)
       }
 
       path = trees.join(folder, name)
+      if exclusions.leaves_out(patterns, path) { continue }
       if trees.stands_apart(path) {
         tree.has_history = true
         continue

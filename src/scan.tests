@@ -4,7 +4,7 @@ import ./sketches { draw, sketch_of }
 with Fs, Disk, FileInfo, FileControl = FakeDisk.new()
 
 fn scanned() -> List<Text> {
-  tree = read_tree(io.Folder.open_to_read("top"))
+  tree = read_tree(io.Folder.open_to_read("top"), [])
   tree.entries.map((path, entry) => "{path} {entry.kind().name}").sorted()
 }
 
@@ -25,7 +25,7 @@ test "whichever call fails, every entry is either found or unknown" {
   draw("top", "a/b/c=1 a/l->x d=2")
   top = io.Folder.open_to_read("top")
   Fs.failing_calls = [each(0..80)]
-  tree = read_tree(top) catch _ { return }
+  tree = read_tree(top, []) catch _ { return }
   for path in ["a", "a/b", "a/b/c", "a/l", "d"] {
     expect tree.entries.has(path) or tree.is_unknown(path)
   }

@@ -7,6 +7,7 @@ import system
 import unix { FileControl }
 import ./attributes { Attributes, Runner }
 import ./contents
+import ./exclusions { Pattern }
 import ./histories { Keeping }
 import ./matches { Match }
 import ./plans { Change }
@@ -16,7 +17,8 @@ import ./syncs
 import ./trees { Entry, Kind, Tree }
 import ./unlocks
 
-pub data Folders { source: io.Folder, mirror: io.Folder }
+// What a run works on: both folders, apart from what the patterns leave out of them.
+pub data Folders { source: io.Folder, mirror: io.Folder, patterns: List<Pattern> = [] }
 
 // A sync takes far longer than writing a small file, so this many files share one.
 const batch_size = 200
