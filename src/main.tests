@@ -1141,3 +1141,22 @@ test "a bad pattern is refused, and nothing changes" with scenarios {
     expect sketch_of("to") == "b=b"
   })
 }
+
+test "a folder that has left the source stays for what's excluded below it" with scenarios {
+  with_trees("a=1", "a=1 gone/b=22 gone/e/ gone/in/Thumbs.db=t", () => {
+    command = "from to --exclude Thumbs.db --max-deletions 2"
+    expect run_command(command)
+      == CommandResult { stdout: success(["delete folder gone/e", "delete file gone/b"]) }
+    expect run_command(command) == CommandResult { stdout: idle }
+    expect sketch_of("to") == "a=1 gone/in/Thumbs.db=t"
+    expect run_command("from to").exit_code == 0 and sketch_of("to") == "a=1"
+  })
+}
+
+test "a renamed folder leaves what's excluded behind" with scenarios {
+  with_trees("new/Thumbs.db=t new/a=1", "old/Thumbs.db=t old/a=1", () => {
+    expect run_command("from to --exclude Thumbs.db --max-deletions 0")
+      == CommandResult { stdout: success(["add folder new", "rename file old/a -> new/a"]) }
+    expect sketch_of("to") == "new/a=1 old/Thumbs.db=t"
+  })
+}

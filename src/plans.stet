@@ -135,6 +135,7 @@ fn is_outdated(held: Entry, wanted: Entry, has_same_bytes: fn() -> Bool) -> Bool
   }
 }
 
+// A folder has to stay while something excluded is below it.
 fn find_deletions(source: Tree, mirror: Tree) -> List<Deletion> {
   claim every deletion in result { has_left(source, deletion) }
   claim every deletion in result { is_surplus(source, mirror, deletion.path) }
@@ -142,9 +143,8 @@ fn find_deletions(source: Tree, mirror: Tree) -> List<Deletion> {
 
   var deletions = List<Deletion>()
   for path, entry in mirror.entries {
-    if entry is not :unreadable(_) and is_gone(source, path, entry.kind()) {
-      deletions.push(Deletion { path, entry })
-    }
+    if entry is :unreadable(_) or mirror.holders.has(path) { continue }
+    if is_gone(source, path, entry.kind()) { deletions.push(Deletion { path, entry }) }
   }
 
   deletions.sorted_by(deletion => deletion.path[..]).reversed()

@@ -81,7 +81,11 @@ pub fn read_tree(top: io.Folder, patterns: [Pattern]) -> Tree {
       }
 
       path = trees.join(folder, name)
-      if exclusions.leaves_out(patterns, path) { continue }
+      if exclusions.leaves_out(patterns, path) {
+        tree.note_excluded(path)
+        continue
+      }
+
       if trees.stands_apart(path) {
         tree.has_history = true
         continue

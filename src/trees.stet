@@ -6,7 +6,7 @@ pub type Kind = file | folder | link | special | unreadable
 
 pub type Entry =
   | file(size: Int, attributes: Attributes)
-  // All of its names were listed, and each has an entry of its own.
+  // All of its names were listed, and each that isn't excluded has an entry of its own.
   | folder(attributes: Attributes)
   | link(target: Text)
   | special                   // a pipe, a socket or a device
@@ -39,6 +39,7 @@ pub data Tree {
   drafts: List<Text> = [],  // the hidden files of saves that haven't finished, which aren't entries
   folder_ids: Set<(Int, Int)> = Set(),  // each folder's device and inode, the top's included
   has_history: Bool = false,  // whether the top has something named `history`, which isn't an entry
+  holders: Set<Text> = Set(),  // the folders below the top with something excluded below them
 }
 
 // Where the copy keeps old versions. At the top of either tree, it's no part of the comparison.
@@ -83,6 +84,14 @@ pub fn Tree.unreadable_missing_from(self, other: Tree) -> List<Text> {
   }
 
   paths.sorted()
+}
+
+pub fn Tree.note_excluded(edit self, path: Str) {
+  var above = parent_of(path)
+  while not above.is_empty() and not @holders.has(above) {
+    @holders.add(above)
+    above = parent_of(above)
+  }
 }
 
 // Links count as files.
