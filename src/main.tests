@@ -1160,3 +1160,27 @@ test "a renamed folder leaves what's excluded behind" with scenarios {
     expect sketch_of("to") == "new/a=1 old/Thumbs.db=t"
   })
 }
+
+fn in_the_way_of(entry: Str) -> Text {
+  "mirror: can't add {entry}: something excluded in the copy is in its way\n"
+}
+
+test "nothing replaces a folder that holds something excluded, and that isn't success"
+    with scenarios {
+  (source, kind) = each(("x=1", "file"), ("x->y", "link"))
+  with_trees(source, "x/in/Thumbs.db=t", () => {
+    result = run_command("from to --exclude Thumbs.db {each("", "-n")}")
+    expect result.exit_code == 1 and result.stderr == in_the_way_of("{kind} x")
+    expect sketch_of("to") == "x/in/Thumbs.db=t"
+  })
+}
+
+test "a file that can't take its new place keeps its old copy, unless that's approved"
+    with scenarios {
+  with_trees("new=333 x=1", "old=1 x/Thumbs.db=t x/y=22", () => {
+    held = run_command("from to --exclude Thumbs.db")
+    expect sketch_of("to") == "new=333 old=1 x/Thumbs.db=t x/y=22"
+    expect run_command("from to --exclude Thumbs.db {approval_in(held)}").exit_code == 1
+    expect sketch_of("to") == "new=333 x/Thumbs.db=t"
+  })
+}

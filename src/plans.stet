@@ -97,8 +97,15 @@ pub spec fn Plan.vacates_by_renames(self) -> Bool {
   }
 }
 
-// `is_same_file` is asked about each path that has a file of the same size in both trees.
-pub fn compare(source: Tree, mirror: Tree, runner: Runner, is_same_file: fn(Str) -> Bool) -> Plan {
+// `is_same_file` is asked about each path that has a file of the same size in both trees. Nothing
+// is written at the paths in `blocked`.
+pub fn compare(
+  source: Tree,
+  mirror: Tree,
+  blocked: Set<Text>,
+  runner: Runner,
+  is_same_file: fn(Str) -> Bool,
+) -> Plan {
   claim result.is_safe_for(source)
   claim result.fits(source, mirror) and result.vacated.is_empty()
 
@@ -106,7 +113,7 @@ pub fn compare(source: Tree, mirror: Tree, runner: Runner, is_same_file: fn(Str)
   for path in source.entries.keys().sorted() {
     entry = source.entries[path].for_copy(runner)
     if entry is :special | :unreadable(_) { continue }
-    if source.is_unknown(path) or mirror.is_unknown(path) { continue }
+    if source.is_unknown(path) or mirror.is_unknown(path) or blocked.has(path) { continue }
 
     present = mirror.entries.get(path)
     if present is some(held) and held.kind() == entry.kind() {

@@ -304,7 +304,8 @@ fn make_survey(folders: Folders, settings: Settings, edit tally: Tally) -> Surve
   if source.folder_ids.has_any(mirror.folder_ids) { fail Refusal.overlap }
   report.show_skipped(source)
 
-  draft = plans.compare(source, mirror, settings.runner, path => {
+  blocked = find_blocked(source, mirror, edit tally)
+  draft = plans.compare(source, mirror, blocked, settings.runner, path => {
     (settings.is_quick and source.time_of(path) == mirror.time_of(path))
       or is_same_file(folders, path, source.entries[path])
   })
@@ -345,6 +346,23 @@ fn read_tree(top: io.Folder, patterns: [Pattern], edit tally: Tally) -> Tree {
   }
 
   tree
+}
+
+// Returns the source's paths that can't be copied without disturbing something that's excluded. The
+// copy won't match there, so that's a problem, which the brake has to know of.
+fn find_blocked(source: Tree, mirror: Tree, edit tally: Tally) -> Set<Text> {
+  claim writes.has_counted(old tally, tally)
+
+  var blocked = Set<Text>()
+  for path, entry in source.entries {
+    if entry is :file(_, _) | :link(_) and mirror.holders.has(path) {
+      addition = report.describe(Change { path, entry, action: :add })
+      tally.note_problem("can't {addition}: something excluded in the copy is in its way")
+      blocked.add(path)
+    }
+  }
+
+  blocked
 }
 
 // A file that can't be compared is copied again, which either mends it or reports the failure. So

@@ -378,7 +378,7 @@ test "a rename that's proposed wrongly, as by a clash of digests, isn't made" {
   draw("to", "old=2")
   folders = open_folders()
   (source, mirror) = (scan.read_tree(folders.source, []), scan.read_tree(folders.mirror, []))
-  draft = plans.compare(source, mirror, Runner { is_root: true }, _ => false)
+  draft = plans.compare(source, mirror, Set(), Runner { is_root: true }, _ => false)
   plan = draft.with_renames(pairing.find_renames(draft, (_, _) => 0), mirror)
 
   var tally = Tally.new()
