@@ -224,7 +224,7 @@ pub fn carry_out(folders: Folders, settings: Settings) -> Outcome {
   // All that can be done without deleting comes first, so that the brake knows of its failures.
   matched = confirm_renames(folders, plan, edit tally)
   writes.apply(folders, plan.changes, matched, settings.runner, survey.keeping, edit tally)
-  writes.sync(folders.mirror, edit tally)
+  writes.sync(folders, edit tally)
   recheck_source(folders.source, plan, edit tally)
 
   may_replace = check_brake(settings.brake, survey, tally) is none
@@ -244,7 +244,7 @@ pub fn carry_out(folders: Folders, settings: Settings) -> Outcome {
     writes.apply(folders, plan.replacements, parked, settings.runner, survey.keeping, edit tally)
   }
 
-  writes.sync(folders.mirror, edit tally)
+  writes.sync(folders, edit tally)
   if hold is none {
     histories.expire_all(folders.mirror, plan.expired, edit tally)
   }

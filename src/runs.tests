@@ -912,3 +912,54 @@ test "versions in many folders survive a power cut, however the disk syncs" {
   Disk.restart(0)
   expect sketch_of("to/.mirror-history/2027-01-06T020000Z") == before
 }
+
+fn run_excluding(
+  patterns: [Pattern],
+  approval: Text? = none,
+  retention: Retention? = none,
+) -> Outcome {
+  carry_out(
+    Folders { ..open_folders(), patterns },
+    Settings { ..settings_for(1000, approval), retention },
+  )
+}
+
+test "what's excluded costs a run no calls, even on a disk that syncs file by file" {
+  Fs.syncs_like_mac = each(false, true)
+  retention = each(none, some(a_month))
+  calls = [1, 20].map(count => {
+    draw("from", List.filled_by(40, n => "{n}/a=new").join(" "))
+    draw("to", List.filled_by(40, n => "{n}/a=old").join(" "))
+    for n in 0..count {
+      for top in ["from", "to"] { draw("./{top}", "{n}.x=1 0/{n}.x=1 1/d.x/{n}/a=1") }
+    }
+
+    plenty = 1_000_000
+    Fs.failing_calls = [plenty]
+    expect run_excluding(["*.x"], retention: retention) == :complete
+    made = plenty - Fs.failing_calls[0]
+    remove_trees()
+    made
+  })
+
+  expect calls[0] == calls[1]
+}
+
+test "beside what's excluded and locked, changes survive a power cut, however the disk syncs" {
+  draw("from", "a/b/edit=new a/b/moved=1 a/c/d/new=22 a/l->x")
+  draw("to", "a/b/edit=old a/gone=333 a/hr/pay=4444 old/hr=5 old/moved=1")
+  io.sync_tree(".")
+  file_details.chmod("to/a/hr", each(0, 0o400, 0o100))
+  Fs.syncs_like_mac = each(false, true)
+  expect run_excluding(["hr"]) == :complete
+  Disk.restart(0)
+  Fs.ignores_modes = true
+  expect sketch_of("to") == "a/b/edit=new a/b/moved=1 a/c/d/new=22 a/hr/pay=4444 a/l->x old/hr=5"
+}
+
+test "with a pattern, something else that's unreadable doesn't fail the sync" {
+  Fs.syncs_like_mac = true
+  for top in ["from", "to"] { draw("./{top}", "d/b=2") }
+  file_details.chmod("to/d", each(0, 0o400))
+  expect run_excluding(["x"]) == :incomplete and Log.lines.size == 1
+}

@@ -135,7 +135,7 @@ pub fn apply(
   }
 
   // Otherwise a power cut could lose a new folder, with the files that were moved into it.
-  if changes.any(change => change.action is :rename(_)) { sync(folders.mirror, edit tally) }
+  if changes.any(change => change.action is :rename(_)) { sync(folders, edit tally) }
 
   updates = changes.filter(change => change.action is :update)
   unkept = histories.keep_all(folders.mirror, keeping, updates.map(change => change.path))
@@ -167,8 +167,10 @@ pub fn apply(
   }
 }
 
-pub fn sync(mirror: io.Folder, edit tally: Tally) {
-  syncs.sync_copy(mirror) catch e { tally.note_failure("can't get the changes onto the disk", e) }
+pub fn sync(folders: Folders, edit tally: Tally) {
+  syncs.sync_copy(folders.mirror, folders.patterns) catch e {
+    tally.note_failure("can't get the changes onto the disk", e)
+  }
 }
 
 // Does what it can with a file or a link that the copy already has, and returns what's left to
