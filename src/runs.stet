@@ -304,7 +304,7 @@ fn make_survey(folders: Folders, settings: Settings, edit tally: Tally) -> Surve
   if source.folder_ids.has_any(mirror.folder_ids) { fail Refusal.overlap }
   report.show_skipped(source)
 
-  blocked = find_blocked(source, mirror, edit tally)
+  blocked = find_blocked(folders, source, mirror, edit tally)
   draft = plans.compare(source, mirror, blocked, settings.runner, path => {
     (settings.is_quick and source.time_of(path) == mirror.time_of(path))
       or is_same_file(folders, path, source.entries[path])
@@ -350,12 +350,17 @@ fn read_tree(top: io.Folder, patterns: [Pattern], edit tally: Tally) -> Tree {
 
 // Returns the source's paths that can't be copied without disturbing something that's excluded. The
 // copy won't match there, so that's a problem, which the brake has to know of.
-fn find_blocked(source: Tree, mirror: Tree, edit tally: Tally) -> Set<Text> {
+fn find_blocked(folders: Folders, source: Tree, mirror: Tree, edit tally: Tally) -> Set<Text> {
   claim writes.has_counted(old tally, tally)
+
+  if folders.patterns.is_empty() { return Set() }
 
   var blocked = Set<Text>()
   for path, entry in source.entries {
-    if entry is :file(_, _) | :link(_) and mirror.holders.has(path) {
+    // A scan records a folder before what's in it.
+    if blocked.has(trees.parent_of(path)) {
+      blocked.add(path)
+    } else if is_blocked(folders.mirror, mirror, path, entry) {
       addition = report.describe(Change { path, entry, action: :add })
       tally.note_problem("can't {addition}: something excluded in the copy is in its way")
       blocked.add(path)
@@ -363,6 +368,14 @@ fn find_blocked(source: Tree, mirror: Tree, edit tally: Tally) -> Set<Text> {
   }
 
   blocked
+}
+
+fn is_blocked(top: io.Folder, mirror: Tree, path: Str, wanted: Entry) -> Bool {
+  match wanted {
+    :file(_, _) | :link(_) => mirror.holders.has(path)
+    :folder(_) => not mirror.entries.has(path) and scan.has_passed_over(top, mirror, path)
+    :special | :unreadable(_) => false
+  }
 }
 
 // A file that can't be compared is copied again, which either mends it or reports the failure. So

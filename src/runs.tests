@@ -963,3 +963,12 @@ test "with a pattern, something else that's unreadable doesn't fail the sync" {
   file_details.chmod("to/d", each(0, 0o400))
   expect run_excluding(["x"]) == :incomplete and Log.lines.size == 1
 }
+
+test "on a disk that ignores case, nothing gets into what's excluded by another spelling" {
+  draw("from", "a=1 {each("d/HR/new=2 d/HR/in/l->x", "D/hr/new=2", "d/HR/moved=33", "d/HR=2")}")
+  draw("to", "a=1 old=33 {each("d/hr/pay=4", "d/hr=4")}")
+  before = picture_of("to/d")
+  Fs.ignores_case = true
+  expect run_excluding(["/d/hr"]) is not :complete
+  expect picture_of("to/d") == before and io.exists("to/old")
+}

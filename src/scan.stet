@@ -141,6 +141,13 @@ pub fn entry_of(file: io.File) -> Entry {
   :file(found.size, Attributes.of(found))
 }
 
+// Whether the path leads to a folder that the scan didn't enter. On a disk that ignores case, `HR`
+// leads to an excluded `hr`. A path that can't be looked at is reported when it's written to.
+pub fn has_passed_over(top: io.Folder, tree: Tree, path: Str) -> Bool {
+  found = (file_details.metadata_in(top, path) catch _ { none }) else return false
+  found.kind is :folder and not tree.folder_ids.has(id_of(found))
+}
+
 fn id_of(found: Metadata) -> (Int, Int) { (found.device, found.inode) }
 
 pub table kind_of(kind: system.FileKind) -> Kind {
