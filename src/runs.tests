@@ -972,3 +972,99 @@ test "on a disk that ignores case, nothing gets into what's excluded by another 
   expect run_excluding(["/d/hr"]) is not :complete
   expect picture_of("to/d") == before and io.exists("to/old")
 }
+
+// Patterns for the generated trees. The last two only match names that a run makes itself.
+table Exclusion | pattern: Str {
+  name          | "a"
+  ending        | "*b"
+  at_top        | "/b"
+  second_step   | "/*/a*"
+  hidden        | ".*"
+  backup        | "*~"
+}
+
+// This doesn't call the program's code.
+fn Exclusion.covers(self, path: Str) -> Bool {
+  steps = path.split('/').list()
+  match self {
+    :name => steps.has("a")
+    :ending => steps.any(step => step.ends_with("b"))
+    :at_top => steps[0] == "b"
+    :second_step => steps.size > 1 and steps[1].starts_with("a")
+    :hidden => steps.any(step => step.starts_with("."))
+    :backup => steps.any(step => step.ends_with("~"))
+  }
+}
+
+// Runs, with an approval if that's needed, and judges the result and the output.
+fn check_exclusion(exclusion: Exclusion, runner: Person) {
+  Fs.ignores_modes = true
+  (source, before) = (picture_of("from"), picture_of("to"))
+  Fs.ignores_modes = runner is :root
+  Stdout.out.clear()
+  var outcome = run_excluding([exclusion.pattern])
+  if outcome is :held { outcome = run_excluding([exclusion.pattern], printed_code()) }
+  Fs.ignores_modes = true
+
+  excluded = before.keys().filter(path => exclusion.covers(path))
+  holders = before.keys().filter(folder => {
+    not exclusion.covers(folder) and excluded.any(path => is_under(path, [folder]))
+  })
+
+  is_blocked = holders.any(path => source.has(path) and source[path].kind is not :folder)
+  expect outcome == if is_blocked { :incomplete } else { :complete }
+
+  after = picture_of("to")
+  for path in source.keys() + before.keys() + after.keys() {
+    if exclusion.covers(path) {
+      expect after.get(path) == before.get(path)
+      expect not Stdout.out.utf8_lossy().words().has(path)
+    } else if holders.has(path) and source.get(path)?.kind != some(:folder) {
+      expect after[path].inode == before[path].inode
+    } else if source.get(path) is some(original) {
+      expect after[path].holds_same(original) and after[path].is_dressed_like(original, runner)
+    } else {
+      expect not after.has(path)
+    }
+  }
+}
+
+test "what's excluded stays as it is, even locked, and the rest comes to match" (
+  spots: List<Spot>,
+) {
+  (exclusion, runner) = (each(Exclusion.all), each(Person.root, Person.clerk))
+  draw_for(runner, spots)
+  for top in ["from", "to"] {
+    picture = picture_of("./{top}")
+    for path in picture.keys().reversed() {
+      if exclusion.covers(path) and picture[path].kind is not :link and Sim.below(2) == 0 {
+        file_details.set_metadata(io.Folder.open_to_edit("./{top}"), path, mode: 0)
+      }
+    }
+  }
+
+  check_exclusion(exclusion, runner)
+}
+
+test "no power cut or failed call touches what's excluded, and the next run finishes" (
+  spots: FewSpots,
+) {
+  set_time_limit(120s)
+  (exclusion, fault) = (each(Exclusion.all), each(Fault.power_cut, Fault.failed_call))
+  draw_for(:root, spots)
+  points = rehearse(:routine, fault)
+  draw_for(:root, spots)
+  io.sync_tree(".")
+  before = picture_of("to")
+  schedule(fault, Sim.below(points + 1))
+  _ = run_excluding([exclusion.pattern]) catch _ { Outcome.incomplete }
+  Fs.failing_calls = []
+  if fault is :power_cut { Disk.restart(Sim.below(8)) }
+
+  after = picture_of("to")
+  for path in picture_of("from").keys() + before.keys() {
+    if exclusion.covers(path) { expect after.get(path) == before.get(path) }
+  }
+
+  check_exclusion(exclusion, :root)
+}

@@ -52,6 +52,20 @@ mirror 0 --keep-days 1
 [ ! -e c/.mirror-history/2001-01-01T020000Z ]
 [ "$(stat -c %a c/.mirror-history/*/ro/x)" = 444 ]
 
+# Locked folders that are excluded hold back neither deletions nor expiry.
+mkdir -p s/hr c/lost+found c/gone c/.mirror-history/2001-01-01T020000Z
+echo x | tee s/hr/pay 's/~$plan.docx' s/-old c/lost+found/12 c/gone/Thumbs.db > c/gone/x
+chmod 000 s/hr c/lost+found c/gone/Thumbs.db
+mirror 0 --keep-days 1 --exclude Thumbs.db --exclude '~$*' --exclude /hr --exclude /lost+found \
+  --exclude=-old
+[ "$(tail -n 1 out)" = 'Finished with 2 changes and 0 problems.' ]
+[ "$(ls c/gone)" = Thumbs.db ]
+[ ! -e c/.mirror-history/2001-01-01T020000Z ]
+[ "$(stat -c %a c/lost+found c/gone/Thumbs.db | tr '\n' ' ')" = '0 0 ' ]
+chmod 700 s/hr c/lost+found c/gone/Thumbs.db
+mirror 0
+diff -r -x .mirror-history s c
+
 # Only root can make somebody else's folder.
 if [ "$(id -u)" = 0 ]; then
   mkdir -p c/mine/theirs
