@@ -1,6 +1,6 @@
 // Which paths `--exclude` leaves out of a run. That depends on the path alone, so it's the same in
 // both trees.
-import ./trees
+import ./trees { Tree }
 
 pub type Pattern = Text
   where is_pattern(it), "has to be a name such as *.tmp, or a path from the top such as /docs/tmp"
@@ -12,10 +12,37 @@ fn is_pattern(text: Str) -> Bool {
 
 fn is_step(text: Str) -> Bool { text is not "" | "." | ".." and not text.has('/') }
 
+// What `leaves_out` means, for claims.
+pub spec fn is_excluded(patterns: [Pattern], path: Str) -> Bool {
+  opaque
+  any above: Text {
+    trees.is_at_or_below(path, above) and matches_any(patterns, above)
+  }
+}
+
+pub proof fn exclusion_is_inherited(patterns: [Pattern], path: Str) {
+  about is_excluded(patterns, path), trees.parent_of(path)
+  claim if is_excluded(patterns, trees.parent_of(path)) { is_excluded(patterns, path) }
+}
+
+pub spec fn has_nothing_excluded(tree: Tree, patterns: [Pattern]) -> Bool {
+  (every path, _ in tree.entries { not is_excluded(patterns, path) })
+    and (every path in tree.drafts { not is_excluded(patterns, path) })
+}
+
 // Whether the path, or a folder above it, matches any of the patterns.
 pub fn leaves_out(patterns: [Pattern], path: Str) -> Bool {
+  claim result == is_excluded(patterns, path)
+
   var above = path
   while not above.is_empty() {
+    invariant above.is_empty() or trees.is_at_or_below(path, above)
+    invariant every folder: Text {
+      if trees.is_at_or_below(path, folder) and matches_any(patterns, folder) {
+        folder.size <= above.size
+      }
+    }
+
     if matches_any(patterns, above) { return true }
     above = trees.parent_of(above)
   }

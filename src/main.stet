@@ -88,6 +88,7 @@ fn run(options: Options) -> Outcome {
   }
 
   claim before runs.carry_out(_, settings) { settings.retention?.days == options.keep_days }
+  claim before runs.carry_out(folders, _) { folders.patterns == options.exclude }
 
   claim if succeeds and not options.dry_run {
     any runs.carry_out(_, _) returned outcome { outcome == result }

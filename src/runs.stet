@@ -63,6 +63,10 @@ spec fn source_shows(path: Str, kind: Kind) -> Bool {
   }
 }
 
+spec fn is_included(folders: Folders, path: Str) -> Bool {
+  not exclusions.is_excluded(folders.patterns, path)
+}
+
 // Shows the plan and whether the brake would hold, and changes nothing.
 pub fn preview(folders: Folders, settings: Settings) -> Outcome {
   claim never uses files except [files.read]
@@ -214,6 +218,24 @@ pub fn carry_out(folders: Folders, settings: Settings) -> Outcome {
   claim before io.Folder.remove_folder_if_empty(_, path, _) { not trees.is_in_history(path) }
   claim before matches.confirm(_, _, from, _, _) { not trees.is_in_history(from) }
 
+  // Nothing that's excluded is copied, replaced, removed, chosen for a rename or given attributes.
+  claim before writes.stage(_, change, _, _) { is_included(folders, change.path) }
+  claim before writes.create_folder(_, path) { is_included(folders, path) }
+  claim before writes.create_link(_, path, _) {
+    is_included(folders, path) or writes.is_spare(path)
+  }
+
+  claim before io.Folder.rename(_, _, path, _, _) { is_included(folders, path) }
+  claim before io.Folder.remove(_, path, _) { is_included(folders, path) }
+  claim before io.Folder.remove_folder_if_empty(_, path, _) { is_included(folders, path) }
+  claim before matches.confirm(_, _, from, to, _) {
+    is_included(folders, from) and is_included(folders, to)
+  }
+
+  claim before file_details.set_metadata(_, path, _, _, _, _, _) {
+    is_included(folders, path) or trees.is_in_history(path)
+  }
+
   var tally = Tally.new()
   survey = make_survey(folders, settings, edit tally)
   plan = survey.plan
@@ -223,6 +245,8 @@ pub fn carry_out(folders: Folders, settings: Settings) -> Outcome {
 
   // All that can be done without deleting comes first, so that the brake knows of its failures.
   matched = confirm_renames(folders, plan, edit tally)
+  prove every _, found in matched { is_included(folders, found.from) }
+  prove every _, found in matched { is_included(folders, trees.parent_of(found.from)) }
   writes.apply(folders, plan.changes, matched, settings.runner, survey.keeping, edit tally)
   writes.sync(folders, edit tally)
   recheck_source(folders.source, plan, edit tally)
@@ -231,6 +255,8 @@ pub fn carry_out(folders: Folders, settings: Settings) -> Outcome {
   var parked = Map<Text, Match>()
   if may_replace {
     parked = writes.park(folders, plan.replacements, matched, edit tally)
+    prove every change in plan.replacements { is_included(folders, change.path) }
+    prove every _, aside in parked { is_included(folders, trees.parent_of(aside.from)) }
   }
 
   // A held run does this too. Otherwise the next would count these folders as deletions, and the
@@ -240,6 +266,8 @@ pub fn carry_out(folders: Folders, settings: Settings) -> Outcome {
   // Nothing that can fail may come between this and the deletions.
   hold = check_brake(settings.brake, survey, tally)
   if hold is none {
+    prove every deletion in plan.deletions { is_included(folders, deletion.path) }
+    prove every deletion in plan.deletions { is_included(folders, trees.parent_of(deletion.path)) }
     delete_all(folders.mirror, plan.deletions, survey.keeping, edit tally)
     writes.apply(folders, plan.replacements, parked, settings.runner, survey.keeping, edit tally)
   }
@@ -290,6 +318,11 @@ fn make_survey(folders: Folders, settings: Settings, edit tally: Tally) -> Surve
     was_scanned(folders.source, result.source) and was_scanned(folders.mirror, result.mirror)
   }
 
+  claim if succeeds {
+    exclusions.has_nothing_excluded(result.source, folders.patterns)
+      and exclusions.has_nothing_excluded(result.mirror, folders.patterns)
+  }
+
   claim if succeeds { (result.keeping is :off) == (settings.retention is none) }
   claim if succeeds { are_due(result.plan.expired, settings) }
 
@@ -335,6 +368,7 @@ fn read_history(mirror: io.Folder, settings: Settings, edit tally: Tally) -> (Ke
 fn read_tree(top: io.Folder, patterns: [Pattern], edit tally: Tally) -> Tree {
   claim writes.has_counted(old tally, tally)
   claim if succeeds { result.leaves_out_history() and was_scanned(top, result) }
+  claim if succeeds { exclusions.has_nothing_excluded(result, patterns) }
 
   tree = scan.read_tree(top, patterns)
   for path, entry in tree.entries {
@@ -357,6 +391,8 @@ fn find_blocked(folders: Folders, source: Tree, mirror: Tree, edit tally: Tally)
 
   var blocked = Set<Text>()
   for path, entry in source.entries {
+    invariant writes.has_counted(old tally, tally)
+
     // A scan records a folder before what's in it.
     if blocked.has(trees.parent_of(path)) {
       blocked.add(path)

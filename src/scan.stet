@@ -39,7 +39,7 @@ spec fn has_recorded(tree: Tree, patterns: [Pattern], folder: Str, names: [Text]
   every name in names {
     tree.has_seen(trees.join(folder, name))
       or trees.is_in_history(trees.join(folder, name))
-      or exclusions.leaves_out(patterns, trees.join(folder, name))
+      or exclusions.is_excluded(patterns, trees.join(folder, name))
   }
 }
 
@@ -52,6 +52,8 @@ pub fn read_tree(top: io.Folder, patterns: [Pattern]) -> Tree {
 
   claim if succeeds { has_true_kinds(result) }
   claim if succeeds { result.leaves_out_history() }
+  claim if succeeds { exclusions.has_nothing_excluded(result, patterns) }
+  claim before read_entry(_, path, _) { not exclusions.is_excluded(patterns, path) }
 
   // No name is left out unless it's the history's or excluded, so no folder looks emptier than it
   // is.
@@ -64,14 +66,14 @@ pub fn read_tree(top: io.Folder, patterns: [Pattern]) -> Tree {
   var tree = Tree { folder_ids: Set.of([id_of(file_details.metadata_of(top))]) }
   var waiting: List<(Text, List<Text>)> = [("", top.list_names())]
   while waiting.pop() is some((folder, names)) {
-    invariant tree.leaves_out_history()
+    invariant tree.leaves_out_history() and exclusions.has_nothing_excluded(tree, patterns)
     invariant has_marked_failures(tree) and has_listed_each_folder(tree) and has_true_kinds(tree)
     invariant every io.Folder.list_names(_, listed) returned found {
       has_recorded(tree, patterns, listed, found) or waiting.has((listed, found))
     }
 
     for at, name in names {
-      invariant tree.leaves_out_history()
+      invariant tree.leaves_out_history() and exclusions.has_nothing_excluded(tree, patterns)
       invariant has_marked_failures(tree) and has_listed_each_folder(tree) and has_true_kinds(tree)
       invariant has_recorded(tree, patterns, folder, names[..at])
       invariant every io.Folder.list_names(_, listed) returned found {

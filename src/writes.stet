@@ -43,15 +43,21 @@ spec fn follows(parked: Matches, matched: Matches) -> Bool {
   }
 }
 
-// Nothing was moved aside to below an unreadable path, unless its replacement is there too.
+// Nothing was moved aside to below an unreadable or excluded path, unless its replacement is there
+// too.
 spec fn stays_in_sight(parked: Matches, replacements: [Change]) -> Bool {
   every _, aside in parked {
-    any change in replacements {
-      every tree: Tree {
-        if tree.hides(trees.parent_of(aside.from)) { tree.hides(change.path) }
-      }
-    }
+    any change in replacements { is_as_visible(trees.parent_of(aside.from), change.path) }
   }
+}
+
+spec fn is_as_visible(folder: Str, path: Str) -> Bool {
+  (every tree: Tree {
+    if tree.hides(folder) { tree.hides(path) }
+  })
+    and every patterns: List<Pattern> {
+      if exclusions.is_excluded(patterns, folder) { exclusions.is_excluded(patterns, path) }
+    }
 }
 
 // A problem was reported, or should have been, since a change to the copy failed.
@@ -265,9 +271,7 @@ pub fn park(
     confirmed = matched.get(change.path) else continue
     var folder = trees.parent_of(change.path)
     while waiting.has(folder) {
-      invariant every tree: Tree {
-        if tree.hides(folder) { tree.hides(change.path) }
-      }
+      invariant is_as_visible(folder, change.path)
 
       folder = trees.parent_of(folder)
     }
