@@ -94,3 +94,5 @@
   no deletion, no problem and no line of output. The rest of what's in it goes as usual.
 - A `.mirror-history` at SOURCE's top isn't the history, so a pattern that matches it drops the line
   that says it's skipped.
+- On a disk that ignores case, a name such as `HR` that leads to an excluded `hr` in the copy is a
+  problem, and nothing at or below it is copied.

@@ -5,6 +5,7 @@ become folders or links, and holds back deletions that look like a mistake. Buil
 `stet release -o out/mirror`.
 
     mirror SOURCE COPY [--dry-run] [--max-deletions N] [--approve CODE] [--quick] [--keep-days N]
+                       [--exclude PATTERN]...
     mirror SOURCE COPY --versions PATH
 
 Both folders have to exist. A run prints its plan, carries it out and lists what changed.
@@ -37,12 +38,36 @@ copied again each night, and every deletion is held.
 
 | Exit code | Meaning |
 |-|-|
-| 0 | The copy matches, a dry run found nothing in the way, or the versions were listed |
+| 0 | The copy matches but for what's excluded, a dry run found nothing in the way, or the versions were listed |
 | 1 | Something couldn't be read or changed, and the rest was done |
 | 2 | The run didn't start, and nothing changed |
 | 3 | Deletions were held back |
 | 101 | The output couldn't be written, or the program has a bug |
 | 141 | Whatever read the output has gone, as with `head`, which stops the run like a kill |
+
+## Leaving things out
+Give `--exclude PATTERN` as many times as you like, with quotes around any `*` or `$`:
+
+    mirror shared backup --exclude Thumbs.db --exclude '~$*' --exclude /hr --exclude /lost+found
+
+A pattern that begins with `/` is matched against an entry's whole path from the top, as in
+`/jobs/*/tmp`. Any other is matched against its whole name, at any depth. `*` stands for any
+characters but `/`, or for none, and matches a leading dot too. Every other character stands for
+itself, and case matters. Write one that begins with a dash as `--exclude=-old`.
+
+A run exits with 2 if a pattern is empty, has a slash without beginning with one, ends in a slash, or
+has a doubled slash or a `.` or `..` step.
+
+Whatever matches is left out of both SOURCE and COPY, with everything below it. It isn't read, copied,
+updated, renamed, deleted or listed, and it's no problem if it's locked. What earlier runs copied
+stays as it is, until a run without the option. Patterns don't apply to the history.
+
+- A folder that's deleted or renamed in the source stays in the copy while it holds something
+  excluded, such as an old `Thumbs.db`. The rest of what's in it goes as usual.
+- If such a folder has become a file or a link, that can't be copied. It's a problem, and holds the
+  deletions, until you move the folder out of the way in COPY.
+- Something that's moved into an excluded folder, or given an excluded name, looks deleted, so its old
+  copy goes like any other deletion.
 
 ## The brake
 Additions, updates and renames go ahead, but every deletion is held back if:
@@ -130,9 +155,14 @@ else changing the copy during a run, or what the system does with a call.
 
 - **Unreadable isn't empty.** A scan records each entry that it couldn't list or look at as
   unreadable. It only records a folder after a listing that worked, leaves out no name but the
-  history's, and gives each the type that the system reported. Nothing at or below an unreadable path
-  of the source is deleted, moved, written, unlocked or given new attributes. Where the temporary
-  `.mirror-…` names are put is only tested.
+  history's and those that are excluded, and gives each the type that the system reported. Nothing at
+  or below an unreadable path of the source is deleted, moved, written, unlocked or given new
+  attributes. Where the temporary `.mirror-…` names are put is only tested.
+- **Exclusion.** A scan records no entry at or below a path that a pattern matches. Outside the
+  history, nothing there is copied, replaced, removed, chosen for a rename, unlocked or given new
+  attributes. A run's own temporary names may match a pattern. Which paths a pattern matches, which
+  patterns are refused, that syncing doesn't visit what's excluded, what becomes of the folders that
+  hold it, and disks that ignore case, are only tested.
 - **The only backup.** If the scan of the source found an unreadable entry, and the scan of the copy
   found nothing at its path, none of the plan's deletions happen, even with approval.
 - **Renames.** Each rename takes an entry that has left the source to the place that it was compared
@@ -203,6 +233,8 @@ call.
   at every point on one sample.
 - What `--versions` lists, and that the commands above get everything back, on a real disk.
 - What's in a stamp's folder costs a run no calls until it expires.
+- With `--exclude`, the rest comes to match, and what's excluded adds no line and no problem, even
+  locked, on generated trees. It also stays as it is through a power cut or a failed call.
 - Renames are found.
 - A limit of 300 open files is enough.
 - Two runs on one copy don't interfere.
