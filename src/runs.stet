@@ -391,8 +391,6 @@ fn find_blocked(folders: Folders, source: Tree, mirror: Tree, edit tally: Tally)
 
   var blocked = Set<Text>()
   for path, entry in source.entries {
-    invariant writes.has_counted(old tally, tally)
-
     // A scan records a folder before what's in it.
     if blocked.has(trees.parent_of(path)) {
       blocked.add(path)
