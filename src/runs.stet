@@ -307,15 +307,18 @@ spec fn are_due(expired: [Text], settings: Settings) -> Bool {
   }
 }
 
-spec fn was_scanned(folder: io.Folder, tree: Tree) -> Bool {
-  any scan.read_tree(top, _) returned found { top.name == folder.name and identical(found, tree) }
+spec fn was_scanned(folder: io.Folder, patterns: [Pattern], tree: Tree) -> Bool {
+  any scan.read_tree(top, given) returned found {
+    top.name == folder.name and given == patterns and identical(found, tree)
+  }
 }
 
 fn make_survey(folders: Folders, settings: Settings, edit tally: Tally) -> Survey {
   claim writes.has_counted(old tally, tally)
   claim never uses files except [files.read]
   claim if succeeds {
-    was_scanned(folders.source, result.source) and was_scanned(folders.mirror, result.mirror)
+    was_scanned(folders.source, folders.patterns, result.source)
+      and was_scanned(folders.mirror, folders.patterns, result.mirror)
   }
 
   claim if succeeds {
@@ -367,7 +370,10 @@ fn read_history(mirror: io.Folder, settings: Settings, edit tally: Tally) -> (Ke
 
 fn read_tree(top: io.Folder, patterns: [Pattern], edit tally: Tally) -> Tree {
   claim writes.has_counted(old tally, tally)
-  claim if succeeds { result.leaves_out_history() and was_scanned(top, result) }
+  claim if succeeds {
+    result.leaves_out_history() and was_scanned(top, patterns, result)
+  }
+
   claim if succeeds { exclusions.has_nothing_excluded(result, patterns) }
 
   tree = scan.read_tree(top, patterns)
