@@ -7,7 +7,8 @@
   problem. So each run holds its deletions and expires nothing, until I move the folder by hand.
 - **Should patterns pass over a killed run's leftovers?** Today an unfinished save or a `.mirror-…`
   name that a pattern such as `.*` matches is excluded like anything else. The next run copies the
-  real file afresh, and the leftover takes up room until a run without that pattern.
+  real file afresh, and a leftover that this doesn't use up (rule 12) stays until a run without that
+  pattern.
 
 ## Rules that must always hold
 1. A folder that couldn't be read is never treated as empty: my copy at that path stays as it is.
@@ -26,7 +27,8 @@
    history, even after a crash.
 10. A kept version never changes or goes until it expires.
 11. A run that's held or has had a problem expires nothing.
-12. Nothing that's excluded is copied, and what's excluded in my copy stays as it is.
+12. Nothing that's excluded is copied, and what's excluded in my copy stays as it is. Rule 7 makes one
+    exception: saving a file uses up the unfinished save that a killed run left of that same file.
 
 ## Other rules
 - Links count as files when a run judges whether the source looks emptied.

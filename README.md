@@ -68,6 +68,8 @@ stays as it is, until a run without the option. Patterns don't apply to the hist
   deletions, until you move the folder out of the way in COPY.
 - Something that's moved into an excluded folder, or given an excluded name, looks deleted, so its old
   copy goes like any other deletion.
+- A pattern such as `.*` or `*~` also matches the temporary files that a killed run can leave. They
+  then stay, except that an unfinished save goes when its own file is saved again.
 
 ## The brake
 Additions, updates and renames go ahead, but every deletion is held back if:
@@ -160,9 +162,9 @@ else changing the copy during a run, or what the system does with a call.
   attributes. Where the temporary `.mirror-…` names are put is only tested.
 - **Exclusion.** A scan records no entry at or below a path that a pattern matches. Outside the
   history, nothing there is copied, replaced, removed, chosen for a rename, unlocked or given new
-  attributes. A run's own temporary names may match a pattern. Which paths a pattern matches, which
-  patterns are refused, that syncing doesn't visit what's excluded, what becomes of the folders that
-  hold it, and disks that ignore case, are only tested.
+  attributes. That leaves out the temporary names that a run writes through, which a pattern may
+  match. Which paths a pattern matches, which patterns are refused, that syncing doesn't visit what's
+  excluded, what becomes of the folders that hold it, and disks that ignore case, are only tested.
 - **The only backup.** If the scan of the source found an unreadable entry, and the scan of the copy
   found nothing at its path, none of the plan's deletions happen, even with approval.
 - **Renames.** Each rename takes an entry that has left the source to the place that it was compared

@@ -996,6 +996,14 @@ fn Exclusion.covers(self, path: Str) -> Bool {
   }
 }
 
+// Whether this was an unfinished save of a file that has now been saved.
+fn was_finished(path: Str) -> Bool {
+  stem = trees.name_of(path).strip_suffix(".saving~") else return false
+  file = trees.join(trees.parent_of(path), stem.cut_last('.').0.trim_prefix("."))
+  listed_in(changes_printed())
+    .any(line => line == "add file {file}" or line == "update file {file}")
+}
+
 // Runs, with an approval if that's needed, and judges the result and the output.
 fn check_exclusion(exclusion: Exclusion, runner: Person) {
   Fs.ignores_modes = true
@@ -1017,7 +1025,7 @@ fn check_exclusion(exclusion: Exclusion, runner: Person) {
   after = picture_of("to")
   for path in source.keys() + before.keys() + after.keys() {
     if exclusion.covers(path) {
-      expect after.get(path) == before.get(path)
+      expect after.get(path) == if was_finished(path) { none } else { before.get(path) }
       expect not Stdout.out.utf8_lossy().words().has(path)
     } else if holders.has(path) and source.get(path)?.kind != some(:folder) {
       expect after[path].inode == before[path].inode
@@ -1067,4 +1075,14 @@ test "no power cut or failed call touches what's excluded, and the next run fini
   }
 
   check_exclusion(exclusion, :root)
+}
+
+// The library always saves `b` by way of the first of these names.
+test "an excluded unfinished save only goes when its own file is saved again" {
+  (own, other) = (".b.af63df4c8601f1a5.saving~=half", ".b.0123456789abcdef.saving~=half")
+  draw("from", "b=1")
+  draw("to", "b=1 {other} {own}")  // Drawing `b` is a save too, so it comes first.
+  expect run_excluding([".*"]) == :complete and sketch_of("to") == "{other} {own} b=1"
+  draw("from", "b=2")
+  expect run_excluding([".*"]) == :complete and sketch_of("to") == "{other} b=2"
 }
