@@ -152,59 +152,62 @@ as when its deletions are held, keeps its mode. A dry run unlocks nothing, and C
 copy at an unreadable path are never unlocked. Somebody else's read-only folder is a problem.
 
 ## What's proved
-The proofs are about the calls that a run makes, given what its scans saw. They don't cover somebody
-else changing the copy during a run, or what the system does with a call.
+The proofs are about what a run asks the system to do, given what its scans of the two folders saw.
+They don't cover somebody else changing the copy during a run, or what the system then does.
 
-- **Unreadable isn't empty.** A scan records each entry that it couldn't list or look at as
-  unreadable. It only records a folder after a listing that worked, leaves out no name but the
-  history's and those that are excluded, and gives each the type that the system reported. Nothing at
-  or below an unreadable path of the source is deleted, moved, written, unlocked or given new
-  attributes. Where the temporary `.mirror-…` names are put is only tested.
-- **Exclusion.** A scan records no entry at or below a path that a pattern matches. Outside the
-  history, nothing there is copied, replaced, removed, chosen for a rename, unlocked or given new
-  attributes. That leaves out the temporary names that a run writes through, which a pattern may
-  match. Which paths a pattern matches, which patterns are refused, that syncing doesn't visit what's
-  excluded, what becomes of the folders that hold it, and disks that ignore case, are only tested.
-- **The only backup.** If the scan of the source found an unreadable entry, and the scan of the copy
-  found nothing at its path, none of the plan's deletions happen, even with approval.
-- **Renames.** Each rename takes an entry that has left the source to the place that it was compared
-  with, directly or by way of a temporary name, and only after that comparison has passed. Once the
-  deletions begin, entries are only taken from temporary names. Two files pass exactly when they have
-  the same bytes, if both can be read and neither changes meanwhile. Two links only pass if their
-  targets are the same. That a plan only renames what it would otherwise delete is checked on every
-  run, and stops it if not.
-- **The brake.** Outside the history, a run only deletes the entries in its plan's list, and the
-  source has none of those with the same type. Without approval it deletes none of them if the list
-  is over your limit, if the scan found the source emptied or partly unreadable, or if a problem has
-  been reported or a write, rename, removal or sync has failed before the deletions, and their
-  keeping, begin. Counting the files, that a code fits only its own list, and that a run isn't held
-  without cause, are only tested.
-- **No way around the brake.** A save can only replace a plain file, where the source has a file. A
-  link only replaces what the scan found to be a link, where the source has one. Three kinds of
-  removal aren't braked: expired history, an empty folder that has left the source and is above
-  something that the plan renames, and an entry that's named like an unfinished save. That the
-  renames alone were to empty such a folder is only tested.
-- **Unlocking.** Attributes are only set where the source has a file or a folder, on a folder below
-  COPY's top from which a removal or a rename has been tried in vain, or in expired history that
-  couldn't be removed. The rules above cover both that try and the next, so unlocking deletes nothing
-  that the brake would hold. That it only adds the owner's right to write, and outside the history is
-  undone if nothing is taken, is only tested.
-- **Keeping.** With `--keep-days`, a file or a link that the scan found, other than an unfinished
-  save, is only removed or replaced once a hard link to it has been made, and that link's folder
-  synced. The exception is a file that has just been found to have the source's bytes. That the link
-  is under a free stamp in the history, that the folders above it are synced, and that a failure to
-  keep something counts as a problem, are only tested.
-- **Expiry.** A run only removes something from the history if it has `--keep-days`, and that's a
-  stamp more than N times 24 hours before its start. It never does if it's held, or after a problem.
-  Nothing in the history is chosen for a rename or saved over. Reading a stamp's time, that only
-  folders expire, that all that's due does go, and that a version keeps its attributes while it's
-  still linked to the copy, are only tested.
-- **Success.** A run never exits with 0 after a problem, a hold, or a failed write, rename, removal
-  or sync. Here and for the brake, a removal or a rename hasn't failed if its second try works. That
-  the plan leaves nothing out, that a file gets the right bytes and attributes, and that a failure to
-  set attributes or to keep a version is mended or reported, are only tested.
+- **Unreadable isn't empty.** A scan marks each entry that it couldn't list or look at as unreadable,
+  and gives the others the type that the system reported. It leaves out nothing but the history and
+  what's excluded. At or below an unreadable path of the source, nothing in the copy is deleted,
+  moved, written, unlocked or given new attributes.
+- **Exclusion.** Outside the history, nothing at or below a path that a pattern matches is scanned,
+  copied, replaced, removed, chosen for a rename, unlocked or given new attributes. Only tested: which
+  paths a pattern matches, which patterns are refused, what becomes of a folder that holds something
+  excluded, that syncing doesn't visit what's excluded, and disks that ignore case.
+- **The only backup.** If something in the source is unreadable, and the copy has nothing at its path,
+  none of the plan's deletions happen, even with approval.
+- **Renames.** A rename only takes an entry that has left the source, and only to a place that it has
+  been compared with and matches, perhaps by way of a temporary name. Two files match exactly when
+  they have the same bytes, if both can be read and neither changes meanwhile. Two links only match if
+  their targets are the same. That a plan only renames what it would otherwise delete is checked on
+  every run, and stops it if not.
+- **The brake.** Apart from the three kinds of removal in the next rule, a run only deletes what's in
+  its list of deletions, and the source has none of that with the same type. Without approval it
+  deletes none of it if the list is over your limit, if the source looks emptied or is partly
+  unreadable, or if there's been a problem before the run gets to the deletions. Only tested: counting
+  the files, that a code fits only its own list, and that a run isn't held without cause.
+- **No way around the brake.** A file is only overwritten where the source has a file, and a link
+  where the source has a link. Just three kinds of removal aren't braked: expired history, an
+  unfinished save, and an empty folder that has left the source and is above something that the plan
+  renames. That the renames alone were to empty that folder is only tested.
+- **Unlocking.** Unlocking deletes nothing that the brake would hold. A folder is only unlocked after
+  a removal or a rename from it has failed, or as part of expired history that couldn't be removed.
+  Otherwise, attributes are only set where the source has a file or a folder. Only tested: that
+  unlocking adds just the owner's right to write, and outside the history is undone if nothing is
+  taken.
+- **Keeping.** With `--keep-days`, a file or a link that the scan found is only removed or replaced
+  once a hard link to it has been made, and that link's folder synced. The exceptions are an
+  unfinished save, and a file that was found to have the source's bytes. Only tested: that the link is
+  under a free stamp in the history, and that the folders above it are synced.
+- **Expiry.** A run only removes history if it has `--keep-days`, and then only a stamp that's more
+  than N times 24 hours before its start. It never does if it's held, or after a problem. Nothing in
+  the history is chosen for a rename or saved over. Only tested: reading the clock and a stamp's time,
+  that only folders expire, that all that's due does go, and that a version keeps its attributes while
+  it's still linked to the copy.
+- **Success.** A real run never exits with 0 after a problem or a hold. Only tested: that the plan
+  leaves nothing out, that a file gets the right bytes and attributes, and the exit codes of a dry run
+  and of `--versions`.
 - **The log.** Each line that a run prints on standard output is flushed at once. What the lines say
   is only tested.
+
+Three gaps are shared by several of these rules:
+- **What counts as a problem.** The proofs count any problem that a run reports, and any write,
+  rename, removal or sync of the copy that fails, unless it then works with its folder unlocked. It's
+  only tested that a run reports the others: something that can't be read, something excluded that's
+  in the way, a version that can't be kept, and attributes that can't be set.
+- **Unfinished saves.** They aren't copied, kept or braked. That an ordinary file is never taken for
+  one is only tested.
+- **Temporary names.** That a run's own temporary files stay out of unreadable and excluded folders is
+  only tested, and a pattern may match their names.
 
 The compiler checks that a run has no other way to change the disk, and that a dry run's work and
 `--versions` only read. That nothing outside COPY can be written is checked at run time, on every
