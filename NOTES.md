@@ -29,6 +29,7 @@
 11. A run that's held or has had a problem expires nothing.
 12. Nothing that's excluded is copied, and what's excluded in my copy stays as it is. Rule 7 makes one
     exception: saving a file uses up the unfinished save that a killed run left of that same file.
+13. Getting something back changes only what I asked to get back.
 
 ## Other rules
 - Links count as files when a run judges whether the source looks emptied.

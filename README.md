@@ -125,25 +125,66 @@ killed or failed, one may still be the same file as its version.
 ### Getting things back
 `--versions PATH` lists what's kept at or below a path of the copy, by path and then newest first,
 with each size in bytes. `.` means everything. It changes nothing, works even if SOURCE is gone, and
-takes no other option. To get back one file:
+takes no other option.
+
+Don't copy versions over SOURCE with plain `cp` or `tar`. They write through any link that has taken a
+file's or a folder's place, and so can destroy something else. Paste this into your shell, and call it
+as `restore STAMP_FOLDER SOURCE PATH`:
+
+    restore() (
+      top=$(realpath -e -- "${2:?}") && cd -P -- "${1:?}" && export top stamp="$PWD" &&
+      find "./${3:?}" ! -type d -exec sh -c '
+        enter_real_folder() {
+          [ -e "./$1" ] || [ -L "./$1" ] || mkdir "./$1"
+          wanted=${PWD%/}/$1
+          cd -P "./$1" 2> /dev/null && [ "$PWD" = "$wanted" ]
+        }
+        is_missing_or_same_type() {
+          if [ -L "$1" ]; then [ -L "$2" ]; elif [ -e "$1" ]; then [ -f "$1" ] && [ ! -L "$2" ]; fi
+        }
+        put_back() {
+          cd -P "$top" && kept=$stamp name=./${1##*/} || return
+          for step in ${1%/*}; do
+            case $step in "" | .) continue; esac
+            kept=$kept/$step
+            [ ! -L "$kept" ] && enter_real_folder "$step" || return
+          done
+          is_missing_or_same_type "$name" "$kept/$name" || return
+          cp -aT --remove-destination "$kept/$name" "$draft" && mv -fT "$draft" "$name" && return
+          rm -f "$draft"; false
+        }
+        set -f; IFS=/ code=0 draft=.restore.$(printf %016x "$$").saving~
+        for path; do
+          put_back "$path" || { printf "not restored: %s\n" "${path#./}" >&2; code=1; }
+        done
+        exit "$code"' sh {} +
+    )
+
+To get back one file, or all that's below a folder:
 
     $ mirror shared backup --versions docs/plan.txt
     2027-01-06T020000Z file 1204 docs/plan.txt
     2027-01-04T020000Z file 980 docs/plan.txt
-    $ cp -a backup/.mirror-history/2027-01-06T020000Z/docs/plan.txt shared/docs/
+    $ restore backup/.mirror-history/2027-01-06T020000Z shared docs/plan.txt
 
 A stamp's folder has things as they were before that run. To get back everything that a bad night
 overwrote or deleted:
 
-    $ (cd backup/.mirror-history/2027-01-06T020000Z && find . ! -type d -print0 |
-        tar -cf - --format=posix --null -T -) | tar -xpf - -C shared
+    $ restore backup/.mirror-history/2027-01-06T020000Z shared .
 
-That also undoes any good edits to those files since the run before, so unpack into an empty folder
-if you want to choose. Restore to SOURCE, and the next run brings COPY along.
+That gets back a few hundred files a second. It also undoes any good edits to them since the run
+before, so give an empty folder in place of SOURCE if you want to choose. Restore to SOURCE, and the
+next run brings COPY along.
+
+`restore` follows no link below SOURCE, and only replaces a file by a file, or a link by a link. Where
+a path or a folder above it has changed type, it leaves what's there, prints `not restored: PATH`, does
+the rest and exits with 1. So it does if a version can't be copied. Look at what's in the way, with
+`ls -ld` on the path and each folder above it. Then either move that aside with `mv` and restore the
+path again, or restore it into an empty folder and take what you need from there.
 
 The history doesn't keep folders' permissions, and its own folders are private. So don't `cp -a` one
-of them over SOURCE, which would lock everybody else out. The command above leaves the permissions of
-existing folders alone, but check those of any that it has to make.
+of them over SOURCE, which would lock everybody else out. `restore` leaves the permissions of existing
+folders alone, but check those of any that it has to make.
 
 ## Read-only folders
 A copy that was seeded with `cp -a` may have read-only folders. If you own one, a run unlocks it to
@@ -236,7 +277,9 @@ call.
   where it was being renamed to, a file that was being updated is still at its path, and the next run
   leaves every version that isn't due as it is. That's tried at random points on generated trees, and
   at every point on one sample.
-- What `--versions` lists, and that the commands above get everything back, on a real disk.
+- What `--versions` lists, and that `restore`, as it's printed above, gets everything back, on a real
+  disk. With any type of entry at the path or above it, it changes only what was asked for, and names
+  what it leaves out.
 - What's in a stamp's folder costs a run no calls until it expires.
 - With `--exclude`, the rest comes to match, and what's excluded adds no line and no problem, even
   locked, on generated trees. It also stays as it is through a power cut or a failed call.

@@ -3,6 +3,8 @@
 # larger trial.
 set -eu
 
+readme=$(cd "$(dirname "$0")" && pwd)/readme.py
+
 listing() {
   (cd "$1" && find . -printf '%p %y %m %U %G %l' \( -type f -printf ' %s %T@' -o -true \) \
     -printf '\n' | LC_ALL=C sort)
@@ -36,10 +38,9 @@ stamp=$(ls backup/.mirror-history)
 [ "$("$PROGRAM" gone/too backup --versions link)" = "$stamp link 6 link" ]
 [ "$("$PROGRAM" shared backup --versions . | wc -l)" = $((${FOLDERS:-20} * 100 + 2)) ]
 
-cp -a "backup/.mirror-history/$stamp/docs/0/0" shared/docs/0/
+python3 "$readme" file "$stamp" | sed 's|docs/plan.txt|docs/0/0|' | sh
 cmp shared/docs/0/0 original/docs/0/0
-(cd "backup/.mirror-history/$stamp" && find . ! -type d -print0 |
-  tar -cf - --format=posix --null -T -) | tar -xpf - -C shared
+python3 "$readme" night "$stamp" | sh
 diff -r --no-dereference original shared
 listing original > original.list
 listing shared | diff original.list -

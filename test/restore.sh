@@ -26,6 +26,21 @@ expect_refusal night projects/x
 [ "$(cat disk2/projects/x shared/docs/k | tr '\n' ' ')" = 'newer k ' ]
 [ "$(readlink shared/projects shared/docs/plan.txt | tr '\n' ' ')" = '../disk2/projects k ' ]
 
+# With the link moved aside, as README.md says, the folder comes back.
+mv shared/projects shared/projects-link
+expect_refusal night docs/plan.txt
+[ "$(cat shared/projects/x disk2/projects/x | tr '\n' ' ')" = 'old newer ' ]
+
+# A version that doesn't fit leaves the file that's there, and what a kept link leads to isn't one.
+stamp=$(ls backup/.mirror-history)
+mv shared/docs/k shared/docs/plan.txt
+head -c 100000 /dev/zero > "backup/.mirror-history/$stamp/docs/plan.txt"
+(ulimit -f 50 && expect_refusal file docs/plan.txt)
+mv "backup/.mirror-history/$stamp/docs" disk2/
+ln -s "$PWD/disk2/docs" "backup/.mirror-history/$stamp/docs"
+expect_refusal file docs/plan.txt
+[ "$(ls -A shared/docs) $(cat shared/docs/plan.txt)" = 'plan.txt k' ]
+
 # Whatever is at the path or above it, only what was asked for changes, and only if its type is the
 # same or it's missing. Anything else is named.
 python3 - "$readme" <<'END'
