@@ -1184,3 +1184,15 @@ test "a file that can't take its new place keeps its old copy, unless that's app
     expect sketch_of("to") == "new=333 x/Thumbs.db=t"
   })
 }
+
+test "a folder that's moved during the scan keeps its backup" with scenarios {
+  with_trees("a/x/pay/jan=1 z/k=22", "a/x/pay/jan=1 z/k=22", () => {
+    (result, _) = run_with_meddling(() => {
+      io.rename("from/a/x/pay", "from/pay")
+      true
+    })
+
+    expect sketch_of("to").contains("pay/jan=1")
+    expect result.stdout.cut_text("Changed:").1?.contains("delete") != true
+  })
+}
