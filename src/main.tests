@@ -1196,3 +1196,27 @@ test "a folder that's moved during the scan keeps its backup" with scenarios {
     expect result.stdout.cut_text("Changed:").1?.contains("delete") != true
   })
 }
+
+test "whatever is moved to wherever, at any point of a run, every file keeps a copy"
+    with scenarios {
+  set_time_limit(120s)
+  tree = "a/in/f=1 e/ z/l->x"
+  moved = each("a", "a/in", "a/in/f", "z", "z/l")
+  place = each("new", "made/new", "a/in/new", "e", "z/new")
+  if place.starts_with("{moved}/") or (place == "e" and moved is "a/in/f" | "z/l") { return }
+
+  with_trees(tree, tree, () => {
+    before = picture_of("to")
+    _ = run_with_meddling(() => {
+      from = io.Folder.open_to_edit("from")
+      if place == "made/new" { from.make_folders("made") }
+      from.rename(moved, place)
+      true
+    })
+
+    after = picture_of("to")
+    for _, held in before {
+      expect held.kind is :folder or after.any((_, node) => node.holds_same(held))
+    }
+  })
+}
