@@ -30,6 +30,7 @@
 12. Nothing that's excluded is copied, and what's excluded in my copy stays as it is. Rule 7 makes one
     exception: saving a file uses up the unfinished save that a killed run left of that same file.
 13. Getting something back changes only what I asked to get back.
+14. A source that's in use doesn't cost me a good backup silently, within README.md's limits.
 
 ## Other rules
 - Links count as files when a run judges whether the source looks emptied.
@@ -73,6 +74,8 @@
 - A file that vanishes during the scan, or changes while it's copied, is a problem, and its old copy
   stays. One that changes between the scan and its turn is copied as it is then, with the
   permissions, owner and time that it has then. A folder gets those that the scan saw.
+- A name that appears during the scan isn't copied until the next run. It's only a problem if the plan
+  has deletions, in a dry run too.
 - A run that's killed has printed its plan and what it had changed, apart from the change that it
   was making. Files are saved up to 200 at a time, so that may be as many files.
 - A second run on the same copy exits at once with 2. A dry run doesn't wait or lock, and exits with

@@ -102,6 +102,20 @@ Something that's moved into or onto an unreadable path that the copy already has
 and an approval deletes its old copy. The same goes for a moved file that the scan can open, but whose
 bytes then can't be read. So read the list first.
 
+## A source that's in use
+A scan takes time, so it can miss something that's moved meanwhile, whose copy would then look deleted.
+So right after scanning the source, a run lists its folders again. If there's anything to delete, each
+new name, and each folder that can no longer be listed, is a problem, which holds the deletions:
+
+    mirror: shared/pay has appeared during the scan
+
+Just run again, and the move becomes a rename. Editing a file in place doesn't count, and nor does
+anything that's excluded. The rule goes by names, and only holds deletions. So an old copy can still
+go without a word, unless `--keep-days` keeps it, if during a run:
+- something that the scan missed is moved again before the second listing finds it;
+- something is moved over a file or a link that the scan has already seen; or
+- a new file takes the name of one that was moved, and so overwrites its copy.
+
 ## The history
 With `--keep-days N`, a run keeps each file or link that it deletes or overwrites, as
 `COPY/.mirror-history/STAMP/PATH`. STAMP is the run's start in UTC, or the next free second. A file
@@ -216,6 +230,10 @@ They don't cover somebody else changing the copy during a run, or what the syste
   deletes none of it if the list is over your limit, if the source looks emptied or is partly
   unreadable, or if there's been a problem before the run gets to the deletions. Only tested: counting
   the files, that a code fits only its own list, and that a run isn't held without cause.
+- **Moves during the scan.** Without approval, none of the plan's deletions happen unless each folder
+  that the scan found in the source was listed again, and had no new name but the history's or an
+  excluded one. Only tested: that this notices any one move to a new name or onto an empty folder, and
+  that edits in place and what's excluded don't set it off.
 - **No way around the brake.** A file is only overwritten where the source has a file, and a link
   where the source has a link. Just three kinds of removal aren't braked: expired history, an
   unfinished save, and an empty folder that has left the source and is above something that the plan

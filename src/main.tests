@@ -298,10 +298,10 @@ test "a pipe in the source is skipped, and the run says so" with scenarios {
 
 // Runs `meddle` before one file operation of a run, and returns the run's result and its own. A
 // test that calls this is run for each operation.
-fn run_with_meddling(meddle: concurrent fn() -> Bool) -> (CommandResult, Bool?) {
-  operation = each(1..=200)
-  results = sim.pause_at_file_operation(operation, 1m, () => run_command("from to"), _ => meddle())
-  if operation == 200 { expect results.1 is none }  // So no operation was left out.
+fn run_with_meddling(meddle: concurrent fn() -> Bool, options: Str = "") -> (CommandResult, Bool?) {
+  (operation, command) = (each(1..=250), "from to {options}")
+  results = sim.pause_at_file_operation(operation, 1m, () => run_command(command), _ => meddle())
+  if operation == 250 { expect results.1 is none }  // So no operation was left out.
   results
 }
 
@@ -1193,7 +1193,13 @@ test "a folder that's moved during the scan keeps its backup" with scenarios {
     })
 
     expect sketch_of("to").contains("pay/jan=1")
-    expect result.stdout.cut_text("Changed:").1?.contains("delete") != true
+    if result.stdout.contains("delete") {
+      expect result.exit_code == 3 and not result.stdout.contains("Changed:")
+      expect result.stderr.contains("mirror: from/pay has appeared during the scan\n")
+    }
+
+    expect run_command("from to --max-deletions 0").exit_code == 0
+    expect sketch_of("to") == sketch_of("from")
   })
 }
 
@@ -1218,5 +1224,57 @@ test "whatever is moved to wherever, at any point of a run, every file keeps a c
     for _, held in before {
       expect held.kind is :folder or after.any((_, node) => node.holds_same(held))
     }
+  })
+}
+
+test "an edit in place, or a change to what's excluded, holds no deletion" with scenarios {
+  with_trees("d/a=1 d/old.tmp=2 hr/pay=3", "d/a=1 gone=4444", () => {
+    is_edit = each(false, true)
+    (result, _) = run_with_meddling(() => {
+      if is_edit { io.open_to_write("from/d/a").write_at(0, "longer") }
+      io.rename("from/d/old.tmp", "from/new.tmp")
+      draw("from", "hr/new/x=5 .mirror-history/")
+      true
+    }, "--exclude *.tmp --exclude /hr")
+
+    expect result.exit_code == 0 and not io.exists("to/gone")
+  })
+}
+
+test "a name that appears during the scan is no problem if nothing is to be deleted"
+    with scenarios {
+  with_trees("a=1 moved=22", "a=0 old=22", () => {
+    (result, _) = run_with_meddling(() => {
+      io.make_folders("from/new")
+      true
+    })
+
+    expect result.exit_code == 0
+  })
+}
+
+test "a folder that was moved before the scan is renamed" with scenarios {
+  with_trees("pay/jan=1", "a/x/pay/jan=1", () => {
+    changes = [
+      "add folder pay",
+      "rename file a/x/pay/jan -> pay/jan",
+      "remove emptied folder a/x/pay",
+      "remove emptied folder a/x",
+      "remove emptied folder a",
+    ]
+    expect run_command("from to --max-deletions 0") == CommandResult { stdout: success(changes) }
+  })
+}
+
+test "a new folder that was there before the scan holds no deletion" with scenarios {
+  with_trees("pay/feb=2", "a/pay/jan=1", () => {
+    changes = [
+      "add folder pay",
+      "add file pay/feb",
+      "delete file a/pay/jan",
+      "delete folder a/pay",
+      "delete folder a",
+    ]
+    expect run_command("from to --keep-days 30") == CommandResult { stdout: success(changes) }
   })
 }

@@ -56,6 +56,16 @@ spec fn has_copy_of_each_unreadable(survey: Survey) -> Bool {
   }
 }
 
+// A second listing of the source found nothing that this scan of it had missed.
+spec fn is_beyond_doubt(folders: Folders, source: Tree) -> Bool {
+  any scan.find_doubts(top, tree, patterns) returned doubts {
+    top.name == folders.source.name
+      and identical(tree, source)
+      and patterns == folders.patterns
+      and doubts.is_empty()
+  }
+}
+
 // The scan found such an entry in the source, and not below anything unreadable.
 spec fn source_shows(path: Str, kind: Kind) -> Bool {
   any make_survey(_, _, _) returned survey {
@@ -95,6 +105,13 @@ pub fn carry_out(folders: Folders, settings: Settings) -> Outcome {
   claim before delete_all(_, deletions, _) {
     deletions.is_empty()
       or any make_survey(_, _, _) returned survey { has_copy_of_each_unreadable(survey) }
+  }
+
+  // Without approval, nothing is deleted on the word of a scan that may have missed a move.
+  claim before delete_all(_, deletions, _) {
+    deletions.is_empty()
+      or settings.brake.approves(deletions)
+      or any make_survey(_, _, _) returned survey { is_beyond_doubt(folders, survey.source) }
   }
 
   // A problem holds the deletions, and is never reported as success.
@@ -326,6 +343,10 @@ fn make_survey(folders: Folders, settings: Settings, edit tally: Tally) -> Surve
       and exclusions.has_nothing_excluded(result.mirror, folders.patterns)
   }
 
+  claim if succeeds and not result.plan.deletions.is_empty() and tally.problems == 0 {
+    is_beyond_doubt(folders, result.source)
+  }
+
   claim if succeeds { (result.keeping is :off) == (settings.retention is none) }
   claim if succeeds { are_due(result.plan.expired, settings) }
 
@@ -334,6 +355,7 @@ fn make_survey(folders: Folders, settings: Settings, edit tally: Tally) -> Surve
   }
 
   source = read_tree(folders.source, folders.patterns, edit tally)
+  doubts = scan.find_doubts(folders.source, source, folders.patterns)
   mirror = read_tree(folders.mirror, folders.patterns, edit tally)
 
   // Paths can't show that a folder is mounted in both trees.
@@ -352,8 +374,20 @@ fn make_survey(folders: Folders, settings: Settings, edit tally: Tally) -> Surve
   })
 
   plan = draft.with_renames(renames, mirror)
+  prove writes.has_counted(old tally, tally)
+
+  // What the scan missed looks deleted. If nothing does, the next run can copy it.
+  if not plan.deletions.is_empty() { note_all(doubts, edit tally) }
+
   (keeping, expired) = read_history(folders.mirror, settings, edit tally)
   Survey { source, mirror, plan: Plan { ..plan, expired }, keeping }
+}
+
+fn note_all(problems: [Text], edit tally: Tally) {
+  claim writes.has_counted(old tally, tally)
+  claim tally.problems == (old tally).problems + problems.size
+
+  for problem in problems { tally.note_problem(problem) }
 }
 
 fn read_history(mirror: io.Folder, settings: Settings, edit tally: Tally) -> (Keeping, List<Text>) {
@@ -431,6 +465,8 @@ fn is_same_file(folders: Folders, path: Str, scanned: Entry) -> Bool {
 }
 
 fn digest_of(top: io.Folder, path: Str, edit tally: Tally) -> u64? {
+  claim writes.has_counted(old tally, tally)
+
   contents.digest(top.open(path)) catch e {
     tally.note_problem("can't read {e.unquoted()}")
     return none

@@ -112,6 +112,64 @@ pub fn read_tree(top: io.Folder, patterns: [Pattern]) -> Tree {
   tree
 }
 
+// A scan misses what's moved from a folder that it hasn't reached to one that it has passed. So
+// this lists each folder again, and describes each name that's new and each listing that fails. It
+// goes by names, since a folder's time also moves when something excluded comes or goes.
+pub fn find_doubts(top: io.Folder, tree: Tree, patterns: [Pattern]) -> List<Text> {
+  claim never uses files except [files.read]
+  claim if result.is_empty() {
+    has_listed_each_folder(tree) and has_found_nothing_new(tree, patterns)
+  }
+
+  var folders: List<Text> = [""]
+  for path, entry in tree.entries {
+    if entry is :folder(_) { folders.push(path) }
+  }
+
+  prove folders.has("")
+  prove every path, entry in tree.entries { entry is not :folder(_) or folders.has(path) }
+
+  var doubts = List<Text>()
+  for done, folder in folders {
+    invariant if doubts.is_empty() { has_found_nothing_new(tree, patterns) }
+    invariant if doubts.is_empty() {
+      every earlier in folders[..done] { was_listed(earlier) }
+    }
+
+    names = top.list_names(folder) catch e {
+      doubts.push("can't read {e.unquoted()}")
+      continue
+    }
+
+    for path in find_new(tree, patterns, folder, names) {
+      doubts.push("{top.name_of(path)} has appeared during the scan")
+    }
+  }
+
+  doubts
+}
+
+spec fn has_found_nothing_new(tree: Tree, patterns: [Pattern]) -> Bool {
+  every io.Folder.list_names(_, folder) returned names {
+    has_recorded(tree, patterns, folder, names)
+  }
+}
+
+fn find_new(tree: Tree, patterns: [Pattern], folder: Str, names: [Text]) -> List<Text> {
+  claim if result.is_empty() { has_recorded(tree, patterns, folder, names) }
+
+  var paths = List<Text>()
+  for at, name in names {
+    invariant if paths.is_empty() { has_recorded(tree, patterns, folder, names[..at]) }
+
+    path = trees.join(folder, name)
+    if tree.entries.has(path) or trees.stands_apart(path) { continue }
+    if not exclusions.leaves_out(patterns, path) and not tree.drafts.has(path) { paths.push(path) }
+  }
+
+  paths
+}
+
 // Returns the entry, and the names in it if it's a folder.
 fn read_entry(top: io.Folder, path: Str, edit folder_ids: Set<(Int, Int)>) -> (Entry, List<Text>) {
   // A folder is only recorded with the names from a listing that worked.
