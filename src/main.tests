@@ -1278,3 +1278,51 @@ test "a new folder that was there before the scan holds no deletion" with scenar
     expect run_command("from to --keep-days 30") == CommandResult { stdout: success(changes) }
   })
 }
+
+// Rewrites the file and leaves its size and time as they were, as a memory map can.
+fn write_unseen(path: Str, text: Str) {
+  from = io.Folder.open_to_edit("from")
+  modified = from.stat(path)?.modified
+  from.open_to_write(path).write_at(0, text)
+  file_details.set_metadata(from, path, modified: modified)
+}
+
+fn copy_at(path: Str) -> Text? { picture_of("to").get(path)?.text }
+
+// How a file's bytes get into the copy. It's a refresh if its attributes can't be set in place.
+type Arrival = addition | update | rename | refresh
+
+test "a file that's rewritten unseen arrives whole, or its old copy stays and that's a problem"
+    with scenarios {
+  set_time_limit(120s)
+  (first, second) = ("1".repeat(150_000), "2".repeat(150_000))
+  (arrival, options) = (each(Arrival.all), each("", "--quick --keep-days 1"))
+  with_trees_tonight("", "", () => {
+    io.save("from/a", first)
+    file_details.chmod("from/a", 0o600)
+    if arrival is :update { io.save("to/a", "old") }
+    if arrival is :rename { io.save("to/old", first) }
+    if arrival is :refresh {
+      io.save("to/a", first)
+      file_details.set_metadata(
+        io.Folder.open_to_edit("to"),
+        "a",
+        modified: io.stat("from/a")?.modified,
+      )
+      file_details.make_hard_link("to/a", "snapshot")
+    }
+
+    held = copy_at("a")
+    (result, _) = run_with_meddling(() => {
+      write_unseen("a", second)
+      true
+    }, options)
+
+    copied = copy_at("a")
+    is_whole = copied == first or copied == second
+    expect is_whole or (copied == held and result.exit_code != 0)
+
+    is_kept = held is none or copied == held or copy_at(".mirror-history/{tonight}/a") == held
+    expect is_kept or options == ""
+  })
+}
