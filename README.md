@@ -116,6 +116,19 @@ go without a word, unless `--keep-days` keeps it, if during a run:
 - something is moved over a file or a link that the scan has already seen; or
 - a new file takes the name of one that was moved, and so overwrites its copy.
 
+Each file that's copied is read a second time, also with `--quick`, and the two readings are compared
+by a checksum. If it no longer has the bytes that were copied, it has changed, whatever its size and
+time say. That's a problem, and its old copy stays.
+
+That can't promise a usable copy of a file that's in use, such as a database:
+- A program that pauses halfway through an update, or puts the same bytes back between the readings,
+  can leave a copy that passes and is still no good.
+- Files are copied one by one, so a database and its journal may be from different moments.
+- A file that's always being written is never copied, and each night's problem holds the deletions.
+- `--quick` doesn't look at a file whose size and time agree, and a memory map can move neither.
+
+So stop such a program for the run, or mirror its own dump or a snapshot, and exclude the live files.
+
 ## The history
 With `--keep-days N`, a run keeps each file or link that it deletes or overwrites, as
 `COPY/.mirror-history/STAMP/PATH`. STAMP is the run's start in UTC, or the next free second. A file
@@ -287,7 +300,8 @@ call.
   point of held and approved runs on one sample. A routine run on that sample gets a power cut and a
   failed call at every point.
 - A file that changes during a run gets the bytes and the attributes of one version, or its old copy
-  stays and the run says so.
+  stays and the run says so. That's tried with a rewrite at each point of a run, even one that leaves
+  the size and the time as they were, and with a memory map on a real disk.
 - A dry run lists exactly the changes that a run then makes, if root runs it and nothing goes wrong.
 - The history gets exactly the files and links that a run lists as deleted or updated, with their
   attributes, and keeping changes no output, on generated trees.

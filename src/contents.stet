@@ -34,7 +34,20 @@ pub fn has_same_bytes(first: io.File, second: io.File) -> Bool {
   true
 }
 
-// This only suggests which files to compare, so it's chosen for speed.
+// Passes the file's bytes to `add`, and returns their digest. Fails if it then has other bytes,
+// which its size and time needn't show: a write through a memory map can move neither.
+pub fn read_steady(file: io.File, add: fn([u8]) fails io.Error) -> u64 {
+  var hash = xxh.Xxh64.new()
+  file.read_with(chunk => {
+    hash.add(chunk)
+    add(chunk)
+  })
+
+  if digest(file) != hash.digest() { fail file.error(:changed) }
+  hash.digest()
+}
+
+// This only suggests renames and notices accidents, so it's chosen for speed.
 pub fn digest(file: io.File) -> u64 {
   var hash = xxh.Xxh64.new()
   file.read_with(chunk => hash.add(chunk))

@@ -1326,3 +1326,10 @@ test "a file that's rewritten unseen arrives whole, or its old copy stays and th
     expect is_kept or options == ""
   })
 }
+
+test "a quick run copies files that are at rest, even empty ones" with scenarios {
+  with_trees("db=00000002-rows-00000002 empty= z=z", "db=00000001-00000001", () => {
+    expect run_command("from to --quick")
+      == CommandResult { stdout: success(["update file db", "add file empty", "add file z"]) }
+  })
+}

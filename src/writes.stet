@@ -459,13 +459,16 @@ fn stage(folders: Folders, change: Change, keeping: Keeping, edit batch: SaveBat
   replaces = change.action is :update | :refresh
   options = SaveOptions { overwrite: if replaces { :any_file } else { :nothing } }
   entry = scan.entry_of(original)
-  if change.action is :refresh {
+  unkept = if change.action is :refresh {
     keep_if_different(folders.mirror, keeping, change.path, original)
+  } else {
+    none
   }
 
   folders.mirror.with_parent(change.path, (parent, name) => {
     batch.stage(parent, name, options, add => {
-      original.read_with(chunk => add(chunk))
+      digest = contents.read_steady(original, chunk => add(chunk))
+      if unkept is some(held) and held != digest { fail original.error(:changed) }
       if scan.entry_of(original) != entry { fail original.error(:changed) }
     })
   })
@@ -474,8 +477,12 @@ fn stage(folders: Folders, change: Change, keeping: Keeping, edit batch: SaveBat
 }
 
 // A refresh usually changes only attributes, which keeps nothing. But a quick run hasn't compared
-// the bytes, and the source may have changed since the plan.
-fn keep_if_different(mirror: io.Folder, keeping: Keeping, path: Str, original: io.File) {
-  if keeping is :off or contents.has_same_bytes(original, mirror.open(path)) { return }
+// the bytes, and the source may have changed since the plan. If the old copy goes unkept for having
+// the same bytes, this returns their digest, and the new copy has to have them too.
+fn keep_if_different(mirror: io.Folder, keeping: Keeping, path: Str, original: io.File) -> u64? {
+  if keeping is :off { return none }
+  held = mirror.open(path)
+  if contents.has_same_bytes(original, held) { return contents.digest(held) }
   if histories.keep_all(mirror, keeping, [Text(path)]).get(path) is some(cause) { fail cause }
+  none
 }
