@@ -76,3 +76,23 @@ if [ "$(id -u)" = 0 ]; then
   grep -q "can't delete file mine/theirs/z: c/mine/theirs/z: access is denied" err
   [ "$(stat -c %a c/mine c/mine/theirs | tr '\n' ' ')" = '555 555 ' ]
 fi
+
+# Somebody else's file in a sticky folder can't be replaced. That's no problem of the other files',
+# whether they come before it or after a large one.
+if [ "$(id -u)" = 0 ]; then
+  rm -r s c
+  mkdir -p s/d c/d
+  for n in $(seq 119) d/b; do echo new > "s/$n"; echo old > "c/$n"; done
+  chmod 1777 s/d c/d
+  chown 9:9 s/d c/d c/d/b
+  truncate -s 70M s/large
+  echo z > s/z
+  chmod 644 s/z
+  touch -d 2026-01-01 s/z
+  mirror 1
+  [ "$(cat err)" = "mirror: can't update file d/b: c/d/b: access is denied" ]
+  [ "$(sed -n '/^Changed:/,$p' out | grep -c '^  [a-z]* file [0-9lz]')" = 121 ]
+  [ "$(tail -n 1 out)" = 'Finished with 121 changes and 1 problem.' ]
+  [ "$(stat -c '%a %y' c/z c/7)" = "$(stat -c '%a %y' s/z s/7)" ]
+  [ "$(cat c/d/b)" = old ]
+fi
