@@ -1086,3 +1086,112 @@ test "an excluded unfinished save only goes when its own file is saved again" {
   draw("from", "b=2")
   expect run_excluding([".*"]) == :complete and sketch_of("to") == "{other} b=2"
 }
+
+// Checks a run's report on a tree of files against what it did to each.
+fn check_report(source: Picture, before: Picture) {
+  (after, listed) = (picture_of("to"), listed_in(changes_printed()))
+  for path, original in source {
+    if original.kind is not :file { continue }
+
+    is_listed = listed.has("add file {path}") or listed.has("update file {path}")
+    expect is_listed == (after.get(path)?.inode != before.get(path)?.inode)
+
+    is_right = after.get(path) is some(node)
+      and node.holds_same(original)
+      and node.is_dressed_like(original, :root)
+    is_blamed = Log.lines.any(line => line.contains(" file {path}: "))
+    expect is_blamed == not is_right
+  }
+}
+
+// An addition, two updates, and a file that has to be copied afresh for its attributes.
+fn draw_batch() {
+  draw("from", "a=1 d/b=2 d/c=3 same=4")
+  draw("to", "d/b=old d/c=0 same=4")
+  file_details.chmod("from/same", 0o640)
+  io.remove("snapshot")
+  file_details.make_hard_link("to/same", "snapshot")
+}
+
+// As in a sticky folder, a save of any of these names can be written, but not put in place.
+type Sticky { refused: List<Text>, is_refused: Map<system.FileId, Bool> = Map() }
+
+Sticky is Disk {
+  fn draft(
+    edit self,
+    folder: OpenFile,
+    name: [u8],
+    overwrite: system.Overwrite,
+    mode: Int?,
+  ) -> Disk.draft {
+    reply = Disk.draft(folder, name, overwrite, mode)
+    if reply is :ok(file) { @is_refused[file.id()] = @refused.has(name.utf8_lossy()) }
+    reply
+  }
+
+  fn publish(self, draft: OpenFile, even_if_canceled: Bool, stays_open: Bool) -> Disk.publish {
+    if @is_refused[draft.id()] { return :failed(:denied) }
+    Disk.publish(draft, even_if_canceled, stays_open)
+  }
+
+  forward open,
+    open_like,
+    open_to_change,
+    open_above,
+    save_target,
+    draft_in_turn,
+    draft_like,
+    create_to_replace,
+    copy_range,
+    read_at,
+    read_at_yielding,
+    write_at,
+    sync,
+    sync_yielding,
+    resize,
+    reserve,
+    truncate_and_reopen,
+    size,
+    stat_file,
+    lock,
+    is_locked,
+    sync_parent,
+    unlink,
+    keep_open,
+    free_space,
+    close,
+    real_path
+}
+
+test "whichever saves fail, a run lists the files that it saved, and blames only the others" {
+  draw_batch()
+  (source, before) = (picture_of("from"), picture_of("to"))
+  var refused = List<Text>()
+  for name in ["a", "b", "c", "same"] {
+    if each(false, true) { refused.push(name) }
+  }
+
+  with Disk = Sticky { refused } { _ = run() }
+
+  check_report(source, before)
+  expect Log.lines.size == refused.size
+  for name in refused {
+    expect Log.lines.any(line => line.ends_with("/{name}: access is denied"))
+  }
+}
+
+test "whichever call fails, a run lists the files that it saved, and blames only the others" {
+  draw_batch()
+  points = rehearse(:routine, :failed_call)
+  draw_batch()
+  (source, before) = (picture_of("from"), picture_of("to"))
+  Stdout.out.clear()
+  Fs.failing_calls = [each(0..points)]
+  _ = run() catch _ { return }
+  Fs.failing_calls = []
+
+  // What the scan couldn't read has no place in the plan.
+  if Log.lines.any(line => line.starts_with("mirror: can't read ")) { return }
+  check_report(source, before)
+  expect Log.lines.size <= 1
+}
