@@ -31,6 +31,7 @@
     exception: saving a file uses up the unfinished save that a killed run left of that same file.
 13. Getting something back changes only what I asked to get back.
 14. A source that's in use doesn't cost me a good backup silently, within README.md's limits.
+15. One file's failure isn't another's: a run lists what it changed, and reports only real problems.
 
 ## Other rules
 - Links count as files when a run judges whether the source looks emptied.

@@ -302,6 +302,8 @@ call.
 - A file that changes during a run gets the bytes and the attributes of one version, or its old copy
   stays and the run says so. That's tried with a rewrite at each point of a run, even one that leaves
   the size and the time as they were, and with a memory map on a real disk.
+- Whichever saves are refused, or whichever call fails, a run lists exactly the files that it saved,
+  and each file either gets its bytes and attributes or is named in a problem, on one sample.
 - A dry run lists exactly the changes that a run then makes, if root runs it and nothing goes wrong.
 - The history gets exactly the files and links that a run lists as deleted or updated, with their
   attributes, and keeping changes no output, on generated trees.

@@ -1333,3 +1333,18 @@ test "a quick run copies files that are at rest, even empty ones" with scenarios
       == CommandResult { stdout: success(["update file db", "add file empty", "add file z"]) }
   })
 }
+
+test "a file that takes an addition's name isn't taken for its copy" with scenarios {
+  with_trees("a=1 z=2", "", () => {
+    (result, _) = run_with_meddling(() => {
+      if not io.exists("to/a") { io.open_to_write("to/a").write_at(0, "theirs") }
+      true
+    })
+
+    if copy_at("a") == "theirs" {
+      expect result.stdout.ends_with(
+        "Changed:\n  add file z\nFinished with 1 change and 1 problem.\n"
+      )
+    }
+  })
+}

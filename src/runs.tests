@@ -1193,5 +1193,5 @@ test "whichever call fails, a run lists the files that it saved, and blames only
   // What the scan couldn't read has no place in the plan.
   if Log.lines.any(line => line.starts_with("mirror: can't read ")) { return }
   check_report(source, before)
-  expect Log.lines.size <= 1
+  expect Set.of(Log.lines).size <= 1  // After one sync has failed, so does the next.
 }

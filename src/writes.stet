@@ -376,8 +376,13 @@ fn spare_path(folders: Folders, folder: Str) -> Text {
   }
 }
 
-// A file that's waiting in a batch. `original` is the source's entry, as it was when it was read.
-data Staged { change: Change, original: Entry }
+// A file that's waiting in a batch.
+data Staged {
+  change: Change,
+  original: Entry,     // the source's entry, as it was when it was read
+  digest: u64,         // of the bytes that were read
+  replaced: io.Stat?,  // what the copy had at the path
+}
 
 fn copy_files(
   folders: Folders,
@@ -391,24 +396,77 @@ fn copy_files(
     changes.any(change => change.path == path)
   }
 
-  var staged = List<Staged>()
+  claim before stage(_, change, given, _) { changes.has(change) and given == keeping }
+
+  // Alone in a batch, a file is either saved or reported with its own error.
+  for change in copy_batch(folders, changes, runner, keeping, edit tally) {
+    invariant has_counted(old tally, tally)
+
+    _ = copy_batch(folders, [change], runner, keeping, edit tally)
+  }
+}
+
+// A batch that fails may have saved any of its files, and only gives the error of the first that it
+// didn't. This reports that one, and returns the others that weren't saved.
+fn copy_batch(
+  folders: Folders,
+  changes: [Change],
+  runner: Runner,
+  keeping: Keeping,
+  edit tally: Tally,
+) -> List<Change> {
+  claim has_counted(old tally, tally)
+  claim every change in result { changes.has(change) }
+  claim before file_details.set_metadata(_, path, _, _, _, _, _) {
+    changes.any(change => change.path == path)
+  }
+
+  claim before stage(_, change, given, _) { changes.has(change) and given == keeping }
+
+  var staged = List<Staged>(), failure: io.Error? = none
   file_changes.save_many(batch => {
     staged = stage_all(folders, changes, keeping, edit batch, edit tally)
   }) catch e {
-    if staged.is_empty() { return tally.note_failure("can't save files", e) }
-    for file in staged {
-      tally.note_failure("may have failed to {report.describe(file.change)}", e)
-    }
-
-    return
+    failure = e
   }
 
+  var unsaved = List<Change>()
   for file in staged {
-    tally.note_change(report.describe(file.change))
-    wanted = file.original.for_copy(runner).attributes() else panic("a file has attributes")
-    set_file_attributes(folders.mirror, file.change.path, wanted) catch e {
-      tally.note_failure("can't set attributes of file {file.change.path}", e)
+    is_saved = (failure is none or has_arrived(folders.mirror, file)) catch e {
+      tally.note_failure("may have failed to {report.describe(file.change)}", e)
+      continue
     }
+
+    if is_saved {
+      finish(folders.mirror, file, runner, edit tally)
+    } else {
+      unsaved.push(file.change)
+    }
+  }
+
+  error = failure else return []
+  if unsaved.is_empty() {
+    tally.note_failure("can't get the changes onto the disk", error)
+  } else {
+    tally.note_failure("can't {report.describe(unsaved.remove(0))}", error)
+  }
+
+  unsaved
+}
+
+// Neither test is enough alone. A refresh has the bytes of the file that it replaces, and on a disk
+// that ignores case, another file of the batch may have taken the name.
+fn has_arrived(mirror: io.Folder, file: Staged) -> Bool {
+  found = mirror.stat(file.change.path) else return false
+  if found.kind is not :file or file.replaced?.is_same_file(found) == true { return false }
+  contents.digest(mirror.open(file.change.path)) == file.digest
+}
+
+fn finish(mirror: io.Folder, file: Staged, runner: Runner, edit tally: Tally) {
+  tally.note_change(report.describe(file.change))
+  wanted = file.original.for_copy(runner).attributes() else panic("a file has attributes")
+  set_file_attributes(mirror, file.change.path, wanted) catch e {
+    tally.note_failure("can't set attributes of file {file.change.path}", e)
   }
 }
 
@@ -424,19 +482,20 @@ fn stage_all(
 
   var staged = List<Staged>()
   for change in changes {
-    original = stage(folders, change, keeping, edit batch) catch e {
+    file = stage(folders, change, keeping, edit batch) catch e {
       tally.note_failure("can't {report.describe(change)}", e)
       continue
     }
 
-    staged.push(Staged { change, original })
+    staged.push(file)
   }
 
   staged
 }
 
-// Returns the source's entry, as it was when its bytes were read.
-fn stage(folders: Folders, change: Change, keeping: Keeping, edit batch: SaveBatch) -> Entry {
+fn stage(folders: Folders, change: Change, keeping: Keeping, edit batch: SaveBatch) -> Staged {
+  claim if succeeds { result.change == change }
+
   // A save replaces nothing but a plain file, and an addition not even that.
   claim never uses files except [files.read, SaveBatch.stage, histories.keep_all]
   claim before io.Folder.with_parent(_, path, _) { path == change.path }
@@ -466,14 +525,16 @@ fn stage(folders: Folders, change: Change, keeping: Keeping, edit batch: SaveBat
   }
 
   folders.mirror.with_parent(change.path, (parent, name) => {
+    replaced = parent.stat(name)
+    var digest: u64 = 0
     batch.stage(parent, name, options, add => {
       digest = contents.read_steady(original, chunk => add(chunk))
       if unkept is some(held) and held != digest { fail original.error(:changed) }
       if scan.entry_of(original) != entry { fail original.error(:changed) }
     })
-  })
 
-  entry
+    Staged { change, original: entry, digest, replaced }
+  })
 }
 
 // A refresh usually changes only attributes, which keeps nothing. But a quick run hasn't compared
