@@ -1348,3 +1348,14 @@ test "a file that takes an addition's name isn't taken for its copy" with scenar
     }
   })
 }
+
+test "a folder of the copy that can't be listed isn't blamed on an exclusion" with scenarios {
+  with_trees("a/b/", "a/b/", () => {
+    set_modes("a", 0o300)
+    expect run_command("from to {each("", "--exclude Thumbs.db")}") == CommandResult {
+      exit_code: 1,
+      stdout: "Nothing to change.\nFinished with 0 changes and 1 problem.\n",
+      stderr: "mirror: can't read to/a: access is denied\n",
+    }
+  })
+}

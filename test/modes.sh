@@ -96,3 +96,11 @@ if [ "$(id -u)" = 0 ]; then
   [ "$(stat -c '%a %y' c/z c/7)" = "$(stat -c '%a %y' s/z s/7)" ]
   [ "$(cat c/d/b)" = old ]
 fi
+
+# A folder of the copy that can be entered but not listed is the only problem, with a pattern too.
+rm -r s c
+mkdir -p s/a/b c/a/b
+chmod 300 c/a
+mirror 1 --exclude Thumbs.db
+[ "$(cat err)" = "mirror: can't read c/a: access is denied" ]
+chmod 700 c/a
