@@ -1195,3 +1195,39 @@ test "whichever call fails, a run lists the files that it saved, and blames only
   check_report(source, before)
   expect Set.of(Log.lines).size <= 1  // After one sync has failed, so does the next.
 }
+
+// Returns all that a run says about trees with something locked, and removes them.
+fn watch_locked(
+  source: [Item],
+  mirror: [Item],
+  locks: [Lock],
+  patterns: [Pattern],
+) -> (Outcome, Text) {
+  Fs.ignores_modes = true
+  draw("from", sketch(source))
+  draw("to", sketch(mirror))
+  _ = lock_all(locks)
+  if patterns.has("Thumbs.db") { draw("to", "Thumbs.db=t") }
+  Fs.ignores_modes = false
+
+  Stdout.out.clear()
+  Log.lines.clear()
+  outcome = run_excluding(patterns)
+  remove_trees()
+  (outcome, "{Stdout.out.utf8_lossy()}{Log.lines.join("\n")}")
+}
+
+test "whatever is locked, a pattern that's in nothing's way changes nothing that a run says" (
+  common: List<Item>,
+  added: Item?,
+  gone: Item?,
+  first: Lock,
+  second: Lock?,
+) {
+  Fs.syncs_like_mac = each(false, true)
+  (source, mirror) =
+    ([added].filter_map(item => item) + common, [gone].filter_map(item => item) + common)
+  locks = [some(first), second].filter_map(lock => lock)
+  plain = watch_locked(source, mirror, locks, [])
+  expect watch_locked(source, mirror, locks, [each("unused", "Thumbs.db")]) == plain
+}
