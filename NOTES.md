@@ -102,4 +102,5 @@
 - A `.mirror-history` at SOURCE's top isn't the history, so a pattern that matches it drops the line
   that says it's skipped.
 - On a disk that ignores case, a name such as `HR` that leads to an excluded `hr` in the copy is a
-  problem, and nothing at or below it is copied.
+  problem, and nothing at or below it is copied. For rule 12's sake, so is a folder that another
+  spelling leads to inside an unreadable one, if there's any pattern.

@@ -316,7 +316,8 @@ call.
   what it leaves out.
 - What's in a stamp's folder costs a run no calls until it expires.
 - With `--exclude`, the rest comes to match, and what's excluded adds no line and no problem, even
-  locked, on generated trees. It also stays as it is through a power cut or a failed call.
+  locked, on generated trees. It also stays as it is through a power cut or a failed call. A
+  pattern that's in nothing's way changes no output, whatever else is locked.
 - Renames are found.
 - A limit of 300 open files is enough.
 - Two runs on one copy don't interfere.

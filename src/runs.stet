@@ -447,7 +447,10 @@ fn find_blocked(folders: Folders, source: Tree, mirror: Tree, edit tally: Tally)
 fn is_blocked(top: io.Folder, mirror: Tree, path: Str, wanted: Entry) -> Bool {
   match wanted {
     :file(_, _) | :link(_) => mirror.holders.has(path)
-    :folder(_) => not mirror.entries.has(path) and scan.has_passed_over(top, mirror, path)
+    // A scan also passes over what's below an unreadable folder, where nothing is planned anyway.
+    :folder(_) => not mirror.entries.has(path)
+      and not mirror.is_unknown(path)
+      and scan.has_passed_over(top, mirror, path)
     :special | :unreadable(_) => false
   }
 }
