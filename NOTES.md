@@ -1,14 +1,7 @@
 # Notes
 
 ## Open questions
-- **Should a file be able to replace a folder that holds something excluded?** If a folder has
-  become a file or a link in the source, and its copy still has a `Thumbs.db`, the copy can't both
-  match (rule 6) and leave that alone (rule 12). Today the folder stays, and the missing file is a
-  problem. So each run holds its deletions and expires nothing, until I move the folder by hand.
-- **Should patterns pass over a killed run's leftovers?** Today an unfinished save or a `.mirror-…`
-  name that a pattern such as `.*` matches is excluded like anything else. The next run copies the
-  real file afresh, and a leftover that this doesn't use up (rule 12) stays until a run without that
-  pattern.
+None.
 
 ## Rules that must always hold
 1. A folder that couldn't be read is never treated as empty: my copy at that path stays as it is.

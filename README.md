@@ -33,6 +33,10 @@ files may not be copied, and each is reported as a problem.
 Keep COPY private. A run doesn't refuse one that's more open than SOURCE, and others could then read
 files that SOURCE's own permissions or ACLs hide, or that are held in a more open folder.
 
+Don't seed COPY from SOURCE with `cp -al`. That's no second copy: both trees then have the same files,
+so an edit or damage in one is in the other too, no version is kept, and no run says so. Start with an
+empty folder, or use `cp -a`.
+
 Owners and permissions can't be left out. On a disk that refuses them, such as exFAT, every file is
 copied again each night, and every deletion is held.
 
@@ -85,6 +89,10 @@ An entry that has changed type waits too, since its old form has to be deleted. 
 with the code that was printed. Yours will differ from the one above, as it fits only that exact list
 of deletions. Even then, the copy at an unreadable path is left alone. A code works whenever its
 exact list comes up again, so keep it out of the nightly job.
+
+An approval also overrides problems that are new in the approved run. If a file fails to be copied in
+that run, or something on the list has come back, the deletions still go ahead, and the run exits with
+1. So read that run's problems too, and use `--keep-days` to be able to undo it.
 
 ### When no approval is taken
 An entry that can't be read may have been moved, and its only backup would then be among the

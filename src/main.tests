@@ -1331,6 +1331,7 @@ test "a quick run copies files that are at rest, even empty ones" with scenarios
   with_trees("db=00000002-rows-00000002 empty= z=z", "db=00000001-00000001", () => {
     expect run_command("from to --quick")
       == CommandResult { stdout: success(["update file db", "add file empty", "add file z"]) }
+    expect run_command("from to --exclude Thumbs.db") == CommandResult { stdout: idle }
   })
 }
 
@@ -1357,5 +1358,24 @@ test "a folder of the copy that can't be listed isn't blamed on an exclusion" wi
       stdout: "Nothing to change.\nFinished with 0 changes and 1 problem.\n",
       stderr: "mirror: can't read to/a: access is denied\n",
     }
+  })
+}
+
+test "beside a file that can't replace a folder, the rest is copied" with scenarios {
+  with_trees("a=now-a-file z=z", "a/Thumbs.db=t", () => {
+    expect run_command("from to --exclude Thumbs.db") == CommandResult {
+      exit_code: 1,
+      stdout: "Plan:\n  add file z\nChanged:\n  add file z\nFinished with 1 change and 1 problem.\n",
+      stderr: in_the_way_of("file a"),
+    }
+  })
+}
+
+test "a pattern matches a killed run's leftovers, which go once it's dropped" with scenarios {
+  (draft, aside) = (".b.0123456789abcdef.saving~", ".mirror-0123456789ab")
+  with_trees("w=w", "{draft}=half {aside}=waiting", () => {
+    expect run_command("from to --exclude .*") == CommandResult { stdout: success(["add file w"]) }
+    changes = success(["remove unfinished file {draft}", "delete file {aside}"])
+    expect run_command("from to") == CommandResult { stdout: changes }
   })
 }
