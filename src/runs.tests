@@ -1231,3 +1231,11 @@ test "whatever is locked, a pattern that's in nothing's way changes nothing that
   plain = watch_locked(source, mirror, locks, [])
   expect watch_locked(source, mirror, locks, [each("unused", "Thumbs.db")]) == plain
 }
+
+test "a link that can't be replaced leaves nothing behind for the next run to delete" {
+  draw("from", "l->new")
+  draw("to", "l->old")
+  Fs.rename.answer_next(:failed(:denied))
+  expect run() == :incomplete and Log.lines.size == 1
+  expect sketch_of("to") == "l->old"
+}
