@@ -1087,9 +1087,10 @@ test "an excluded unfinished save only goes when its own file is saved again" {
   expect run_excluding([".*"]) == :complete and sketch_of("to") == "{other} b=2"
 }
 
-// Checks a run's report on a tree of files against what it did to each.
+// Checks a run's report against what it did to each file, and that it left nothing else behind.
 fn check_report(source: Picture, before: Picture) {
   (after, listed) = (picture_of("to"), listed_in(changes_printed()))
+  expect after.keys().filter(path => not source.has(path)) == []
   for path, original in source {
     if original.kind is not :file { continue }
 
@@ -1104,10 +1105,10 @@ fn check_report(source: Picture, before: Picture) {
   }
 }
 
-// An addition, two updates, and a file that has to be copied afresh for its attributes.
+// An addition, updates, and a file that has to be copied afresh for its attributes.
 fn draw_batch() {
-  draw("from", "a=1 d/b=2 d/c=3 same=4")
-  draw("to", "d/b=old d/c=0 same=4")
+  draw("from", "a=1 d/b=2 d/c=3 l->new same=4")
+  draw("to", "d/b=old d/c=0 l->old same=4")
   file_details.chmod("from/same", 0o640)
   io.remove("snapshot")
   file_details.make_hard_link("to/same", "snapshot")
