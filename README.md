@@ -246,19 +246,20 @@ They don't cover somebody else changing the copy during a run, or what the syste
   they have the same bytes, if both can be read and neither changes meanwhile. Two links only match if
   their targets are the same. That a plan only renames what it would otherwise delete is checked on
   every run, and stops it if not.
-- **The brake.** Apart from the three kinds of removal in the next rule, a run only deletes what's in
+- **The brake.** Apart from the four kinds of removal in the next rule, a run only deletes what's in
   its list of deletions, and the source has none of that with the same type. Without approval it
   deletes none of it if the list is over your limit, if the source looks emptied or is partly
   unreadable, or if there's been a problem before the run gets to the deletions. Only tested: counting
   the files, that a code fits only its own list, and that a run isn't held without cause.
+- **No way around the brake.** A file is only overwritten where the source has a file, and a link
+  where the source has a link. Just four kinds of removal aren't braked: expired history, an
+  unfinished save, a temporary link that the same run has made, and an empty folder that has left the
+  source and is above something that the plan renames. That the renames alone were to empty that
+  folder is only tested.
 - **Moves during the scan.** Without approval, none of the plan's deletions happen unless each folder
   that the scan found in the source was listed again, and had no new name but the history's or an
   excluded one. Only tested: that this notices any one move to a new name or onto an empty folder, and
   that edits in place and what's excluded don't set it off.
-- **No way around the brake.** A file is only overwritten where the source has a file, and a link
-  where the source has a link. Just three kinds of removal aren't braked: expired history, an
-  unfinished save, and an empty folder that has left the source and is above something that the plan
-  renames. That the renames alone were to empty that folder is only tested.
 - **Unlocking.** Unlocking deletes nothing that the brake would hold. A folder is only unlocked after
   a removal or a rename from it has failed, or as part of expired history that couldn't be removed.
   Otherwise, attributes are only set where the source has a file or a folder. Only tested: that
@@ -286,8 +287,8 @@ Three gaps are shared by several of these rules:
   in the way, a version that can't be kept, and attributes that can't be set.
 - **Unfinished saves.** They aren't copied, kept or braked. That an ordinary file is never taken for
   one is only tested.
-- **Temporary names.** That a run's own temporary files stay out of unreadable and excluded folders is
-  only tested, and a pattern may match their names.
+- **Temporary names.** That a run's own temporary files and links get unused names, outside the history
+  and unreadable or excluded folders, is only tested. A pattern may match their names.
 
 The compiler checks that a run has no other way to change the disk, and that a dry run's work and
 `--versions` only read. That nothing outside COPY can be written is checked at run time, on every

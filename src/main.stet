@@ -53,7 +53,7 @@ claim never uses io.Folder.rename except [writes.make_link]
 
 // A refusal that unlocking mends isn't a problem, so only these may tell whether such a call
 // failed.
-claim never uses io.Folder.remove except [unlocks.remove]
+claim never uses io.Folder.remove except [unlocks.remove, writes.discard_link]
 claim never uses io.Folder.remove_folder_if_empty except [unlocks.remove_folder_if_empty]
 claim never uses io.Folder.remove_tree except [unlocks.remove_tree]
 claim never uses io.Folder.rename_new except [unlocks.rename_new]

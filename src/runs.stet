@@ -89,7 +89,8 @@ pub fn preview(folders: Folders, settings: Settings) -> Outcome {
 
 // If this fails, it has changed nothing.
 pub fn carry_out(folders: Folders, settings: Settings) -> Outcome {
-  claim never uses io.Folder.remove except [delete_all, writes.remove_drafts]
+  claim never uses io.Folder.remove except [delete_all, writes.remove_drafts, writes.discard_link]
+  claim before writes.discard_link(_, path) { writes.is_own_link(path) }
   claim delete_all.calls.size <= 1
   claim before delete_all(_, deletions, _) {
     any make_survey(_, _, _) returned survey {
@@ -143,7 +144,8 @@ pub fn carry_out(folders: Folders, settings: Settings) -> Outcome {
 
   claim make_survey.calls.size <= 1
   claim before io.Folder.remove(_, path, _) {
-    any make_survey(_, _, _) returned survey { not survey.source.hides(path) }
+    writes.is_own_link(path)
+      or any make_survey(_, _, _) returned survey { not survey.source.hides(path) }
   }
 
   claim before io.Folder.remove_folder_if_empty(_, path, _) {
@@ -205,6 +207,7 @@ pub fn carry_out(folders: Folders, settings: Settings) -> Outcome {
   claim before io.Folder.remove(_, path, _) {
     settings.retention is none
       or histories.was_kept(path)
+      or writes.is_own_link(path)
       or any make_survey(_, _, _) returned survey {
         survey.mirror.drafts.has(path)
           or not (survey.mirror.has_kind(path, :file) or survey.mirror.has_kind(path, :link))
@@ -231,7 +234,10 @@ pub fn carry_out(folders: Folders, settings: Settings) -> Outcome {
   claim if succeeds and result is :held { io.Folder.remove_tree never called }
 
   // Nothing else takes from the history or alters it. What the source shows is never in it.
-  claim before io.Folder.remove(_, path, _) { not trees.is_in_history(path) }
+  claim before io.Folder.remove(_, path, _) {
+    not trees.is_in_history(path) or writes.is_own_link(path)
+  }
+
   claim before io.Folder.remove_folder_if_empty(_, path, _) { not trees.is_in_history(path) }
   claim before matches.confirm(_, _, from, _, _) { not trees.is_in_history(from) }
 
@@ -243,7 +249,10 @@ pub fn carry_out(folders: Folders, settings: Settings) -> Outcome {
   }
 
   claim before io.Folder.rename(_, _, path, _, _) { is_included(folders, path) }
-  claim before io.Folder.remove(_, path, _) { is_included(folders, path) }
+  claim before io.Folder.remove(_, path, _) {
+    is_included(folders, path) or writes.is_own_link(path)
+  }
+
   claim before io.Folder.remove_folder_if_empty(_, path, _) { is_included(folders, path) }
   claim before matches.confirm(_, _, from, to, _) {
     is_included(folders, from) and is_included(folders, to)

@@ -1090,7 +1090,10 @@ test "an excluded unfinished save only goes when its own file is saved again" {
 // Checks a run's report against what it did to each file, and that it left nothing else behind.
 fn check_report(source: Picture, before: Picture) {
   (after, listed) = (picture_of("to"), listed_in(changes_printed()))
-  expect after.keys().filter(path => not source.has(path)) == []
+
+  // A save that fails as it begins can leave its unfinished file, which the next run clears
+  // unbraked.
+  expect after.keys().filter(path => not source.has(path) and not is_draft(path)) == []
   for path, original in source {
     if original.kind is not :file { continue }
 

@@ -96,6 +96,11 @@ pub spec fn is_spare(path: Str) -> Bool {
   any spare_path(_, _) returned spare { spare == path }
 }
 
+// This run made a link there, under a name that neither tree used.
+pub spec fn is_own_link(path: Str) -> Bool {
+  is_spare(path) and any create_link(_, made, _) returned _ { made == path }
+}
+
 // A change that fails is reported, and the others go ahead. A rename that wasn't confirmed, or
 // can't be made, becomes an addition.
 pub fn apply(
@@ -115,6 +120,8 @@ pub fn apply(
   claim before stage(_, change, _, _) { lists(changes, change.path, :file) }
   claim before create_folder(_, path) { lists(changes, path, :folder) }
   claim before create_link(_, path, _) { lists(changes, path, :link) or is_spare(path) }
+  claim before discard_link(_, path) { is_own_link(path) }
+  claim before io.Folder.remove(_, path, _) { is_own_link(path) }
   claim before file_details.set_metadata(_, path, _, _, _, _, _) {
     lists(changes, path, :file)
       or lists(changes, path, :folder)
@@ -348,7 +355,18 @@ fn make_link(folders: Folders, change: Change, target: Str) {
 
   draft = spare_path(folders, trees.parent_of(change.path))
   create_link(folders.mirror, draft, target)
-  folders.mirror.rename(draft, change.path, durable: false)
+  folders.mirror.rename(draft, change.path, durable: false) catch e {
+    discard_link(folders.mirror, draft)
+    fail e
+  }
+}
+
+// The failed update is what's reported. If this fails too, the link stays, as it does after a
+// crash.
+pub fn discard_link(mirror: io.Folder, draft: Str) {
+  claim before io.Folder.remove(_, path, _) { path == draft }
+
+  mirror.remove(draft, durable: false) catch _ {}
 }
 
 // The target is kept as it is, wherever it leads. This program never follows it.
