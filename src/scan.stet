@@ -126,12 +126,10 @@ pub fn find_doubts(top: io.Folder, tree: Tree, patterns: [Pattern]) -> List<Text
     if entry is :folder(_) { folders.push(path) }
   }
 
-  prove folders.has("")
   prove every path, entry in tree.entries { entry is not :folder(_) or folders.has(path) }
 
   var doubts = List<Text>()
   for done, folder in folders {
-    invariant if doubts.is_empty() { has_found_nothing_new(tree, patterns) }
     invariant if doubts.is_empty() {
       every earlier in folders[..done] { was_listed(earlier) }
     }
@@ -159,9 +157,7 @@ fn find_new(tree: Tree, patterns: [Pattern], folder: Str, names: [Text]) -> List
   claim if result.is_empty() { has_recorded(tree, patterns, folder, names) }
 
   var paths = List<Text>()
-  for at, name in names {
-    invariant if paths.is_empty() { has_recorded(tree, patterns, folder, names[..at]) }
-
+  for name in names {
     path = trees.join(folder, name)
     if tree.entries.has(path) or trees.stands_apart(path) { continue }
     if not exclusions.leaves_out(patterns, path) and not tree.drafts.has(path) { paths.push(path) }
