@@ -1,4 +1,5 @@
 # Reviews
+All five bugs below have since been fixed. The owner has left the other cases as they are.
 
 ## 2027-01-07, after `--exclude`
 Two bugs, and neither loses data or exits with 0.
