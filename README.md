@@ -258,8 +258,8 @@ They don't cover somebody else changing the copy during a run, or what the syste
   folder is only tested.
 - **Moves during the scan.** Without approval, none of the plan's deletions happen unless each folder
   that the scan found in the source was listed again, and had no new name but the history's or an
-  excluded one. Only tested: that this notices any one move to a new name or onto an empty folder, and
-  that edits in place and what's excluded don't set it off.
+  excluded one. Only tested: that this notices a move to a new name or onto an empty folder, at each
+  point of a run on one sample, and that edits in place and what's excluded don't set it off.
 - **Unlocking.** Unlocking deletes nothing that the brake would hold. A folder is only unlocked after
   a removal or a rename from it has failed, or as part of expired history that couldn't be removed.
   Otherwise, attributes are only set where the source has a file or a folder. Only tested: that
