@@ -1,40 +1,11 @@
 // Whole runs on generated trees and failing disks, judged by what's on the disk afterward.
 import file_details
 import sim
-import system { FakeDisk, FakeLog, FakeStdout, OpenFile }
-import unix { FileControl }
-import ./samples { Item, Person, Picture, Spot, draw_pair, picture_of, sketch }
-import ./sketches { draw, sketch_of }
+import system { OpenFile }
+import ./samples { Item, Person, Picture, Spot, picture_of, sketch }
+import ./sketches { draft_name, draw, sketch_of }
 
-with Fs, Disk, FileInfo, FileControl = FakeDisk.new()
-with Stdout, Console = FakeStdout.new(), Log = FakeLog.new()
-
-fn open_folders() -> Folders {
-  Folders { source: io.Folder.open_to_read("from"), mirror: io.Folder.open_to_edit("to") }
-}
-
-// The run is by whoever the disk's user is.
-fn settings_for(limit: Size, approval: Text? = none, is_quick: Bool = false) -> Settings {
-  runner = Runner { is_root: Fs.user == 0, groups: [Fs.group] }
-  Settings { brake: Brake { limit, approval }, runner, is_quick }
-}
-
-fn run(
-  limit: Size = 100,
-  approval: Text? = none,
-  is_quick: Bool = false,
-  retention: Retention? = none,
-) -> Outcome {
-  carry_out(open_folders(), Settings { ..settings_for(limit, approval, is_quick), retention })
-}
-
-// Runs, and approves the deletions if they're held.
-fn run_approved(limit: Size = 100, is_quick: Bool = false) -> Outcome {
-  outcome = run(limit, none, is_quick)
-  if outcome is :held { run(limit, printed_code(), is_quick) } else { outcome }
-}
-
-fn printed_code() -> Text { (Log.lines.last() else "").cut_last(' ').1 else "" }
+with runs
 
 // Returns each path with its kind, as in "a/b file".
 fn entries_of(top: Path) -> List<Text> {
@@ -58,24 +29,18 @@ test "any copy comes to match any source" (source: List<Item>, mirror: List<Item
 
   if run(limit % 3) is :held {
     expect has_lost_nothing(before)
-    expect not Stdout.out.contains("Changed:") or not changes_printed().contains("delete")
+    expect not printed().contains("Changed:") or not changes_printed().contains("delete")
     expect run(limit % 3, printed_code()) == :complete
   } else {
     expect changes_printed().count("  delete ") <= limit % 3
   }
 
-  expect Log.lines.all(line => not line.contains("can't"))
+  expect logged().all(line => not line.contains("can't"))
   expect sketch_of("to") == wanted and sketch_of("from") == wanted
 
-  Stdout.out.clear()
+  forget_output()
   expect run(0) == :complete
-  expect Stdout.out.starts_with("Nothing to change.")
-}
-
-fn changes_printed() -> Text { Stdout.out.utf8_lossy().cut_text("Changed:").1 else "" }
-
-fn listed_in(text: Str) -> List<Text> {
-  text.lines().filter_map(line => Text(try line.strip_prefix("  "))).sorted()
+  expect printed().starts_with("Nothing to change.")
 }
 
 test "a dry run lists exactly the changes that a run then makes" (spots: List<Spot>) {
@@ -84,16 +49,10 @@ test "a dry run lists exactly the changes that a run then makes" (spots: List<Sp
     if node.kind is :folder and Sim.below(2) == 0 { draw("to", "{path}/{draft_name}=half") }
   }
 
-  _ = preview(open_folders(), settings_for(1000))
-  (planned, approval) = (listed_in(Stdout.out.utf8_lossy()), printed_code())
+  _ = dry_run(1000)
+  (planned, approval) = (listed_in(printed()), printed_code())
   expect run(1000, approval) == :complete
   expect listed_in(changes_printed()) == planned
-}
-
-fn draw_for(runner: Person, spots: [Spot]) {
-  (Fs.user, Fs.group, Fs.ignores_modes) = (0, 0, true)
-  draw_pair(spots, runner)
-  (Fs.user, Fs.group, Fs.ignores_modes) = (runner.id, runner.id, runner is :root)
 }
 
 fn expect_match(source: Picture, runner: Person = :root) {
@@ -110,7 +69,7 @@ test "success means a match in every attribute, whoever runs it" (spots: List<Sp
   draw_for(runner, spots)
   (source, before) = (picture_of("from"), picture_of("to"))
   changes = Disk.changes_tried
-  _ = preview(open_folders(), settings_for(0, is_quick: is_quick))
+  _ = dry_run(0, is_quick)
   expect Disk.changes_tried == changes
 
   expect run_approved(is_quick: is_quick) == :complete
@@ -127,9 +86,9 @@ test "success means a match in every attribute, whoever runs it" (spots: List<Sp
   }
 
   expect_match(wanted, runner)
-  Stdout.out.clear()
+  forget_output()
   expect run(0, is_quick: is_quick) == :complete
-  expect Stdout.out.starts_with("Nothing to change.")
+  expect printed().starts_with("Nothing to change.")
 
   expect run(0) == :complete
   expect_match(source, runner)
@@ -149,8 +108,6 @@ test "what's below an unreadable folder never changes" (source: List<Item>, mirr
 // Makes one entry of a tree unreadable. Its mode lets it be written or entered, or neither.
 data Lock { is_in_copy: Bool, entry: u8, can_write: Bool, can_enter: Bool }
 
-const draft_name = ".a.0123456789abcdef.saving~"
-
 fn is_draft(path: Str) -> Bool { path.ends_with(".saving~") }
 
 fn is_under(path: Str, tops: [Text]) -> Bool { tops.any(top => "{path}/".starts_with("{top}/")) }
@@ -167,7 +124,7 @@ fn lock_all(locks: [Lock]) -> List<Text> {
     if paths.is_empty() { continue }
     path = paths[lock.entry % paths.size]
     mode = (if lock.can_write { 0o200 } else { 0 }) + (if lock.can_enter { 0o100 } else { 0 })
-    file_details.set_metadata(io.Folder.open_to_edit(top), path, mode: mode, user: Fs.user)
+    file_details.set_metadata(io.Folder.open_to_edit(top), path, mode: mode, user: disk_user())
     locked.push(path)
   }
 
@@ -177,7 +134,7 @@ fn lock_all(locks: [Lock]) -> List<Text> {
 fn is_locked_in(tree: Picture, path: Str) -> Bool {
   tree.get(path) is some(node)
     and node.kind is not :link
-    and node.user == Fs.user
+    and node.user == disk_user()
     and (node.mode & 0o400) == 0
 }
 
@@ -234,10 +191,10 @@ test "whatever is locked, on either side, the copy of it stays as it is" (
   })
 
   for is_approved in [false, true] {
-    Fs.ignores_modes = false
+    ignore_modes(false)
     code = if is_uncopied { fitting_code() } else { printed_code() }
     expect run(1000, if is_approved { code } else { none }) is not :complete
-    Fs.ignores_modes = true
+    ignore_modes(true)
 
     after = picture_of("to")
     expect (is_approved and not is_uncopied) or has_kept(before, after, source)
@@ -273,12 +230,6 @@ test "whatever is locked, on either side, the copy of it stays as it is" (
   }
 }
 
-// Returns the code for the next run's deletions, whether or not a run would print it.
-fn fitting_code() -> Text {
-  var tally = Tally.new()
-  brakes.approval_code(make_survey(open_folders(), settings_for(0), edit tally).plan.deletions)
-}
-
 // Moves an entry to a new name in some folder, or to a new folder there. Then the entry, that new
 // folder or something below them gets the mode `rights` for its owner.
 data Move { entry: u8, folder: u8, has_new_folder: Bool, locked: u8, rights: u8 }
@@ -312,7 +263,7 @@ test "whatever is moved and locked, an approval leaves a copy of it" (
   )
   _ = run(1000, fitting_code())
 
-  Fs.ignores_modes = true
+  ignore_modes(true)
   after = picture_of("to")
   for path, held in before {
     if held.kind is :folder { continue }
@@ -346,7 +297,7 @@ test "after a crash at any point, every file is whole and the next run finishes"
   expect after.contains("=1") and after.contains("=3")
 
   // A renamed file's old name may be back, and is then a deletion. A half-written file never is.
-  Stdout.out.clear()
+  forget_output()
   expect run() == :complete
   expect not changes_printed().lines().any(line => line.contains("delete") and line.ends_with("~"))
   expect sketch_of("to") == busy_source
@@ -412,9 +363,7 @@ type Fault = kill | power_cut | failed_call
 
 // Returns the approval that the night's run is given.
 fn approval_for(night: Night) -> Text? {
-  if night is :approved and preview(open_folders(), settings_for(0)) is :held {
-    return printed_code()
-  }
+  if night is :approved and dry_run(0) is :held { return printed_code() }
 
   none
 }
@@ -422,26 +371,11 @@ fn approval_for(night: Night) -> Text? {
 // Returns how many points of the night's run the fault could strike at, and removes the trees.
 fn rehearse(night: Night, fault: Fault, retention: Retention? = none) -> Int {
   approval = approval_for(night)
-  (changes, plenty) = (Disk.changes_tried, 1_000_000)
-  Fs.failing_calls = [plenty]
-  _ = run(night.limit, approval, retention: retention)
-  points = if fault is :failed_call {
-    plenty - Fs.failing_calls[0]
-  } else {
-    Disk.changes_tried - changes
-  }
-
-  Fs.failing_calls = []
+  changes = Disk.changes_tried
+  calls = count_calls(() => { _ = run(night.limit, approval, retention: retention) })
+  points = if fault is :failed_call { calls } else { Disk.changes_tried - changes }
   remove_trees()
   points
-}
-
-fn remove_trees() {
-  ignored_modes = Fs.ignores_modes
-  Fs.ignores_modes = true
-  io.remove_tree("from")
-  io.remove_tree("to")
-  Fs.ignores_modes = ignored_modes
 }
 
 fn schedule(fault: Fault, point: Int) {
@@ -492,7 +426,7 @@ fn check_aftermath(
 
   // Only the brake can stop the next run, and then its own code releases it.
   if run(night.limit, approval) is :held {
-    expect night is not :routine or Log.lines.any(line => line.contains("looks emptied"))
+    expect night is not :routine or logged().any(line => line.contains("looks emptied"))
     expect has_kept(after, picture_of("to"), source)
     expect run(night.limit, printed_code()) == :complete
   }
@@ -583,12 +517,12 @@ test "whichever call fails, no deletion follows the problem without approval" {
   points = rehearse(:routine, :failed_call)
   draw_busy()
   Fs.failing_calls = [each(0..points)]
-  Log.lines.clear()
+  forget_output()
   outcome = run() catch _ { return }
   Fs.failing_calls = []
 
   // Only the deletions, the replacements and the last sync come after the brake.
-  first = Log.lines.first() else return
+  first = logged().first() else return
   late = ["can't delete ", " a/a:", "folder a:", "file d:", "onto the disk"]
   if not late.any(part => first.contains(part)) { expect outcome is :held and io.exists("to/gone") }
 }
@@ -638,10 +572,7 @@ test "only a name that a run's own save could have is skipped, or escapes the br
 }
 
 fn calls_made_by_run() -> Int {
-  plenty = 1_000_000_000
-  Fs.failing_calls = [plenty]
-  expect run() == :complete
-  plenty - Fs.failing_calls[0]
+  count_calls(() => { expect run() == :complete })
 }
 
 // Most of these paths are longer than the system takes in one call.
@@ -672,7 +603,7 @@ data Quirk { is_read_only: Bool, has_draft: Bool }
 
 // Returns all that a user could see of a run, and removes the trees.
 fn watch_run(source: [Item], mirror: [Item], quirks: [Quirk], night: Night) -> (Outcome, Text) {
-  (Fs.user, Fs.group) = (Person.clerk.id, Person.clerk.id)
+  act_as(:clerk)
   draw("from", sketch(source))
   draw("to", sketch(mirror))
   folders = picture_of("to")
@@ -688,10 +619,9 @@ fn watch_run(source: [Item], mirror: [Item], quirks: [Quirk], night: Night) -> (
   approval = approval_for(night)
   expect picture_of("to") == before
 
-  Stdout.out.clear()
-  Log.lines.clear()
+  forget_output()
   outcome = run(night.limit, approval)
-  seen = "{Stdout.out.utf8_lossy()}{Log.lines.join("\n")}\n{sketch_of("to")}"
+  seen = "{printed()}{logged().join("\n")}\n{sketch_of("to")}"
   expect has_kept_modes(before, picture_of("to"), picture_of("from"))
   expect outcome is not :held or has_kept(before, picture_of("to"), picture_of("from"))
 
@@ -719,7 +649,7 @@ test "a folder that can't be unlocked is a problem, with the deletion's own erro
   file_details.chmod("to/ro", 0o555)
   FileControl.chmod_in.answer_next(:failed(each(:denied, :read_only)))
   expect run() == :incomplete
-  expect Log.lines[0] == "mirror: can't delete file ro/x: to/ro/x: access is denied"
+  expect logged()[0] == "mirror: can't delete file ro/x: to/ro/x: access is denied"
   expect sketch_of("to") == "a=1 ro/x=2" and picture_of("to")["ro"].mode == 0o555
 }
 
@@ -768,10 +698,9 @@ test "beside a history, something unreadable in the copy doesn't fail the sync" 
   draw("from", "a=1 d/b=2")
   draw("to", ".mirror-history/ a=1 d/b=2")
   file_details.chmod("to/{each("a", "d")}", 0)
-  expect run() == :incomplete and Log.lines.size == 1
+  expect run() == :incomplete and logged().size == 1
 }
 
-const a_month = Retention { days: 30, start: Moment.from_seconds(1_799_200_800) }
 const tonight = ".mirror-history/2027-01-06T020000Z"
 const expired_version = ".mirror-history/2001-01-01T020000Z/a"
 
@@ -791,9 +720,9 @@ test "the history gets exactly what a run says that it deleted or overwrote" (sp
   for retention in [none, some(a_month)] {
     draw_for(runner, spots)
     (before, approval) = (picture_of("to"), approval_for(night))
-    Stdout.out.clear()
+    forget_output()
     outcome = run(night.limit, approval, retention: retention)
-    seen.push((outcome, Stdout.out.utf8_lossy()))
+    seen.push((outcome, printed()))
 
     lost = listed_in(changes_printed()).filter_map(line => {
       ["update" | "delete", "file" | "link", path] = line.words().list() else return none
@@ -815,9 +744,9 @@ test "the history gets exactly what a run says that it deleted or overwrote" (sp
 
 // The new path for each old one that the next run plans to rename.
 fn planned_renames() -> Map<Text, Text> {
-  Stdout.out.clear()
-  _ = preview(open_folders(), settings_for(1000))
-  Map.of_pairs(listed_in(Stdout.out.utf8_lossy()).filter_map(line => {
+  forget_output()
+  _ = dry_run(1000)
+  Map.of_pairs(listed_in(printed()).filter_map(line => {
     ["rename", _, from, "->", to] = line.words().list() else return none
     (Text(from), Text(to))
   }))
@@ -826,13 +755,13 @@ fn planned_renames() -> Map<Text, Text> {
 fn check_fault_while_keeping(night: Night, fault: Fault, point: Int) {
   io.sync_tree(".")
   (before, approval, renames) = (picture_of("to"), approval_for(night), planned_renames())
-  Log.lines.clear()
+  forget_output()
   schedule(fault, point)
   _ = run(night.limit, approval, retention: a_month) catch _ { Outcome.incomplete }
   Fs.failing_calls = []
   if fault is :power_cut { Disk.restart(Sim.below(8)) }
 
-  may_expire = Log.lines.all(line => line.contains("can't expire"))
+  may_expire = logged().all(line => line.contains("can't expire"))
   if fault is :kill {
     with Fs, Disk, FileInfo, FileControl = Fs.at_snapshot() {
       check_history(before, renames, may_expire)
@@ -913,17 +842,6 @@ test "versions in many folders survive a power cut, however the disk syncs" {
   expect sketch_of("to/.mirror-history/2027-01-06T020000Z") == before
 }
 
-fn run_excluding(
-  patterns: [Pattern],
-  approval: Text? = none,
-  retention: Retention? = none,
-) -> Outcome {
-  carry_out(
-    Folders { ..open_folders(), patterns },
-    Settings { ..settings_for(1000, approval), retention },
-  )
-}
-
 test "what's excluded costs a run no calls, even on a disk that syncs file by file" {
   Fs.syncs_like_mac = each(false, true)
   retention = each(none, some(a_month))
@@ -934,10 +852,10 @@ test "what's excluded costs a run no calls, even on a disk that syncs file by fi
       for top in ["from", "to"] { draw("./{top}", "{n}.x=1 0/{n}.x=1 1/d.x/{n}/a=1") }
     }
 
-    plenty = 1_000_000
-    Fs.failing_calls = [plenty]
-    expect run_excluding(["*.x"], retention: retention) == :complete
-    made = plenty - Fs.failing_calls[0]
+    made = count_calls(() => {
+      expect run(1000, retention: retention, patterns: ["*.x"]) == :complete
+    })
+
     remove_trees()
     made
   })
@@ -951,9 +869,9 @@ test "beside what's excluded and locked, changes survive a power cut, however th
   io.sync_tree(".")
   file_details.chmod("to/a/hr", each(0, 0o400, 0o100))
   Fs.syncs_like_mac = each(false, true)
-  expect run_excluding(["hr"]) == :complete
+  expect run(1000, patterns: ["hr"]) == :complete
   Disk.restart(0)
-  Fs.ignores_modes = true
+  ignore_modes(true)
   expect sketch_of("to") == "a/b/edit=new a/b/moved=1 a/c/d/new=22 a/hr/pay=4444 a/l->x old/hr=5"
 }
 
@@ -961,7 +879,7 @@ test "with a pattern, something else that's unreadable doesn't fail the sync" {
   Fs.syncs_like_mac = true
   for top in ["from", "to"] { draw("./{top}", "d/b=2") }
   file_details.chmod("to/d", each(0, 0o400))
-  expect run_excluding(["x"]) == :incomplete and Log.lines.size == 1
+  expect run(1000, patterns: ["x"]) == :incomplete and logged().size == 1
 }
 
 test "on a disk that ignores case, nothing gets into what's excluded by another spelling" {
@@ -969,7 +887,7 @@ test "on a disk that ignores case, nothing gets into what's excluded by another 
   draw("to", "a=1 old=33 {each("d/hr/pay=4", "d/hr=4")}")
   before = picture_of("to/d")
   Fs.ignores_case = true
-  expect run_excluding(["/d/hr"]) is not :complete
+  expect run(1000, patterns: ["/d/hr"]) is not :complete
   expect picture_of("to/d") == before and io.exists("to/old")
 }
 
@@ -1006,13 +924,12 @@ fn was_finished(path: Str) -> Bool {
 
 // Runs, with an approval if that's needed, and judges the result and the output.
 fn check_exclusion(exclusion: Exclusion, runner: Person) {
-  Fs.ignores_modes = true
+  ignore_modes(true)
   (source, before) = (picture_of("from"), picture_of("to"))
-  Fs.ignores_modes = runner is :root
-  Stdout.out.clear()
-  var outcome = run_excluding([exclusion.pattern])
-  if outcome is :held { outcome = run_excluding([exclusion.pattern], printed_code()) }
-  Fs.ignores_modes = true
+  ignore_modes(runner is :root)
+  forget_output()
+  outcome = run_approved(1000, patterns: [exclusion.pattern])
+  ignore_modes(true)
 
   excluded = before.keys().filter(path => exclusion.covers(path))
   holders = before.keys().filter(folder => {
@@ -1026,7 +943,7 @@ fn check_exclusion(exclusion: Exclusion, runner: Person) {
   for path in source.keys() + before.keys() + after.keys() {
     if exclusion.covers(path) {
       expect after.get(path) == if was_finished(path) { none } else { before.get(path) }
-      expect not Stdout.out.utf8_lossy().words().has(path)
+      expect not printed().words().has(path)
     } else if holders.has(path) and source.get(path)?.kind != some(:folder) {
       expect after[path].inode == before[path].inode
     } else if source.get(path) is some(original) {
@@ -1065,7 +982,7 @@ test "no power cut or failed call touches what's excluded, and the next run fini
   io.sync_tree(".")
   before = picture_of("to")
   schedule(fault, Sim.below(points + 1))
-  _ = run_excluding([exclusion.pattern]) catch _ { Outcome.incomplete }
+  _ = run(1000, patterns: [exclusion.pattern]) catch _ { Outcome.incomplete }
   Fs.failing_calls = []
   if fault is :power_cut { Disk.restart(Sim.below(8)) }
 
@@ -1082,9 +999,9 @@ test "an excluded unfinished save only goes when its own file is saved again" {
   (own, other) = (".b.af63df4c8601f1a5.saving~=half", ".b.0123456789abcdef.saving~=half")
   draw("from", "b=1")
   draw("to", "b=1 {other} {own}")  // Drawing `b` is a save too, so it comes first.
-  expect run_excluding([".*"]) == :complete and sketch_of("to") == "{other} {own} b=1"
+  expect run(1000, patterns: [".*"]) == :complete and sketch_of("to") == "{other} {own} b=1"
   draw("from", "b=2")
-  expect run_excluding([".*"]) == :complete and sketch_of("to") == "{other} b=2"
+  expect run(1000, patterns: [".*"]) == :complete and sketch_of("to") == "{other} b=2"
 }
 
 // Checks a run's report against what it did to each file, and that it left nothing else behind.
@@ -1103,7 +1020,7 @@ fn check_report(source: Picture, before: Picture) {
     is_right = after.get(path) is some(node)
       and node.holds_same(original)
       and node.is_dressed_like(original, :root)
-    is_blamed = Log.lines.any(line => line.contains(" file {path}: "))
+    is_blamed = logged().any(line => line.contains(" file {path}: "))
     expect is_blamed == not is_right
   }
 }
@@ -1178,9 +1095,9 @@ test "whichever saves fail, a run lists the files that it saved, and blames only
   with Disk = Sticky { refused } { _ = run() }
 
   check_report(source, before)
-  expect Log.lines.size == refused.size
+  expect logged().size == refused.size
   for name in refused {
-    expect Log.lines.any(line => line.ends_with("/{name}: access is denied"))
+    expect logged().any(line => line.ends_with("/{name}: access is denied"))
   }
 }
 
@@ -1189,15 +1106,15 @@ test "whichever call fails, a run lists the files that it saved, and blames only
   points = rehearse(:routine, :failed_call)
   draw_batch()
   (source, before) = (picture_of("from"), picture_of("to"))
-  Stdout.out.clear()
+  forget_output()
   Fs.failing_calls = [each(0..points)]
   _ = run() catch _ { return }
   Fs.failing_calls = []
 
   // What the scan couldn't read has no place in the plan.
-  if Log.lines.any(line => line.starts_with("mirror: can't read ")) { return }
+  if logged().any(line => line.starts_with("mirror: can't read ")) { return }
   check_report(source, before)
-  expect Set.of(Log.lines).size <= 1  // After one sync has failed, so does the next.
+  expect Set.of(logged()).size <= 1  // After one sync has failed, so does the next.
 }
 
 // Returns all that a run says about trees with something locked, and removes them.
@@ -1207,18 +1124,17 @@ fn watch_locked(
   locks: [Lock],
   patterns: [Pattern],
 ) -> (Outcome, Text) {
-  Fs.ignores_modes = true
+  ignore_modes(true)
   draw("from", sketch(source))
   draw("to", sketch(mirror))
   _ = lock_all(locks)
   if patterns.has("Thumbs.db") { draw("to", "Thumbs.db=t") }
-  Fs.ignores_modes = false
+  ignore_modes(false)
 
-  Stdout.out.clear()
-  Log.lines.clear()
-  outcome = run_excluding(patterns)
+  forget_output()
+  outcome = run(1000, patterns: patterns)
   remove_trees()
-  (outcome, "{Stdout.out.utf8_lossy()}{Log.lines.join("\n")}")
+  (outcome, "{printed()}{logged().join("\n")}")
 }
 
 test "whatever is locked, a pattern that's in nothing's way changes nothing that a run says" (
@@ -1240,6 +1156,6 @@ test "a link that can't be replaced leaves nothing behind for the next run to de
   draw("from", "l->new")
   draw("to", "l->old")
   Fs.rename.answer_next(:failed(:denied))
-  expect run() == :incomplete and Log.lines.size == 1
+  expect run() == :incomplete and logged().size == 1
   expect sketch_of("to") == "l->old"
 }

@@ -5,6 +5,9 @@ import io
 import system
 import unix { FileControl }
 
+// What a killed run might leave of a save of the file `a`.
+pub const draft_name = ".a.0123456789abcdef.saving~"
+
 // Adds the entries to the folder, with any folders above them. All files get the same time.
 pub fn draw(top: Path, sketch: Str) {
   folder = io.Folder.open_or_create(top)
