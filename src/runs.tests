@@ -2,6 +2,10 @@
 import file_details
 import sim
 import system { OpenFile }
+import ./faults {
+  Fault, FewSpots, Night, Trial, approval_for, busy_mirror, busy_source, disk_left, draw_busy,
+  rehearse,
+}
 import ./samples { Item, Person, Picture, Spot, picture_of, sketch }
 import ./sketches { draft_name, draw, sketch_of }
 
@@ -271,22 +275,14 @@ test "whatever is moved and locked, an approval leaves a copy of it" (
   }
 }
 
-// These have an update, an addition, a deletion, renames and changes of type.
-const busy_source = "a/a=1 d=22 edit=new l->y moved/m=3 new=444"
-const busy_mirror = "a=1 d/x=5555 edit=old gone=66666 l->x old/m=3"
-
 test "after a crash at any point, every file is whole and the next run finishes" {
-  draw("from", busy_source)
-  draw("to", busy_mirror)
-  io.sync_tree(".")
-  changes = each(0..=90)
-  Disk.power_loss_after = changes
-  outcome = run() catch _ { Outcome.incomplete }
-  if changes == 90 { expect outcome == :complete }  // So no point was left out.
-  Disk.restart(each(0..4))
+  trial = rehearse(draw_busy, :power_cut)
+  point = trial.each_point()
+  outcome = trial.strike(point, seed: each(0..4))
+  if point == trial.last_point { expect outcome == :complete }  // So no point was left out.
 
   after = sketch_of("to")
-  if outcome is :complete { expect after == busy_source }
+  if outcome == :complete { expect after == busy_source }
   for word in after.words() {
     is_hidden = word.starts_with(".") or word.contains("/.")
     is_whole = busy_source.words().has(word) or busy_mirror.words().has(word)
@@ -305,17 +301,12 @@ test "after a crash at any point, every file is whole and the next run finishes"
 
 test "whichever call fails, success means a match, and the next run finishes" {
   set_time_limit(120s)
-  draw("from", busy_source)
-  draw("to", busy_mirror)
-  call = each(0..=700)
-  Fs.failing_calls = [call]
-  outcome = run() catch _ { Outcome.incomplete }
-  if call == 700 { expect not Fs.failing_calls.is_empty() }  // So no call was left out.
-  Fs.failing_calls = []
+  trial = rehearse(draw_busy, :failed_call)
+  outcome = trial.strike(trial.each_point())
 
   after = sketch_of("to")
-  if outcome is :complete { expect after == busy_source }
-  if outcome is :held {
+  if outcome == :complete { expect after == busy_source }
+  if outcome == :held {
     expect after.contains("gone=66666") and after.contains("d/x=5555")
   }
 
@@ -352,67 +343,18 @@ test "trees that share a folder are refused" {
   expect sketch_of("from") == "a=1 b/c=2"
 }
 
-// With a limit of 0, any deletion is held unless it's approved.
-table Night | limit: Size {
-  routine   | 1000
-  held      | 0
-  approved  | 0
-}
-
-type Fault = kill | power_cut | failed_call
-
-// Returns the approval that the night's run is given.
-fn approval_for(night: Night) -> Text? {
-  if night is :approved and dry_run(0) is :held { return printed_code() }
-
-  none
-}
-
-// Returns how many points of the night's run the fault could strike at, and removes the trees.
-fn rehearse(night: Night, fault: Fault, retention: Retention? = none) -> Int {
-  approval = approval_for(night)
-  changes = Disk.changes_tried
-  calls = count_calls(() => { _ = run(night.limit, approval, retention: retention) })
-  points = if fault is :failed_call { calls } else { Disk.changes_tried - changes }
-  remove_trees()
-  points
-}
-
-fn schedule(fault: Fault, point: Int) {
-  match fault {
-    :kill => Disk.snapshot_at = point
-    :power_cut => Disk.power_loss_after = point
-    :failed_call => Fs.failing_calls = [point]
+fn check_recovery(trial: Trial, point: Int) {
+  (source, before) = (picture_of("from"), picture_of("to"))
+  outcome = trial.strike(point)
+  with Fs, Disk, FileInfo, FileControl = disk_left() {
+    check_aftermath(trial, outcome, source, before)
   }
 }
 
-// At the point after the last, the fault strikes once the run has ended.
-fn check_fault(night: Night, fault: Fault, point: Int) {
-  io.sync_tree(".")
-  (source, before, approval) = (picture_of("from"), picture_of("to"), approval_for(night))
-  schedule(fault, point)
-  outcome = run(night.limit, approval) catch _ { Outcome.incomplete }
-  Fs.failing_calls = []
-  if fault is :power_cut { Disk.restart(Sim.below(8)) }
-  if fault is :kill {
-    with Fs, Disk, FileInfo, FileControl = Fs.at_snapshot() {
-      check_aftermath(night, approval, :incomplete, source, before)
-    }
-  } else {
-    check_aftermath(night, approval, outcome, source, before)
-  }
-}
-
-fn check_aftermath(
-  night: Night,
-  approval: Text?,
-  outcome: Outcome,
-  source: Picture,
-  before: Picture,
-) {
-  after = picture_of("to")
-  if outcome is :complete { expect_match(source) }
-  if outcome is :held or night is :held { expect has_kept(before, after, source) }
+fn check_aftermath(trial: Trial, outcome: Outcome?, source: Picture, before: Picture) {
+  (night, after) = (trial.night, picture_of("to"))
+  if outcome == :complete { expect_match(source) }
+  if outcome == :held or night is :held { expect has_kept(before, after, source) }
 
   // What has a real name is whole, and what both trees had is still there.
   for path, node in after {
@@ -425,7 +367,7 @@ fn check_aftermath(
   }
 
   // Only the brake can stop the next run, and then its own code releases it.
-  if run(night.limit, approval) is :held {
+  if run(night.limit, trial.approval) is :held {
     expect night is not :routine or logged().any(line => line.contains("looks emptied"))
     expect has_kept(after, picture_of("to"), source)
     expect run(night.limit, printed_code()) == :complete
@@ -435,30 +377,17 @@ fn check_aftermath(
   expect picture_of("from") == source
 }
 
-type FewSpots = List<Spot> where it.size <= 10
-
 test "any run, held, approved or not, recovers from a fault at any point" (spots: FewSpots) {
   set_time_limit(120s)
-  (night, fault) = (each(Night.all), each(Fault.all))
-  draw_for(:root, spots)
-  points = rehearse(night, fault)
-  draw_for(:root, spots)
-  check_fault(night, fault, Sim.below(points + 1))
-}
-
-fn draw_busy() {
-  draw("from", busy_source)
-  draw("to", busy_mirror)
+  trial = rehearse(() => draw_for(:root, spots), each(Fault.all), each(Night.all))
+  check_recovery(trial, trial.random_point())
 }
 
 // The tests above try every point of a routine run, with a power cut and with a failed call.
 test "a held or an approved run recovers from a fault at each of its points" {
   set_time_limit(120s)
-  (night, fault) = (each(Night.held, Night.approved), each(Fault.all))
-  draw_busy()
-  points = rehearse(night, fault)
-  draw_busy()
-  check_fault(night, fault, each(0..=points))
+  trial = rehearse(draw_busy, each(Fault.all), each(Night.held, Night.approved))
+  check_recovery(trial, trial.each_point())
 }
 
 // As on NFS when a reply is lost, one rename is made and then reported to have failed.
@@ -513,13 +442,8 @@ test "a rename never takes what has replaced the entry that was compared" {
 
 test "whichever call fails, no deletion follows the problem without approval" {
   set_time_limit(120s)
-  draw_busy()
-  points = rehearse(:routine, :failed_call)
-  draw_busy()
-  Fs.failing_calls = [each(0..points)]
-  forget_output()
-  outcome = run() catch _ { return }
-  Fs.failing_calls = []
+  trial = rehearse(draw_busy, :failed_call)
+  outcome = trial.strike(trial.each_point()) else return
 
   // Only the deletions, the replacements and the last sync come after the brake.
   first = logged().first() else return
@@ -655,11 +579,8 @@ test "a folder that can't be unlocked is a problem, with the deletion's own erro
 
 test "a run on read-only folders recovers from a fault at each of its points" {
   set_time_limit(120s)
-  (night, fault) = (each(Night.all), each(Fault.all))
-  draw_read_only()
-  points = rehearse(night, fault)
-  draw_read_only()
-  check_fault(night, fault, each(0..=points))
+  trial = rehearse(draw_read_only, each(Fault.all), each(Night.all))
+  check_recovery(trial, trial.each_point())
 }
 
 fn draw_read_only() {
@@ -752,23 +673,11 @@ fn planned_renames() -> Map<Text, Text> {
   }))
 }
 
-fn check_fault_while_keeping(night: Night, fault: Fault, point: Int) {
-  io.sync_tree(".")
-  (before, approval, renames) = (picture_of("to"), approval_for(night), planned_renames())
-  forget_output()
-  schedule(fault, point)
-  _ = run(night.limit, approval, retention: a_month) catch _ { Outcome.incomplete }
-  Fs.failing_calls = []
-  if fault is :power_cut { Disk.restart(Sim.below(8)) }
-
+fn check_keeping(trial: Trial, point: Int) {
+  (before, renames) = (picture_of("to"), planned_renames())
+  _ = trial.strike(point)
   may_expire = logged().all(line => line.contains("can't expire"))
-  if fault is :kill {
-    with Fs, Disk, FileInfo, FileControl = Fs.at_snapshot() {
-      check_history(before, renames, may_expire)
-    }
-  } else {
-    check_history(before, renames, may_expire)
-  }
+  with Fs, Disk, FileInfo, FileControl = disk_left() { check_history(before, renames, may_expire) }
 }
 
 fn check_history(before: Picture, renames: Map<Text, Text>, may_expire: Bool) {
@@ -808,25 +717,28 @@ test "whatever fault strikes a run that keeps, nothing is lost" (
   has_history: Bool,
 ) {
   set_time_limit(120s)
-  (night, fault) = (each(Night.all), each(Fault.all))
-  draw_for(:root, spots)
-  if has_history { draw_history() }
-  points = rehearse(night, fault, a_month)
-  draw_for(:root, spots)
-  if has_history { draw_history() }
-  check_fault_while_keeping(night, fault, Sim.below(points + 1))
+  trial = rehearse(
+    () => {
+      draw_for(:root, spots)
+      if has_history { draw_history() }
+    },
+    each(Fault.all),
+    each(Night.all),
+    a_month,
+  )
+
+  check_keeping(trial, trial.random_point())
 }
 
 test "a run that keeps loses nothing to a fault at any of its points" {
   set_time_limit(120s)
   (night, has_history) = each((Night.routine, false), (Night.approved, true), (Night.held, true))
-  fault = each(Fault.all)
-  draw_busy()
-  if has_history { draw_history() }
-  points = rehearse(night, fault, a_month)
-  draw_busy()
-  if has_history { draw_history() }
-  check_fault_while_keeping(night, fault, each(0..=points))
+  trial = rehearse(() => {
+    draw_busy()
+    if has_history { draw_history() }
+  }, each(Fault.all), night, a_month)
+
+  check_keeping(trial, trial.each_point())
 }
 
 // Beyond 32 folders, the library syncs them another way.
@@ -976,15 +888,9 @@ test "no power cut or failed call touches what's excluded, and the next run fini
 ) {
   set_time_limit(120s)
   (exclusion, fault) = (each(Exclusion.all), each(Fault.power_cut, Fault.failed_call))
-  draw_for(:root, spots)
-  points = rehearse(:routine, fault)
-  draw_for(:root, spots)
-  io.sync_tree(".")
+  trial = rehearse(() => draw_for(:root, spots), fault, patterns: [exclusion.pattern])
   before = picture_of("to")
-  schedule(fault, Sim.below(points + 1))
-  _ = run(1000, patterns: [exclusion.pattern]) catch _ { Outcome.incomplete }
-  Fs.failing_calls = []
-  if fault is :power_cut { Disk.restart(Sim.below(8)) }
+  _ = trial.strike(trial.random_point())
 
   after = picture_of("to")
   for path in picture_of("from").keys() + before.keys() {
@@ -1102,14 +1008,9 @@ test "whichever saves fail, a run lists the files that it saved, and blames only
 }
 
 test "whichever call fails, a run lists the files that it saved, and blames only the others" {
-  draw_batch()
-  points = rehearse(:routine, :failed_call)
-  draw_batch()
+  trial = rehearse(draw_batch, :failed_call)
   (source, before) = (picture_of("from"), picture_of("to"))
-  forget_output()
-  Fs.failing_calls = [each(0..points)]
-  _ = run() catch _ { return }
-  Fs.failing_calls = []
+  if trial.strike(trial.each_point()) is none { return }
 
   // What the scan couldn't read has no place in the plan.
   if logged().any(line => line.starts_with("mirror: can't read ")) { return }
