@@ -1,21 +1,11 @@
 // These tests run the real main on a simulated machine, to mirror the folder `from` in `to`.
 import file_details
-import sim
 import system { FileTime }
-import time
 import unix { FakeProcess }
 import server/scenarios { CommandResult, check_concurrent, main_host, read_file, run_command }
 import ./attributes { Attributes }
 import ./samples { picture_of }
-import ./sketches { draw, sketch_of }
-
-fn with_trees(source: Str, mirror: Str, scene: fn()) {
-  scenarios.run(main, autostart: false, () => {
-    draw("from", source)
-    draw("to", mirror)
-    scene()
-  })
-}
+import ./sketches { draft_name, draw, sketch_of }
 
 test "the plan lists additions, updates, deletions and changes of type" with scenarios {
   with_trees("edited=2 l->b new/a=3 same=1 was/x=4", "edited=1 l->a old/b=5 same=1 was=6", () => {
@@ -100,13 +90,6 @@ test "two runs at once act as if one ran after the other" with scenarios {
   with_trees("a=2 b/c=3", "a=1", () => {
     check_concurrent("from to", "from to", busy: ["another run is using the copy"])
   })
-}
-
-// Returns the option that a held run tells its owner to add.
-fn approval_in(result: CommandResult) -> Text {
-  expect result.exit_code == 3
-  (_, some(option)) = result.stderr.cut_text("run again with ") else panic("no code was printed")
-  option.trim()
 }
 
 test "any type of entry can become any other" with scenarios {
@@ -251,10 +234,6 @@ test "a rename between two disks becomes a copy, and the next run finishes" with
   })
 }
 
-fn attributes_of(path: Path) -> Attributes {
-  Attributes.of(file_details.metadata(path, false) else panic("it's missing"))
-}
-
 test "an added, updated, renamed or unchanged file gets the source's attributes" with scenarios {
   with_trees("d/a=1", each("", "d/a=2", "old=1", "d/a=1"), () => {
     from = io.Folder.open_to_edit("from")
@@ -294,15 +273,6 @@ test "a pipe in the source is skipped, and the run says so" with scenarios {
     expect result.stdout.starts_with("Skipping a pipe, socket or device: p\n")
     expect sketch_of("to") == "a=1"
   })
-}
-
-// Runs `meddle` before one file operation of a run, and returns the run's result and its own. A
-// test that calls this is run for each operation.
-fn run_with_meddling(meddle: concurrent fn() -> Bool, options: Str = "") -> (CommandResult, Bool?) {
-  (operation, command) = (each(1..=250), "from to {options}")
-  results = sim.pause_at_file_operation(operation, 1m, () => run_command(command), _ => meddle())
-  if operation == 250 { expect results.1 is none }  // So no operation was left out.
-  results
 }
 
 test "an entry stays if its replacement becomes unreadable during the run" with scenarios {
@@ -402,13 +372,12 @@ test "the runner is root only as user 0, and is in its own group too"
 }
 
 test "an unfinished file is cleared, but not from the copy of an unreadable folder" with scenarios {
-  draft = ".a.0123456789abcdef.saving~"
-  with_trees("{draft}=1 locked/", "{draft}=2 locked/{draft}=3", () => {
+  with_trees("{draft_name}=1 locked/", "{draft_name}=2 locked/{draft_name}=3", () => {
     file_details.chmod("from/locked", 0)
     result = run_command("from to")
     expect result.exit_code == 1
-    expect result.stdout.starts_with("Skipping an unfinished file: {draft}\n")
-    expect sketch_of("to") == "locked/{draft}=3"
+    expect result.stdout.starts_with("Skipping an unfinished file: {draft_name}\n")
+    expect sketch_of("to") == "locked/{draft_name}=3"
   })
 }
 
@@ -431,9 +400,8 @@ test "a file named like an unfinished tree is copied, and its deletion is braked
 }
 
 test "the plan lists the removal of an unfinished file" with scenarios {
-  draft = ".a.0123456789abcdef.saving~"
-  with_trees("a=1", "{draft}=2 a=1", () => {
-    expect run_command("from to -n").stdout == "Plan:\n  remove unfinished file {draft}\n"
+  with_trees("a=1", "{draft_name}=2 a=1", () => {
+    expect run_command("from to -n").stdout == "Plan:\n  remove unfinished file {draft_name}\n"
   })
 }
 
@@ -531,21 +499,11 @@ test "what may be in an unreadable folder of the copy doesn't count as a copy" w
   })
 }
 
-// Gives the copy's folders a mode.
-fn set_modes(folders: Str, mode: Int) {
-  for path in folders.words() {
-    file_details.set_metadata(io.Folder.open_to_edit("to"), path, mode: mode)
-  }
-}
-
 test "a read-only folder that has left the source is deleted" with scenarios {
   with_trees("a.txt=newer", "a.txt=old ro/x=x", () => {
     set_modes("ro", each(0o755, 0o555))
-    changes = "  update file a.txt\n  delete file ro/x\n  delete folder ro\n"
-    expect run_command("from to") == CommandResult {
-      stdout: "Plan:\n{changes}Changed:\n{changes}Finished with 3 changes and 0 problems.\n",
-    }
-
+    changes = ["update file a.txt", "delete file ro/x", "delete folder ro"]
+    expect run_command("from to") == success(changes)
     expect sketch_of("to") == "a.txt=newer"
   })
 }
@@ -553,16 +511,11 @@ test "a read-only folder that has left the source is deleted" with scenarios {
 test "a read-only folder that was renamed is moved and not copied" with scenarios {
   with_trees("new/x=x", "ro/x=x", () => {
     set_modes("ro", each(0o755, 0o555))
-    changes = "  add folder new\n  rename file ro/x -> new/x\n  remove emptied folder ro\n"
-    expect run_command("from to --max-deletions 0") == CommandResult {
-      stdout: "Plan:\n{changes}Changed:\n{changes}Finished with 3 changes and 0 problems.\n",
-    }
-
+    changes = ["add folder new", "rename file ro/x -> new/x", "remove emptied folder ro"]
+    expect run_command("from to --max-deletions 0") == success(changes)
     expect sketch_of("to") == "new/x=x"
   })
 }
-
-fn mode_of(path: Path) -> Int { attributes_of(path).mode }
 
 test "a read-only folder whose deletions are held keeps its mode" with scenarios {
   with_trees("a.txt=newer", "a.txt=old ro/x=x", () => {
@@ -629,11 +582,8 @@ test "the copy of an unreadable folder is never unlocked" with scenarios {
 
 test "overwriting doesn't count against the limit, but an empty folder does" with scenarios {
   with_trees("a.txt= b.txt=", "a.txt=one b.txt=two", () => {
-    changes = "  update file a.txt\n  update file b.txt\n"
-    expect run_command("from to --max-deletions 0") == CommandResult {
-      stdout: "Plan:\n{changes}Changed:\n{changes}Finished with 2 changes and 0 problems.\n",
-    }
-
+    changes = ["update file a.txt", "update file b.txt"]
+    expect run_command("from to --max-deletions 0") == success(changes)
     draw("to", "empty/")
     expect run_command("from to --max-deletions 0").exit_code == 3
   })
@@ -641,10 +591,8 @@ test "overwriting doesn't count against the limit, but an empty folder does" wit
 
 test "a source with a quarter of the copy's files doesn't look emptied" with scenarios {
   with_trees("a=newer", "a=a b=b c=c d=d", () => {
-    changes = "  update file a\n  delete file d\n  delete file c\n  delete file b\n"
-    expect run_command("from to") == CommandResult {
-      stdout: "Plan:\n{changes}Changed:\n{changes}Finished with 4 changes and 0 problems.\n",
-    }
+    changes = ["update file a", "delete file d", "delete file c", "delete file b"]
+    expect run_command("from to") == success(changes)
   })
 }
 
@@ -667,21 +615,12 @@ test "a source with under a quarter of the copy's files looks emptied" with scen
   })
 }
 
-// What a run prints if it makes the changes in the order of its plan.
-fn success(changes: [Str]) -> Text {
-  lines = changes.map(change => "  {change}\n").join("")
-  count = changes.size.with_noun("change", "changes")
-  "Plan:\n{lines}Changed:\n{lines}Finished with {count} and 0 problems.\n"
-}
-
-const long_ago = "2001-01-01T020000Z"
-
 test "the history isn't deleted, renamed from or counted, and the source's is skipped"
     with scenarios {
   with_trees(".mirror-history/2002-06-30T235959Z/z=z back.txt=x", "old.txt=other", () => {
     draw("to/.mirror-history/{long_ago}", "b=b c=c d=d e=e x=x")
     before = sketch_of("to/.mirror-history")
-    changes = success(["add file back.txt", "delete file old.txt"])
+    changes = success(["add file back.txt", "delete file old.txt"]).stdout
     expect run_command("from to")
       == CommandResult { stdout: "Skipping a history: .mirror-history\n{changes}" }
     expect sketch_of("to/.mirror-history") == before
@@ -715,18 +654,8 @@ test "deeper down, the history's name is ordinary" with scenarios {
   })
 }
 
-const tonight = "2030-01-06T020000Z"
-
-// Like `with_trees`, with the clock at `tonight`.
-fn with_trees_tonight(source: Str, mirror: Str, scene: fn()) {
-  with_trees(source, mirror, () => {
-    scenarios.move_clock((time.parse("2030-01-06T02:00:00.1Z") else panic("a time")) - Clock.now())
-    scene()
-  })
-}
-
 test "deleted files and links are kept as they were, and nothing else is" with scenarios {
-  mirror = ".a.0123456789abcdef.saving~=1 a=1 e/ l->a old=22 p| ro/x=333 t=4444"
+  mirror = "{draft_name}=1 a=1 e/ l->a old=22 p| ro/x=333 t=4444"
   with_trees_tonight("a=1 new=22 t/u=5", mirror, () => {
     file_details.set_metadata(io.Folder.open_to_edit("to"), "ro/x", mode: 0o4440, user: 7, group: 8)
     set_modes("ro", 0o555)
@@ -791,10 +720,9 @@ test "--keep-days needs at least a day, and a history that's a real folder" with
 
 test "keeping adds no lines, and the next run leaves the history alone" with scenarios {
   with_trees_tonight("a.txt=newer", "a.txt=old gone/x=x", () => {
-    changes = success(["update file a.txt", "delete file gone/x", "delete folder gone"])
-    expect run_command("from to --keep-days 30") == CommandResult { stdout: changes }
-    expect run_command("from to --keep-days 30 --max-deletions 0")
-      == CommandResult { stdout: "Nothing to change.\nFinished with 0 changes and 0 problems.\n" }
+    changes = ["update file a.txt", "delete file gone/x", "delete folder gone"]
+    expect run_command("from to --keep-days 30") == success(changes)
+    expect run_command("from to --keep-days 30 --max-deletions 0") == idle()
     expect sketch_of("to/.mirror-history") == "{tonight}/a.txt=old {tonight}/gone/x=x"
   })
 }
@@ -862,8 +790,7 @@ test "old history expires last, oldest first, and not against the limit" with sc
       "expire history 2001-01-01T020000Z",
       "expire history 2002-06-30T235959Z",
     ]
-    expect run_command("from to --keep-days 30 --max-deletions 0")
-      == CommandResult { stdout: success(changes) }
+    expect run_command("from to --keep-days 30 --max-deletions 0") == success(changes)
     expect sketch_of("to/.mirror-history") == lasting
   })
 }
@@ -873,8 +800,7 @@ test "a folder expires once it's more than N days old, to the second" with scena
     "",
     ".mirror-history/2030-01-04T015959Z/ .mirror-history/2030-01-04T020000Z/",
     () => {
-      expect run_command("from to --keep-days 2").stdout
-        == success(["expire history 2030-01-04T015959Z"])
+      expect run_command("from to --keep-days 2") == success(["expire history 2030-01-04T015959Z"])
     },
   )
 }
@@ -933,8 +859,6 @@ test "an expiry that fails is a problem, so the later ones wait" with scenarios 
     expect sketch_of("to/.mirror-history").ends_with("docs/b.txt=b 2002-06-30T235959Z/a.txt=two")
   })
 }
-
-fn versions_of(path: Str) -> CommandResult { run_command("gone to --versions {path}") }
 
 const later = "2002-06-30T235959Z"
 
@@ -1046,8 +970,7 @@ test "excluded names are left alone, until a run without the option" with scenar
     }
 
     expect sketch_of("to") == "Thumbs.db=old a.txt=a {docs}"
-    expect run_command("from to")
-      == CommandResult { stdout: success(["update file Thumbs.db", "add file docs/~$plan.docx"]) }
+    expect run_command("from to") == success(["update file Thumbs.db", "add file docs/~$plan.docx"])
   })
 }
 
@@ -1063,7 +986,7 @@ test "an excluded folder is no problem and no deletion, even if it's locked" wit
       "delete file gone.txt",
     ]
     expect run_command("from to --max-deletions 1 --exclude /hr --exclude /lost+found")
-      == CommandResult { stdout: success(changes) }
+      == success(changes)
 
     expect mode_of("to/lost+found") == mode
     set_modes("lost+found", 0o700)
@@ -1099,7 +1022,7 @@ test "nothing excluded is renamed, but it expires from the history" with scenari
     ".mirror-history/{long_ago}/draft.tmp=d report.tmp=report",
     () => {
       expect run_command("from to --keep-days 30 --exclude *.tmp")
-        == CommandResult { stdout: success(["add file report.txt", "expire history {long_ago}"]) }
+        == success(["add file report.txt", "expire history {long_ago}"])
       expect sketch_of("to") == ".mirror-history/ report.tmp=report report.txt=report"
       expect versions_of(".") == CommandResult { stdout: "No versions.\n" }
     },
@@ -1109,18 +1032,15 @@ test "nothing excluded is renamed, but it expires from the history" with scenari
 test "a pattern that matches the history doesn't stop keeping or expiry" with scenarios {
   with_trees_tonight("a=new", ".mirror-history/{long_ago}/a=0 a=old", () => {
     expect run_command("from to --keep-days 30 --exclude {each(".*", "/.mirror-history/*", "*Z")}")
-      == CommandResult { stdout: success(["update file a", "expire history {long_ago}"]) }
+      == success(["update file a", "expire history {long_ago}"])
     expect sketch_of("to") == ".mirror-history/{tonight}/a=old a=new"
   })
 }
 
-const idle = "Nothing to change.\nFinished with 0 changes and 0 problems.\n"
-
 test "what would be skipped or cleared gets no line if it's excluded" with scenarios {
-  draft = ".a.0123456789abcdef.saving~"
-  with_trees("{draft}=1 .mirror-history/ .p|", "{draft}=2 .l->x .q|", () => {
-    expect run_command("from to --exclude .*") == CommandResult { stdout: idle }
-    expect sketch_of("to") == "{draft}=2 .l->x .q|"
+  with_trees("{draft_name}=1 .mirror-history/ .p|", "{draft_name}=2 .l->x .q|", () => {
+    expect run_command("from to --exclude .*") == idle()
+    expect sketch_of("to") == "{draft_name}=2 .l->x .q|"
   })
 }
 
@@ -1145,9 +1065,8 @@ test "a bad pattern is refused, and nothing changes" with scenarios {
 test "a folder that has left the source stays for what's excluded below it" with scenarios {
   with_trees("a=1", "a=1 gone/b=22 gone/e/ gone/in/Thumbs.db=t", () => {
     command = "from to --exclude Thumbs.db --max-deletions 2"
-    expect run_command(command)
-      == CommandResult { stdout: success(["delete folder gone/e", "delete file gone/b"]) }
-    expect run_command(command) == CommandResult { stdout: idle }
+    expect run_command(command) == success(["delete folder gone/e", "delete file gone/b"])
+    expect run_command(command) == idle()
     expect sketch_of("to") == "a=1 gone/in/Thumbs.db=t"
     expect run_command("from to").exit_code == 0 and sketch_of("to") == "a=1"
   })
@@ -1156,7 +1075,7 @@ test "a folder that has left the source stays for what's excluded below it" with
 test "a renamed folder leaves what's excluded behind" with scenarios {
   with_trees("new/Thumbs.db=t new/a=1", "old/Thumbs.db=t old/a=1", () => {
     expect run_command("from to --exclude Thumbs.db --max-deletions 0")
-      == CommandResult { stdout: success(["add folder new", "rename file old/a -> new/a"]) }
+      == success(["add folder new", "rename file old/a -> new/a"])
     expect sketch_of("to") == "new/a=1 old/Thumbs.db=t"
   })
 }
@@ -1262,7 +1181,7 @@ test "a folder that was moved before the scan is renamed" with scenarios {
       "remove emptied folder a/x",
       "remove emptied folder a",
     ]
-    expect run_command("from to --max-deletions 0") == CommandResult { stdout: success(changes) }
+    expect run_command("from to --max-deletions 0") == success(changes)
   })
 }
 
@@ -1275,7 +1194,7 @@ test "a new folder that was there before the scan holds no deletion" with scenar
       "delete folder a/pay",
       "delete folder a",
     ]
-    expect run_command("from to --keep-days 30") == CommandResult { stdout: success(changes) }
+    expect run_command("from to --keep-days 30") == success(changes)
   })
 }
 
@@ -1330,8 +1249,8 @@ test "a file that's rewritten unseen arrives whole, or its old copy stays and th
 test "a quick run copies files that are at rest, even empty ones" with scenarios {
   with_trees("db=00000002-rows-00000002 empty= z=z", "db=00000001-00000001", () => {
     expect run_command("from to --quick")
-      == CommandResult { stdout: success(["update file db", "add file empty", "add file z"]) }
-    expect run_command("from to --exclude Thumbs.db") == CommandResult { stdout: idle }
+      == success(["update file db", "add file empty", "add file z"])
+    expect run_command("from to --exclude Thumbs.db") == idle()
   })
 }
 
@@ -1374,8 +1293,8 @@ test "beside a file that can't replace a folder, the rest is copied" with scenar
 test "a pattern matches a killed run's leftovers, which go once it's dropped" with scenarios {
   (draft, aside) = (".b.0123456789abcdef.saving~", ".mirror-0123456789ab")
   with_trees("w=w", "{draft}=half {aside}=waiting", () => {
-    expect run_command("from to --exclude .*") == CommandResult { stdout: success(["add file w"]) }
-    changes = success(["remove unfinished file {draft}", "delete file {aside}"])
-    expect run_command("from to") == CommandResult { stdout: changes }
+    expect run_command("from to --exclude .*") == success(["add file w"])
+    expect run_command("from to")
+      == success(["remove unfinished file {draft}", "delete file {aside}"])
   })
 }

@@ -622,7 +622,8 @@ test "beside a history, something unreadable in the copy doesn't fail the sync" 
   expect run() == :incomplete and logged().size == 1
 }
 
-const tonight = ".mirror-history/2027-01-06T020000Z"
+// Where a run with `a_month` keeps its versions.
+const kept_folder = ".mirror-history/2027-01-06T020000Z"
 const expired_version = ".mirror-history/2001-01-01T020000Z/a"
 
 fn draw_history() {
@@ -653,8 +654,8 @@ test "the history gets exactly what a run says that it deleted or overwrote" (sp
     after = picture_of("to")
     expect after.has(".mirror-history") == (retention is not none and not lost.is_empty())
     if retention is not none {
-      expect versions_in(after, tonight).sorted() == lost.sorted()
-      for path in lost { expect after["{tonight}/{path}"] == before[path] }
+      expect versions_in(after, kept_folder).sorted() == lost.sorted()
+      for path in lost { expect after["{kept_folder}/{path}"] == before[path] }
     }
 
     remove_trees()
@@ -691,10 +692,14 @@ fn check_history(before: Picture, renames: Map<Text, Text>, may_expire: Bool) {
       (place == to or is_aside(trees.name_of(place))) and node.holds_same(held)
     })
 
-    expect was_moved or after.get(path)?.holds_same(held) == true or after.has("{tonight}/{path}")
+    expect was_moved
+      or after.get(path)?.holds_same(held) == true
+      or after.has("{kept_folder}/{path}")
   }
 
-  for path in versions_in(after, tonight) { expect after["{tonight}/{path}"] == before[path] }
+  for path in versions_in(after, kept_folder) {
+    expect after["{kept_folder}/{path}"] == before[path]
+  }
 
   // The next run finishes the work, and leaves every version as it is.
   expect run(0, fitting_code(), retention: a_month) == :complete
@@ -717,15 +722,11 @@ test "whatever fault strikes a run that keeps, nothing is lost" (
   has_history: Bool,
 ) {
   set_time_limit(120s)
-  trial = rehearse(
-    () => {
-      draw_for(:root, spots)
-      if has_history { draw_history() }
-    },
-    each(Fault.all),
-    each(Night.all),
-    a_month,
-  )
+  (fault, night) = (each(Fault.all), each(Night.all))
+  trial = rehearse(() => {
+    draw_for(:root, spots)
+    if has_history { draw_history() }
+  }, fault, night, a_month)
 
   check_keeping(trial, trial.random_point())
 }
