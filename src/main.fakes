@@ -5,7 +5,7 @@ import sim
 import time
 import server/scenarios { CommandResult, run_command }
 import ./attributes { Attributes }
-import ./sketches { draw }
+import ./tests/helpers/sketches { draw }
 
 pub fn with_trees(source: Str, mirror: Str, scene: fn()) {
   scenarios.run(main, autostart: false, () => {

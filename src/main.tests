@@ -4,8 +4,8 @@ import system { FileTime }
 import unix { FakeProcess }
 import server/scenarios { CommandResult, check_concurrent, main_host, read_file, run_command }
 import ./attributes { Attributes }
-import ./samples { picture_of }
-import ./sketches { draft_name, draw, sketch_of }
+import ./tests/helpers/pictures { picture_of }
+import ./tests/helpers/sketches { draft_name, draw, sketch_of }
 
 test "the plan lists additions, updates, deletions and changes of type" with scenarios {
   with_trees("edited=2 l->b new/a=3 same=1 was/x=4", "edited=1 l->a old/b=5 same=1 was=6", () => {

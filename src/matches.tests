@@ -1,6 +1,6 @@
 import system { FakeDisk }
 import ./attributes { Attributes }
-import ./sketches { draw, sketch_of }
+import ./tests/helpers/sketches { draw, sketch_of }
 
 with Fs, Disk, FileInfo, FileControl = FakeDisk.new()
 

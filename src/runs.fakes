@@ -1,7 +1,7 @@
 // For a test that says `with runs`. It gets a fake disk, and calls `carry_out` directly to mirror
 // the folder `from` in `to`. That's quick enough for generated trees, and lets it break the disk.
 import system { FakeDisk, FakeLog, FakeStdout }
-import ./samples { Person, Spot, draw_pair }
+import ./tests/helpers/samples { Person, Spot, draw_pair }
 
 with Fs, Disk, FileInfo, FileControl = FakeDisk.new()
 with Stdout, Console = FakeStdout.new(), Log = FakeLog.new()

@@ -2,12 +2,16 @@
 import file_details
 import sim
 import system { OpenFile }
-import ./faults {
+import ./tests/helpers/faults {
   Fault, FewSpots, Night, Trial, approval_for, busy_mirror, busy_source, disk_left, draw_busy,
   rehearse,
 }
-import ./samples { Item, Person, Picture, Spot, picture_of, sketch }
-import ./sketches { draft_name, draw, sketch_of }
+import ./tests/helpers/locks { Lock, is_in_sight, is_locked_in, lock_all }
+import ./tests/helpers/pictures {
+  Picture, expect_match, has_kept, is_aside, is_draft, is_under, picture_of,
+}
+import ./tests/helpers/samples { Item, Person, Spot, sketch }
+import ./tests/helpers/sketches { draft_name, draw, sketch_of }
 
 with runs
 
@@ -59,15 +63,6 @@ test "a dry run lists exactly the changes that a run then makes" (spots: List<Sp
   expect listed_in(changes_printed()) == planned
 }
 
-fn expect_match(source: Picture, runner: Person = :root) {
-  mirror = picture_of("to")
-  expect mirror.keys() == source.keys()
-  for path, original in source {
-    expect mirror[path].holds_same(original)
-    expect mirror[path].is_dressed_like(original, runner)
-  }
-}
-
 test "success means a match in every attribute, whoever runs it" (spots: List<Spot>) {
   (runner, is_quick) = (each(Person.root, Person.clerk), each(false, true))
   draw_for(runner, spots)
@@ -107,67 +102,6 @@ test "what's below an unreadable folder never changes" (source: List<Item>, mirr
   file_details.chmod("from/locked", 0)
   expect run_approved() == :incomplete
   expect sketch_of("to/locked") == before
-}
-
-// Makes one entry of a tree unreadable. Its mode lets it be written or entered, or neither.
-data Lock { is_in_copy: Bool, entry: u8, can_write: Bool, can_enter: Bool }
-
-fn is_draft(path: Str) -> Bool { path.ends_with(".saving~") }
-
-fn is_under(path: Str, tops: [Text]) -> Bool { tops.any(top => "{path}/".starts_with("{top}/")) }
-
-// Returns the paths that it locked, in either tree.
-fn lock_all(locks: [Lock]) -> List<Text> {
-  var locked = List<Text>()
-  for lock in locks {
-    top: Path = if lock.is_in_copy { "to" } else { "from" }
-    paths = picture_of(top).filter_map((path, node) => {
-      if node.kind is :link or is_draft(path) { none } else { Text(path) }
-    })
-
-    if paths.is_empty() { continue }
-    path = paths[lock.entry % paths.size]
-    mode = (if lock.can_write { 0o200 } else { 0 }) + (if lock.can_enter { 0o100 } else { 0 })
-    file_details.set_metadata(io.Folder.open_to_edit(top), path, mode: mode, user: disk_user())
-    locked.push(path)
-  }
-
-  locked
-}
-
-fn is_locked_in(tree: Picture, path: Str) -> Bool {
-  tree.get(path) is some(node)
-    and node.kind is not :link
-    and node.user == disk_user()
-    and (node.mode & 0o400) == 0
-}
-
-fn is_in_sight(tree: Picture, path: Str) -> Bool {
-  not tree.keys().any(above => path.starts_with("{above}/") and is_locked_in(tree, above))
-}
-
-fn is_aside(path: Str) -> Bool { path.contains(".mirror-") }
-
-// Whether a run deleted nothing. An entry may have been updated, or be moved or on its way to where
-// the source has it, and a folder may have gone once all that was in it had moved.
-fn has_kept(before: Picture, after: Picture, source: Picture) -> Bool {
-  before.all((path, held) => {
-    if is_draft(path) { return true }
-    if held.kind is :folder and before.keys().any(other => other.starts_with("{path}/")) {
-      return true
-    }
-
-    if after.get(path) is some(node) and node.kind == held.kind {
-      if node.holds_same(held) or source.get(path)?.holds_same(node) == true { return true }
-    }
-
-    // A file that has moved is copied afresh if its attributes can't be set, so its inode may be
-    // new.
-    after.any((to, node) => {
-      is_wanted = is_aside(to) or source.get(to)?.holds_same(held) == true
-      is_wanted and node.holds_same(held) and before.get(to)?.inode != some(node.inode)
-    })
-  })
 }
 
 test "whatever is locked, on either side, the copy of it stays as it is" (

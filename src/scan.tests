@@ -1,5 +1,5 @@
 import system { FakeDisk }
-import ./sketches { draw, sketch_of }
+import ./tests/helpers/sketches { draw, sketch_of }
 
 with Fs, Disk, FileInfo, FileControl = FakeDisk.new()
 

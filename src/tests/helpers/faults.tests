@@ -2,9 +2,9 @@
 import io
 import sim
 import system { FakeDisk }
-import ./exclusions { Pattern }
-import ./histories { Retention }
-import ./runs { Outcome, count_calls, dry_run, forget_output, printed_code, remove_trees, run }
+import ../../exclusions { Pattern }
+import ../../histories { Retention }
+import ../../runs { Outcome, count_calls, dry_run, forget_output, printed_code, remove_trees, run }
 import ./samples { Spot }
 import ./sketches { draw }
 

@@ -1,8 +1,7 @@
-// Generated trees for the tests of whole runs, and a way to see all that's in a tree. None of this
-// calls the program's code.
+// Generated trees for the tests of whole runs. None of this calls the program's code.
 import file_details
 import io
-import system { FileKind, FileTime }
+import system { FileTime }
 import ./sketches { draw }
 
 // There are few names and contents, so that two trees share many. "a.b" sorts between "a" and
@@ -114,57 +113,4 @@ fn draw_side(top: Path, spots: [Spot], runner: Person, side: fn(Spot) -> Version
       group: version.group.id,
     )
   }
-}
-
-// `text` is a file's contents or a link's target.
-pub data Node {
-  kind: FileKind,
-  text: Text,
-  mode: Int,
-  user: Int,
-  group: Int,
-  modified: FileTime,
-  inode: Int,
-}
-
-// What's in a tree, by path.
-pub type Picture = Map<Text, Node>
-
-pub fn picture_of(top: Path) -> Picture {
-  folder = io.Folder.open_to_read(top)
-  var picture = Map<Text, Node>()
-  for entry in folder.walk(enter: _ => true) {
-    found = file_details.metadata_in(folder, entry.name) else panic("it was listed")
-    picture[entry.name] = Node {
-      kind: found.kind,
-      text: match found.kind {
-        :file => folder.read(entry.name).utf8_lossy()
-        :link => file_details.link_target_in(folder, entry.name).utf8_lossy()
-        else => ""
-      },
-      mode: found.mode,
-      user: found.user,
-      group: found.group,
-      modified: found.modified,
-      inode: found.inode,
-    }
-  }
-
-  picture
-}
-
-pub fn Node.holds_same(self, other: Node) -> Bool { @kind == other.kind and @text == other.text }
-
-// Whether this has the attributes that NOTES.md promises for a copy of `original`.
-pub fn Node.is_dressed_like(self, original: Node, runner: Person) -> Bool {
-  if @kind is :link { return true }
-
-  keeps_group = runner is :root or original.group == runner.id
-  (sticky, owner) = (original.mode / 0o1000 % 2, original.mode / 0o100 % 8)
-  (group, others) = (original.mode / 0o10 % 8, original.mode % 8)
-  top_digits = if @kind is :folder { sticky * 8 + 7 } else { owner | 4 }
-  @mode == top_digits * 0o100 + (if keeps_group { group } else { group & others }) * 0o10 + others
-    and @user == (if runner is :root { original.user } else { runner.id })
-    and (not keeps_group or @group == original.group)
-    and (@kind is :folder or @modified == original.modified)
 }
