@@ -5,6 +5,7 @@ import sim
 import time
 import server/scenarios { CommandResult, run_command }
 import ./attributes { Attributes }
+import ./tests/helpers/pictures { picture_of }
 import ./tests/helpers/sketches { draw }
 
 pub fn with_trees(source: Str, mirror: Str, scene: fn()) {
@@ -76,3 +77,6 @@ pub fn set_modes(folders: Str, mode: Int) {
     file_details.set_metadata(io.Folder.open_to_edit("to"), path, mode: mode)
   }
 }
+
+// Returns a file's contents or a link's target.
+pub fn copy_at(path: Str) -> Text? { picture_of("to").get(path)?.text }

@@ -1,5 +1,6 @@
 // These tests run the real main on a simulated machine, to mirror the folder `from` in `to`.
 import file_details
+import io
 import system { FileTime }
 import unix { FakeProcess }
 import server/scenarios { CommandResult, check_concurrent, main_host, read_file, run_command }
@@ -23,18 +24,6 @@ test "the plan lists additions, updates, deletions and changes of type" with sce
           add file was/x
 
         """,
-    }
-  })
-}
-
-test "nothing is planned below a folder that can't be read" with scenarios {
-  with_trees("a/b=1", "a/c/d=2", () => {
-    side = each("from", "to")
-    file_details.chmod("./{side}/a", 0)
-    expect run_command("from to --dry-run") == CommandResult {
-      exit_code: 1,
-      stdout: "Nothing to change.\n",
-      stderr: "mirror: can't read {side}/a: access is denied\n",
     }
   })
 }
@@ -138,18 +127,6 @@ test "a source that looks emptied deletes nothing, night after night" with scena
   })
 }
 
-test "an unreadable folder holds back all deletions, and approval spares its copy" with scenarios {
-  with_trees("a=1 locked/new=2", "a=1 locked/old=3 z=4", () => {
-    file_details.chmod("from/locked", each(0, 0o100))
-    held = run_command("from to")
-    expect held.stderr.contains("part of the source couldn't be read")
-    expect sketch_of("to") == "a=1 locked/old=3 z=4"
-
-    expect run_command("from to {approval_in(held)}").exit_code == 1
-    expect sketch_of("to") == "a=1 locked/old=3"
-  })
-}
-
 test "a failed copy holds back the deletions, and approving them makes room" with scenarios {
   with_trees("new={"x".repeat(5000)}", "old={"y".repeat(5000)}", () => {
     main_host().edit_disk(disk => { disk.free_bytes = 1000 })
@@ -213,14 +190,6 @@ test "renames get through changes of type, even in a circle" with scenarios {
     result = run_command("from to --max-deletions 0")
     expect result.exit_code == 0 and not result.stdout.contains("add file")
     expect sketch_of("to") == after
-  })
-}
-
-test "nothing is renamed out of a folder that can't be read" with scenarios {
-  with_trees("locked/a=1 b=1", "locked/a=1", () => {
-    file_details.chmod("from/locked", 0)
-    expect run_command("from to").exit_code == 1
-    expect sketch_of("to") == "b=1 locked/a=1"
   })
 }
 
@@ -381,17 +350,6 @@ test "an unfinished file is cleared, but not from the copy of an unreadable fold
   })
 }
 
-test "a folder that holds something unreadable isn't taken to be emptied by renames"
-    with scenarios {
-  with_trees("a=1 b=2", "b=2 gone=3 old/a=1 old/locked=4", () => {
-    file_details.chmod("to/old/locked", 0)
-    held = run_command("from to")
-    expect held.stderr.contains("holding back 2 deletions")
-    expect run_command("from to {approval_in(held)}").exit_code == 1
-    expect not io.exists("to/gone") and io.exists("to/old/locked")
-  })
-}
-
 test "a file named like an unfinished tree is copied, and its deletion is braked" with scenarios {
   with_trees("a=1 .partial-tree-of-life=2", "a=1 .partial-tree-of-oak=3", () => {
     expect run_command("from to --max-deletions 0").exit_code == 3
@@ -402,100 +360,6 @@ test "a file named like an unfinished tree is copied, and its deletion is braked
 test "the plan lists the removal of an unfinished file" with scenarios {
   with_trees("a=1", "{draft_name}=2 a=1", () => {
     expect run_command("from to -n").stdout == "Plan:\n  remove unfinished file {draft_name}\n"
-  })
-}
-
-const office = "a.txt=1 dept/locked/pay.txt=22 team/"
-
-fn no_approval_for(path: Str) -> Text {
-  "mirror: no approval is taken while {path} can't be read and has no copy\n"
-}
-
-test "no approval deletes the only copy of what was moved and locked" with scenarios {
-  (moved, place, mode, unreadable) = each(
-    ("dept/locked", "team/locked", 0, "team/locked"),
-    ("dept/locked", "team/locked", 0o444, "team/locked/pay.txt"),
-    ("dept/locked/pay.txt", "team/pay.txt", 0, "team/pay.txt"),
-  )
-
-  with_trees(office, office, () => {
-    // The same deletions come up if it's just moved out of the source, so this is their code.
-    top = io.Folder.open_to_edit(".")
-    top.rename("from/{moved}", "outside")
-    approval = approval_in(run_command("from to -n --max-deletions 0"))
-    top.rename("outside", "from/{place}")
-    file_details.set_metadata(top, "from/{place}", mode: mode)
-
-    result = run_command("from to {each(approval, "--approve wrong", "")} {each("", "-n")}")
-    expect read_file("to/dept/locked/pay.txt") == "22"
-    deletions = if moved == "dept/locked" { "2 deletions" } else { "1 deletion" }
-    expect result.exit_code == 3
-    expect result.stderr == """
-      mirror: can't read from/{unreadable}: access is denied
-      mirror: holding back {deletions}: part of the source couldn't be read
-      {no_approval_for(unreadable)}
-      """
-  })
-}
-
-test "each unreadable entry that has no copy is named, and only deletions wait" with scenarios {
-  source = "a/x=1 a.b=2 added=3 edited=44 kept/ moved=555 t/u=6 z/"
-  with_trees(source, "edited=4 gone=7777 kept/ old=555 t=88888", () => {
-    for path in ["z", "kept", "a/x", "a.b"] {
-      file_details.set_metadata(io.Folder.open_to_edit("from"), path, mode: 0)
-    }
-
-    result = run_command("from to --approve wrong")
-    expect result.exit_code == 3
-    expect result.stderr.cut_text("couldn't be read\n").1 == """
-      mirror: also holding back 2 changes where an entry has changed type
-      {["a.b", "a/x", "z"].map(path => no_approval_for(path)).join("")}
-      """
-    expect sketch_of("to") == "a/ added=3 edited=44 gone=7777 kept/ moved=555 t=88888"
-  })
-}
-
-test "a run with no deletions isn't held by an unreadable entry that has no copy" with scenarios {
-  with_trees("locked/ new=1", "old=1", () => {
-    file_details.chmod("from/locked", 0)
-    result = run_command("from to {each("", "--approve wrong")}")
-    expect result.exit_code == 1
-    expect result.stderr == "mirror: can't read from/locked: access is denied\n"
-    expect sketch_of("to") == "new=1"
-  })
-}
-
-type WayOut = make_readable | move_copy | empty_folder | empty_file
-
-test "approval works again once the entry can be read, or has a copy" with scenarios {
-  with_trees("a=1 team/locked/pay=22", "a=1 dept/locked/pay=22 gone=333 team/", () => {
-    file_details.chmod("from/team/locked", 0)
-    expect run_command("from to").stderr.ends_with(no_approval_for("team/locked"))
-
-    way_out = each(WayOut.all)
-    match way_out {
-      :make_readable => file_details.chmod("from/team/locked", 0o755)
-      :move_copy => io.rename("to/dept/locked", "to/team/locked")
-      :empty_folder => draw("to", "team/locked/")
-      :empty_file => draw("to", "team/locked=")
-    }
-
-    approval = approval_in(run_command("from to --max-deletions 0"))
-    result = run_command("from to --max-deletions 0 {approval}")
-    expect result.exit_code == if way_out is :make_readable { 0 } else { 1 }
-    expect sketch_of("to") == match way_out {
-      :make_readable | :move_copy => "a=1 team/locked/pay=22"
-      :empty_folder => "a=1 team/locked/"
-      :empty_file => "a=1 team/locked="
-    }
-  })
-}
-
-test "what may be in an unreadable folder of the copy doesn't count as a copy" with scenarios {
-  with_trees("a=1 team/locked/", "a=1 gone=2 team/locked/", () => {
-    file_details.chmod("from/team/locked", 0)
-    file_details.chmod("to/team", 0)
-    expect run_command("from to").stderr.ends_with(no_approval_for("team/locked"))
   })
 }
 
@@ -1205,8 +1069,6 @@ fn write_unseen(path: Str, text: Str) {
   from.open_to_write(path).write_at(0, text)
   file_details.set_metadata(from, path, modified: modified)
 }
-
-fn copy_at(path: Str) -> Text? { picture_of("to").get(path)?.text }
 
 // How a file's bytes get into the copy. It's a refresh if its attributes can't be set in place.
 type Arrival = addition | update | rename | refresh

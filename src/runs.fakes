@@ -107,3 +107,7 @@ pub fn count_calls<E>(work: fn() fails E) -> Int {
   Fs.failing_calls = []
   calls
 }
+
+pub fn calls_made_by_run() -> Int {
+  count_calls(() => { expect run() == :complete })
+}

@@ -1,12 +1,14 @@
 // Whole runs on generated trees and failing disks, judged by what's on the disk afterward.
 import file_details
+import io
 import sim
 import system { OpenFile }
+import unix { FileControl, FileInfo }
 import ./tests/helpers/faults {
   Fault, FewSpots, Night, Trial, approval_for, busy_mirror, busy_source, disk_left, draw_busy,
   rehearse,
 }
-import ./tests/helpers/locks { Lock, is_in_sight, is_locked_in, lock_all }
+import ./tests/helpers/locks { Lock, lock_all }
 import ./tests/helpers/pictures {
   Picture, expect_match, has_kept, is_aside, is_draft, is_under, picture_of,
 }
@@ -91,122 +93,6 @@ test "success means a match in every attribute, whoever runs it" (spots: List<Sp
 
   expect run(0) == :complete
   expect_match(source, runner)
-}
-
-test "what's below an unreadable folder never changes" (source: List<Item>, mirror: List<Item>) {
-  draw("from", sketch(source))
-  draw("to", sketch(mirror))
-  draw("from/locked", sketch(source))
-  draw("to/locked", "{sketch(source.reversed())} only-here=1")
-  before = sketch_of("to/locked")
-  file_details.chmod("from/locked", 0)
-  expect run_approved() == :incomplete
-  expect sketch_of("to/locked") == before
-}
-
-test "whatever is locked, on either side, the copy of it stays as it is" (
-  spots: List<Spot>,
-  first: Lock,
-  second: Lock?,
-) {
-  draw_for(:root, spots)
-  mirror = io.Folder.open_to_edit("to")
-  for path, node in picture_of("to") {
-    if node.kind is not :folder { continue }
-    file_details.set_metadata(mirror, path, mode: node.mode | 0o700)
-    mirror.save("{path}/{draft_name}", "half")
-  }
-
-  locked = lock_all([some(first), second].filter_map(lock => lock))
-  if locked.is_empty() { return }
-  (source, before) = (picture_of("from"), picture_of("to"))
-
-  // A scan finds what's locked in the source, and nothing at that path in the copy.
-  is_uncopied = locked.any(path => {
-    is_locked_in(source, path)
-      and is_in_sight(source, path)
-      and not (before.has(path) and is_in_sight(before, path))
-  })
-
-  for is_approved in [false, true] {
-    ignore_modes(false)
-    code = if is_uncopied { fitting_code() } else { printed_code() }
-    expect run(1000, if is_approved { code } else { none }) is not :complete
-    ignore_modes(true)
-
-    after = picture_of("to")
-    expect (is_approved and not is_uncopied) or has_kept(before, after, source)
-    for path in before.keys() + after.keys() {
-      if is_under(path, locked) { expect after.get(path) == before.get(path) }
-    }
-  }
-
-  // If no approval was taken, all that needs no deletion was still done.
-  after = picture_of("to")
-  if is_uncopied {
-    retyped =
-      before.keys().filter(path => source.has(path) and source[path].kind != before[path].kind)
-    for path, node in source {
-      if not is_under(path, locked + retyped) { expect after[path].holds_same(node) }
-    }
-
-    return
-  }
-
-  // Otherwise the rest was done, apart from a folder that has to stay for what's locked in it.
-  stuck = locked.flat_map(path => before.keys().filter(above => {
-    is_under(path, [above]) and source.get(above)?.kind != some(:folder)
-  }))
-
-  for path in source.keys() + after.keys() {
-    if is_aside(path) {
-      // It was moved aside for a place that didn't become free.
-      expect source.any((to, node) => is_under(to, stuck) and node.holds_same(after[path]))
-    } else if not is_under(path, locked + stuck) {
-      expect after[path].holds_same(source[path])
-    }
-  }
-}
-
-// Moves an entry to a new name in some folder, or to a new folder there. Then the entry, that new
-// folder or something below them gets the mode `rights` for its owner.
-data Move { entry: u8, folder: u8, has_new_folder: Bool, locked: u8, rights: u8 }
-
-test "whatever is moved and locked, an approval leaves a copy of it" (
-  items: List<Item>,
-  move: Move,
-) {
-  for top in ["from", "to"] {
-    draw("./{top}", "{sketch(items)} dept/locked/pay=4444 team/")
-  }
-
-  (from, before) = (io.Folder.open_to_edit("from"), picture_of("to"))
-  moved = before.keys()[move.entry % before.size]
-  folders =
-    before.keys().filter(path => before[path].kind is :folder and not is_under(path, [moved]))
-  arrival = trees.join(folders.get(move.folder % (folders.size + 1)) else "", "new")
-  if move.has_new_folder { from.make_folders(arrival) }
-  place = if move.has_new_folder { "{arrival}/inner" } else { arrival }
-  from.rename(moved, place)
-
-  lockable = picture_of("from").filter_map((path, node) => {
-    if is_under(path, [arrival]) and node.kind is not :link { Text(path) } else { none }
-  })
-
-  if lockable.is_empty() { return }
-  file_details.set_metadata(
-    from,
-    lockable[move.locked % lockable.size],
-    mode: move.rights % 8 * 0o100,
-  )
-  _ = run(1000, fitting_code())
-
-  ignore_modes(true)
-  after = picture_of("to")
-  for path, held in before {
-    if held.kind is :folder { continue }
-    expect after.any((_, node) => node.inode == held.inode and node.holds_same(held))
-  }
 }
 
 test "after a crash at any point, every file is whole and the next run finishes" {
@@ -427,10 +313,6 @@ test "only a name that a run's own save could have is skipped, or escapes the br
   } else {
     expect run(0) == :held and sketch_of("to") == "new/{name}=1 old/{name}=2"
   }
-}
-
-fn calls_made_by_run() -> Int {
-  count_calls(() => { expect run() == :complete })
 }
 
 // Most of these paths are longer than the system takes in one call.
