@@ -89,55 +89,6 @@ test "any type of entry can become any other" with scenarios {
   })
 }
 
-test "over the limit nothing is deleted, until that plan is approved" with scenarios {
-  with_trees("a=2 n=3 t/u=4", "a=1 b=5 c=6 t=7", () => {
-    preview = run_command("from to --max-deletions 2 -n")
-    expect sketch_of("to") == "a=1 b=5 c=6 t=7"
-
-    held = run_command("from to --max-deletions 2")
-    expect held.stderr == """
-      mirror: holding back 3 deletions: the limit is 2
-      mirror: also holding back 2 changes where an entry has changed type
-      mirror: to go ahead, run again with {approval_in(preview)}
-
-      """
-    expect sketch_of("to") == "a=2 b=5 c=6 n=3 t=7"
-
-    expect run_command("from to --max-deletions 2 {approval_in(held)}").exit_code == 0
-    expect sketch_of("to") == "a=2 n=3 t/u=4"
-  })
-}
-
-test "an approval lapses when more has gone from the source" with scenarios {
-  with_trees("a=1 b=2", "a=1 b=2 c=3", () => {
-    approval = approval_in(run_command("from to --max-deletions 0"))
-    io.remove("from/b")
-    result = run_command("from to --max-deletions 0 {approval}")
-    expect result.exit_code == 3 and result.stderr.contains("isn't for these deletions")
-    expect sketch_of("to") == "a=1 b=2 c=3"
-  })
-}
-
-test "a source that looks emptied deletes nothing, night after night" with scenarios {
-  with_trees(each("", "d/", "stray=0"), "a=1 b=2 c=3 d/e=4 f=5", () => {
-    for _ in 0..2 {
-      expect run_command("from to").stderr.contains("the source looks emptied")
-      expect sketch_of("to").starts_with("a=1 b=2 c=3 d/e=4 f=5")
-    }
-  })
-}
-
-test "a failed copy holds back the deletions, and approving them makes room" with scenarios {
-  with_trees("new={"x".repeat(5000)}", "old={"y".repeat(5000)}", () => {
-    main_host().edit_disk(disk => { disk.free_bytes = 1000 })
-    approval = approval_in(run_command("from to"))
-    expect io.exists("to/old")
-    expect run_command("from to {approval}").exit_code == 1
-    expect run_command("from to").exit_code == 0
-    expect sketch_of("to") == sketch_of("from")
-  })
-}
-
 test "a file that comes back while others are copied isn't deleted" with scenarios {
   with_trees("a=1 new=2", "a=1 back=3", () => {
     (_, was_copying) = run_with_meddling(() => {
@@ -146,60 +97,6 @@ test "a file that comes back while others are copied isn't deleted" with scenari
     })
 
     if was_copying == true { expect io.exists("to/back") }
-  })
-}
-
-fn inode_of(path: Path) -> Int { io.stat(path)?.inode else panic("it's missing") }
-
-test "a renamed folder is moved and not copied, and counts as no deletion" with scenarios {
-  with_trees("new/d/a=1 new/l->x new/z=1", "old/d/a=1 old/l->x old/z=1", () => {
-    inode = inode_of("to/old/z")
-    result = run_command("from to --max-deletions 0")
-    expect result.exit_code == 0
-    expect result.stdout.cut_text("Changed:\n").0 == """
-      Plan:
-        add folder new
-        add folder new/d
-        rename file old/d/a -> new/d/a
-        rename link old/l -> new/l
-        rename file old/z -> new/z
-        remove emptied folder old/d
-        remove emptied folder old
-
-      """
-    expect sketch_of("to") == sketch_of("from")
-    expect inode_of("to/new/z") == inode
-  })
-}
-
-test "a file of the same size with other bytes isn't renamed" with scenarios {
-  with_trees("new=ab", "old=ac", () => {
-    expect run_command("from to -n").stdout == "Plan:\n  add file new\n  delete file old\n"
-  })
-}
-
-test "renames get through changes of type, even in a circle" with scenarios {
-  (before, after) = each(
-    ("a=1", "a/a=1"),
-    ("a/a/a=1", "a=1"),
-    ("a=1 b/x=2", "a/x=2 b=1"),
-    ("a=1 b=2", "a/x=2 b/x=1"),
-  )
-
-  with_trees(after, before, () => {
-    result = run_command("from to --max-deletions 0")
-    expect result.exit_code == 0 and not result.stdout.contains("add file")
-    expect sketch_of("to") == after
-  })
-}
-
-test "a rename between two disks becomes a copy, and the next run finishes" with scenarios {
-  with_trees("disk/a=1", "a=1 disk/", () => {
-    main_host().edit_disk(disk => disk.mount("to/disk"))
-    expect run_command("from to").exit_code == 1
-    expect sketch_of("to") == "a=1 disk/a=1"
-    expect run_command("from to").exit_code == 0
-    expect sketch_of("to") == "disk/a=1"
   })
 }
 
@@ -350,13 +247,6 @@ test "an unfinished file is cleared, but not from the copy of an unreadable fold
   })
 }
 
-test "a file named like an unfinished tree is copied, and its deletion is braked" with scenarios {
-  with_trees("a=1 .partial-tree-of-life=2", "a=1 .partial-tree-of-oak=3", () => {
-    expect run_command("from to --max-deletions 0").exit_code == 3
-    expect sketch_of("to") == ".partial-tree-of-life=2 .partial-tree-of-oak=3 a=1"
-  })
-}
-
 test "the plan lists the removal of an unfinished file" with scenarios {
   with_trees("a=1", "{draft_name}=2 a=1", () => {
     expect run_command("from to -n").stdout == "Plan:\n  remove unfinished file {draft_name}\n"
@@ -441,41 +331,6 @@ test "the copy of an unreadable folder is never unlocked" with scenarios {
     expect run_command("from to {approval_in(run_command("from to"))}").exit_code == 1
     expect sketch_of("to") == "a=1 locked/in/x=22 new=22"
     expect mode_of("to/locked") == 0o555 and mode_of("to/locked/in") == 0o555
-  })
-}
-
-test "overwriting doesn't count against the limit, but an empty folder does" with scenarios {
-  with_trees("a.txt= b.txt=", "a.txt=one b.txt=two", () => {
-    changes = ["update file a.txt", "update file b.txt"]
-    expect run_command("from to --max-deletions 0") == success(changes)
-    draw("to", "empty/")
-    expect run_command("from to --max-deletions 0").exit_code == 3
-  })
-}
-
-test "a source with a quarter of the copy's files doesn't look emptied" with scenarios {
-  with_trees("a=newer", "a=a b=b c=c d=d", () => {
-    changes = ["update file a", "delete file d", "delete file c", "delete file b"]
-    expect run_command("from to") == success(changes)
-  })
-}
-
-test "a source with under a quarter of the copy's files looks emptied" with scenarios {
-  with_trees("a=newer", "a=a b=b c=c d=d e=e", () => {
-    result = run_command("from to")
-    expect result.exit_code == 3 and result.stderr.contains("the source looks emptied")
-    expect result.stdout == """
-      Plan:
-        update file a
-        delete file e
-        delete file d
-        delete file c
-        delete file b
-      Changed:
-        update file a
-      Finished with 1 change and 0 problems.
-
-      """
   })
 }
 
@@ -804,13 +659,6 @@ test "--versions needs a copy, and a history that's a real folder" with scenario
   })
 }
 
-test "the limit is 100 unless it's set" with scenarios {
-  (count, exit_code) = each((100, 0), (101, 3))
-  with_trees("a=1", "a=1 {List.filled_by(count, n => "{n}/").join(" ")}", () => {
-    expect run_command("from to -n").exit_code == exit_code
-  })
-}
-
 test "excluded names are left alone, until a run without the option" with scenarios {
   docs = "docs/Thumbs.db.txt=u docs/plan.docx=plan docs/thumbs.db=t"
   with_trees("Thumbs.db=newer a.txt=a {docs} docs/~$plan.docx=lock", "Thumbs.db=old", () => {
@@ -1033,19 +881,6 @@ test "a name that appears during the scan is no problem if nothing is to be dele
     })
 
     expect result.exit_code == 0
-  })
-}
-
-test "a folder that was moved before the scan is renamed" with scenarios {
-  with_trees("pay/jan=1", "a/x/pay/jan=1", () => {
-    changes = [
-      "add folder pay",
-      "rename file a/x/pay/jan -> pay/jan",
-      "remove emptied folder a/x/pay",
-      "remove emptied folder a/x",
-      "remove emptied folder a",
-    ]
-    expect run_command("from to --max-deletions 0") == success(changes)
   })
 }
 

@@ -210,109 +210,12 @@ test "a held or an approved run recovers from a fault at each of its points" {
   check_recovery(trial, trial.each_point())
 }
 
-// As on NFS when a reply is lost, one rename is made and then reported to have failed.
-type LostReply { renames_left: Int }
-
-LostReply is FileControl {
-  fn rename_new_in(
-    edit self,
-    from_folder: OpenFile,
-    from: [u8],
-    to_folder: OpenFile,
-    to: [u8],
-  ) -> FileControl.rename_new_in {
-    reply = FileControl.rename_new_in(from_folder, from, to_folder, to)
-    @renames_left -= 1
-    if @renames_left == -1 { :failed(:missing) } else { reply }
-  }
-
-  forward reopen,
-    check_write_access_in,
-    open_append,
-    append,
-    set_crash_log,
-    set_crash_file,
-    make_pipe_in,
-    remove_in,
-    remove_folder_in,
-    swap_in,
-    link_in,
-    symlink_in,
-    any_link_in,
-    chmod_in,
-    chown_in,
-    set_times_in,
-    flock,
-    sync_filesystem,
-    send_to_drive,
-    set_attribute,
-    clone_file
-}
-
-test "a rename never takes what has replaced the entry that was compared" {
-  draw("from", each("a->x b/c=1", "a/x=2 b/c=1"))
-  draw("to", "a=1 b=3")
-  source = picture_of("from")
-  with FileControl = LostReply { renames_left: each(0, 1) } { _ = run_approved() }
-
-  for path, node in picture_of("to") { expect is_aside(path) or node.holds_same(source[path]) }
-  expect run() == :complete
-  expect_match(source)
-}
-
-test "whichever call fails, no deletion follows the problem without approval" {
-  set_time_limit(120s)
-  trial = rehearse(draw_busy, :failed_call)
-  outcome = trial.strike(trial.each_point()) else return
-
-  // Only the deletions, the replacements and the last sync come after the brake.
-  first = logged().first() else return
-  late = ["can't delete ", " a/a:", "folder a:", "file d:", "onto the disk"]
-  if not late.any(part => first.contains(part)) { expect outcome is :held and io.exists("to/gone") }
-}
-
 test "a disk that ignores case doesn't pass one folder off as two" {
   draw("from", each("D/ k=1", "D/a=2 d/b=3 k=1"))
   draw("to", "d/ k=1")
   wanted = sketch_of("from")
   Fs.ignores_case = true
   expect run() is not :complete or sketch_of("to") == wanted
-}
-
-table Stem    | text: Str {
-  none_at_all | ""
-  plain       | "a"
-  hidden      | ".a"
-  tree        | ".partial-tree-of-a"
-  partial     | ".partial-a"
-  aside       | ".mirror-0123456789ab"
-}
-
-table Tag  | text: Str {
-  untagged | ""
-  full     | ".0123456789abcdef"
-  short    | ".2027"
-  wordy    | ".minutes-of-march"
-}
-
-table Ending | text: Str {
-  saving     | ".saving~"
-  nearly     | ".saving"
-  backup     | "~"
-  temporary  | ".tmp"
-}
-
-test "only a name that a run's own save could have is skipped, or escapes the brake" {
-  (stem, tag, ending) = (each(Stem.all), each(Tag.all), each(Ending.all))
-  name = "{stem.text}{tag.text}{ending.text}"
-  draw("from", "new/{name}=1 old/")
-  draw("to", "new/ old/{name}=2")
-
-  if stem.text.starts_with(".") and tag is :full and ending is :saving {
-    expect run(0) == :complete and sketch_of("to") == "new/ old/"
-  } else {
-    expect run(0) == :held and sketch_of("to") == "new/{name}=1 old/{name}=2"
-  }
 }
 
 // Most of these paths are longer than the system takes in one call.

@@ -1,0 +1,128 @@
+// Rule 2 of NOTES.md: what was only moved is renamed, and only if the bytes match.
+import io
+import system { OpenFile }
+import unix { FileControl }
+import server/scenarios { main_host, run_command }
+import ../main { success, with_trees }
+import ../runs { run, run_approved }
+import ./helpers/pictures { expect_match, is_aside, picture_of }
+import ./helpers/sketches { draw, sketch_of }
+
+test "a renamed folder is moved and not copied, and counts as no deletion" with scenarios {
+  with_trees("new/d/a=1 new/l->x new/z=1", "old/d/a=1 old/l->x old/z=1", () => {
+    inode = inode_of("to/old/z")
+    result = run_command("from to --max-deletions 0")
+    expect result.exit_code == 0
+    expect result.stdout.cut_text("Changed:\n").0 == """
+      Plan:
+        add folder new
+        add folder new/d
+        rename file old/d/a -> new/d/a
+        rename link old/l -> new/l
+        rename file old/z -> new/z
+        remove emptied folder old/d
+        remove emptied folder old
+
+      """
+    expect sketch_of("to") == sketch_of("from")
+    expect inode_of("to/new/z") == inode
+  })
+}
+
+test "a folder that was moved before the scan is renamed" with scenarios {
+  with_trees("pay/jan=1", "a/x/pay/jan=1", () => {
+    changes = [
+      "add folder pay",
+      "rename file a/x/pay/jan -> pay/jan",
+      "remove emptied folder a/x/pay",
+      "remove emptied folder a/x",
+      "remove emptied folder a",
+    ]
+    expect run_command("from to --max-deletions 0") == success(changes)
+  })
+}
+
+test "a file of the same size with other bytes isn't renamed" with scenarios {
+  with_trees("new=ab", "old=ac", () => {
+    expect run_command("from to -n").stdout == "Plan:\n  add file new\n  delete file old\n"
+  })
+}
+
+test "renames get through changes of type, even in a circle" with scenarios {
+  (before, after) = each(
+    ("a=1", "a/a=1"),
+    ("a/a/a=1", "a=1"),
+    ("a=1 b/x=2", "a/x=2 b=1"),
+    ("a=1 b=2", "a/x=2 b/x=1"),
+  )
+
+  with_trees(after, before, () => {
+    result = run_command("from to --max-deletions 0")
+    expect result.exit_code == 0 and not result.stdout.contains("add file")
+    expect sketch_of("to") == after
+  })
+}
+
+test "a rename between two disks becomes a copy, and the next run finishes" with scenarios {
+  with_trees("disk/a=1", "a=1 disk/", () => {
+    main_host().edit_disk(disk => disk.mount("to/disk"))
+    expect run_command("from to").exit_code == 1
+    expect sketch_of("to") == "a=1 disk/a=1"
+    expect run_command("from to").exit_code == 0
+    expect sketch_of("to") == "disk/a=1"
+  })
+}
+
+test "a rename never takes what has replaced the entry that was compared" with runs {
+  draw("from", each("a->x b/c=1", "a/x=2 b/c=1"))
+  draw("to", "a=1 b=3")
+  source = picture_of("from")
+  with FileControl = LostReply { renames_left: each(0, 1) } { _ = run_approved() }
+
+  for path, node in picture_of("to") { expect is_aside(path) or node.holds_same(source[path]) }
+  expect run() == :complete
+  expect_match(source)
+}
+
+// Helpers
+
+fn inode_of(path: Path) -> Int { io.stat(path)?.inode else panic("it's missing") }
+
+// As on NFS when a reply is lost, one rename is made and then reported to have failed.
+type LostReply { renames_left: Int }
+
+LostReply is FileControl {
+  fn rename_new_in(
+    edit self,
+    from_folder: OpenFile,
+    from: [u8],
+    to_folder: OpenFile,
+    to: [u8],
+  ) -> FileControl.rename_new_in {
+    reply = FileControl.rename_new_in(from_folder, from, to_folder, to)
+    @renames_left -= 1
+    if @renames_left == -1 { :failed(:missing) } else { reply }
+  }
+
+  forward reopen,
+    check_write_access_in,
+    open_append,
+    append,
+    set_crash_log,
+    set_crash_file,
+    make_pipe_in,
+    remove_in,
+    remove_folder_in,
+    swap_in,
+    link_in,
+    symlink_in,
+    any_link_in,
+    chmod_in,
+    chown_in,
+    set_times_in,
+    flock,
+    sync_filesystem,
+    send_to_drive,
+    set_attribute,
+    clone_file
+}
