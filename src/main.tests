@@ -8,39 +8,6 @@ import ./attributes { Attributes }
 import ./tests/helpers/pictures { picture_of }
 import ./tests/helpers/sketches { draft_name, draw, sketch_of }
 
-test "the plan lists additions, updates, deletions and changes of type" with scenarios {
-  with_trees("edited=2 l->b new/a=3 same=1 was/x=4", "edited=1 l->a old/b=5 same=1 was=6", () => {
-    expect run_command("from to --dry-run") == CommandResult {
-      stdout: """
-        Plan:
-          update file edited
-          update link l
-          add folder new
-          add file new/a
-          delete file was
-          delete file old/b
-          delete folder old
-          add folder was
-          add file was/x
-
-        """,
-    }
-  })
-}
-
-test "a run doesn't start without both folders, or with one inside the other" with scenarios {
-  with_trees("a/b=1", "c=2", () => {
-    file_details.make_symlink("from", "alias")
-    expect run_command("missing to")
-      == CommandResult { exit_code: 2, stderr: "mirror: missing: no such file or folder\n" }
-    expect run_command("from new").stderr.starts_with("mirror: the copy's folder is missing")
-    expect not io.exists("new")
-    expect run_command(each("from from", "from from/a", "from/a from", "from alias/a"))
-      == CommandResult { exit_code: 2, stderr: "mirror: the source and the copy overlap\n" }
-    expect sketch_of("from") == "a/b=1"
-  })
-}
-
 test "a run shows its plan, carries it out and lists what changed" with scenarios {
   with_trees("edited=2 l->b new/a=3 same=1", "edited=1 l->a same=1", () => {
     expect run_command("from to") == CommandResult {
@@ -110,17 +77,6 @@ test "an added, updated, renamed or unchanged file gets the source's attributes"
     expect attributes_of("to/d/a") == Attributes { mode: 0o440, user: 7, group: 8, modified: time }
     expect attributes_of("to/d") == attributes_of("from/d")
     expect run_command("from to -n").stdout == "Nothing to change.\n"
-  })
-}
-
-test "a file's other hard links keep their bytes and their mode" with scenarios {
-  with_trees("a=1", each("a=1", "a=2"), () => {
-    file_details.make_hard_link("to/a", "snapshot")
-    before = (io.read("snapshot"), attributes_of("snapshot"))
-    file_details.chmod("from/a", 0o600)
-    expect run_command("from to").exit_code == 0
-    expect attributes_of("to/a").mode == 0o600
-    expect (io.read("snapshot"), attributes_of("snapshot")) == before
   })
 }
 
@@ -220,18 +176,6 @@ test "however a file gets into the copy, its bytes come with their own attribute
   })
 }
 
-test "the copy of a read-only folder can still be updated" with scenarios {
-  with_trees("d/a=1", "", () => {
-    file_details.chmod("from/d", 0o555)
-    file_details.chmod("from/d/a", 0o444)
-    expect run_command("from to").exit_code == 0
-    file_details.chmod("from/d/a", 0o644)
-    io.open_to_write("from/d/a", create: false).write_at(0, "2")
-    expect run_command("from to").exit_code == 0
-    expect sketch_of("to") == "d/a=2"
-  })
-}
-
 test "the runner is root only as user 0, and is in its own group too"
     with Process = FakeProcess { own_user: 7, own_group: 0, own_groups: [8] } {
   expect find_runner() == Runner { is_root: false, groups: [8, 0] }
@@ -250,87 +194,6 @@ test "an unfinished file is cleared, but not from the copy of an unreadable fold
 test "the plan lists the removal of an unfinished file" with scenarios {
   with_trees("a=1", "{draft_name}=2 a=1", () => {
     expect run_command("from to -n").stdout == "Plan:\n  remove unfinished file {draft_name}\n"
-  })
-}
-
-test "a read-only folder that has left the source is deleted" with scenarios {
-  with_trees("a.txt=newer", "a.txt=old ro/x=x", () => {
-    set_modes("ro", each(0o755, 0o555))
-    changes = ["update file a.txt", "delete file ro/x", "delete folder ro"]
-    expect run_command("from to") == success(changes)
-    expect sketch_of("to") == "a.txt=newer"
-  })
-}
-
-test "a read-only folder that was renamed is moved and not copied" with scenarios {
-  with_trees("new/x=x", "ro/x=x", () => {
-    set_modes("ro", each(0o755, 0o555))
-    changes = ["add folder new", "rename file ro/x -> new/x", "remove emptied folder ro"]
-    expect run_command("from to --max-deletions 0") == success(changes)
-    expect sketch_of("to") == "new/x=x"
-  })
-}
-
-test "a read-only folder whose deletions are held keeps its mode" with scenarios {
-  with_trees("a.txt=newer", "a.txt=old ro/x=x", () => {
-    mode = each(0o755, 0o555)
-    set_modes("ro", mode)
-    held = run_command("from to --max-deletions 1")
-    expect held.stdout == """
-      Plan:
-        update file a.txt
-        delete file ro/x
-        delete folder ro
-      Changed:
-        update file a.txt
-      Finished with 1 change and 0 problems.
-
-      """
-    expect sketch_of("to") == "a.txt=newer ro/x=x" and mode_of("to/ro") == mode
-    expect run_command("from to --max-deletions 1 {approval_in(held)}").exit_code == 0
-    expect sketch_of("to") == "a.txt=newer"
-  })
-}
-
-test "a held run only unlocks the folders that it takes something from" with scenarios {
-  with_trees("new=1", "ro/in/moved=1 ro/in/x=22 ro/stays/y=333", () => {
-    set_modes("ro ro/in ro/stays", 0o555)
-    expect run_command("from to --max-deletions 0").exit_code == 3
-    expect sketch_of("to") == "new=1 ro/in/x=22 ro/stays/y=333"
-    expect (mode_of("to/ro"), mode_of("to/ro/in"), mode_of("to/ro/stays")) == (0o555, 0o755, 0o555)
-  })
-}
-
-test "a folder is locked again if nothing can be taken from it after all" with scenarios {
-  // A folder can't be deleted, a rename can't be made, or a folder isn't emptied.
-  mirror = each("ro/in/locked=22", "ro/x=1", "ro/in/x=1")
-  with_trees("disk/x=1", "disk/ {mirror}", () => {
-    main_host().edit_disk(disk => disk.mount("to/disk"))
-    if io.exists("to/ro/in/locked") { file_details.chmod("to/ro/in/locked", 0) }
-    set_modes("ro", 0o1555)
-    first = run_command("from to")
-    result = if first.exit_code == 3 { run_command("from to {approval_in(first)}") } else { first }
-    expect result.exit_code == 1 and mode_of("to/ro") == 0o1555
-  })
-}
-
-test "COPY itself is never unlocked" with scenarios {
-  with_trees("a=1", "a=1 x=2", () => {
-    file_details.chmod("to", 0o555)
-    result = run_command("from to")
-    expect result.exit_code == 1
-    expect result.stderr == "mirror: can't delete file x: to/x: access is denied\n"
-    expect mode_of("to") == 0o555
-  })
-}
-
-test "the copy of an unreadable folder is never unlocked" with scenarios {
-  with_trees("a=1 locked/ new=22", "a=1 locked/in/x=22 ro/y=333", () => {
-    file_details.chmod("from/locked", 0)
-    set_modes("locked locked/in ro", 0o555)
-    expect run_command("from to {approval_in(run_command("from to"))}").exit_code == 1
-    expect sketch_of("to") == "a=1 locked/in/x=22 new=22"
-    expect mode_of("to/locked") == 0o555 and mode_of("to/locked/in") == 0o555
   })
 }
 

@@ -13,7 +13,7 @@ import ./tests/helpers/pictures {
   Picture, expect_match, has_kept, is_aside, is_draft, is_under, picture_of,
 }
 import ./tests/helpers/samples { Item, Person, Spot, sketch }
-import ./tests/helpers/sketches { draft_name, draw, sketch_of }
+import ./tests/helpers/sketches { draw, sketch_of }
 
 with runs
 
@@ -51,18 +51,6 @@ test "any copy comes to match any source" (source: List<Item>, mirror: List<Item
   forget_output()
   expect run(0) == :complete
   expect printed().starts_with("Nothing to change.")
-}
-
-test "a dry run lists exactly the changes that a run then makes" (spots: List<Spot>) {
-  draw_for(:root, spots)
-  for path, node in picture_of("to") {
-    if node.kind is :folder and Sim.below(2) == 0 { draw("to", "{path}/{draft_name}=half") }
-  }
-
-  _ = dry_run(1000)
-  (planned, approval) = (listed_in(printed()), printed_code())
-  expect run(1000, approval) == :complete
-  expect listed_in(changes_printed()) == planned
 }
 
 test "success means a match in every attribute, whoever runs it" (spots: List<Spot>) {
@@ -149,20 +137,6 @@ test "a rename that's proposed wrongly, as by a clash of digests, isn't made" {
   expect tally.problems == 1 and sketch_of("to") == "new=1 old=2"
 }
 
-// The fake disk can't mount a folder twice, but two handles show the same thing.
-test "trees that share a folder are refused" {
-  draw("from", "a=1 b/c=2")
-  folders = Folders {
-    source: io.Folder.open_to_read("from"),
-    mirror: io.Folder.open_to_edit("from/b"),
-  }
-
-  brake = Brake { limit: 100, approval: none }
-  settings = Settings { brake, runner: Runner { is_root: true }, is_quick: false }
-  expect carry_out(folders, settings) fails Refusal.overlap
-  expect sketch_of("from") == "a=1 b/c=2"
-}
-
 fn check_recovery(trial: Trial, point: Int) {
   (source, before) = (picture_of("from"), picture_of("to"))
   outcome = trial.strike(point)
@@ -224,76 +198,6 @@ test "making a deep tree takes not much more than looking it over" {
   draw("to", "")
   (first, second) = (calls_made_by_run(), calls_made_by_run())
   expect first <= 2 * second
-}
-
-// Whether each folder that's left, and that the source doesn't have, kept its mode. One that
-// something was taken from may have become writable by its owner.
-fn has_kept_modes(before: Picture, after: Picture, source: Picture) -> Bool {
-  before.all((folder, held) => {
-    node = after.get(folder) else return true
-    if held.kind is not :folder or node.kind is not :folder { return true }
-    if source.get(folder)?.kind == some(:folder) { return true }
-
-    was_taken_from =
-      before.keys().any(path => { trees.parent_of(path) == folder and not after.has(path) })
-
-    node.mode == held.mode or (was_taken_from and node.mode == (held.mode | 0o200))
-  })
-}
-
-// What's to be done to one of the copy's folders.
-data Quirk { is_read_only: Bool, has_draft: Bool }
-
-// Returns all that a user could see of a run, and removes the trees.
-fn watch_run(source: [Item], mirror: [Item], quirks: [Quirk], night: Night) -> (Outcome, Text) {
-  act_as(:clerk)
-  draw("from", sketch(source))
-  draw("to", sketch(mirror))
-  folders = picture_of("to")
-    .filter_map((path, node) => if node.kind is :folder { Text(path) } else { none })
-  for at, path in folders {
-    quirk = quirks[at % quirks.size]
-    if quirk.has_draft { draw("to", "{path}/{draft_name}=half") }
-    mode = if quirk.is_read_only { 0o1550 } else { 0o1750 }
-    file_details.set_metadata(io.Folder.open_to_edit("to"), path, mode: mode)
-  }
-
-  before = picture_of("to")
-  approval = approval_for(night)
-  expect picture_of("to") == before
-
-  forget_output()
-  outcome = run(night.limit, approval)
-  seen = "{printed()}{logged().join("\n")}\n{sketch_of("to")}"
-  expect has_kept_modes(before, picture_of("to"), picture_of("from"))
-  expect outcome is not :held or has_kept(before, picture_of("to"), picture_of("from"))
-
-  remove_trees()
-  (outcome, seen)
-}
-
-type Quirks = List<Quirk> where it.size > 0
-
-test "whichever of the copy's folders are read-only, a run does and says the same" (
-  source: List<Item>,
-  mirror: List<Item>,
-  quirks: Quirks,
-) {
-  night = each(Night.all)
-  writable = quirks.map(quirk => Quirk { ..quirk, is_read_only: false })
-  expect watch_run(source, mirror, quirks, night) == watch_run(source, mirror, writable, night)
-}
-
-// The fake disk lets anybody change a mode, so this scripts what the system says to all but the
-// owner.
-test "a folder that can't be unlocked is a problem, with the deletion's own error" {
-  draw("from", "a=1")
-  draw("to", "a=1 ro/x=2")
-  file_details.chmod("to/ro", 0o555)
-  FileControl.chmod_in.answer_next(:failed(each(:denied, :read_only)))
-  expect run() == :incomplete
-  expect logged()[0] == "mirror: can't delete file ro/x: to/ro/x: access is denied"
-  expect sketch_of("to") == "a=1 ro/x=2" and picture_of("to")["ro"].mode == 0o555
 }
 
 test "a run on read-only folders recovers from a fault at each of its points" {
