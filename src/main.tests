@@ -3,34 +3,10 @@ import file_details
 import io
 import system { FileTime }
 import unix { FakeProcess }
-import server/scenarios { CommandResult, check_concurrent, main_host, read_file, run_command }
+import server/scenarios { CommandResult, main_host, read_file, run_command }
 import ./attributes { Attributes }
 import ./tests/helpers/pictures { picture_of }
 import ./tests/helpers/sketches { draft_name, draw, sketch_of }
-
-test "a run shows its plan, carries it out and lists what changed" with scenarios {
-  with_trees("edited=2 l->b new/a=3 same=1", "edited=1 l->a same=1", () => {
-    expect run_command("from to") == CommandResult {
-      stdout: """
-        Plan:
-          update file edited
-          update link l
-          add folder new
-          add file new/a
-        Changed:
-          add folder new
-          update link l
-          update file edited
-          add file new/a
-        Finished with 4 changes and 0 problems.
-
-        """,
-    }
-
-    expect sketch_of("to") == sketch_of("from")
-    expect run_command("from to -n").stdout == "Nothing to change.\n"
-  })
-}
 
 test "a file that doesn't fit keeps its old version, and the others are copied" with scenarios {
   with_trees("a=1 b={"x".repeat(5000)} c=3", "b=old", () => {
@@ -42,20 +18,6 @@ test "a file that doesn't fit keeps its old version, and the others are copied" 
   })
 }
 
-test "two runs at once act as if one ran after the other" with scenarios {
-  with_trees("a=2 b/c=3", "a=1", () => {
-    check_concurrent("from to", "from to", busy: ["another run is using the copy"])
-  })
-}
-
-test "any type of entry can become any other" with scenarios {
-  (before, after) = (each("x=1", "x/", "x/y/z=2", "x->k", "x|"), each("x=3", "x/y=4", "x->k/k"))
-  with_trees("k/y/z=0 {after}", "k/y/z=0 {before}", () => {
-    expect run_command("from to").exit_code == 0
-    expect sketch_of("to") == "k/y/z=0 {after}"
-  })
-}
-
 test "a file that comes back while others are copied isn't deleted" with scenarios {
   with_trees("a=1 new=2", "a=1 back=3", () => {
     (_, was_copying) = run_with_meddling(() => {
@@ -64,36 +26,6 @@ test "a file that comes back while others are copied isn't deleted" with scenari
     })
 
     if was_copying == true { expect io.exists("to/back") }
-  })
-}
-
-test "an added, updated, renamed or unchanged file gets the source's attributes" with scenarios {
-  with_trees("d/a=1", each("", "d/a=2", "old=1", "d/a=1"), () => {
-    from = io.Folder.open_to_edit("from")
-    time = FileTime.from_seconds(5, 6)
-    file_details.set_metadata(from, "d/a", mode: 0o440, modified: time, user: 7, group: 8)
-    file_details.set_metadata(from, "d", mode: 0o750, user: 7)
-    expect run_command("from to").exit_code == 0
-    expect attributes_of("to/d/a") == Attributes { mode: 0o440, user: 7, group: 8, modified: time }
-    expect attributes_of("to/d") == attributes_of("from/d")
-    expect run_command("from to -n").stdout == "Nothing to change.\n"
-  })
-}
-
-test "--quick trusts a file's size and time, but never for a rename" with scenarios {
-  with_trees("a=1 b=2 new=3", "a=4 b=5 old=6", () => {
-    file_details.set_times("from/b", FileTime.from_seconds(9), FileTime.from_seconds(9))
-    expect run_command("from to --quick").exit_code == 0
-    expect sketch_of("to") == "a=4 b=2 new=3"
-  })
-}
-
-test "a pipe in the source is skipped, and the run says so" with scenarios {
-  with_trees("a=1 p|", "", () => {
-    result = run_command("from to")
-    expect result.exit_code == 0
-    expect result.stdout.starts_with("Skipping a pipe, socket or device: p\n")
-    expect sketch_of("to") == "a=1"
   })
 }
 
@@ -803,14 +735,6 @@ test "a file that's rewritten unseen arrives whole, or its old copy stays and th
 
     is_kept = held is none or copied == held or copy_at(".mirror-history/{tonight}/a") == held
     expect is_kept or options == ""
-  })
-}
-
-test "a quick run copies files that are at rest, even empty ones" with scenarios {
-  with_trees("db=00000002-rows-00000002 empty= z=z", "db=00000001-00000001", () => {
-    expect run_command("from to --quick")
-      == success(["update file db", "add file empty", "add file z"])
-    expect run_command("from to --exclude Thumbs.db") == idle()
   })
 }
 

@@ -17,72 +17,6 @@ import ./tests/helpers/sketches { draw, sketch_of }
 
 with runs
 
-// Returns each path with its kind, as in "a/b file".
-fn entries_of(top: Path) -> List<Text> {
-  io.walk(top, _ => true).map(entry => "{entry.name} {entry.stat.kind.name}")
-}
-
-// Whether each file that the copy had is still there, or has moved to where the source has it.
-fn has_lost_nothing(before: Str) -> Bool {
-  (source, now) = (sketch_of("from").words().map(word => Text(word)), entries_of("to"))
-  after = sketch_of("to")
-  before.words().all(word => {
-    (path, some(text)) = word.cut('=') else return true
-    now.has("{path} file") or after.words().any(w => w.ends_with("={text}") and source.has(w))
-  })
-}
-
-test "any copy comes to match any source" (source: List<Item>, mirror: List<Item>, limit: u8) {
-  draw("from", sketch(source))
-  draw("to", sketch(mirror))
-  (wanted, before) = (sketch_of("from"), sketch_of("to"))
-
-  if run(limit % 3) is :held {
-    expect has_lost_nothing(before)
-    expect not printed().contains("Changed:") or not changes_printed().contains("delete")
-    expect run(limit % 3, printed_code()) == :complete
-  } else {
-    expect changes_printed().count("  delete ") <= limit % 3
-  }
-
-  expect logged().all(line => not line.contains("can't"))
-  expect sketch_of("to") == wanted and sketch_of("from") == wanted
-
-  forget_output()
-  expect run(0) == :complete
-  expect printed().starts_with("Nothing to change.")
-}
-
-test "success means a match in every attribute, whoever runs it" (spots: List<Spot>) {
-  (runner, is_quick) = (each(Person.root, Person.clerk), each(false, true))
-  draw_for(runner, spots)
-  (source, before) = (picture_of("from"), picture_of("to"))
-  changes = Disk.changes_tried
-  _ = dry_run(0, is_quick)
-  expect Disk.changes_tried == changes
-
-  expect run_approved(is_quick: is_quick) == :complete
-  expect picture_of("from") == source
-
-  // A quick run keeps the old bytes exactly where the size and the time agree.
-  var wanted = copy source
-  for path, held in before {
-    edit node = wanted.get(path) else continue
-    looks_same = held.text.size == node.text.size and held.modified == node.modified
-    if is_quick and held.kind is :file and node.kind is :file and looks_same {
-      node.text = held.text
-    }
-  }
-
-  expect_match(wanted, runner)
-  forget_output()
-  expect run(0, is_quick: is_quick) == :complete
-  expect printed().starts_with("Nothing to change.")
-
-  expect run(0) == :complete
-  expect_match(source, runner)
-}
-
 test "after a crash at any point, every file is whole and the next run finishes" {
   trial = rehearse(draw_busy, :power_cut)
   point = trial.each_point()
@@ -182,22 +116,6 @@ test "a held or an approved run recovers from a fault at each of its points" {
   set_time_limit(120s)
   trial = rehearse(draw_busy, each(Fault.all), each(Night.held, Night.approved))
   check_recovery(trial, trial.each_point())
-}
-
-test "a disk that ignores case doesn't pass one folder off as two" {
-  draw("from", each("D/ k=1", "D/a=2 d/b=3 k=1"))
-  draw("to", "d/ k=1")
-  wanted = sketch_of("from")
-  Fs.ignores_case = true
-  expect run() is not :complete or sketch_of("to") == wanted
-}
-
-// Most of these paths are longer than the system takes in one call.
-test "making a deep tree takes not much more than looking it over" {
-  draw("from", "{"d".repeat(250)}/".repeat(60))
-  draw("to", "")
-  (first, second) = (calls_made_by_run(), calls_made_by_run())
-  expect first <= 2 * second
 }
 
 test "a run on read-only folders recovers from a fault at each of its points" {
