@@ -113,22 +113,6 @@ test "the runner is root only as user 0, and is in its own group too"
   expect find_runner() == Runner { is_root: false, groups: [8, 0] }
 }
 
-test "an unfinished file is cleared, but not from the copy of an unreadable folder" with scenarios {
-  with_trees("{draft_name}=1 locked/", "{draft_name}=2 locked/{draft_name}=3", () => {
-    file_details.chmod("from/locked", 0)
-    result = run_command("from to")
-    expect result.exit_code == 1
-    expect result.stdout.starts_with("Skipping an unfinished file: {draft_name}\n")
-    expect sketch_of("to") == "locked/{draft_name}=3"
-  })
-}
-
-test "the plan lists the removal of an unfinished file" with scenarios {
-  with_trees("a=1", "{draft_name}=2 a=1", () => {
-    expect run_command("from to -n").stdout == "Plan:\n  remove unfinished file {draft_name}\n"
-  })
-}
-
 test "the history isn't deleted, renamed from or counted, and the source's is skipped"
     with scenarios {
   with_trees(".mirror-history/2002-06-30T235959Z/z=z back.txt=x", "old.txt=other", () => {

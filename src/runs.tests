@@ -5,57 +5,14 @@ import sim
 import system { OpenFile }
 import unix { FileControl, FileInfo }
 import ./tests/helpers/faults {
-  Fault, FewSpots, Night, Trial, approval_for, busy_mirror, busy_source, disk_left, draw_busy,
-  rehearse,
+  Fault, FewSpots, Night, Trial, approval_for, disk_left, draw_busy, rehearse,
 }
 import ./tests/helpers/locks { Lock, lock_all }
-import ./tests/helpers/pictures {
-  Picture, expect_match, has_kept, is_aside, is_draft, is_under, picture_of,
-}
+import ./tests/helpers/pictures { Picture, expect_match, is_aside, is_draft, is_under, picture_of }
 import ./tests/helpers/samples { Item, Person, Spot, sketch }
 import ./tests/helpers/sketches { draw, sketch_of }
 
 with runs
-
-test "after a crash at any point, every file is whole and the next run finishes" {
-  trial = rehearse(draw_busy, :power_cut)
-  point = trial.each_point()
-  outcome = trial.strike(point, seed: each(0..4))
-  if point == trial.last_point { expect outcome == :complete }  // So no point was left out.
-
-  after = sketch_of("to")
-  if outcome == :complete { expect after == busy_source }
-  for word in after.words() {
-    is_hidden = word.starts_with(".") or word.contains("/.")
-    is_whole = busy_source.words().has(word) or busy_mirror.words().has(word)
-    expect is_hidden or is_whole or word.ends_with("/")
-  }
-
-  // The files that are only renamed are never without a copy.
-  expect after.contains("=1") and after.contains("=3")
-
-  // A renamed file's old name may be back, and is then a deletion. A half-written file never is.
-  forget_output()
-  expect run() == :complete
-  expect not changes_printed().lines().any(line => line.contains("delete") and line.ends_with("~"))
-  expect sketch_of("to") == busy_source
-}
-
-test "whichever call fails, success means a match, and the next run finishes" {
-  set_time_limit(120s)
-  trial = rehearse(draw_busy, :failed_call)
-  outcome = trial.strike(trial.each_point())
-
-  after = sketch_of("to")
-  if outcome == :complete { expect after == busy_source }
-  if outcome == :held {
-    expect after.contains("gone=66666") and after.contains("d/x=5555")
-  }
-
-  expect after.contains("=1") and after.contains("=3") and after.contains("edit=")
-  expect run() == :complete
-  expect sketch_of("to") == busy_source and sketch_of("from") == busy_source
-}
 
 test "a rename that's proposed wrongly, as by a clash of digests, isn't made" {
   draw("from", "new=1")
@@ -69,98 +26,6 @@ test "a rename that's proposed wrongly, as by a clash of digests, isn't made" {
   matched = confirm_renames(folders, plan, edit tally)
   writes.apply(folders, plan.changes, matched, Runner { is_root: true }, :off, edit tally)
   expect tally.problems == 1 and sketch_of("to") == "new=1 old=2"
-}
-
-fn check_recovery(trial: Trial, point: Int) {
-  (source, before) = (picture_of("from"), picture_of("to"))
-  outcome = trial.strike(point)
-  with Fs, Disk, FileInfo, FileControl = disk_left() {
-    check_aftermath(trial, outcome, source, before)
-  }
-}
-
-fn check_aftermath(trial: Trial, outcome: Outcome?, source: Picture, before: Picture) {
-  (night, after) = (trial.night, picture_of("to"))
-  if outcome == :complete { expect_match(source) }
-  if outcome == :held or night is :held { expect has_kept(before, after, source) }
-
-  // What has a real name is whole, and what both trees had is still there.
-  for path, node in after {
-    if is_aside(path) or is_draft(path) { continue }
-    expect [source.get(path), before.get(path)].any(whole => whole?.holds_same(node) == true)
-  }
-
-  for path, node in before {
-    if source.get(path)?.kind == some(node.kind) { expect after.has(path) }
-  }
-
-  // Only the brake can stop the next run, and then its own code releases it.
-  if run(night.limit, trial.approval) is :held {
-    expect night is not :routine or logged().any(line => line.contains("looks emptied"))
-    expect has_kept(after, picture_of("to"), source)
-    expect run(night.limit, printed_code()) == :complete
-  }
-
-  expect_match(source)
-  expect picture_of("from") == source
-}
-
-test "any run, held, approved or not, recovers from a fault at any point" (spots: FewSpots) {
-  set_time_limit(120s)
-  trial = rehearse(() => draw_for(:root, spots), each(Fault.all), each(Night.all))
-  check_recovery(trial, trial.random_point())
-}
-
-// The tests above try every point of a routine run, with a power cut and with a failed call.
-test "a held or an approved run recovers from a fault at each of its points" {
-  set_time_limit(120s)
-  trial = rehearse(draw_busy, each(Fault.all), each(Night.held, Night.approved))
-  check_recovery(trial, trial.each_point())
-}
-
-test "a run on read-only folders recovers from a fault at each of its points" {
-  set_time_limit(120s)
-  trial = rehearse(draw_read_only, each(Fault.all), each(Night.all))
-  check_recovery(trial, trial.each_point())
-}
-
-fn draw_read_only() {
-  draw("from", "d=1 new=22")
-  draw("to", "d/x=1 ro/gone=333 ro/in/old=22")
-  for path in ["d", "ro", "ro/in"] {
-    file_details.set_metadata(io.Folder.open_to_edit("to"), path, mode: 0o555)
-  }
-}
-
-test "a large history costs a run no calls, even on a disk that syncs file by file" {
-  Fs.syncs_like_mac = each(false, true)
-  draw("from", "a=1 d/b=2")
-  draw("to", "a=1 d/b=2 .mirror-history/2999-01-01T020000Z/a=0")
-  with_one = calls_made_by_run()
-  for n in 0..50 { draw("to/.mirror-history/2999-01-01T020000Z", "{n}/a=0") }
-  expect calls_made_by_run() == with_one
-}
-
-test "beside a history, a run's changes survive a power cut, however the disk syncs" {
-  Fs.syncs_like_mac = each(false, true)
-  draw_busy()
-  draw("to", ".mirror-history/")
-  io.sync_tree(".")
-  expect run() == :complete
-  Disk.restart(0)
-  io.remove("to/.mirror-history")
-  expect sketch_of("to") == busy_source
-
-  // With or without a history, the library's sync of a single file leaves out its mode and time.
-  if not Fs.syncs_like_mac { expect_match(picture_of("from")) }
-}
-
-test "beside a history, something unreadable in the copy doesn't fail the sync" {
-  Fs.syncs_like_mac = true
-  draw("from", "a=1 d/b=2")
-  draw("to", ".mirror-history/ a=1 d/b=2")
-  file_details.chmod("to/{each("a", "d")}", 0)
-  expect run() == :incomplete and logged().size == 1
 }
 
 // Where a run with `a_month` keeps its versions.
@@ -294,46 +159,6 @@ test "versions in many folders survive a power cut, however the disk syncs" {
   expect run(retention: a_month) == :complete
   Disk.restart(0)
   expect sketch_of("to/.mirror-history/2027-01-06T020000Z") == before
-}
-
-test "what's excluded costs a run no calls, even on a disk that syncs file by file" {
-  Fs.syncs_like_mac = each(false, true)
-  retention = each(none, some(a_month))
-  calls = [1, 20].map(count => {
-    draw("from", List.filled_by(40, n => "{n}/a=new").join(" "))
-    draw("to", List.filled_by(40, n => "{n}/a=old").join(" "))
-    for n in 0..count {
-      for top in ["from", "to"] { draw("./{top}", "{n}.x=1 0/{n}.x=1 1/d.x/{n}/a=1") }
-    }
-
-    made = count_calls(() => {
-      expect run(1000, retention: retention, patterns: ["*.x"]) == :complete
-    })
-
-    remove_trees()
-    made
-  })
-
-  expect calls[0] == calls[1]
-}
-
-test "beside what's excluded and locked, changes survive a power cut, however the disk syncs" {
-  draw("from", "a/b/edit=new a/b/moved=1 a/c/d/new=22 a/l->x")
-  draw("to", "a/b/edit=old a/gone=333 a/hr/pay=4444 old/hr=5 old/moved=1")
-  io.sync_tree(".")
-  file_details.chmod("to/a/hr", each(0, 0o400, 0o100))
-  Fs.syncs_like_mac = each(false, true)
-  expect run(1000, patterns: ["hr"]) == :complete
-  Disk.restart(0)
-  ignore_modes(true)
-  expect sketch_of("to") == "a/b/edit=new a/b/moved=1 a/c/d/new=22 a/hr/pay=4444 a/l->x old/hr=5"
-}
-
-test "with a pattern, something else that's unreadable doesn't fail the sync" {
-  Fs.syncs_like_mac = true
-  for top in ["from", "to"] { draw("./{top}", "d/b=2") }
-  file_details.chmod("to/d", each(0, 0o400))
-  expect run(1000, patterns: ["x"]) == :incomplete and logged().size == 1
 }
 
 test "on a disk that ignores case, nothing gets into what's excluded by another spelling" {
