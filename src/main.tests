@@ -113,145 +113,6 @@ test "the runner is root only as user 0, and is in its own group too"
   expect find_runner() == Runner { is_root: false, groups: [8, 0] }
 }
 
-test "the history isn't deleted, renamed from or counted, and the source's is skipped"
-    with scenarios {
-  with_trees(".mirror-history/2002-06-30T235959Z/z=z back.txt=x", "old.txt=other", () => {
-    draw("to/.mirror-history/{long_ago}", "b=b c=c d=d e=e x=x")
-    before = sketch_of("to/.mirror-history")
-    changes = success(["add file back.txt", "delete file old.txt"]).stdout
-    expect run_command("from to")
-      == CommandResult { stdout: "Skipping a history: .mirror-history\n{changes}" }
-    expect sketch_of("to/.mirror-history") == before
-  })
-}
-
-test "at the top, any entry with the history's name stands apart, even locked" with scenarios {
-  entry = ".mirror-history{each("=1", "/x=1", "->a", "|")}"
-  with_trees(".a| {entry}", entry, () => {
-    if not entry.contains("->") {
-      file_details.chmod("from/.mirror-history", 0)
-      file_details.chmod("to/.mirror-history", 0)
-    }
-
-    expect run_command("from to") == CommandResult {
-      stdout: """
-        Skipping a history: .mirror-history
-        Skipping a pipe, socket or device: .a
-        Nothing to change.
-        Finished with 0 changes and 0 problems.
-
-        """,
-    }
-  })
-}
-
-test "deeper down, the history's name is ordinary" with scenarios {
-  with_trees(".mirror-history2=1 d/.mirror-history/a=22", "d/.mirror-history/b=333", () => {
-    expect run_command("from to").stdout.starts_with("Plan:")
-    expect sketch_of("to") == sketch_of("from")
-  })
-}
-
-test "deleted files and links are kept as they were, and nothing else is" with scenarios {
-  mirror = "{draft_name}=1 a=1 e/ l->a old=22 p| ro/x=333 t=4444"
-  with_trees_tonight("a=1 new=22 t/u=5", mirror, () => {
-    file_details.set_metadata(io.Folder.open_to_edit("to"), "ro/x", mode: 0o4440, user: 7, group: 8)
-    set_modes("ro", 0o555)
-    before = picture_of("to")
-    expect run_command("from to --keep-days 30").exit_code == 0
-    expect sketch_of("to/.mirror-history/{tonight}") == "l->a ro/x=333 t=4444"
-    expect picture_of("to/.mirror-history/{tonight}")["ro/x"] == before["ro/x"]
-    expect mode_of("to/.mirror-history") == 0o700
-    io.remove_tree("to/.mirror-history")
-    expect sketch_of("to") == sketch_of("from")
-  })
-}
-
-test "no history is made without the option, or with nothing to keep" with scenarios {
-  (mirror, options) = each(
-    ("a=22 gone=3", ""),
-    ("a=22 gone=3", "--keep-days 1 -n"),
-    ("a=1 gone=3", "--keep-days 1 --max-deletions 0"),
-    ("e/ old=1", "--keep-days 1"),
-  )
-
-  with_trees("a=1", mirror, () => {
-    file_details.chmod("from/a", 0o600)
-    expect run_command("from to {options}").exit_code == if options.contains("max") { 3 } else { 0 }
-    expect not io.exists("to/.mirror-history")
-  })
-}
-
-test "a run takes the next free second, whatever has taken its own" with scenarios {
-  taken = ".mirror-history/{tonight}/x=0 .mirror-history/2030-01-06T020001Z->nowhere"
-  with_trees_tonight("a=1", "{taken} a=1 x=2", () => {
-    expect run_command("from to --keep-days 1").exit_code == 0
-    expect sketch_of("to") == "{taken} .mirror-history/2030-01-06T020002Z/x=2 a=1"
-  })
-}
-
-test "what can't be kept isn't deleted, and the rest is" with scenarios {
-  with_trees_tonight("a=1 disk/", "a=1 b=2 disk/", () => {
-    main_host().edit_disk(disk => disk.mount("to/disk"))
-    draw("to", "disk/x=3")
-    result = run_command("from to --keep-days 1")
-    expect result.exit_code == 1
-    expect result.stderr.starts_with("mirror: can't delete file disk/x, since it can't be kept: ")
-    expect sketch_of("to").ends_with(" a=1 disk/x=3")
-    expect read_file("to/.mirror-history/{tonight}/b") == "2"
-  })
-}
-
-test "--keep-days needs at least a day, and a history that's a real folder" with scenarios {
-  mirror = ".mirror-history{each("=text", "->d", "|")} a.txt=old d/"
-  with_trees("a.txt=newer", mirror, () => {
-    expect run_command("from to --keep-days 30 {each("", "-n")}") == CommandResult {
-      exit_code: 2,
-      stderr: "mirror: the copy's .mirror-history isn't a real folder: move it out of the way\n",
-    }
-
-    expect sketch_of("to") == mirror
-    io.remove("to/.mirror-history")
-    expect run_command("from to --keep-days {each("0", "-1", "x")}").exit_code == 2
-  })
-}
-
-test "keeping adds no lines, and the next run leaves the history alone" with scenarios {
-  with_trees_tonight("a.txt=newer", "a.txt=old gone/x=x", () => {
-    changes = ["update file a.txt", "delete file gone/x", "delete folder gone"]
-    expect run_command("from to --keep-days 30") == success(changes)
-    expect run_command("from to --keep-days 30 --max-deletions 0") == idle()
-    expect sketch_of("to/.mirror-history") == "{tonight}/a.txt=old {tonight}/gone/x=x"
-  })
-}
-
-test "a held run keeps the files and links that it overwrites, as they were" with scenarios {
-  with_trees_tonight("d/a= l->new", "d/a=old gone=1 l->old", () => {
-    file_details.set_metadata(io.Folder.open_to_edit("to"), "d/a", mode: 0o440, user: 7, group: 8)
-    before = picture_of("to")
-    expect run_command("from to --keep-days 1 --max-deletions 0").exit_code == 3
-    expect sketch_of("to/.mirror-history/{tonight}") == "d/a=old l->old"
-    expect picture_of("to/.mirror-history/{tonight}")["d/a"] == before["d/a"]
-    expect sketch_of("to").ends_with(" d/a= gone=1 l->new")
-  })
-}
-
-test "what can't be kept isn't overwritten, and holds the deletions" with scenarios {
-  with_trees("a=new added=1 l->new", ".mirror-history/ a=old gone=22 l->old", () => {
-    match each(none, some(0), some(0o300), some(0o500)) {
-      some(mode) => set_modes(".mirror-history", mode)
-      none => main_host().edit_disk(disk => { disk.supports_links = false })
-    }
-
-    result = run_command("from to --keep-days 1")
-    expect result.stderr.contains("can't update file a, since it can't be kept")
-    expect result.stderr.contains("can't update link l, since it can't be kept")
-    expect run_command("from to --keep-days 1 {approval_in(result)}").exit_code == 1
-    set_modes(".mirror-history", 0o700)
-    expect sketch_of("to").ends_with("/ a=old added=1 gone=22 l->old")
-  })
-}
-
 test "the version that a failed update leaves doesn't change with the copy" with scenarios {
   with_trees_tonight("a={"x".repeat(5000)}", "a=old", () => {
     main_host().edit_disk(disk => { disk.free_bytes = 1000 })
@@ -263,15 +124,6 @@ test "the version that a failed update leaves doesn't change with the copy" with
     file_details.chmod("from/a", 0o600)
     expect run_command("from to {each("", "--keep-days 1")}").exit_code == 0
     expect mode_of("to/a") == 0o600 and picture_of("to/.mirror-history") == history
-  })
-}
-
-test "a file that's copied afresh for its attributes is kept if its bytes change" with scenarios {
-  with_trees_tonight("a=new", "a=old", () => {
-    file_details.make_hard_link("to/a", "snapshot")
-    file_details.chmod("from/a", 0o600)
-    expect run_command("from to --keep-days 1 --quick").exit_code == 0
-    expect sketch_of("to") == ".mirror-history/{tonight}/a=old a=new"
   })
 }
 

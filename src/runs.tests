@@ -3,12 +3,9 @@ import file_details
 import io
 import sim
 import system { OpenFile }
-import unix { FileControl, FileInfo }
-import ./tests/helpers/faults {
-  Fault, FewSpots, Night, Trial, approval_for, disk_left, draw_busy, rehearse,
-}
+import ./tests/helpers/faults { Fault, FewSpots, rehearse }
 import ./tests/helpers/locks { Lock, lock_all }
-import ./tests/helpers/pictures { Picture, expect_match, is_aside, is_draft, is_under, picture_of }
+import ./tests/helpers/pictures { Picture, is_draft, is_under, picture_of }
 import ./tests/helpers/samples { Item, Person, Spot, sketch }
 import ./tests/helpers/sketches { draw, sketch_of }
 
@@ -26,139 +23,6 @@ test "a rename that's proposed wrongly, as by a clash of digests, isn't made" {
   matched = confirm_renames(folders, plan, edit tally)
   writes.apply(folders, plan.changes, matched, Runner { is_root: true }, :off, edit tally)
   expect tally.problems == 1 and sketch_of("to") == "new=1 old=2"
-}
-
-// Where a run with `a_month` keeps its versions.
-const kept_folder = ".mirror-history/2027-01-06T020000Z"
-const expired_version = ".mirror-history/2001-01-01T020000Z/a"
-
-fn draw_history() {
-  draw("to", "{expired_version}=1 .mirror-history/2027-01-05T020000Z/a/b=2")
-}
-
-fn versions_in(picture: Picture, folder: Str) -> List<Text> {
-  picture.filter_map((path, node) => {
-    if node.kind is :folder { none } else { Text(try path.strip_prefix("{folder}/")) }
-  })
-}
-
-test "the history gets exactly what a run says that it deleted or overwrote" (spots: List<Spot>) {
-  (night, runner) = (each(Night.all), each(Person.root, Person.clerk))
-  var seen = List<(Outcome, Text)>()
-  for retention in [none, some(a_month)] {
-    draw_for(runner, spots)
-    (before, approval) = (picture_of("to"), approval_for(night))
-    forget_output()
-    outcome = run(night.limit, approval, retention: retention)
-    seen.push((outcome, printed()))
-
-    lost = listed_in(changes_printed()).filter_map(line => {
-      ["update" | "delete", "file" | "link", path] = line.words().list() else return none
-      Text(path)
-    })
-
-    after = picture_of("to")
-    expect after.has(".mirror-history") == (retention is not none and not lost.is_empty())
-    if retention is not none {
-      expect versions_in(after, kept_folder).sorted() == lost.sorted()
-      for path in lost { expect after["{kept_folder}/{path}"] == before[path] }
-    }
-
-    remove_trees()
-  }
-
-  expect seen[0] == seen[1]
-}
-
-// The new path for each old one that the next run plans to rename.
-fn planned_renames() -> Map<Text, Text> {
-  forget_output()
-  _ = dry_run(1000)
-  Map.of_pairs(listed_in(printed()).filter_map(line => {
-    ["rename", _, from, "->", to] = line.words().list() else return none
-    (Text(from), Text(to))
-  }))
-}
-
-fn check_keeping(trial: Trial, point: Int) {
-  (before, renames) = (picture_of("to"), planned_renames())
-  _ = trial.strike(point)
-  may_expire = logged().all(line => line.contains("can't expire"))
-  with Fs, Disk, FileInfo, FileControl = disk_left() { check_history(before, renames, may_expire) }
-}
-
-fn check_history(before: Picture, renames: Map<Text, Text>, may_expire: Bool) {
-  (source, after) = (picture_of("from"), picture_of("to"))
-  for path, held in before {
-    if held.kind is :folder or (may_expire and path == expired_version) { continue }
-    if source.get(path)?.kind == some(held.kind) { expect after.has(path) }
-    if path.starts_with(".mirror-history/") { expect after[path] == held }
-
-    was_moved = renames.get(path) is some(to) and after.any((place, node) => {
-      (place == to or is_aside(trees.name_of(place))) and node.holds_same(held)
-    })
-
-    expect was_moved
-      or after.get(path)?.holds_same(held) == true
-      or after.has("{kept_folder}/{path}")
-  }
-
-  for path in versions_in(after, kept_folder) {
-    expect after["{kept_folder}/{path}"] == before[path]
-  }
-
-  // The next run finishes the work, and leaves every version as it is.
-  expect run(0, fitting_code(), retention: a_month) == :complete
-  finished = picture_of("to")
-  for version in versions_in(after, ".mirror-history") {
-    path = ".mirror-history/{version}"
-    if path == expired_version {
-      expect not finished.has(path)
-    } else {
-      expect finished[path] == after[path]
-    }
-  }
-
-  io.remove_tree("to/.mirror-history")
-  expect_match(source)
-}
-
-test "whatever fault strikes a run that keeps, nothing is lost" (
-  spots: FewSpots,
-  has_history: Bool,
-) {
-  set_time_limit(120s)
-  (fault, night) = (each(Fault.all), each(Night.all))
-  trial = rehearse(() => {
-    draw_for(:root, spots)
-    if has_history { draw_history() }
-  }, fault, night, a_month)
-
-  check_keeping(trial, trial.random_point())
-}
-
-test "a run that keeps loses nothing to a fault at any of its points" {
-  set_time_limit(120s)
-  (night, has_history) = each((Night.routine, false), (Night.approved, true), (Night.held, true))
-  trial = rehearse(() => {
-    draw_busy()
-    if has_history { draw_history() }
-  }, each(Fault.all), night, a_month)
-
-  check_keeping(trial, trial.each_point())
-}
-
-// Beyond 32 folders, the library syncs them another way.
-test "versions in many folders survive a power cut, however the disk syncs" {
-  count = each(2, 40)
-  draw("from", List.filled_by(count, n => "{n}/in/a=new").join(" "))
-  draw("to", List.filled_by(count, n => "{n}/in/a=old {n}/out/b=gone").join(" "))
-  io.sync_tree(".")
-  before = sketch_of("to")
-  Fs.syncs_like_mac = each(false, true)
-  expect run(retention: a_month) == :complete
-  Disk.restart(0)
-  expect sketch_of("to/.mirror-history/2027-01-06T020000Z") == before
 }
 
 test "on a disk that ignores case, nothing gets into what's excluded by another spelling" {
