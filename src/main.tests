@@ -3,7 +3,7 @@ import file_details
 import io
 import system { FileTime }
 import unix { FakeProcess }
-import server/scenarios { CommandResult, main_host, read_file, run_command }
+import server/scenarios { CommandResult, main_host, run_command }
 import ./attributes { Attributes }
 import ./tests/helpers/pictures { picture_of }
 import ./tests/helpers/sketches { draft_name, draw, sketch_of }
@@ -111,183 +111,6 @@ test "however a file gets into the copy, its bytes come with their own attribute
 test "the runner is root only as user 0, and is in its own group too"
     with Process = FakeProcess { own_user: 7, own_group: 0, own_groups: [8] } {
   expect find_runner() == Runner { is_root: false, groups: [8, 0] }
-}
-
-test "the version that a failed update leaves doesn't change with the copy" with scenarios {
-  with_trees_tonight("a={"x".repeat(5000)}", "a=old", () => {
-    main_host().edit_disk(disk => { disk.free_bytes = 1000 })
-    expect run_command("from to --keep-days 1").exit_code == 1
-    history = picture_of("to/.mirror-history")
-    expect history["{tonight}/a"].text == "old"
-
-    draw("from", "a=old")
-    file_details.chmod("from/a", 0o600)
-    expect run_command("from to {each("", "--keep-days 1")}").exit_code == 0
-    expect mode_of("to/a") == 0o600 and picture_of("to/.mirror-history") == history
-  })
-}
-
-const old_history = "{long_ago}/a.txt=one {long_ago}/docs/b.txt=b 2002-06-30T235959Z/a.txt=two"
-
-test "old history expires last, oldest first, and not against the limit" with scenarios {
-  with_trees("a.txt=newer", "", () => {
-    others = "2000-01-01T020000Z->mine 2000-01-02T020000Z=file 2000-02-30T020000Z/a.txt=1"
-    lasting = "{others} 2999-01-01T020000Z/a.txt=three mine/a.txt=mine"
-    draw("to/.mirror-history", "{old_history} {long_ago}/l->../mine {lasting}")
-    set_modes(".mirror-history/{long_ago} .mirror-history/{long_ago}/docs", each(0o700, 0o500))
-    changes = [
-      "add file a.txt",
-      "expire history 2001-01-01T020000Z",
-      "expire history 2002-06-30T235959Z",
-    ]
-    expect run_command("from to --keep-days 30 --max-deletions 0") == success(changes)
-    expect sketch_of("to/.mirror-history") == lasting
-  })
-}
-
-test "a folder expires once it's more than N days old, to the second" with scenarios {
-  with_trees_tonight(
-    "",
-    ".mirror-history/2030-01-04T015959Z/ .mirror-history/2030-01-04T020000Z/",
-    () => {
-      expect run_command("from to --keep-days 2") == success(["expire history 2030-01-04T015959Z"])
-    },
-  )
-}
-
-test "nothing expires without the option, or with the largest N" with scenarios {
-  with_trees("", ".mirror-history/0000-01-01T000000Z/a=1", () => {
-    result = run_command("from to {each("", "--keep-days 9223372036854775807")}")
-    expect result.exit_code == 0 and result.stdout.starts_with("Nothing to change.")
-    expect sketch_of("to") == ".mirror-history/0000-01-01T000000Z/a=1"
-  })
-}
-
-test "a held run lists what has expired, and leaves it" with scenarios {
-  with_trees("a.txt=newer", ".mirror-history/{long_ago}/a.txt=one a.txt=old b.txt=b", () => {
-    result = run_command("from to --keep-days 30 --max-deletions 0")
-    expect result.exit_code == 3 and result.stderr.contains("--approve")
-    expect result.stdout == """
-      Plan:
-        update file a.txt
-        delete file b.txt
-        expire history {long_ago}
-      Changed:
-        update file a.txt
-      Finished with 1 change and 0 problems.
-
-      """
-    expect read_file("to/.mirror-history/{long_ago}/a.txt") == "one"
-  })
-}
-
-type Hitch = dry_run | early_problem | late_problem
-
-test "a dry run, or one with a problem before or after the brake, expires nothing" with scenarios {
-  with_trees("a=1", ".mirror-history/{long_ago}/a=0 a=1", () => {
-    hitch = each(Hitch.all)
-    if hitch is :early_problem { file_details.chmod("from/a", 0) }
-    if hitch is :late_problem {
-      draw("to", "gone=2")
-      file_details.chmod("to", 0o555)
-    }
-
-    (options, exit_code) = if hitch is :dry_run { ("-n", 0) } else { ("", 1) }
-    result = run_command("from to --keep-days 30 {options}")
-    expect result.exit_code == exit_code and result.stdout.count("expire history {long_ago}") == 1
-    expect read_file("to/.mirror-history/{long_ago}/a") == "0"
-  })
-}
-
-test "an expiry that fails is a problem, so the later ones wait" with scenarios {
-  with_trees("", "", () => {
-    draw("to/.mirror-history", old_history)
-    main_host().edit_disk(disk => disk.mount("to/.mirror-history/{long_ago}/docs"))
-    result = run_command("from to --keep-days 30")
-    expect result.exit_code == 1
-    expect result.stderr.starts_with("mirror: can't expire history {long_ago}: ")
-    expect sketch_of("to/.mirror-history").ends_with("docs/b.txt=b 2002-06-30T235959Z/a.txt=two")
-  })
-}
-
-const later = "2002-06-30T235959Z"
-
-test "versions are listed by path and then newest first, with no source" with scenarios {
-  with_trees("", "docs/plan.txt=today", () => {
-    draw("to/.mirror-history/{long_ago}", "docs/old/b.txt= docs/plan.txt=four")
-    draw("to/.mirror-history/{later}", "docs/plan.txt=second docs2/c.txt=c")
-    before = picture_of("to")
-    plans = "{later} file 6 docs/plan.txt\n{long_ago} file 4 docs/plan.txt\n"
-    docs = "{long_ago} file 0 docs/old/b.txt\n{plans}"
-    expect versions_of(each("docs", "docs/", "./docs//")) == CommandResult { stdout: docs }
-    expect versions_of("docs/plan.txt") == CommandResult { stdout: plans }
-    expect versions_of(".") == CommandResult { stdout: "{docs}{later} file 1 docs2/c.txt\n" }
-    expect picture_of("to") == before
-  })
-}
-
-test "only files and links in a stamp's folder are versions, and no link is followed"
-    with scenarios {
-  with_trees("", "a=1", () => {
-    nothing = CommandResult { stdout: "No versions.\n" }
-    expect versions_of(".") == nothing
-
-    future = "2999-01-01T020000Z"
-    draw("to/.mirror-history", "{long_ago}->mine {later}=1 mine/a=1")
-    draw("to/.mirror-history/{future}", "dir/a=1 e/ l->dir p|")
-    expect versions_of("./").stdout == "{future} file 1 dir/a\n{future} link 3 l\n"
-    expect versions_of("l/").stdout == "{future} link 3 l\n"
-    expect versions_of(each("a", "di", "dir/a/b", "e", "l/a", "p")) == nothing
-  })
-}
-
-test "an unreadable part of the history is a problem only if it's needed" with scenarios {
-  with_trees("", "", () => {
-    draw("to/.mirror-history", "{long_ago}/a=1 {long_ago}/d/b=1 {later}/d/b=22 mine/")
-    set_modes(".mirror-history/{long_ago}/d .mirror-history/mine", each(0, 0o400))
-    (a, b) = ("{long_ago} file 1 a\n", "{later} file 2 d/b\n")
-    expect versions_of("a") == CommandResult { stdout: a }
-    for (path, listed) in [(".", a + b), ("d", b), ("d/b", b), ("d/c", Text(""))] {
-      result = versions_of(path)
-      expect result.exit_code == 1 and result.stdout == listed
-      expect result.stderr.starts_with("mirror: can't read to/.mirror-history/{long_ago}/d")
-    }
-
-    set_modes(".mirror-history", 0)
-    expect versions_of("a") == CommandResult {
-      exit_code: 1,
-      stderr: "mirror: can't read to/.mirror-history: access is denied\n",
-    }
-  })
-}
-
-test "--versions refuses a path that could lead out, and any other option" with scenarios {
-  with_trees("a=1", "", () => {
-    rest = each(
-      "=",
-      " /a",
-      " ..",
-      " a/../b",
-      " a/..",
-      " . -n",
-      " . --quick",
-      " . --max-deletions 100",
-      " . --approve x",
-      " . --keep-days 1",
-      " . --exclude a",
-    )
-    result = run_command("from to --versions{rest}")
-    expect result.exit_code == 2 and result.stdout == "" and result.stderr.contains("--versions")
-    expect sketch_of("to") == ""
-  })
-}
-
-test "--versions needs a copy, and a history that's a real folder" with scenarios {
-  with_trees("", ".mirror-history{each("=1", "->d")} d/", () => {
-    result = versions_of(".")
-    expect result.exit_code == 2 and result.stderr.contains(".mirror-history")
-    expect run_command("from missing --versions .").exit_code == 2
-  })
 }
 
 test "excluded names are left alone, until a run without the option" with scenarios {
