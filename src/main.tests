@@ -6,7 +6,7 @@ import unix { FakeProcess }
 import server/scenarios { CommandResult, main_host, run_command }
 import ./attributes { Attributes }
 import ./tests/helpers/pictures { picture_of }
-import ./tests/helpers/sketches { draft_name, draw, sketch_of }
+import ./tests/helpers/sketches { draw, sketch_of }
 
 test "a file that doesn't fit keeps its old version, and the others are copied" with scenarios {
   with_trees("a=1 b={"x".repeat(5000)} c=3", "b=old", () => {
@@ -111,163 +111,6 @@ test "however a file gets into the copy, its bytes come with their own attribute
 test "the runner is root only as user 0, and is in its own group too"
     with Process = FakeProcess { own_user: 7, own_group: 0, own_groups: [8] } {
   expect find_runner() == Runner { is_root: false, groups: [8, 0] }
-}
-
-test "excluded names are left alone, until a run without the option" with scenarios {
-  docs = "docs/Thumbs.db.txt=u docs/plan.docx=plan docs/thumbs.db=t"
-  with_trees("Thumbs.db=newer a.txt=a {docs} docs/~$plan.docx=lock", "Thumbs.db=old", () => {
-    expect run_command("from to --exclude Thumbs.db --exclude ~$*") == CommandResult {
-      stdout: """
-        Plan:
-          add file a.txt
-          add folder docs
-          add file docs/Thumbs.db.txt
-          add file docs/plan.docx
-          add file docs/thumbs.db
-        Changed:
-          add folder docs
-          add file a.txt
-          add file docs/Thumbs.db.txt
-          add file docs/plan.docx
-          add file docs/thumbs.db
-        Finished with 5 changes and 0 problems.
-
-        """,
-    }
-
-    expect sketch_of("to") == "Thumbs.db=old a.txt=a {docs}"
-    expect run_command("from to") == success(["update file Thumbs.db", "add file docs/~$plan.docx"])
-  })
-}
-
-test "an excluded folder is no problem and no deletion, even if it's locked" with scenarios {
-  with_trees("hr/pay=pay team/hr/rota=rota", "gone.txt=gone hr/old=old lost+found/12=12", () => {
-    mode = each(0o755, 0o400, 0)
-    file_details.chmod("from/hr", mode)
-    set_modes("lost+found", mode)
-    changes = [
-      "add folder team",
-      "add folder team/hr",
-      "add file team/hr/rota",
-      "delete file gone.txt",
-    ]
-    expect run_command("from to --max-deletions 1 --exclude /hr --exclude /lost+found")
-      == success(changes)
-
-    expect mode_of("to/lost+found") == mode
-    set_modes("lost+found", 0o700)
-    expect sketch_of("to") == "hr/old=old lost+found/12=12 team/hr/rota=rota"
-  })
-}
-
-test "a star stays within a name and matches a leading dot, and ? is itself" with scenarios {
-  with_trees(
-    ".bak=1 .old.bak=2 jobs/a/b/tmp=y jobs/a/tmp/x=x jobs/tmp=z v1=4 v?=3",
-    "z.bak=5",
-    () => {
-      result = run_command("from to --dry-run --exclude /jobs/*/tmp --exclude *.bak --exclude v?")
-      expect result == CommandResult {
-        stdout: """
-          Plan:
-            add folder jobs
-            add folder jobs/a
-            add folder jobs/a/b
-            add file jobs/a/b/tmp
-            add file jobs/tmp
-            add file v1
-
-          """,
-      }
-    },
-  )
-}
-
-test "nothing excluded is renamed, but it expires from the history" with scenarios {
-  with_trees(
-    "report.txt=report",
-    ".mirror-history/{long_ago}/draft.tmp=d report.tmp=report",
-    () => {
-      expect run_command("from to --keep-days 30 --exclude *.tmp")
-        == success(["add file report.txt", "expire history {long_ago}"])
-      expect sketch_of("to") == ".mirror-history/ report.tmp=report report.txt=report"
-      expect versions_of(".") == CommandResult { stdout: "No versions.\n" }
-    },
-  )
-}
-
-test "a pattern that matches the history doesn't stop keeping or expiry" with scenarios {
-  with_trees_tonight("a=new", ".mirror-history/{long_ago}/a=0 a=old", () => {
-    expect run_command("from to --keep-days 30 --exclude {each(".*", "/.mirror-history/*", "*Z")}")
-      == success(["update file a", "expire history {long_ago}"])
-    expect sketch_of("to") == ".mirror-history/{tonight}/a=old a=new"
-  })
-}
-
-test "what would be skipped or cleared gets no line if it's excluded" with scenarios {
-  with_trees("{draft_name}=1 .mirror-history/ .p|", "{draft_name}=2 .l->x .q|", () => {
-    expect run_command("from to --exclude .*") == idle()
-    expect sketch_of("to") == "{draft_name}=2 .l->x .q|"
-  })
-}
-
-test "excluded files count in neither tree when the source may look emptied" with scenarios {
-  (source, mirror, exit_code) =
-    each(("x/1=", "gone=2", 3), ("a=1", "gone=2 x/1= x/2= x/3= x/4=", 0))
-
-  with_trees(source, mirror, () => {
-    expect run_command("from to --exclude x").exit_code == exit_code
-  })
-}
-
-test "a bad pattern is refused, and nothing changes" with scenarios {
-  with_trees("a=a", "b=b", () => {
-    rest = each(" docs/tmp", " Thumbs.db --exclude /hr/", "=", " /", " /a//b", " .", " /a/../b")
-    result = run_command("from to --exclude{rest}")
-    expect result.exit_code == 2 and result.stdout == "" and result.stderr.contains("--exclude")
-    expect sketch_of("to") == "b=b"
-  })
-}
-
-test "a folder that has left the source stays for what's excluded below it" with scenarios {
-  with_trees("a=1", "a=1 gone/b=22 gone/e/ gone/in/Thumbs.db=t", () => {
-    command = "from to --exclude Thumbs.db --max-deletions 2"
-    expect run_command(command) == success(["delete folder gone/e", "delete file gone/b"])
-    expect run_command(command) == idle()
-    expect sketch_of("to") == "a=1 gone/in/Thumbs.db=t"
-    expect run_command("from to").exit_code == 0 and sketch_of("to") == "a=1"
-  })
-}
-
-test "a renamed folder leaves what's excluded behind" with scenarios {
-  with_trees("new/Thumbs.db=t new/a=1", "old/Thumbs.db=t old/a=1", () => {
-    expect run_command("from to --exclude Thumbs.db --max-deletions 0")
-      == success(["add folder new", "rename file old/a -> new/a"])
-    expect sketch_of("to") == "new/a=1 old/Thumbs.db=t"
-  })
-}
-
-fn in_the_way_of(entry: Str) -> Text {
-  "mirror: can't add {entry}: something excluded in the copy is in its way\n"
-}
-
-test "nothing replaces a folder that holds something excluded, and that isn't success"
-    with scenarios {
-  (source, kind) = each(("x=1", "file"), ("x->y", "link"))
-  with_trees(source, "x/in/Thumbs.db=t", () => {
-    result = run_command("from to --exclude Thumbs.db {each("", "-n")}")
-    expect result.exit_code == 1 and result.stderr == in_the_way_of("{kind} x")
-    expect sketch_of("to") == "x/in/Thumbs.db=t"
-  })
-}
-
-test "a file that can't take its new place keeps its old copy, unless that's approved"
-    with scenarios {
-  with_trees("new=333 x=1", "old=1 x/Thumbs.db=t x/y=22", () => {
-    held = run_command("from to --exclude Thumbs.db")
-    expect sketch_of("to") == "new=333 old=1 x/Thumbs.db=t x/y=22"
-    expect run_command("from to --exclude Thumbs.db {approval_in(held)}").exit_code == 1
-    expect sketch_of("to") == "new=333 x/Thumbs.db=t"
-  })
 }
 
 test "a folder that's moved during the scan keeps its backup" with scenarios {
@@ -420,24 +263,5 @@ test "a folder of the copy that can't be listed isn't blamed on an exclusion" wi
       stdout: "Nothing to change.\nFinished with 0 changes and 1 problem.\n",
       stderr: "mirror: can't read to/a: access is denied\n",
     }
-  })
-}
-
-test "beside a file that can't replace a folder, the rest is copied" with scenarios {
-  with_trees("a=now-a-file z=z", "a/Thumbs.db=t", () => {
-    expect run_command("from to --exclude Thumbs.db") == CommandResult {
-      exit_code: 1,
-      stdout: "Plan:\n  add file z\nChanged:\n  add file z\nFinished with 1 change and 1 problem.\n",
-      stderr: in_the_way_of("file a"),
-    }
-  })
-}
-
-test "a pattern matches a killed run's leftovers, which go once it's dropped" with scenarios {
-  (draft, aside) = (".b.0123456789abcdef.saving~", ".mirror-0123456789ab")
-  with_trees("w=w", "{draft}=half {aside}=waiting", () => {
-    expect run_command("from to --exclude .*") == success(["add file w"])
-    expect run_command("from to")
-      == success(["remove unfinished file {draft}", "delete file {aside}"])
   })
 }

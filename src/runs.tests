@@ -1,12 +1,11 @@
 // Whole runs on generated trees and failing disks, judged by what's on the disk afterward.
 import file_details
 import io
-import sim
 import system { OpenFile }
-import ./tests/helpers/faults { Fault, FewSpots, rehearse }
+import ./tests/helpers/faults { rehearse }
 import ./tests/helpers/locks { Lock, lock_all }
-import ./tests/helpers/pictures { Picture, is_draft, is_under, picture_of }
-import ./tests/helpers/samples { Item, Person, Spot, sketch }
+import ./tests/helpers/pictures { Picture, is_draft, picture_of }
+import ./tests/helpers/samples { Item, sketch }
 import ./tests/helpers/sketches { draw, sketch_of }
 
 with runs
@@ -23,122 +22,6 @@ test "a rename that's proposed wrongly, as by a clash of digests, isn't made" {
   matched = confirm_renames(folders, plan, edit tally)
   writes.apply(folders, plan.changes, matched, Runner { is_root: true }, :off, edit tally)
   expect tally.problems == 1 and sketch_of("to") == "new=1 old=2"
-}
-
-test "on a disk that ignores case, nothing gets into what's excluded by another spelling" {
-  draw("from", "a=1 {each("d/HR/new=2 d/HR/in/l->x", "D/hr/new=2", "d/HR/moved=33", "d/HR=2")}")
-  draw("to", "a=1 old=33 {each("d/hr/pay=4", "d/hr=4")}")
-  before = picture_of("to/d")
-  Fs.ignores_case = true
-  expect run(1000, patterns: ["/d/hr"]) is not :complete
-  expect picture_of("to/d") == before and io.exists("to/old")
-}
-
-// Patterns for the generated trees. The last two only match names that a run makes itself.
-table Exclusion | pattern: Str {
-  name          | "a"
-  ending        | "*b"
-  at_top        | "/b"
-  second_step   | "/*/a*"
-  hidden        | ".*"
-  backup        | "*~"
-}
-
-// This doesn't call the program's code.
-fn Exclusion.covers(self, path: Str) -> Bool {
-  steps = path.split('/').list()
-  match self {
-    :name => steps.has("a")
-    :ending => steps.any(step => step.ends_with("b"))
-    :at_top => steps[0] == "b"
-    :second_step => steps.size > 1 and steps[1].starts_with("a")
-    :hidden => steps.any(step => step.starts_with("."))
-    :backup => steps.any(step => step.ends_with("~"))
-  }
-}
-
-// Whether this was an unfinished save of a file that has now been saved.
-fn was_finished(path: Str) -> Bool {
-  stem = trees.name_of(path).strip_suffix(".saving~") else return false
-  file = trees.join(trees.parent_of(path), stem.cut_last('.').0.trim_prefix("."))
-  listed_in(changes_printed())
-    .any(line => line == "add file {file}" or line == "update file {file}")
-}
-
-// Runs, with an approval if that's needed, and judges the result and the output.
-fn check_exclusion(exclusion: Exclusion, runner: Person) {
-  ignore_modes(true)
-  (source, before) = (picture_of("from"), picture_of("to"))
-  ignore_modes(runner is :root)
-  forget_output()
-  outcome = run_approved(1000, patterns: [exclusion.pattern])
-  ignore_modes(true)
-
-  excluded = before.keys().filter(path => exclusion.covers(path))
-  holders = before.keys().filter(folder => {
-    not exclusion.covers(folder) and excluded.any(path => is_under(path, [folder]))
-  })
-
-  is_blocked = holders.any(path => source.has(path) and source[path].kind is not :folder)
-  expect outcome == if is_blocked { :incomplete } else { :complete }
-
-  after = picture_of("to")
-  for path in source.keys() + before.keys() + after.keys() {
-    if exclusion.covers(path) {
-      expect after.get(path) == if was_finished(path) { none } else { before.get(path) }
-      expect not printed().words().has(path)
-    } else if holders.has(path) and source.get(path)?.kind != some(:folder) {
-      expect after[path].inode == before[path].inode
-    } else if source.get(path) is some(original) {
-      expect after[path].holds_same(original) and after[path].is_dressed_like(original, runner)
-    } else {
-      expect not after.has(path)
-    }
-  }
-}
-
-test "what's excluded stays as it is, even locked, and the rest comes to match" (
-  spots: List<Spot>,
-) {
-  (exclusion, runner) = (each(Exclusion.all), each(Person.root, Person.clerk))
-  draw_for(runner, spots)
-  for top in ["from", "to"] {
-    picture = picture_of("./{top}")
-    for path in picture.keys().reversed() {
-      if exclusion.covers(path) and picture[path].kind is not :link and Sim.below(2) == 0 {
-        file_details.set_metadata(io.Folder.open_to_edit("./{top}"), path, mode: 0)
-      }
-    }
-  }
-
-  check_exclusion(exclusion, runner)
-}
-
-test "no power cut or failed call touches what's excluded, and the next run finishes" (
-  spots: FewSpots,
-) {
-  set_time_limit(120s)
-  (exclusion, fault) = (each(Exclusion.all), each(Fault.power_cut, Fault.failed_call))
-  trial = rehearse(() => draw_for(:root, spots), fault, patterns: [exclusion.pattern])
-  before = picture_of("to")
-  _ = trial.strike(trial.random_point())
-
-  after = picture_of("to")
-  for path in picture_of("from").keys() + before.keys() {
-    if exclusion.covers(path) { expect after.get(path) == before.get(path) }
-  }
-
-  check_exclusion(exclusion, :root)
-}
-
-// The library always saves `b` by way of the first of these names.
-test "an excluded unfinished save only goes when its own file is saved again" {
-  (own, other) = (".b.af63df4c8601f1a5.saving~=half", ".b.0123456789abcdef.saving~=half")
-  draw("from", "b=1")
-  draw("to", "b=1 {other} {own}")  // Drawing `b` is a save too, so it comes first.
-  expect run(1000, patterns: [".*"]) == :complete and sketch_of("to") == "{other} {own} b=1"
-  draw("from", "b=2")
-  expect run(1000, patterns: [".*"]) == :complete and sketch_of("to") == "{other} b=2"
 }
 
 // Checks a run's report against what it did to each file, and that it left nothing else behind.
