@@ -1,11 +1,4 @@
-// Whole runs on generated trees and failing disks, judged by what's on the disk afterward.
-import file_details
-import io
-import system { OpenFile }
-import ./tests/helpers/faults { rehearse }
-import ./tests/helpers/locks { Lock, lock_all }
-import ./tests/helpers/pictures { Picture, is_draft, picture_of }
-import ./tests/helpers/samples { Item, sketch }
+// The tests of whole runs are in src/tests, by rule.
 import ./tests/helpers/sketches { draw, sketch_of }
 
 with runs
@@ -22,155 +15,4 @@ test "a rename that's proposed wrongly, as by a clash of digests, isn't made" {
   matched = confirm_renames(folders, plan, edit tally)
   writes.apply(folders, plan.changes, matched, Runner { is_root: true }, :off, edit tally)
   expect tally.problems == 1 and sketch_of("to") == "new=1 old=2"
-}
-
-// Checks a run's report against what it did to each file, and that it left nothing else behind.
-fn check_report(source: Picture, before: Picture) {
-  (after, listed) = (picture_of("to"), listed_in(changes_printed()))
-
-  // A save that fails as it begins can leave its unfinished file, which the next run clears
-  // unbraked.
-  expect after.keys().filter(path => not source.has(path) and not is_draft(path)) == []
-  for path, original in source {
-    if original.kind is not :file { continue }
-
-    is_listed = listed.has("add file {path}") or listed.has("update file {path}")
-    expect is_listed == (after.get(path)?.inode != before.get(path)?.inode)
-
-    is_right = after.get(path) is some(node)
-      and node.holds_same(original)
-      and node.is_dressed_like(original, :root)
-    is_blamed = logged().any(line => line.contains(" file {path}: "))
-    expect is_blamed == not is_right
-  }
-}
-
-// An addition, updates, and a file that has to be copied afresh for its attributes.
-fn draw_batch() {
-  draw("from", "a=1 d/b=2 d/c=3 l->new same=4")
-  draw("to", "d/b=old d/c=0 l->old same=4")
-  file_details.chmod("from/same", 0o640)
-  io.remove("snapshot")
-  file_details.make_hard_link("to/same", "snapshot")
-}
-
-// As in a sticky folder, a save of any of these names can be written, but not put in place.
-type Sticky { refused: List<Text>, is_refused: Map<system.FileId, Bool> = Map() }
-
-Sticky is Disk {
-  fn draft(
-    edit self,
-    folder: OpenFile,
-    name: [u8],
-    overwrite: system.Overwrite,
-    mode: Int?,
-  ) -> Disk.draft {
-    reply = Disk.draft(folder, name, overwrite, mode)
-    if reply is :ok(file) { @is_refused[file.id()] = @refused.has(name.utf8_lossy()) }
-    reply
-  }
-
-  fn publish(self, draft: OpenFile, even_if_canceled: Bool, stays_open: Bool) -> Disk.publish {
-    if @is_refused[draft.id()] { return :failed(:denied) }
-    Disk.publish(draft, even_if_canceled, stays_open)
-  }
-
-  forward open,
-    open_like,
-    open_to_change,
-    open_above,
-    save_target,
-    draft_in_turn,
-    draft_like,
-    create_to_replace,
-    copy_range,
-    read_at,
-    read_at_yielding,
-    write_at,
-    sync,
-    sync_yielding,
-    resize,
-    reserve,
-    truncate_and_reopen,
-    size,
-    stat_file,
-    lock,
-    is_locked,
-    sync_parent,
-    unlink,
-    keep_open,
-    free_space,
-    close,
-    real_path
-}
-
-test "whichever saves fail, a run lists the files that it saved, and blames only the others" {
-  draw_batch()
-  (source, before) = (picture_of("from"), picture_of("to"))
-  var refused = List<Text>()
-  for name in ["a", "b", "c", "same"] {
-    if each(false, true) { refused.push(name) }
-  }
-
-  with Disk = Sticky { refused } { _ = run() }
-
-  check_report(source, before)
-  expect logged().size == refused.size
-  for name in refused {
-    expect logged().any(line => line.ends_with("/{name}: access is denied"))
-  }
-}
-
-test "whichever call fails, a run lists the files that it saved, and blames only the others" {
-  trial = rehearse(draw_batch, :failed_call)
-  (source, before) = (picture_of("from"), picture_of("to"))
-  if trial.strike(trial.each_point()) is none { return }
-
-  // What the scan couldn't read has no place in the plan.
-  if logged().any(line => line.starts_with("mirror: can't read ")) { return }
-  check_report(source, before)
-  expect Set.of(logged()).size <= 1  // After one sync has failed, so does the next.
-}
-
-// Returns all that a run says about trees with something locked, and removes them.
-fn watch_locked(
-  source: [Item],
-  mirror: [Item],
-  locks: [Lock],
-  patterns: [Pattern],
-) -> (Outcome, Text) {
-  ignore_modes(true)
-  draw("from", sketch(source))
-  draw("to", sketch(mirror))
-  _ = lock_all(locks)
-  if patterns.has("Thumbs.db") { draw("to", "Thumbs.db=t") }
-  ignore_modes(false)
-
-  forget_output()
-  outcome = run(1000, patterns: patterns)
-  remove_trees()
-  (outcome, "{printed()}{logged().join("\n")}")
-}
-
-test "whatever is locked, a pattern that's in nothing's way changes nothing that a run says" (
-  common: List<Item>,
-  added: Item?,
-  gone: Item?,
-  first: Lock,
-  second: Lock?,
-) {
-  Fs.syncs_like_mac = each(false, true)
-  (source, mirror) =
-    ([added].filter_map(item => item) + common, [gone].filter_map(item => item) + common)
-  locks = [some(first), second].filter_map(lock => lock)
-  plain = watch_locked(source, mirror, locks, [])
-  expect watch_locked(source, mirror, locks, [each("unused", "Thumbs.db")]) == plain
-}
-
-test "a link that can't be replaced leaves nothing behind for the next run to delete" {
-  draw("from", "l->new")
-  draw("to", "l->old")
-  Fs.rename.answer_next(:failed(:denied))
-  expect run() == :incomplete and logged().size == 1
-  expect sketch_of("to") == "l->old"
 }
