@@ -5,7 +5,7 @@ import server/scenarios { main_host, run_command }
 import ../main { approval_in, success, with_trees }
 import ../runs { logged, run }
 import ./helpers/faults { draw_busy, rehearse }
-import ./helpers/sketches { draw, sketch_of }
+import ./helpers/sketches { draft_name, draw, sketch_of }
 
 // The limit
 
@@ -62,6 +62,15 @@ test "a source that looks emptied deletes nothing, night after night" with scena
       expect run_command("from to").stderr.contains("the source looks emptied")
       expect sketch_of("to").starts_with("a=1 b=2 c=3 d/e=4 f=5")
     }
+  })
+}
+
+test "a source with only an unfinished save looks emptied, despite a wrong code" with scenarios {
+  with_trees("{draft_name}=half", "a=a", () => {
+    result = run_command("from to --dry-run --approve wrong")
+    expect result.exit_code == 3 and result.stderr.contains("the source looks emptied")
+    expect result.stderr.contains("the approval wrong isn't for these deletions")
+    expect result.stdout == "Skipping an unfinished file: {draft_name}\nPlan:\n  delete file a\n"
   })
 }
 

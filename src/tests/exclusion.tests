@@ -210,6 +210,13 @@ test "a renamed folder leaves what's excluded behind" with scenarios {
   })
 }
 
+test "a renamed folder that stays for what's excluded doesn't count as a deletion" with scenarios {
+  with_trees("new/Thumbs.db=t new/a=a", "old/Thumbs.db=t old/a=a old/b=gone", () => {
+    expect run_command("from to --max-deletions 1 --exclude Thumbs.db")
+      == success(["add folder new", "rename file old/a -> new/a", "delete file old/b"])
+  })
+}
+
 test "nothing replaces a folder that holds something excluded, and that isn't success"
     with scenarios {
   (source, kind) = each(("x=1", "file"), ("x->y", "link"))

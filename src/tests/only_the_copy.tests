@@ -29,6 +29,14 @@ test "a run doesn't start without both folders, or with one inside the other" wi
   })
 }
 
+test "a copy that's inside the source, or missing, is refused with no plan" with scenarios {
+  with_trees("a=a c/b=b", "", () => {
+    (mirror, reason) = each(("from/c", "overlap"), ("new", "missing"))
+    result = run_command("from {mirror}")
+    expect result.exit_code == 2 and result.stdout == "" and result.stderr.contains(reason)
+  })
+}
+
 // The fake disk can't mount a folder twice, but two handles show the same thing.
 test "trees that share a folder are refused" with runs {
   draw("from", "a=1 b/c=2")

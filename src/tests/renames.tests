@@ -2,7 +2,7 @@
 import io
 import system { OpenFile }
 import unix { FileControl }
-import server/scenarios { main_host, run_command }
+import server/scenarios { CommandResult, main_host, run_command }
 import ../main { success, with_trees }
 import ../runs { run, run_approved }
 import ./helpers/pictures { expect_match, is_aside, picture_of }
@@ -42,6 +42,31 @@ test "a folder that was moved before the scan is renamed" with scenarios {
   })
 }
 
+test "of two duplicates, the one that has kept its name is the rename" with scenarios {
+  with_trees("c=y new/a=x new/b=x", "old/b=x z=w", () => {
+    expect run_command("from to") == CommandResult {
+      stdout: """
+        Plan:
+          add file c
+          add folder new
+          add file new/a
+          rename file old/b -> new/b
+          remove emptied folder old
+          delete file z
+        Changed:
+          add folder new
+          rename file old/b -> new/b
+          add file c
+          add file new/a
+          remove emptied folder old
+          delete file z
+        Finished with 6 changes and 0 problems.
+
+        """,
+    }
+  })
+}
+
 test "a file of the same size with other bytes isn't renamed" with scenarios {
   with_trees("new=ab", "old=ac", () => {
     expect run_command("from to -n").stdout == "Plan:\n  add file new\n  delete file old\n"
@@ -60,6 +85,23 @@ test "renames get through changes of type, even in a circle" with scenarios {
     result = run_command("from to --max-deletions 0")
     expect result.exit_code == 0 and not result.stdout.contains("add file")
     expect sketch_of("to") == after
+  })
+}
+
+test "a rename through a change of type waits for the brake" with scenarios {
+  with_trees("a/a=1 b=22", "a=1 b/x=333", () => {
+    changes = [
+      "delete file b/x",
+      "delete folder b",
+      "add folder a",
+      "rename file a -> a/a",
+      "add file b",
+    ]
+    plan = success(changes).stdout.cut_text("Changed:").0
+    held = run_command("from to --max-deletions 1")
+    expect held.exit_code == 3 and held.stderr.contains("where an entry has changed type")
+    expect held.stdout == "{plan}Finished with 0 changes and 0 problems.\n"
+    expect run_command("from to --max-deletions 2 --keep-days 30") == success(changes)
   })
 }
 

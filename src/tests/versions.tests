@@ -74,6 +74,13 @@ test "--versions refuses a path that could lead out, and any other option" with 
   })
 }
 
+test "--versions refuses a .. step even if it leads to a version" with scenarios {
+  with_trees("", ".mirror-history/{long_ago}/a=one", () => {
+    result = versions_of("docs/../a")
+    expect result.exit_code == 2 and result.stdout == "" and result.stderr.contains("--versions")
+  })
+}
+
 test "--versions needs a copy, and a history that's a real folder" with scenarios {
   with_trees("", ".mirror-history{each("=1", "->d")} d/", () => {
     result = versions_of(".")
