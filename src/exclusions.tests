@@ -22,7 +22,7 @@ test "many stars don't make a long search" {
   expect not leaves_out(["{"*a".repeat(100)}*b"], "a".repeat(255))
 }
 
-// The ticket's words, a character at a time.
+// README.md's rule for a pattern, a character at a time.
 fn fits(pattern: [Char], text: [Char]) -> Bool {
   first = pattern.first() else return text.is_empty()
   if first != '*' {

@@ -2,13 +2,9 @@
 # Has a bad night on a real disk, and gets everything back as README.md says. Set FOLDERS for a
 # larger trial.
 set -eu
+. "$(dirname "$0")/helpers.sh"
 
-readme=$(cd "$(dirname "$0")" && pwd)/readme.py
-
-listing() {
-  (cd "$1" && find . -printf '%p %y %m %U %G %l' \( -type f -printf ' %s %T@' -o -true \) \
-    -printf '\n' | LC_ALL=C sort)
-}
+readme=$project/test/readme.py
 
 mkdir shared backup
 python3 - "${FOLDERS:-20}" <<'END'
@@ -41,9 +37,7 @@ stamp=$(ls backup/.mirror-history)
 python3 "$readme" file "$stamp" | sed 's|docs/plan.txt|docs/0/0|' | sh
 cmp shared/docs/0/0 original/docs/0/0
 python3 "$readme" night "$stamp" | sh
-diff -r --no-dereference original shared
-listing original > original.list
-listing shared | diff original.list -
+expect_match original shared
 
 # A path that's longer than the system takes in one call is kept, listed and expired.
 python3 - <<'END'

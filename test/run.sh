@@ -1,26 +1,7 @@
 #!/bin/sh
 # Tries the built program, $PROGRAM, on a real disk. It runs in an empty folder.
 set -eu
-
-# Runs a command, saves what it prints in the files out and err, and checks its exit code.
-expect_exit() {
-  expected=$1
-  shift
-  code=0
-  "$@" > out 2> err || code=$?
-  [ "$code" = "$expected" ] || { echo "$*: exit code $code, not $expected"; cat out err; exit 1; }
-}
-
-listing() {
-  (cd "$1" && find . -mindepth 1 -printf '%p %y %m %U %G %l' \( -type f -printf ' %T@' -o -true \) \
-    -printf '\n' | LC_ALL=C sort)
-}
-
-expect_match() {
-  diff -r --no-dereference from to
-  listing from > from.list
-  listing to | diff from.list -
-}
+. "$(dirname "$0")/helpers.sh"
 
 mkdir -p from/old/deep to outside
 echo secret > outside/keep
@@ -35,7 +16,7 @@ echo five > "from/$(printf '%0255d' 0)"
 ln -s "$(printf './odd/.//\377')" from/dangling
 ln -s "$PWD/outside" from/way-out
 expect_exit 0 "$PROGRAM" from to
-expect_match
+expect_match from to
 if grep -q '^break' out; then echo "a name forged a line"; exit 1; fi
 
 # A renamed folder keeps its files' inodes, and a link that becomes a folder isn't followed.
@@ -47,7 +28,7 @@ echo six > from/read-only
 mkdir from/way-out
 echo seven > from/way-out/keep
 expect_exit 0 "$PROGRAM" from/ to/ --max-deletions 1
-expect_match
+expect_match from to
 [ "$(stat -c %i to/new/deep/large)" = "$inode" ]
 [ "$(cat outside/keep)" = secret ]
 
@@ -60,7 +41,7 @@ expect_exit 2 flock to "$PROGRAM" from to
 # An emptied source needs approval.
 mkdir empty
 expect_exit 3 "$PROGRAM" empty to
-expect_match
+expect_match from to
 expect_exit 0 "$PROGRAM" empty to --approve "$(sed -n 's/.*--approve //p' err)"
 [ -z "$(ls -A to)" ]
 [ "$(cat outside/keep)" = secret ]
