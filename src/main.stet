@@ -6,12 +6,13 @@ import ./attributes { Runner }
 import ./brakes { Brake }
 import ./exclusions { Pattern }
 import ./histories { Days, Retention }
+import ./jobs { Folders, Refusal, Settings }
 import ./matches
 import ./report { Tally }
-import ./runs { Outcome, Refusal, Settings }
+import ./runs { Outcome }
 import ./unlocks
 import ./versions
-import ./writes { Folders }
+import ./writes
 
 const usual_limit = 100
 

@@ -11,7 +11,7 @@ pub fn run(
   limit: Size = 100,
   approval: Text? = none,
   is_quick: Bool = false,
-  retention: Retention? = none,
+  retention: histories.Retention? = none,
   patterns: [Pattern] = [],
 ) -> Outcome {
   settings = Settings { ..settings_for(limit, approval, is_quick), retention }
@@ -43,12 +43,12 @@ pub fn open_folders() -> Folders {
 }
 
 fn settings_for(limit: Size, approval: Text? = none, is_quick: Bool = false) -> Settings {
-  runner = Runner { is_root: Fs.user == 0, groups: [Fs.group] }
+  runner = attributes.Runner { is_root: Fs.user == 0, groups: [Fs.group] }
   Settings { brake: Brake { limit, approval }, runner, is_quick }
 }
 
 // `--keep-days 30`, for a run that starts at 2027-01-06T020000Z.
-pub const a_month = Retention { days: 30, start: Moment.from_seconds(1_799_200_800) }
+pub const a_month = histories.Retention { days: 30, start: Moment.from_seconds(1_799_200_800) }
 
 // What the runs have said
 

@@ -3,11 +3,11 @@ import file_changes
 import file_details
 import io
 import unix { FileControl }
-import ./attributes { Runner }
 import ./brakes { Brake, Evidence, Hold }
 import ./contents
 import ./exclusions { Pattern }
-import ./histories { Keeping, Retention }
+import ./histories { Keeping }
+import ./jobs { Folders, Refusal, Settings }
 import ./matches { Match }
 import ./pairing
 import ./plans { Change, Deletion, Plan }
@@ -15,26 +15,13 @@ import ./report { Tally }
 import ./scan
 import ./trees { Entry, Kind, Tree }
 import ./unlocks
-import ./writes { Folders, Matches }
+import ./writes { Matches }
 
 pub table Outcome | exit_code: u8 {
   complete        | 0
   incomplete      | 1
   held            | 3
 }
-
-// Why a run doesn't start.
-pub table Refusal | message: Str {
-  no_copy         | "the copy's folder is missing: mount its disk, or make it first"
-  overlap         | "the source and the copy overlap"
-  in_use          | "another run is using the copy"
-  no_groups       | "can't tell this user's groups"
-  bad_history     | "the copy's .mirror-history isn't a real folder: move it out of the way"
-  bad_path        | "--versions takes a path that's relative to the copy's top, with no .. in it"
-}
-
-// With `is_quick`, two files that have the same size and time are taken to have the same bytes.
-pub data Settings { brake: Brake, runner: Runner, is_quick: Bool, retention: Retention? = none }
 
 type Survey { source: Tree, mirror: Tree, plan: Plan, keeping: Keeping }
   claim @source.leaves_out_history() and @mirror.leaves_out_history()

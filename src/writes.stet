@@ -9,6 +9,7 @@ import ./attributes { Attributes, Runner }
 import ./contents
 import ./exclusions { Pattern }
 import ./histories { Keeping }
+import ./jobs { Folders }
 import ./matches { Match }
 import ./plans { Change }
 import ./report { Tally }
@@ -16,9 +17,6 @@ import ./scan
 import ./syncs
 import ./trees { Entry, Kind, Tree }
 import ./unlocks
-
-// What a run works on: both folders, apart from what the patterns leave out of them.
-pub data Folders { source: io.Folder, mirror: io.Folder, patterns: List<Pattern> = [] }
 
 // A sync takes far longer than writing a small file, so this many files share one.
 const batch_size = 200

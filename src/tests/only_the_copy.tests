@@ -6,12 +6,11 @@ import sim
 import server/scenarios { CommandResult, run_command }
 import ../attributes { Runner }
 import ../brakes { Brake }
+import ../jobs { Folders, Refusal, Settings }
 import ../main { attributes_of, with_trees }
 import ../runs {
-  Refusal, Settings, carry_out, changes_printed, draw_for, dry_run, listed_in, printed,
-  printed_code, run,
+  carry_out, changes_printed, draw_for, dry_run, listed_in, printed, printed_code, run,
 }
-import ../writes { Folders }
 import ./helpers/pictures { picture_of }
 import ./helpers/samples { Spot }
 import ./helpers/sketches { draft_name, draw, sketch_of }
