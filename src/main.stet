@@ -4,6 +4,7 @@ import io
 import unix { Process }
 import ./attributes { Runner }
 import ./brakes { Brake }
+import ./edits
 import ./exclusions { Pattern }
 import ./histories { Days, Retention }
 import ./jobs { Folders, Refusal, Settings }
@@ -12,7 +13,6 @@ import ./report { Tally }
 import ./runs { Outcome }
 import ./unlocks
 import ./versions
-import ./writes
 
 const usual_limit = 100
 
@@ -50,11 +50,11 @@ Options is cli.Cli {
 claim never uses io.Folder.remove except [runs.carry_out]
 claim never uses io.Folder.remove_tree except [histories.expire_all]
 claim never uses io.Folder.rename_new except [matches.Match.park, matches.Match.finish]
-claim never uses io.Folder.rename except [writes.make_link]
+claim never uses io.Folder.rename except [edits.make_link]
 
 // A refusal that unlocking mends isn't a problem, so only these may tell whether such a call
 // failed.
-claim never uses io.Folder.remove except [unlocks.remove, writes.discard_link]
+claim never uses io.Folder.remove except [unlocks.remove, edits.discard_link]
 claim never uses io.Folder.remove_folder_if_empty except [unlocks.remove_folder_if_empty]
 claim never uses io.Folder.remove_tree except [unlocks.remove_tree]
 claim never uses io.Folder.rename_new except [unlocks.rename_new]

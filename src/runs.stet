@@ -5,6 +5,7 @@ import io
 import unix { FileControl }
 import ./brakes { Brake, Evidence, Hold }
 import ./contents
+import ./edits
 import ./exclusions { Pattern }
 import ./histories { Keeping }
 import ./jobs { Folders, Refusal, Settings }
@@ -13,6 +14,7 @@ import ./pairing
 import ./plans { Change, Deletion, Plan }
 import ./report { Tally }
 import ./scan
+import ./spares
 import ./trees { Entry, Kind, Tree }
 import ./unlocks
 import ./writes { Matches }
@@ -76,8 +78,8 @@ pub fn preview(folders: Folders, settings: Settings) -> Outcome {
 
 // If this fails, it has changed nothing.
 pub fn carry_out(folders: Folders, settings: Settings) -> Outcome {
-  claim never uses io.Folder.remove except [delete_all, writes.remove_drafts, writes.discard_link]
-  claim before writes.discard_link(_, path) { writes.is_own_link(path) }
+  claim never uses io.Folder.remove except [delete_all, writes.remove_drafts, edits.discard_link]
+  claim before edits.discard_link(_, path) { edits.is_own_link(path) }
   claim delete_all.calls.size <= 1
   claim before delete_all(_, deletions, _) {
     any make_survey(_, _, _) returned survey {
@@ -125,13 +127,13 @@ pub fn carry_out(folders: Folders, settings: Settings) -> Outcome {
     file_changes.save_many,
     histories.link_all,
     writes.stage,
-    writes.create_folder,
-    writes.create_link,
+    edits.create_folder,
+    edits.create_link,
   ]
 
   claim make_survey.calls.size <= 1
   claim before io.Folder.remove(_, path, _) {
-    writes.is_own_link(path)
+    edits.is_own_link(path)
       or any make_survey(_, _, _) returned survey { not survey.source.hides(path) }
   }
 
@@ -142,7 +144,7 @@ pub fn carry_out(folders: Folders, settings: Settings) -> Outcome {
   // A rename takes an entry to the place that it was compared with, at once or by a spare name.
   claim before io.Folder.rename_new(_, from, to, _, _) {
     any matches.confirm(source, mirror, compared, place, _) returned some(_) {
-      is_first_move = from == compared and (to == place or writes.is_spare(to))
+      is_first_move = from == compared and (to == place or spares.is_spare(to))
       is_second_move = writes.was_moved(compared, from) and to == place
       source.name == folders.source.name
         and mirror.name == folders.mirror.name
@@ -159,7 +161,7 @@ pub fn carry_out(folders: Folders, settings: Settings) -> Outcome {
   }
 
   claim before io.Folder.rename_new(_, from, _, _, _) {
-    delete_all never called or writes.is_spare(from)
+    delete_all never called or spares.is_spare(from)
   }
 
   claim before writes.apply(_, changes, _, _, _, _) {
@@ -172,10 +174,10 @@ pub fn carry_out(folders: Folders, settings: Settings) -> Outcome {
       and any make_survey(_, _, _) returned survey { survey.mirror.has_kind(path, :link) }
   }
 
-  claim before io.Folder.rename(_, from, _, _, _) { writes.is_spare(from) }
+  claim before io.Folder.rename(_, from, _, _, _) { spares.is_spare(from) }
   claim before writes.stage(_, change, _, _) { source_shows(change.path, :file) }
-  claim before writes.create_folder(_, path) { source_shows(path, :folder) }
-  claim before writes.create_link(_, path, _) { source_shows(path, :link) or writes.is_spare(path) }
+  claim before edits.create_folder(_, path) { source_shows(path, :folder) }
+  claim before edits.create_link(_, path, _) { source_shows(path, :link) or spares.is_spare(path) }
 
   // A folder is only unlocked for a removal or a rename that the claims above allow.
   claim before file_details.set_metadata(_, path, _, _, _, _, _) {
@@ -194,7 +196,7 @@ pub fn carry_out(folders: Folders, settings: Settings) -> Outcome {
   claim before io.Folder.remove(_, path, _) {
     settings.retention is none
       or histories.was_kept(path)
-      or writes.is_own_link(path)
+      or edits.is_own_link(path)
       or any make_survey(_, _, _) returned survey {
         survey.mirror.drafts.has(path)
           or not (survey.mirror.has_kind(path, :file) or survey.mirror.has_kind(path, :link))
@@ -222,7 +224,7 @@ pub fn carry_out(folders: Folders, settings: Settings) -> Outcome {
 
   // Nothing else takes from the history or alters it. What the source shows is never in it.
   claim before io.Folder.remove(_, path, _) {
-    not trees.is_in_history(path) or writes.is_own_link(path)
+    not trees.is_in_history(path) or edits.is_own_link(path)
   }
 
   claim before io.Folder.remove_folder_if_empty(_, path, _) { not trees.is_in_history(path) }
@@ -230,14 +232,12 @@ pub fn carry_out(folders: Folders, settings: Settings) -> Outcome {
 
   // Nothing that's excluded is copied, replaced, removed, chosen for a rename or given attributes.
   claim before writes.stage(_, change, _, _) { is_included(folders, change.path) }
-  claim before writes.create_folder(_, path) { is_included(folders, path) }
-  claim before writes.create_link(_, path, _) {
-    is_included(folders, path) or writes.is_spare(path)
-  }
+  claim before edits.create_folder(_, path) { is_included(folders, path) }
+  claim before edits.create_link(_, path, _) { is_included(folders, path) or spares.is_spare(path) }
 
   claim before io.Folder.rename(_, _, path, _, _) { is_included(folders, path) }
   claim before io.Folder.remove(_, path, _) {
-    is_included(folders, path) or writes.is_own_link(path)
+    is_included(folders, path) or edits.is_own_link(path)
   }
 
   claim before io.Folder.remove_folder_if_empty(_, path, _) { is_included(folders, path) }

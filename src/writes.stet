@@ -3,10 +3,9 @@
 import file_changes { SaveBatch, SaveOptions }
 import file_details
 import io
-import system
-import unix { FileControl }
 import ./attributes { Attributes, Runner }
 import ./contents
+import ./edits
 import ./exclusions { Pattern }
 import ./histories { Keeping }
 import ./jobs { Folders }
@@ -14,6 +13,7 @@ import ./matches { Match }
 import ./plans { Change }
 import ./report { Tally }
 import ./scan
+import ./spares
 import ./syncs
 import ./trees { Entry, Kind, Tree }
 import ./unlocks
@@ -37,7 +37,9 @@ pub spec fn was_moved(from: Str, to: Str) -> Bool {
 // Each of `parked` is where one of `matched` was moved aside to, and is bound for the same place.
 spec fn follows(parked: Matches, matched: Matches) -> Bool {
   every to, aside in parked {
-    matched.get(to) is some(found) and was_moved(found.from, aside.from) and is_spare(aside.from)
+    matched.get(to) is some(found)
+      and was_moved(found.from, aside.from)
+      and spares.is_spare(aside.from)
   }
 }
 
@@ -62,8 +64,8 @@ spec fn is_as_visible(folder: Str, path: Str) -> Bool {
 pub spec fn has_had_problem() -> Bool {
   Tally.note_problem called
     or stage failed _
-    or create_link failed _
-    or create_folder failed _
+    or edits.create_link failed _
+    or edits.create_folder failed _
     or unlocks.remove failed _
     or unlocks.remove_folder_if_empty failed _
     or unlocks.remove_tree failed _
@@ -90,15 +92,6 @@ spec fn are_updates_kept(changes: [Change]) -> Bool {
   }
 }
 
-pub spec fn is_spare(path: Str) -> Bool {
-  any spare_path(_, _) returned spare { spare == path }
-}
-
-// This run made a link there, under a name that neither tree used.
-pub spec fn is_own_link(path: Str) -> Bool {
-  is_spare(path) and any create_link(_, made, _) returned _ { made == path }
-}
-
 // A change that fails is reported, and the others go ahead. A rename that wasn't confirmed, or
 // can't be made, becomes an addition.
 pub fn apply(
@@ -116,10 +109,13 @@ pub fn apply(
   }
 
   claim before stage(_, change, _, _) { lists(changes, change.path, :file) }
-  claim before create_folder(_, path) { lists(changes, path, :folder) }
-  claim before create_link(_, path, _) { lists(changes, path, :link) or is_spare(path) }
-  claim before discard_link(_, path) { is_own_link(path) }
-  claim before io.Folder.remove(_, path, _) { is_own_link(path) }
+  claim before edits.create_folder(_, path) { lists(changes, path, :folder) }
+  claim before edits.create_link(_, path, _) {
+    lists(changes, path, :link) or spares.is_spare(path)
+  }
+
+  claim before edits.discard_link(_, path) { edits.is_own_link(path) }
+  claim before io.Folder.remove(_, path, _) { edits.is_own_link(path) }
   claim before file_details.set_metadata(_, path, _, _, _, _, _) {
     lists(changes, path, :file)
       or lists(changes, path, :folder)
@@ -165,7 +161,7 @@ pub fn apply(
     change = try_in_place(folders.mirror, planned, matched, runner, edit tally) else continue
     if change.entry is :file(_, _) { files.push(change) }
     if change.entry is :link(target) {
-      tally.attempt(report.describe(change), () => make_link(folders, change, target))
+      tally.attempt(report.describe(change), () => edits.make_link(folders, change, target))
     }
   }
 
@@ -212,37 +208,12 @@ fn try_in_place(
   wanted = entry.attributes() else panic("a file has attributes")
 
   // If this fails, a fresh copy either mends it or reports the failure.
-  set_file_attributes(mirror, change.path, wanted) catch _ {
+  edits.set_file_attributes(mirror, change.path, wanted) catch _ {
     return Change { ..change, action: :refresh }
   }
 
   if change.action is :set_attributes { tally.note_change(report.describe(change)) }
   none
-}
-
-// Refuses a file with a second hard link, which may be in the history, a snapshot or the source.
-fn set_file_attributes(mirror: io.Folder, path: Str, wanted: Attributes) {
-  claim before file_details.set_metadata(_, changed, _, _, _, _, _) {
-    any file_details.metadata_in(_, seen) returned some(file) {
-      seen == changed and file.links <= 1
-    }
-  }
-
-  found = file_details.metadata_in(mirror, path) else fail mirror.error(path, :missing)
-  if Attributes.of(found).meets(wanted) { return }
-  if found.kind is not :file or found.links > 1 { fail mirror.error(path, :changed) }
-  set_attributes(mirror, path, wanted)
-}
-
-fn set_attributes(mirror: io.Folder, path: Str, wanted: Attributes) {
-  file_details.set_metadata(
-    mirror,
-    path,
-    mode: wanted.mode,
-    modified: wanted.modified,
-    user: wanted.user,
-    group: wanted.group,
-  )
 }
 
 // Moves aside what the replacements will rename, since it may be in their way, as when the file `a`
@@ -262,7 +233,7 @@ pub fn park(
   claim follows(result, matched)
   claim stays_in_sight(result, replacements)
   claim before io.Folder.rename_new(_, from, to, _, _) {
-    is_spare(to) and any _, found in matched { found.from == from }
+    spares.is_spare(to) and any _, found in matched { found.from == from }
   }
 
   var parked = Map<Text, Match>()
@@ -281,7 +252,10 @@ pub fn park(
       folder = trees.parent_of(folder)
     }
 
-    parked[change.path] = confirmed.park(folders.mirror, spare_path(folders, folder)) catch e {
+    parked[change.path] = confirmed.park(
+      folders.mirror,
+      spares.spare_path(folders, folder),
+    ) catch e {
       tally.note_failure("can't move {confirmed.from} aside", e)
       continue
     }
@@ -320,75 +294,19 @@ pub fn remove_vacated(mirror: io.Folder, paths: [Text], edit tally: Tally) {
 // Like a new file, a new folder is private until it has its attributes.
 fn make_folder(mirror: io.Folder, change: Change, wanted: Attributes, edit tally: Tally) {
   if change.action is :set_attributes {
-    return tally.attempt(report.describe(change), () => set_attributes(mirror, change.path, wanted))
+    return tally.attempt(
+      report.describe(change),
+      () => edits.set_attributes(mirror, change.path, wanted),
+    )
   }
 
-  create_folder(mirror, change.path) catch e {
+  edits.create_folder(mirror, change.path) catch e {
     return tally.note_failure("can't {report.describe(change)}", e)
   }
 
   tally.note_change(report.describe(change))
-  set_attributes(mirror, change.path, wanted) catch e {
+  edits.set_attributes(mirror, change.path, wanted) catch e {
     tally.note_failure("can't set attributes of folder {change.path}", e)
-  }
-}
-
-// Given the whole path, `make_folders` would walk to each folder above, which is slow in a deep
-// tree.
-fn create_folder(mirror: io.Folder, path: Str) {
-  claim never uses files except [files.read, io.Folder.make_folders]
-  claim before io.Folder.with_parent(_, at, _) { at == path }
-
-  mirror.with_parent(path, (parent, name) => {
-    claim before io.Folder.make_folders(_, made, _, _) { made == name }
-
-    // A disk that ignores case may have the folder under another spelling, which isn't a match.
-    if parent.exists(name) { fail parent.error(name, :exists) }
-    parent.make_folders(name, mode: 0o700, durable: false)
-  })
-}
-
-fn make_link(folders: Folders, change: Change, target: Str) {
-  if change.action is :add { return create_link(folders.mirror, change.path, target) }
-
-  draft = spare_path(folders, trees.parent_of(change.path))
-  create_link(folders.mirror, draft, target)
-  folders.mirror.rename(draft, change.path, durable: false) catch e {
-    discard_link(folders.mirror, draft)
-    fail e
-  }
-}
-
-// The failed update is what's reported. If this fails too, the link stays, as it does after a
-// crash.
-pub fn discard_link(mirror: io.Folder, draft: Str) {
-  claim before io.Folder.remove(_, path, _) { path == draft }
-
-  mirror.remove(draft, durable: false) catch _ {}
-}
-
-// The target is kept as it is, wherever it leads. This program never follows it.
-fn create_link(mirror: io.Folder, path: Str, target: Str) {
-  claim never uses files except [files.read, FileControl.any_link_in]
-  claim before io.Folder.with_parent(_, at, _) { at == path }
-
-  mirror.with_parent(path, (parent, name) => {
-    made = FileControl.any_link_in(
-      system.raw_name_bytes(target),
-      parent.handle,
-      system.raw_name_bytes(name),
-    )
-    if made is :failed(reason) { fail reason }
-  })
-}
-
-// Returns a path in the folder that neither tree uses.
-fn spare_path(folders: Folders, folder: Str) -> Text {
-  claim if succeeds { trees.parent_of(result) == folder }
-
-  loop {
-    path = trees.join(folder, ".mirror-{Random.below(1 << 48).hex(12)}")
-    if not folders.source.exists(path) and not folders.mirror.exists(path) { return path }
   }
 }
 
@@ -481,7 +399,7 @@ fn has_arrived(mirror: io.Folder, file: Staged) -> Bool {
 fn finish(mirror: io.Folder, file: Staged, runner: Runner, edit tally: Tally) {
   tally.note_change(report.describe(file.change))
   wanted = file.original.for_copy(runner).attributes() else panic("a file has attributes")
-  set_file_attributes(mirror, file.change.path, wanted) catch e {
+  edits.set_file_attributes(mirror, file.change.path, wanted) catch e {
     tally.note_failure("can't set attributes of file {file.change.path}", e)
   }
 }
