@@ -5,11 +5,11 @@
 // while it has two links, so a version stays as it is even if the entry never does leave.
 import file_details
 import io
+import ./problems { has_counted, has_had_problem }
 import ./report { Tally }
 import ./stamps
 import ./trees
 import ./unlocks
-import ./writes
 
 const private_mode = 0o700
 
@@ -77,10 +77,10 @@ fn Retention.has_expired(self, name: Str) -> Bool {
 
 // A run that has had a problem expires nothing, so this also stops at its own first failure.
 pub fn expire_all(mirror: io.Folder, expired: [Text], edit tally: Tally) {
-  claim writes.has_counted(old tally, tally)
+  claim has_counted(old tally, tally)
   claim before io.Folder.remove_tree(_, path, _) {
     (old tally).problems == 0
-      and not writes.has_had_problem()
+      and not has_had_problem()
       and any stamp in expired { path == trees.join(".mirror-history", stamp) }
   }
 
@@ -89,7 +89,7 @@ pub fn expire_all(mirror: io.Folder, expired: [Text], edit tally: Tally) {
   }
 
   for stamp in expired {
-    invariant writes.has_counted(old tally, tally)
+    invariant has_counted(old tally, tally)
 
     if tally.problems > 0 { return }
     tally.attempt(report.describe_expiry(stamp), () => unlocks.remove_tree(mirror, path_of(stamp)))

@@ -12,9 +12,11 @@ import ./jobs { Folders, Refusal, Settings }
 import ./matches { Match }
 import ./pairing
 import ./plans { Change, Deletion, Plan }
+import ./problems { has_counted, has_had_problem }
 import ./report { Tally }
 import ./scan
 import ./spares
+import ./stages
 import ./trees { Entry, Kind, Tree }
 import ./unlocks
 import ./writes { Matches }
@@ -106,10 +108,10 @@ pub fn carry_out(folders: Folders, settings: Settings) -> Outcome {
 
   // A problem holds the deletions, and is never reported as success.
   claim before delete_all(_, deletions, _) {
-    deletions.is_empty() or settings.brake.approves(deletions) or not writes.has_had_problem()
+    deletions.is_empty() or settings.brake.approves(deletions) or not has_had_problem()
   }
 
-  claim if succeeds and result is :complete { delete_all called and not writes.has_had_problem() }
+  claim if succeeds and result is :complete { delete_all called and not has_had_problem() }
 
   // These are the only other ways in which it changes the copy.
   claim never uses files except [
@@ -126,7 +128,7 @@ pub fn carry_out(folders: Folders, settings: Settings) -> Outcome {
     file_details.set_metadata,
     file_changes.save_many,
     histories.link_all,
-    writes.stage,
+    stages.stage,
     edits.create_folder,
     edits.create_link,
   ]
@@ -175,7 +177,7 @@ pub fn carry_out(folders: Folders, settings: Settings) -> Outcome {
   }
 
   claim before io.Folder.rename(_, from, _, _, _) { spares.is_spare(from) }
-  claim before writes.stage(_, change, _, _) { source_shows(change.path, :file) }
+  claim before stages.stage(_, change, _, _) { source_shows(change.path, :file) }
   claim before edits.create_folder(_, path) { source_shows(path, :folder) }
   claim before edits.create_link(_, path, _) { source_shows(path, :link) or spares.is_spare(path) }
 
@@ -191,7 +193,7 @@ pub fn carry_out(folders: Folders, settings: Settings) -> Outcome {
     any make_survey(_, _, _) returned survey { not survey.source.hides(path) }
   }
 
-  // With `--keep-days`, no file or link is removed or replaced until it's kept. `writes.stage` says
+  // With `--keep-days`, no file or link is removed or replaced until it's kept. `stages.stage` says
   // the same of a refresh that changes any bytes.
   claim before io.Folder.remove(_, path, _) {
     settings.retention is none
@@ -207,7 +209,7 @@ pub fn carry_out(folders: Folders, settings: Settings) -> Outcome {
     settings.retention is none or histories.was_kept(path)
   }
 
-  claim before writes.stage(_, change, keeping, _) {
+  claim before stages.stage(_, change, keeping, _) {
     settings.retention is none
       or (keeping is not :off and (change.action is not :update or histories.was_kept(change.path)))
   }
@@ -219,7 +221,7 @@ pub fn carry_out(folders: Folders, settings: Settings) -> Outcome {
     }
   }
 
-  claim before io.Folder.remove_tree(_, _, _) { delete_all called and not writes.has_had_problem() }
+  claim before io.Folder.remove_tree(_, _, _) { delete_all called and not has_had_problem() }
   claim if succeeds and result is :held { io.Folder.remove_tree never called }
 
   // Nothing else takes from the history or alters it. What the source shows is never in it.
@@ -231,7 +233,7 @@ pub fn carry_out(folders: Folders, settings: Settings) -> Outcome {
   claim before matches.confirm(_, _, from, _, _) { not trees.is_in_history(from) }
 
   // Nothing that's excluded is copied, replaced, removed, chosen for a rename or given attributes.
-  claim before writes.stage(_, change, _, _) { is_included(folders, change.path) }
+  claim before stages.stage(_, change, _, _) { is_included(folders, change.path) }
   claim before edits.create_folder(_, path) { is_included(folders, path) }
   claim before edits.create_link(_, path, _) { is_included(folders, path) or spares.is_spare(path) }
 
@@ -290,7 +292,7 @@ pub fn carry_out(folders: Folders, settings: Settings) -> Outcome {
     histories.expire_all(folders.mirror, plan.expired, edit tally)
   }
 
-  prove tally.problems > 0 or not writes.has_had_problem()
+  prove tally.problems > 0 or not has_had_problem()
   tally.show()
   conclude(plan, settings.brake, hold, tally)
 }
@@ -327,7 +329,7 @@ spec fn was_scanned(folder: io.Folder, patterns: [Pattern], tree: Tree) -> Bool 
 }
 
 fn make_survey(folders: Folders, settings: Settings, edit tally: Tally) -> Survey {
-  claim writes.has_counted(old tally, tally)
+  claim has_counted(old tally, tally)
   claim never uses files except [files.read]
   claim if succeeds {
     was_scanned(folders.source, folders.patterns, result.source)
@@ -370,7 +372,7 @@ fn make_survey(folders: Folders, settings: Settings, edit tally: Tally) -> Surve
   })
 
   plan = draft.with_renames(renames, mirror)
-  prove writes.has_counted(old tally, tally)
+  prove has_counted(old tally, tally)
 
   // What the scan missed looks deleted. If nothing does, the next run can copy it.
   if not plan.deletions.is_empty() { note_all(doubts, edit tally) }
@@ -380,14 +382,14 @@ fn make_survey(folders: Folders, settings: Settings, edit tally: Tally) -> Surve
 }
 
 fn note_all(problems: [Text], edit tally: Tally) {
-  claim writes.has_counted(old tally, tally)
+  claim has_counted(old tally, tally)
   claim tally.problems == (old tally).problems + problems.size
 
   for problem in problems { tally.note_problem(problem) }
 }
 
 fn read_history(mirror: io.Folder, settings: Settings, edit tally: Tally) -> (Keeping, List<Text>) {
-  claim writes.has_counted(old tally, tally)
+  claim has_counted(old tally, tally)
   claim (result.0 is :off) == (settings.retention is none)
   claim are_due(result.1, settings)
 
@@ -399,7 +401,7 @@ fn read_history(mirror: io.Folder, settings: Settings, edit tally: Tally) -> (Ke
 }
 
 fn read_tree(top: io.Folder, patterns: [Pattern], edit tally: Tally) -> Tree {
-  claim writes.has_counted(old tally, tally)
+  claim has_counted(old tally, tally)
   claim if succeeds {
     result.leaves_out_history() and was_scanned(top, patterns, result)
   }
@@ -408,7 +410,7 @@ fn read_tree(top: io.Folder, patterns: [Pattern], edit tally: Tally) -> Tree {
 
   tree = scan.read_tree(top, patterns)
   for path, entry in tree.entries {
-    invariant writes.has_counted(old tally, tally)
+    invariant has_counted(old tally, tally)
 
     if entry is :unreadable(reason) {
       tally.note_problem("can't read {top.name_of(path)}: {reason}")
@@ -421,7 +423,7 @@ fn read_tree(top: io.Folder, patterns: [Pattern], edit tally: Tally) -> Tree {
 // Returns the source's paths that can't be copied without disturbing something that's excluded. The
 // copy won't match there, so that's a problem, which the brake has to know of.
 fn find_blocked(folders: Folders, source: Tree, mirror: Tree, edit tally: Tally) -> Set<Text> {
-  claim writes.has_counted(old tally, tally)
+  claim has_counted(old tally, tally)
 
   if folders.patterns.is_empty() { return Set() }
 
@@ -464,7 +466,7 @@ fn is_same_file(folders: Folders, path: Str, scanned: Entry) -> Bool {
 }
 
 fn digest_of(top: io.Folder, path: Str, edit tally: Tally) -> u64? {
-  claim writes.has_counted(old tally, tally)
+  claim has_counted(old tally, tally)
 
   contents.digest(top.open(path)) catch e {
     tally.note_problem("can't read {e.unquoted()}")
@@ -480,7 +482,7 @@ spec fn are_confirmed(folders: Folders, matched: Matches) -> Bool {
 
 // A rename that fails this leaves its old entry where it is, for the next run to judge.
 fn confirm_renames(folders: Folders, plan: Plan, edit tally: Tally) -> Matches {
-  claim writes.has_counted(old tally, tally)
+  claim has_counted(old tally, tally)
   claim writes.is_by_new_path(result)
   claim are_confirmed(folders, result)
   claim every _, found in result { plan.clears(found.from) }
@@ -505,7 +507,7 @@ fn confirm_renames(folders: Folders, plan: Plan, edit tally: Tally) -> Matches {
 }
 
 fn recheck_source(source: io.Folder, plan: Plan, edit tally: Tally) {
-  claim writes.has_counted(old tally, tally)
+  claim has_counted(old tally, tally)
 
   for deletion in plan.deletions { confirm_gone(source, deletion, edit tally) }
 
@@ -535,7 +537,7 @@ fn confirm_readable(source: io.Folder, change: Change, edit tally: Tally) {
 
 // No removal is recursive, so a folder stays if it holds anything that the plan doesn't list.
 fn delete_all(mirror: io.Folder, deletions: [Deletion], keeping: Keeping, edit tally: Tally) {
-  claim writes.has_counted(old tally, tally)
+  claim has_counted(old tally, tally)
   claim before io.Folder.remove(_, path, _) { deletions.any(deletion => deletion.path == path) }
   claim before io.Folder.remove(_, path, _) {
     keeping is :off or histories.was_kept(path) or any deletion in deletions {
@@ -546,7 +548,7 @@ fn delete_all(mirror: io.Folder, deletions: [Deletion], keeping: Keeping, edit t
   to_keep = deletions.filter(deletion => deletion.entry is :file(_, _) | :link(_))
   unkept = histories.keep_all(mirror, keeping, to_keep.map(deletion => deletion.path))
   for deletion in deletions {
-    invariant writes.has_counted(old tally, tally)
+    invariant has_counted(old tally, tally)
 
     what = report.describe_deletion(deletion)
     match unkept.get(deletion.path) {

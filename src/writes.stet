@@ -1,21 +1,21 @@
 // Adds and updates entries in the copy. Nothing here is durable until the copy is synced, but a
 // file only gets its name once its bytes are.
-import file_changes { SaveBatch, SaveOptions }
+import file_changes { SaveBatch }
 import file_details
 import io
 import ./attributes { Attributes, Runner }
-import ./contents
 import ./edits
 import ./exclusions { Pattern }
 import ./histories { Keeping }
 import ./jobs { Folders }
 import ./matches { Match }
 import ./plans { Change }
+import ./problems { has_counted }
 import ./report { Tally }
-import ./scan
 import ./spares
+import ./stages { Staged }
 import ./syncs
-import ./trees { Entry, Kind, Tree }
+import ./trees { Kind, Tree }
 import ./unlocks
 
 // A sync takes far longer than writing a small file, so this many files share one.
@@ -60,28 +60,6 @@ spec fn is_as_visible(folder: Str, path: Str) -> Bool {
     }
 }
 
-// A problem was reported, or should have been, since a change to the copy failed.
-pub spec fn has_had_problem() -> Bool {
-  Tally.note_problem called
-    or stage failed _
-    or edits.create_link failed _
-    or edits.create_folder failed _
-    or unlocks.remove failed _
-    or unlocks.remove_folder_if_empty failed _
-    or unlocks.remove_tree failed _
-    or io.Folder.rename failed _
-    or unlocks.rename_new failed _
-    or io.Folder.sync_tree failed _
-    or syncs.sync_copy failed _
-    or file_changes.save_many failed _
-}
-
-// The count hasn't fallen, and has risen if the function that claims this had a problem.
-pub spec fn has_counted(earlier: Tally, tally: Tally) -> Bool {
-  tally.problems >= earlier.problems
-    and (tally.problems > earlier.problems or not has_had_problem())
-}
-
 spec fn lists(changes: [Change], path: Str, kind: Kind) -> Bool {
   any change in changes { change.path == path and change.entry.kind() == kind }
 }
@@ -108,7 +86,7 @@ pub fn apply(
     matched.get(to) is some(found) and found.from == from
   }
 
-  claim before stage(_, change, _, _) { lists(changes, change.path, :file) }
+  claim before stages.stage(_, change, _, _) { lists(changes, change.path, :file) }
   claim before edits.create_folder(_, path) { lists(changes, path, :folder) }
   claim before edits.create_link(_, path, _) {
     lists(changes, path, :link) or spares.is_spare(path)
@@ -130,7 +108,7 @@ pub fn apply(
   }
 
   claim before io.Folder.rename(_, _, path, _, _) { keeping is :off or histories.was_kept(path) }
-  claim before stage(_, change, given, _) {
+  claim before stages.stage(_, change, given, _) {
     given == keeping
       and (keeping is :off or change.action is not :update or histories.was_kept(change.path))
   }
@@ -310,14 +288,6 @@ fn make_folder(mirror: io.Folder, change: Change, wanted: Attributes, edit tally
   }
 }
 
-// A file that's waiting in a batch.
-data Staged {
-  change: Change,
-  original: Entry,     // the source's entry, as it was when it was read
-  digest: u64,         // of the bytes that were read
-  replaced: io.Stat?,  // what the copy had at the path
-}
-
 fn copy_files(
   folders: Folders,
   changes: [Change],
@@ -330,7 +300,7 @@ fn copy_files(
     changes.any(change => change.path == path)
   }
 
-  claim before stage(_, change, given, _) { changes.has(change) and given == keeping }
+  claim before stages.stage(_, change, given, _) { changes.has(change) and given == keeping }
 
   // Alone in a batch, a file is either saved or reported with its own error.
   for change in copy_batch(folders, changes, runner, keeping, edit tally) {
@@ -355,7 +325,7 @@ fn copy_batch(
     changes.any(change => change.path == path)
   }
 
-  claim before stage(_, change, given, _) { changes.has(change) and given == keeping }
+  claim before stages.stage(_, change, given, _) { changes.has(change) and given == keeping }
 
   var staged = List<Staged>(), failure: io.Error? = none
   file_changes.save_many(batch => {
@@ -366,7 +336,7 @@ fn copy_batch(
 
   var unsaved = List<Change>()
   for file in staged {
-    is_saved = (failure is none or has_arrived(folders.mirror, file)) catch e {
+    is_saved = (failure is none or stages.has_arrived(folders.mirror, file)) catch e {
       tally.note_failure("may have failed to {report.describe(file.change)}", e)
       continue
     }
@@ -386,14 +356,6 @@ fn copy_batch(
   }
 
   unsaved
-}
-
-// Neither test is enough alone. A refresh has the bytes of the file that it replaces, and on a disk
-// that ignores case, another file of the batch may have taken the name.
-fn has_arrived(mirror: io.Folder, file: Staged) -> Bool {
-  found = mirror.stat(file.change.path) else return false
-  if found.kind is not :file or file.replaced?.is_same_file(found) == true { return false }
-  contents.digest(mirror.open(file.change.path)) == file.digest
 }
 
 fn finish(mirror: io.Folder, file: Staged, runner: Runner, edit tally: Tally) {
@@ -416,7 +378,7 @@ fn stage_all(
 
   var staged = List<Staged>()
   for change in changes {
-    file = stage(folders, change, keeping, edit batch) catch e {
+    file = stages.stage(folders, change, keeping, edit batch) catch e {
       tally.note_failure("can't {report.describe(change)}", e)
       continue
     }
@@ -425,59 +387,4 @@ fn stage_all(
   }
 
   staged
-}
-
-fn stage(folders: Folders, change: Change, keeping: Keeping, edit batch: SaveBatch) -> Staged {
-  claim if succeeds { result.change == change }
-
-  // A save replaces nothing but a plain file, and an addition not even that.
-  claim never uses files except [files.read, SaveBatch.stage, histories.keep_all]
-  claim before io.Folder.with_parent(_, path, _) { path == change.path }
-  claim before SaveBatch.stage(_, _, _, options, _) {
-    options.overwrite is :nothing
-      or (options.overwrite is :any_file and change.action is :update | :refresh)
-  }
-
-  claim before SaveBatch.stage(_, _, _, _, _) {
-    keeping is :off
-      or change.action is not :refresh
-      or histories.was_kept(change.path)
-      or any contents.has_same_bytes(ours, theirs) returned true {
-        ours.name == folders.source.name_of(change.path)
-          and theirs.name == folders.mirror.name_of(change.path)
-      }
-  }
-
-  original = folders.source.open(change.path)
-  replaces = change.action is :update | :refresh
-  options = SaveOptions { overwrite: if replaces { :any_file } else { :nothing } }
-  entry = scan.entry_of(original)
-  unkept = if change.action is :refresh {
-    keep_if_different(folders.mirror, keeping, change.path, original)
-  } else {
-    none
-  }
-
-  folders.mirror.with_parent(change.path, (parent, name) => {
-    replaced = parent.stat(name)
-    var digest: u64 = 0
-    batch.stage(parent, name, options, add => {
-      digest = contents.read_steady(original, chunk => add(chunk))
-      if unkept is some(held) and held != digest { fail original.error(:changed) }
-      if scan.entry_of(original) != entry { fail original.error(:changed) }
-    })
-
-    Staged { change, original: entry, digest, replaced }
-  })
-}
-
-// A refresh usually changes only attributes, which keeps nothing. But a quick run hasn't compared
-// the bytes, and the source may have changed since the plan. If the old copy goes unkept for having
-// the same bytes, this returns their digest, and the new copy has to have them too.
-fn keep_if_different(mirror: io.Folder, keeping: Keeping, path: Str, original: io.File) -> u64? {
-  if keeping is :off { return none }
-  held = mirror.open(path)
-  if contents.has_same_bytes(original, held) { return contents.digest(held) }
-  if histories.keep_all(mirror, keeping, [Text(path)]).get(path) is some(cause) { fail cause }
-  none
 }
