@@ -5,11 +5,8 @@
 // while it has two links, so a version stays as it is even if the entry never does leave.
 import file_details
 import io
-import ./problems { has_counted, has_had_problem }
-import ./report { Tally }
 import ./stamps
 import ./trees
-import ./unlocks
 
 const private_mode = 0o700
 
@@ -73,27 +70,6 @@ fn Retention.has_expired(self, name: Str) -> Bool {
 
   made = stamps.parse(name) else return false
   (@start.seconds() - made.seconds()).ceil_div(24h.seconds()) > @days
-}
-
-// A run that has had a problem expires nothing, so this also stops at its own first failure.
-pub fn expire_all(mirror: io.Folder, expired: [Text], edit tally: Tally) {
-  claim has_counted(old tally, tally)
-  claim before io.Folder.remove_tree(_, path, _) {
-    (old tally).problems == 0
-      and not has_had_problem()
-      and any stamp in expired { path == trees.join(".mirror-history", stamp) }
-  }
-
-  claim before file_details.set_metadata(_, path, _, _, _, _, _) {
-    unlocks.is_in_refused_tree(path) and trees.is_in_history(path)
-  }
-
-  for stamp in expired {
-    invariant has_counted(old tally, tally)
-
-    if tally.problems > 0 { return }
-    tally.attempt(report.describe_expiry(stamp), () => unlocks.remove_tree(mirror, path_of(stamp)))
-  }
 }
 
 // The entry has a second name in the history, and that's on the disk.

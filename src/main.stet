@@ -9,6 +9,7 @@ import ./exclusions { Pattern }
 import ./histories { Days, Retention }
 import ./jobs { Folders, Refusal, Settings }
 import ./matches
+import ./removals
 import ./report { Tally }
 import ./runs { Outcome }
 import ./unlocks
@@ -48,7 +49,7 @@ Options is cli.Cli {
 
 // Nothing gets around the brake, or around the comparison before a rename.
 claim never uses io.Folder.remove except [runs.carry_out]
-claim never uses io.Folder.remove_tree except [histories.expire_all]
+claim never uses io.Folder.remove_tree except [removals.expire_all]
 claim never uses io.Folder.rename_new except [matches.Match.park, matches.Match.finish]
 claim never uses io.Folder.rename except [edits.make_link]
 

@@ -13,6 +13,7 @@ import ./matches { Match }
 import ./pairing
 import ./plans { Change, Deletion, Plan }
 import ./problems { has_counted, has_had_problem }
+import ./removals
 import ./report { Tally }
 import ./scan
 import ./spares
@@ -80,10 +81,14 @@ pub fn preview(folders: Folders, settings: Settings) -> Outcome {
 
 // If this fails, it has changed nothing.
 pub fn carry_out(folders: Folders, settings: Settings) -> Outcome {
-  claim never uses io.Folder.remove except [delete_all, writes.remove_drafts, edits.discard_link]
+  claim never uses io.Folder.remove except [
+    removals.delete_all,
+    removals.remove_drafts,
+    edits.discard_link,
+  ]
   claim before edits.discard_link(_, path) { edits.is_own_link(path) }
-  claim delete_all.calls.size <= 1
-  claim before delete_all(_, deletions, _) {
+  claim removals.delete_all.calls.size <= 1
+  claim before removals.delete_all(_, deletions, _) {
     any make_survey(_, _, _) returned survey {
       deletions == survey.plan.deletions
         and (every deletion in deletions { plans.has_left(survey.source, deletion) })
@@ -94,24 +99,24 @@ pub fn carry_out(folders: Folders, settings: Settings) -> Outcome {
   }
 
   // Not even an approval deletes what may be the only backup of something unreadable.
-  claim before delete_all(_, deletions, _) {
+  claim before removals.delete_all(_, deletions, _) {
     deletions.is_empty()
       or any make_survey(_, _, _) returned survey { has_copy_of_each_unreadable(survey) }
   }
 
   // Without approval, nothing is deleted on the word of a scan that may have missed a move.
-  claim before delete_all(_, deletions, _) {
+  claim before removals.delete_all(_, deletions, _) {
     deletions.is_empty()
       or settings.brake.approves(deletions)
       or any make_survey(_, _, _) returned survey { is_beyond_doubt(folders, survey.source) }
   }
 
   // A problem holds the deletions, and is never reported as success.
-  claim before delete_all(_, deletions, _) {
+  claim before removals.delete_all(_, deletions, _) {
     deletions.is_empty() or settings.brake.approves(deletions) or not has_had_problem()
   }
 
-  claim if succeeds and result is :complete { delete_all called and not has_had_problem() }
+  claim if succeeds and result is :complete { removals.delete_all called and not has_had_problem() }
 
   // These are the only other ways in which it changes the copy.
   claim never uses files except [
@@ -163,11 +168,13 @@ pub fn carry_out(folders: Folders, settings: Settings) -> Outcome {
   }
 
   claim before io.Folder.rename_new(_, from, _, _, _) {
-    delete_all never called or spares.is_spare(from)
+    removals.delete_all never called or spares.is_spare(from)
   }
 
   claim before writes.apply(_, changes, _, _, _, _) {
-    any make_survey(_, _, _) returned survey { changes == survey.plan.changes or delete_all called }
+    any make_survey(_, _, _) returned survey {
+      changes == survey.plan.changes or removals.delete_all called
+    }
   }
 
   // A link is only replaced by the source's link, and a file by the source's file.
@@ -221,7 +228,10 @@ pub fn carry_out(folders: Folders, settings: Settings) -> Outcome {
     }
   }
 
-  claim before io.Folder.remove_tree(_, _, _) { delete_all called and not has_had_problem() }
+  claim before io.Folder.remove_tree(_, _, _) {
+    removals.delete_all called and not has_had_problem()
+  }
+
   claim if succeeds and result is :held { io.Folder.remove_tree never called }
 
   // Nothing else takes from the history or alters it. What the source shows is never in it.
@@ -256,7 +266,7 @@ pub fn carry_out(folders: Folders, settings: Settings) -> Outcome {
   plan = survey.plan
   report.show_plan(plan)
 
-  writes.remove_drafts(folders.mirror, plan.drafts, edit tally)
+  removals.remove_drafts(folders.mirror, plan.drafts, edit tally)
 
   // All that can be done without deleting comes first, so that the brake knows of its failures.
   matched = confirm_renames(folders, plan, edit tally)
@@ -276,20 +286,20 @@ pub fn carry_out(folders: Folders, settings: Settings) -> Outcome {
 
   // A held run does this too. Otherwise the next would count these folders as deletions, and the
   // approval that this one prints wouldn't fit.
-  writes.remove_vacated(folders.mirror, plan.vacated, edit tally)
+  removals.remove_vacated(folders.mirror, plan.vacated, edit tally)
 
   // Nothing that can fail may come between this and the deletions.
   hold = check_brake(settings.brake, survey, tally)
   if hold is none {
     prove every deletion in plan.deletions { is_included(folders, deletion.path) }
     prove every deletion in plan.deletions { is_included(folders, trees.parent_of(deletion.path)) }
-    delete_all(folders.mirror, plan.deletions, survey.keeping, edit tally)
+    removals.delete_all(folders.mirror, plan.deletions, survey.keeping, edit tally)
     writes.apply(folders, plan.replacements, parked, settings.runner, survey.keeping, edit tally)
   }
 
   writes.sync(folders, edit tally)
   if hold is none {
-    histories.expire_all(folders.mirror, plan.expired, edit tally)
+    removals.expire_all(folders.mirror, plan.expired, edit tally)
   }
 
   prove tally.problems > 0 or not has_had_problem()
@@ -532,28 +542,5 @@ fn confirm_gone(source: io.Folder, deletion: Deletion, edit tally: Tally) {
 fn confirm_readable(source: io.Folder, change: Change, edit tally: Tally) {
   if change.action is :add and change.entry is :file(_, _) {
     _ = digest_of(source, change.path, edit tally)
-  }
-}
-
-// No removal is recursive, so a folder stays if it holds anything that the plan doesn't list.
-fn delete_all(mirror: io.Folder, deletions: [Deletion], keeping: Keeping, edit tally: Tally) {
-  claim has_counted(old tally, tally)
-  claim before io.Folder.remove(_, path, _) { deletions.any(deletion => deletion.path == path) }
-  claim before io.Folder.remove(_, path, _) {
-    keeping is :off or histories.was_kept(path) or any deletion in deletions {
-      deletion.path == path and deletion.entry is not :file(_, _) | :link(_)
-    }
-  }
-
-  to_keep = deletions.filter(deletion => deletion.entry is :file(_, _) | :link(_))
-  unkept = histories.keep_all(mirror, keeping, to_keep.map(deletion => deletion.path))
-  for deletion in deletions {
-    invariant has_counted(old tally, tally)
-
-    what = report.describe_deletion(deletion)
-    match unkept.get(deletion.path) {
-      some(cause) => tally.note_unkept(what, cause)
-      none => tally.attempt(what, () => unlocks.remove(mirror, deletion.path))
-    }
   }
 }

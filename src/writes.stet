@@ -123,7 +123,7 @@ pub fn apply(
   if changes.any(change => change.action is :rename(_)) { sync(folders, edit tally) }
 
   updates = changes.filter(change => change.action is :update)
-  unkept = histories.keep_all(folders.mirror, keeping, updates.map(change => change.path))
+  keep_failures = histories.keep_all(folders.mirror, keeping, updates.map(change => change.path))
 
   var files = List<Change>()
   for planned in changes {
@@ -131,7 +131,7 @@ pub fn apply(
     invariant every file in files { lists(changes, file.path, :file) }
     invariant keeping is :off or are_updates_kept(files)
 
-    if unkept.get(planned.path) is some(cause) {
+    if keep_failures.get(planned.path) is some(cause) {
       tally.note_unkept(report.describe(planned), cause)
       continue
     }
@@ -240,33 +240,6 @@ pub fn park(
   }
 
   parked
-}
-
-// Removes the half-written files of a run that was killed. They would otherwise trip the brake.
-pub fn remove_drafts(mirror: io.Folder, drafts: [Text], edit tally: Tally) {
-  claim has_counted(old tally, tally)
-  claim before io.Folder.remove(_, path, _) {
-    drafts.has(path) and trees.is_draft_name(trees.name_of(path))
-  }
-
-  for path in drafts {
-    if not trees.is_draft_name(trees.name_of(path)) { panic("only drafts are listed") }
-    tally.attempt(report.describe_draft(path), () => unlocks.remove(mirror, path))
-  }
-}
-
-// A folder stays if one of its renames hasn't happened.
-pub fn remove_vacated(mirror: io.Folder, paths: [Text], edit tally: Tally) {
-  claim has_counted(old tally, tally)
-
-  for path in paths {
-    was_removed = unlocks.remove_folder_if_empty(mirror, path) catch e {
-      tally.note_failure("can't {report.describe_vacated(path)}", e)
-      continue
-    }
-
-    if was_removed { tally.note_change(report.describe_vacated(path)) }
-  }
 }
 
 // Like a new file, a new folder is private until it has its attributes.
