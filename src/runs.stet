@@ -18,6 +18,7 @@ import ./report { Tally }
 import ./scan
 import ./spares
 import ./stages
+import ./syncs
 import ./trees { Entry, Kind, Tree }
 import ./unlocks
 import ./writes { Matches }
@@ -273,7 +274,7 @@ pub fn carry_out(folders: Folders, settings: Settings) -> Outcome {
   prove every _, found in matched { is_included(folders, found.from) }
   prove every _, found in matched { is_included(folders, trees.parent_of(found.from)) }
   writes.apply(folders, plan.changes, matched, settings.runner, survey.keeping, edit tally)
-  writes.sync(folders, edit tally)
+  syncs.sync_or_report(folders, edit tally)
   recheck_source(folders.source, plan, edit tally)
 
   may_replace = check_brake(settings.brake, survey, tally) is none
@@ -297,7 +298,7 @@ pub fn carry_out(folders: Folders, settings: Settings) -> Outcome {
     writes.apply(folders, plan.replacements, parked, settings.runner, survey.keeping, edit tally)
   }
 
-  writes.sync(folders, edit tally)
+  syncs.sync_or_report(folders, edit tally)
   if hold is none {
     removals.expire_all(folders.mirror, plan.expired, edit tally)
   }

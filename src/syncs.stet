@@ -4,7 +4,15 @@ import file_changes
 import io
 import unix { FileControl }
 import ./exclusions { Pattern }
+import ./jobs { Folders }
+import ./report { Tally }
 import ./trees
+
+pub fn sync_or_report(folders: Folders, edit tally: Tally) {
+  sync_copy(folders.mirror, folders.patterns) catch e {
+    tally.note_failure("can't get the changes onto the disk", e)
+  }
+}
 
 pub fn sync_copy(mirror: io.Folder, patterns: [Pattern]) {
   claim if succeeds { io.Folder.sync_tree never failed }

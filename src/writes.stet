@@ -1,6 +1,5 @@
 // Adds and updates entries in the copy. Nothing here is durable until the copy is synced, but a
 // file only gets its name once its bytes are.
-import file_changes { SaveBatch }
 import file_details
 import io
 import ./attributes { Attributes, Runner }
@@ -12,14 +11,12 @@ import ./matches { Match }
 import ./plans { Change }
 import ./problems { has_counted }
 import ./report { Tally }
+import ./saves
 import ./spares
-import ./stages { Staged }
+import ./stages
 import ./syncs
 import ./trees { Kind, Tree }
 import ./unlocks
-
-// A sync takes far longer than writing a small file, so this many files share one.
-const batch_size = 200
 
 // The renames that have been confirmed, by their new paths.
 pub type Matches = Map<Text, Match>
@@ -120,7 +117,9 @@ pub fn apply(
   }
 
   // Otherwise a power cut could lose a new folder, with the files that were moved into it.
-  if changes.any(change => change.action is :rename(_)) { sync(folders, edit tally) }
+  if changes.any(change => change.action is :rename(_)) {
+    syncs.sync_or_report(folders, edit tally)
+  }
 
   updates = changes.filter(change => change.action is :update)
   keep_failures = histories.keep_all(folders.mirror, keeping, updates.map(change => change.path))
@@ -143,18 +142,12 @@ pub fn apply(
     }
   }
 
-  for batch in files.chunks(batch_size) {
+  for batch in files.chunks(saves.batch_size) {
     invariant has_counted(old tally, tally)
 
     prove every file in batch { lists(changes, file.path, :file) }
     prove keeping is :off or are_updates_kept(batch)
-    copy_files(folders, batch, runner, keeping, edit tally)
-  }
-}
-
-pub fn sync(folders: Folders, edit tally: Tally) {
-  syncs.sync_copy(folders.mirror, folders.patterns) catch e {
-    tally.note_failure("can't get the changes onto the disk", e)
+    saves.copy_with_retries(folders, batch, runner, keeping, edit tally)
   }
 }
 
@@ -259,105 +252,4 @@ fn make_folder(mirror: io.Folder, change: Change, wanted: Attributes, edit tally
   edits.set_attributes(mirror, change.path, wanted) catch e {
     tally.note_failure("can't set attributes of folder {change.path}", e)
   }
-}
-
-fn copy_files(
-  folders: Folders,
-  changes: [Change],
-  runner: Runner,
-  keeping: Keeping,
-  edit tally: Tally,
-) {
-  claim has_counted(old tally, tally)
-  claim before file_details.set_metadata(_, path, _, _, _, _, _) {
-    changes.any(change => change.path == path)
-  }
-
-  claim before stages.stage(_, change, given, _) { changes.has(change) and given == keeping }
-
-  // Alone in a batch, a file is either saved or reported with its own error.
-  for change in copy_batch(folders, changes, runner, keeping, edit tally) {
-    invariant has_counted(old tally, tally)
-
-    _ = copy_batch(folders, [change], runner, keeping, edit tally)
-  }
-}
-
-// A batch that fails may have saved any of its files, and only gives the error of the first that it
-// didn't. This reports that one, and returns the others that weren't saved.
-fn copy_batch(
-  folders: Folders,
-  changes: [Change],
-  runner: Runner,
-  keeping: Keeping,
-  edit tally: Tally,
-) -> List<Change> {
-  claim has_counted(old tally, tally)
-  claim every change in result { changes.has(change) }
-  claim before file_details.set_metadata(_, path, _, _, _, _, _) {
-    changes.any(change => change.path == path)
-  }
-
-  claim before stages.stage(_, change, given, _) { changes.has(change) and given == keeping }
-
-  var staged = List<Staged>(), failure: io.Error? = none
-  file_changes.save_many(batch => {
-    staged = stage_all(folders, changes, keeping, edit batch, edit tally)
-  }) catch e {
-    failure = e
-  }
-
-  var unsaved = List<Change>()
-  for file in staged {
-    is_saved = (failure is none or stages.has_arrived(folders.mirror, file)) catch e {
-      tally.note_failure("may have failed to {report.describe(file.change)}", e)
-      continue
-    }
-
-    if is_saved {
-      finish(folders.mirror, file, runner, edit tally)
-    } else {
-      unsaved.push(file.change)
-    }
-  }
-
-  error = failure else return []
-  if unsaved.is_empty() {
-    tally.note_failure("can't get the changes onto the disk", error)
-  } else {
-    tally.note_failure("can't {report.describe(unsaved.remove(0))}", error)
-  }
-
-  unsaved
-}
-
-fn finish(mirror: io.Folder, file: Staged, runner: Runner, edit tally: Tally) {
-  tally.note_change(report.describe(file.change))
-  wanted = file.original.for_copy(runner).attributes() else panic("a file has attributes")
-  edits.set_file_attributes(mirror, file.change.path, wanted) catch e {
-    tally.note_failure("can't set attributes of file {file.change.path}", e)
-  }
-}
-
-fn stage_all(
-  folders: Folders,
-  changes: [Change],
-  keeping: Keeping,
-  edit batch: SaveBatch,
-  edit tally: Tally,
-) -> List<Staged> {
-  claim has_counted(old tally, tally)
-  claim every file in result { changes.has(file.change) }
-
-  var staged = List<Staged>()
-  for change in changes {
-    file = stages.stage(folders, change, keeping, edit batch) catch e {
-      tally.note_failure("can't {report.describe(change)}", e)
-      continue
-    }
-
-    staged.push(file)
-  }
-
-  staged
 }
