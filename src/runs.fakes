@@ -2,6 +2,7 @@
 // the folder `from` in `to`. That's quick enough for generated trees, and lets it break the disk.
 import system { FakeDisk, FakeLog, FakeStdout }
 import ./tests/helpers/samples { Person, Spot, draw_pair }
+import ./attributes
 
 with Fs, Disk, FileInfo, FileControl = FakeDisk.new()
 with Stdout, Console = FakeStdout.new(), Log = FakeLog.new()

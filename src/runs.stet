@@ -14,6 +14,7 @@ import ./pairing
 import ./plans { Change, Deletion, Plan }
 import ./problems { has_counted, has_had_problem }
 import ./removals
+import ./renames
 import ./report { Tally }
 import ./scan
 import ./spares
@@ -21,7 +22,7 @@ import ./stages
 import ./syncs
 import ./trees { Entry, Kind, Tree }
 import ./unlocks
-import ./writes { Matches }
+import ./writes
 
 pub table Outcome | exit_code: u8 {
   complete        | 0
@@ -153,7 +154,7 @@ pub fn carry_out(folders: Folders, settings: Settings) -> Outcome {
   claim before io.Folder.rename_new(_, from, to, _, _) {
     any matches.confirm(source, mirror, compared, place, _) returned some(_) {
       is_first_move = from == compared and (to == place or spares.is_spare(to))
-      is_second_move = writes.was_moved(compared, from) and to == place
+      is_second_move = renames.was_moved(compared, from) and to == place
       source.name == folders.source.name
         and mirror.name == folders.mirror.name
         and (is_first_move or is_second_move)
@@ -270,7 +271,7 @@ pub fn carry_out(folders: Folders, settings: Settings) -> Outcome {
   removals.remove_drafts(folders.mirror, plan.drafts, edit tally)
 
   // All that can be done without deleting comes first, so that the brake knows of its failures.
-  matched = confirm_renames(folders, plan, edit tally)
+  matched = renames.confirm_all(folders, plan, edit tally)
   prove every _, found in matched { is_included(folders, found.from) }
   prove every _, found in matched { is_included(folders, trees.parent_of(found.from)) }
   writes.apply(folders, plan.changes, matched, settings.runner, survey.keeping, edit tally)
@@ -280,7 +281,7 @@ pub fn carry_out(folders: Folders, settings: Settings) -> Outcome {
   may_replace = check_brake(settings.brake, survey, tally) is none
   var parked = Map<Text, Match>()
   if may_replace {
-    parked = writes.park(folders, plan.replacements, matched, edit tally)
+    parked = renames.park(folders, plan.replacements, matched, edit tally)
     prove every change in plan.replacements { is_included(folders, change.path) }
     prove every _, aside in parked { is_included(folders, trees.parent_of(aside.from)) }
   }
@@ -377,12 +378,12 @@ fn make_survey(folders: Folders, settings: Settings, edit tally: Tally) -> Surve
       or is_same_file(folders, path, source.entries[path])
   })
 
-  renames = pairing.find_renames(draft, (side, path) => match side {
+  pairs = pairing.find_renames(draft, (side, path) => match side {
     :source => digest_of(folders.source, path, edit tally)
     :mirror => digest_of(folders.mirror, path, edit tally)
   })
 
-  plan = draft.with_renames(renames, mirror)
+  plan = draft.with_renames(pairs, mirror)
   prove has_counted(old tally, tally)
 
   // What the scan missed looks deleted. If nothing does, the next run can copy it.
@@ -483,38 +484,6 @@ fn digest_of(top: io.Folder, path: Str, edit tally: Tally) -> u64? {
     tally.note_problem("can't read {e.unquoted()}")
     return none
   }
-}
-
-spec fn are_confirmed(folders: Folders, matched: Matches) -> Bool {
-  every to, found in matched {
-    found.to == to and matches.was_confirmed(folders.source, folders.mirror, found.from, to)
-  }
-}
-
-// A rename that fails this leaves its old entry where it is, for the next run to judge.
-fn confirm_renames(folders: Folders, plan: Plan, edit tally: Tally) -> Matches {
-  claim has_counted(old tally, tally)
-  claim writes.is_by_new_path(result)
-  claim are_confirmed(folders, result)
-  claim every _, found in result { plan.clears(found.from) }
-
-  var matched = Map<Text, Match>()
-  for change in plan.changes + plan.replacements {
-    :rename(from) = change.action else continue
-    found = matches.confirm(
-      folders.source, folders.mirror, from, change.path, change.entry,
-    ) catch e {
-      tally.note_failure("can't {report.describe(change)}", e)
-      continue
-    }
-
-    match found {
-      some(confirmed) => matched[change.path] = confirmed
-      none => tally.note_problem("can't {report.describe(change)}: they no longer match")
-    }
-  }
-
-  matched
 }
 
 fn recheck_source(source: io.Folder, plan: Plan, edit tally: Tally) {

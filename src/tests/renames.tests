@@ -3,8 +3,15 @@ import io
 import system { OpenFile }
 import unix { FileControl }
 import server/scenarios { CommandResult, main_host, run_command }
+import ../attributes { Runner }
 import ../main { success, with_trees }
-import ../runs { run, run_approved }
+import ../pairing
+import ../plans
+import ../renames
+import ../report { Tally }
+import ../runs { open_folders, run, run_approved }
+import ../scan
+import ../writes
 import ./helpers/pictures { expect_match, is_aside, picture_of }
 import ./helpers/sketches { draw, sketch_of }
 
@@ -113,6 +120,20 @@ test "a rename between two disks becomes a copy, and the next run finishes" with
     expect run_command("from to").exit_code == 0
     expect sketch_of("to") == "disk/a=1"
   })
+}
+
+test "a rename that's proposed wrongly, as by a clash of digests, isn't made" with runs {
+  draw("from", "new=1")
+  draw("to", "old=2")
+  folders = open_folders()
+  (source, mirror) = (scan.read_tree(folders.source, []), scan.read_tree(folders.mirror, []))
+  unpaired = plans.compare(source, mirror, Set(), Runner { is_root: true }, _ => false)
+  plan = unpaired.with_renames(pairing.find_renames(unpaired, (_, _) => 0), mirror)
+
+  var tally = Tally.new()
+  matched = renames.confirm_all(folders, plan, edit tally)
+  writes.apply(folders, plan.changes, matched, Runner { is_root: true }, :off, edit tally)
+  expect tally.problems == 1 and sketch_of("to") == "new=1 old=2"
 }
 
 test "a rename never takes what has replaced the entry that was compared" with runs {
