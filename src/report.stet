@@ -35,6 +35,10 @@ pub fn Tally.note_failure(edit self, message: Str, error: io.Error) {
   @note_problem("{message}: {error.unquoted()}")
 }
 
+pub fn Tally.note_unreadable(edit self, error: io.Error) {
+  @note_problem("can't read {error.unquoted()}")
+}
+
 pub fn Tally.note_unkept(edit self, what: Str, error: io.Error) {
   @note_failure("can't {what}, since it can't be kept", error)
 }

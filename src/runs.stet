@@ -407,7 +407,7 @@ fn read_history(mirror: io.Folder, settings: Settings, edit tally: Tally) -> (Ke
 
   retention = settings.retention else return (:off, [])
   histories.read_top(mirror, retention) catch e {
-    tally.note_problem("can't read {e.unquoted()}")
+    tally.note_unreadable(e)
     (:blocked(e), [])
   }
 }
@@ -481,7 +481,7 @@ fn digest_of(top: io.Folder, path: Str, edit tally: Tally) -> u64? {
   claim has_counted(old tally, tally)
 
   contents.digest(top.open(path)) catch e {
-    tally.note_problem("can't read {e.unquoted()}")
+    tally.note_unreadable(e)
     return none
   }
 }
@@ -498,7 +498,7 @@ fn recheck_source(source: io.Folder, plan: Plan, edit tally: Tally) {
 fn confirm_gone(source: io.Folder, deletion: Deletion, edit tally: Tally) {
   found = source.stat(deletion.path) catch e {
     // A link has replaced a folder on the way.
-    if e.reason is not :link { tally.note_problem("can't read {e.unquoted()}") }
+    if e.reason is not :link { tally.note_unreadable(e) }
     return
   }
 

@@ -17,12 +17,12 @@ pub fn parse_path(text: Str) -> Text? {
 
 // Lists the versions at or below the path.
 pub fn show(mirror: io.Folder, path: Str, edit tally: Tally) {
-  names = histories.list_names(mirror) catch e { return note_unreadable(e, edit tally) }
+  names = histories.list_names(mirror) catch e { return tally.note_unreadable(e) }
   var found = List<Version>()
   for name in reverse names {
     if stamps.parse(name) is none { continue }
     versions = find_in(mirror, name, path, edit tally) catch e {
-      note_unreadable(e, edit tally)
+      tally.note_unreadable(e)
       continue
     }
 
@@ -47,15 +47,11 @@ fn find_in(mirror: io.Folder, stamp: Str, path: Str, edit tally: Tally) -> List<
   stat = (top.stat(path) catch io.Error { reason: :link, .. } { none }) else return []
   var found: List<Version> = [Version { stamp, path, stat }]
   if stat.kind is :folder {
-    below = top.walk(path, enter: _ => true, on_failure: (_, e) => note_unreadable(e, edit tally))
+    below = top.walk(path, enter: _ => true, on_failure: (_, e) => tally.note_unreadable(e))
     for entry in below {
       found.push(Version { stamp, path: trees.join(path, entry.name), stat: entry.stat })
     }
   }
 
   found.filter(version => version.stat.kind is :file | :link)
-}
-
-fn note_unreadable(error: io.Error, edit tally: Tally) {
-  tally.note_problem("can't read {error.unquoted()}")
 }
