@@ -1,8 +1,10 @@
 // For a test that says `with runs`. It gets a fake disk, and calls `carry_out` directly to mirror
 // the folder `from` in `to`. That's quick enough for generated trees, and lets it break the disk.
 import system { FakeDisk, FakeLog, FakeStdout }
+import ./attributes { Runner }
+import ./exclusions { Pattern }
+import ./histories { Retention }
 import ./tests/helpers/samples { Person, Spot, draw_pair }
-import ./attributes
 
 with Fs, Disk, FileInfo, FileControl = FakeDisk.new()
 with Stdout, Console = FakeStdout.new(), Log = FakeLog.new()
@@ -12,7 +14,7 @@ pub fn run(
   limit: Size = 100,
   approval: Text? = none,
   is_quick: Bool = false,
-  retention: histories.Retention? = none,
+  retention: Retention? = none,
   patterns: [Pattern] = [],
 ) -> Outcome {
   settings = Settings { ..settings_for(limit, approval, is_quick), retention }
@@ -36,7 +38,8 @@ pub fn dry_run(limit: Size, is_quick: Bool = false) -> Outcome {
 // Returns the code for the next run's deletions, whether or not a run would print it.
 pub fn fitting_code() -> Text {
   var tally = Tally.new()
-  brakes.approval_code(make_survey(open_folders(), settings_for(0), edit tally).plan.deletions)
+  survey = surveys.make_survey(open_folders(), settings_for(0), edit tally)
+  brakes.approval_code(survey.plan.deletions)
 }
 
 pub fn open_folders() -> Folders {
@@ -44,12 +47,12 @@ pub fn open_folders() -> Folders {
 }
 
 fn settings_for(limit: Size, approval: Text? = none, is_quick: Bool = false) -> Settings {
-  runner = attributes.Runner { is_root: Fs.user == 0, groups: [Fs.group] }
+  runner = Runner { is_root: Fs.user == 0, groups: [Fs.group] }
   Settings { brake: Brake { limit, approval }, runner, is_quick }
 }
 
 // `--keep-days 30`, for a run that starts at 2027-01-06T020000Z.
-pub const a_month = histories.Retention { days: 30, start: Moment.from_seconds(1_799_200_800) }
+pub const a_month = Retention { days: 30, start: Moment.from_seconds(1_799_200_800) }
 
 // What the runs have said
 

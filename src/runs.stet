@@ -4,23 +4,22 @@ import file_details
 import io
 import unix { FileControl }
 import ./brakes { Brake, Evidence, Hold }
-import ./contents
 import ./edits
-import ./exclusions { Pattern }
-import ./histories { Keeping }
-import ./jobs { Folders, Refusal, Settings }
+import ./exclusions
+import ./histories
+import ./jobs { Folders, Settings }
 import ./matches { Match }
-import ./pairing
-import ./plans { Change, Deletion, Plan }
-import ./problems { has_counted, has_had_problem }
+import ./plans { Plan }
+import ./problems { has_had_problem }
+import ./rechecks
 import ./removals
 import ./renames
 import ./report { Tally }
-import ./scan
 import ./spares
 import ./stages
+import ./surveys { Survey }
 import ./syncs
-import ./trees { Entry, Kind, Tree }
+import ./trees { Kind }
 import ./unlocks
 import ./writes
 
@@ -29,11 +28,6 @@ pub table Outcome | exit_code: u8 {
   incomplete      | 1
   held            | 3
 }
-
-type Survey { source: Tree, mirror: Tree, plan: Plan, keeping: Keeping }
-  claim @source.leaves_out_history() and @mirror.leaves_out_history()
-  claim @plan.is_safe_for(@source)
-  claim @plan.fits(@source, @mirror) and @plan.vacates_by_renames()
 
 // What an owner would expect of any run that deletes without asking.
 spec fn is_routine(survey: Survey, limit: Int) -> Bool {
@@ -50,19 +44,9 @@ spec fn has_copy_of_each_unreadable(survey: Survey) -> Bool {
   }
 }
 
-// A second listing of the source found nothing that this scan of it had missed.
-spec fn is_beyond_doubt(folders: Folders, source: Tree) -> Bool {
-  any scan.find_doubts(top, tree, patterns) returned doubts {
-    top.name == folders.source.name
-      and identical(tree, source)
-      and patterns == folders.patterns
-      and doubts.is_empty()
-  }
-}
-
 // The scan found such an entry in the source, and not below anything unreadable.
 spec fn source_shows(path: Str, kind: Kind) -> Bool {
-  any make_survey(_, _, _) returned survey {
+  any surveys.make_survey(_, _, _) returned survey {
     survey.source.has_kind(path, kind) and not survey.source.hides(path)
   }
 }
@@ -76,7 +60,7 @@ pub fn preview(folders: Folders, settings: Settings) -> Outcome {
   claim never uses files except [files.read]
 
   var tally = Tally.new()
-  survey = make_survey(folders, settings, edit tally)
+  survey = surveys.make_survey(folders, settings, edit tally)
   report.show_plan(survey.plan)
   conclude(survey.plan, settings.brake, check_brake(settings.brake, survey, tally), tally)
 }
@@ -91,7 +75,7 @@ pub fn carry_out(folders: Folders, settings: Settings) -> Outcome {
   claim before edits.discard_link(_, path) { edits.is_own_link(path) }
   claim removals.delete_all.calls.size <= 1
   claim before removals.delete_all(_, deletions, _) {
-    any make_survey(_, _, _) returned survey {
+    any surveys.make_survey(_, _, _) returned survey {
       deletions == survey.plan.deletions
         and (every deletion in deletions { plans.has_left(survey.source, deletion) })
         and (deletions.is_empty()
@@ -103,14 +87,16 @@ pub fn carry_out(folders: Folders, settings: Settings) -> Outcome {
   // Not even an approval deletes what may be the only backup of something unreadable.
   claim before removals.delete_all(_, deletions, _) {
     deletions.is_empty()
-      or any make_survey(_, _, _) returned survey { has_copy_of_each_unreadable(survey) }
+      or any surveys.make_survey(_, _, _) returned survey { has_copy_of_each_unreadable(survey) }
   }
 
   // Without approval, nothing is deleted on the word of a scan that may have missed a move.
   claim before removals.delete_all(_, deletions, _) {
     deletions.is_empty()
       or settings.brake.approves(deletions)
-      or any make_survey(_, _, _) returned survey { is_beyond_doubt(folders, survey.source) }
+      or any surveys.make_survey(_, _, _) returned survey {
+        surveys.is_beyond_doubt(folders, survey.source)
+      }
   }
 
   // A problem holds the deletions, and is never reported as success.
@@ -140,14 +126,14 @@ pub fn carry_out(folders: Folders, settings: Settings) -> Outcome {
     edits.create_link,
   ]
 
-  claim make_survey.calls.size <= 1
+  claim surveys.make_survey.calls.size <= 1
   claim before io.Folder.remove(_, path, _) {
     edits.is_own_link(path)
-      or any make_survey(_, _, _) returned survey { not survey.source.hides(path) }
+      or any surveys.make_survey(_, _, _) returned survey { not survey.source.hides(path) }
   }
 
   claim before io.Folder.remove_folder_if_empty(_, path, _) {
-    any make_survey(_, _, _) returned survey { survey.plan.vacated.has(path) }
+    any surveys.make_survey(_, _, _) returned survey { survey.plan.vacated.has(path) }
   }
 
   // A rename takes an entry to the place that it was compared with, at once or by a spare name.
@@ -164,7 +150,7 @@ pub fn carry_out(folders: Folders, settings: Settings) -> Outcome {
   // What's compared is due to go, so nothing is written over it before the deletions. From then on,
   // its old name may be another entry's.
   claim before matches.confirm(_, _, from, to, entry) {
-    source_shows(to, entry.kind()) and any make_survey(_, _, _) returned survey {
+    source_shows(to, entry.kind()) and any surveys.make_survey(_, _, _) returned survey {
       plans.is_surplus(survey.source, survey.mirror, from)
     }
   }
@@ -174,7 +160,7 @@ pub fn carry_out(folders: Folders, settings: Settings) -> Outcome {
   }
 
   claim before writes.apply(_, changes, _, _, _, _) {
-    any make_survey(_, _, _) returned survey {
+    any surveys.make_survey(_, _, _) returned survey {
       changes == survey.plan.changes or removals.delete_all called
     }
   }
@@ -182,7 +168,7 @@ pub fn carry_out(folders: Folders, settings: Settings) -> Outcome {
   // A link is only replaced by the source's link, and a file by the source's file.
   claim before io.Folder.rename(_, _, path, _, _) {
     source_shows(path, :link)
-      and any make_survey(_, _, _) returned survey { survey.mirror.has_kind(path, :link) }
+      and any surveys.make_survey(_, _, _) returned survey { survey.mirror.has_kind(path, :link) }
   }
 
   claim before io.Folder.rename(_, from, _, _, _) { spares.is_spare(from) }
@@ -199,7 +185,7 @@ pub fn carry_out(folders: Folders, settings: Settings) -> Outcome {
   }
 
   claim before file_details.set_metadata(_, path, _, _, _, _, _) {
-    any make_survey(_, _, _) returned survey { not survey.source.hides(path) }
+    any surveys.make_survey(_, _, _) returned survey { not survey.source.hides(path) }
   }
 
   // With `--keep-days`, no file or link is removed or replaced until it's kept. `stages.stage` says
@@ -208,7 +194,7 @@ pub fn carry_out(folders: Folders, settings: Settings) -> Outcome {
     settings.retention is none
       or histories.was_kept(path)
       or edits.is_own_link(path)
-      or any make_survey(_, _, _) returned survey {
+      or any surveys.make_survey(_, _, _) returned survey {
         survey.mirror.drafts.has(path)
           or not (survey.mirror.has_kind(path, :file) or survey.mirror.has_kind(path, :link))
       }
@@ -264,7 +250,7 @@ pub fn carry_out(folders: Folders, settings: Settings) -> Outcome {
   }
 
   var tally = Tally.new()
-  survey = make_survey(folders, settings, edit tally)
+  survey = surveys.make_survey(folders, settings, edit tally)
   plan = survey.plan
   report.show_plan(plan)
 
@@ -276,7 +262,7 @@ pub fn carry_out(folders: Folders, settings: Settings) -> Outcome {
   prove every _, found in matched { is_included(folders, trees.parent_of(found.from)) }
   writes.apply(folders, plan.changes, matched, settings.runner, survey.keeping, edit tally)
   syncs.sync_or_report(folders, edit tally)
-  recheck_source(folders.source, plan, edit tally)
+  rechecks.recheck_source(folders.source, plan, edit tally)
 
   may_replace = check_brake(settings.brake, survey, tally) is none
   var parked = Map<Text, Match>()
@@ -326,191 +312,4 @@ fn conclude(plan: Plan, brake: Brake, hold: Hold?, tally: Tally) -> Outcome {
   }
 
   if tally.problems > 0 { :incomplete } else { :complete }
-}
-
-spec fn are_due(expired: [Text], settings: Settings) -> Bool {
-  every stamp in expired {
-    settings.retention is some(asked) and histories.is_due(stamp, asked)
-  }
-}
-
-spec fn was_scanned(folder: io.Folder, patterns: [Pattern], tree: Tree) -> Bool {
-  any scan.read_tree(top, given) returned found {
-    top.name == folder.name and given == patterns and identical(found, tree)
-  }
-}
-
-fn make_survey(folders: Folders, settings: Settings, edit tally: Tally) -> Survey {
-  claim has_counted(old tally, tally)
-  claim never uses files except [files.read]
-  claim if succeeds {
-    was_scanned(folders.source, folders.patterns, result.source)
-      and was_scanned(folders.mirror, folders.patterns, result.mirror)
-  }
-
-  claim if succeeds {
-    exclusions.has_nothing_excluded(result.source, folders.patterns)
-      and exclusions.has_nothing_excluded(result.mirror, folders.patterns)
-  }
-
-  claim if succeeds and not result.plan.deletions.is_empty() and tally.problems == 0 {
-    is_beyond_doubt(folders, result.source)
-  }
-
-  claim if succeeds { (result.keeping is :off) == (settings.retention is none) }
-  claim if succeeds { are_due(result.plan.expired, settings) }
-
-  if settings.retention is not none and histories.is_obstructed(folders.mirror) {
-    fail Refusal.bad_history
-  }
-
-  source = read_tree(folders.source, folders.patterns, edit tally)
-  doubts = scan.find_doubts(folders.source, source, folders.patterns)
-  mirror = read_tree(folders.mirror, folders.patterns, edit tally)
-
-  // Paths can't show that a folder is mounted in both trees.
-  if source.folder_ids.has_any(mirror.folder_ids) { fail Refusal.overlap }
-  report.show_skipped(source)
-
-  blocked = find_blocked(folders, source, mirror, edit tally)
-  draft = plans.compare(source, mirror, blocked, settings.runner, path => {
-    (settings.is_quick and source.time_of(path) == mirror.time_of(path))
-      or is_same_file(folders, path, source.entries[path])
-  })
-
-  pairs = pairing.find_renames(draft, (side, path) => match side {
-    :source => digest_of(folders.source, path, edit tally)
-    :mirror => digest_of(folders.mirror, path, edit tally)
-  })
-
-  plan = draft.with_renames(pairs, mirror)
-  prove has_counted(old tally, tally)
-
-  // What the scan missed looks deleted. If nothing does, the next run can copy it.
-  if not plan.deletions.is_empty() { note_all(doubts, edit tally) }
-
-  (keeping, expired) = read_history(folders.mirror, settings, edit tally)
-  Survey { source, mirror, plan: Plan { ..plan, expired }, keeping }
-}
-
-fn note_all(problems: [Text], edit tally: Tally) {
-  claim has_counted(old tally, tally)
-  claim tally.problems == (old tally).problems + problems.size
-
-  for problem in problems { tally.note_problem(problem) }
-}
-
-fn read_history(mirror: io.Folder, settings: Settings, edit tally: Tally) -> (Keeping, List<Text>) {
-  claim has_counted(old tally, tally)
-  claim (result.0 is :off) == (settings.retention is none)
-  claim are_due(result.1, settings)
-
-  retention = settings.retention else return (:off, [])
-  histories.read_top(mirror, retention) catch e {
-    tally.note_unreadable(e)
-    (:blocked(e), [])
-  }
-}
-
-fn read_tree(top: io.Folder, patterns: [Pattern], edit tally: Tally) -> Tree {
-  claim has_counted(old tally, tally)
-  claim if succeeds {
-    result.leaves_out_history() and was_scanned(top, patterns, result)
-  }
-
-  claim if succeeds { exclusions.has_nothing_excluded(result, patterns) }
-
-  tree = scan.read_tree(top, patterns)
-  for path, entry in tree.entries {
-    invariant has_counted(old tally, tally)
-
-    if entry is :unreadable(reason) {
-      tally.note_problem("can't read {top.name_of(path)}: {reason}")
-    }
-  }
-
-  tree
-}
-
-// Returns the source's paths that can't be copied without disturbing something that's excluded. The
-// copy won't match there, so that's a problem, which the brake has to know of.
-fn find_blocked(folders: Folders, source: Tree, mirror: Tree, edit tally: Tally) -> Set<Text> {
-  claim has_counted(old tally, tally)
-
-  if folders.patterns.is_empty() { return Set() }
-
-  var blocked = Set<Text>()
-  for path, entry in source.entries {
-    // A scan records a folder before what's in it.
-    if blocked.has(trees.parent_of(path)) {
-      blocked.add(path)
-    } else if is_blocked(folders.mirror, mirror, path, entry) {
-      addition = report.describe(Change { path, entry, action: :add })
-      tally.note_problem("can't {addition}: something excluded in the copy is in its way")
-      blocked.add(path)
-    }
-  }
-
-  blocked
-}
-
-fn is_blocked(top: io.Folder, mirror: Tree, path: Str, wanted: Entry) -> Bool {
-  match wanted {
-    :file(_, _) | :link(_) => mirror.holders.has(path)
-    // A scan also passes over what's below an unreadable folder, where nothing is planned anyway.
-    :folder(_) => not mirror.entries.has(path)
-      and not mirror.is_unknown(path)
-      and scan.has_passed_over(top, mirror, path)
-    :special | :unreadable(_) => false
-  }
-}
-
-// A file that can't be compared is copied again, which either mends it or reports the failure. So
-// is one that has changed since the scan, since the plan has the attributes that the scan saw.
-fn is_same_file(folders: Folders, path: Str, scanned: Entry) -> Bool {
-  {
-    original = folders.source.open(path)
-    contents.has_same_bytes(original, folders.mirror.open(path))
-      and scan.entry_of(original) == scanned
-  } catch _ {
-    false
-  }
-}
-
-fn digest_of(top: io.Folder, path: Str, edit tally: Tally) -> u64? {
-  claim has_counted(old tally, tally)
-
-  contents.digest(top.open(path)) catch e {
-    tally.note_unreadable(e)
-    return none
-  }
-}
-
-fn recheck_source(source: io.Folder, plan: Plan, edit tally: Tally) {
-  claim has_counted(old tally, tally)
-
-  for deletion in plan.deletions { confirm_gone(source, deletion, edit tally) }
-
-  for change in plan.replacements { confirm_readable(source, change, edit tally) }
-}
-
-// The scan may be hours old by now, so this looks at the source again.
-fn confirm_gone(source: io.Folder, deletion: Deletion, edit tally: Tally) {
-  found = source.stat(deletion.path) catch e {
-    // A link has replaced a folder on the way.
-    if e.reason is not :link { tally.note_unreadable(e) }
-    return
-  }
-
-  if found is some(stat) and scan.kind_of(stat.kind) == deletion.entry.kind() {
-    tally.note_problem("{source.name_of(deletion.path)} has come back")
-  }
-}
-
-// A replacement is copied after the deletions, which is too late for the brake to learn of a bad
-// disk.
-fn confirm_readable(source: io.Folder, change: Change, edit tally: Tally) {
-  if change.action is :add and change.entry is :file(_, _) {
-    _ = digest_of(source, change.path, edit tally)
-  }
 }

@@ -127,8 +127,8 @@ test "a rename that's proposed wrongly, as by a clash of digests, isn't made" wi
   draw("to", "old=2")
   folders = open_folders()
   (source, mirror) = (scan.read_tree(folders.source, []), scan.read_tree(folders.mirror, []))
-  unpaired = plans.compare(source, mirror, Set(), Runner { is_root: true }, _ => false)
-  plan = unpaired.with_renames(pairing.find_renames(unpaired, (_, _) => 0), mirror)
+  without_renames = plans.compare(source, mirror, Set(), Runner { is_root: true }, _ => false)
+  plan = without_renames.with_renames(pairing.find_renames(without_renames, (_, _) => 0), mirror)
 
   var tally = Tally.new()
   matched = renames.confirm_all(folders, plan, edit tally)
