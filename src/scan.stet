@@ -43,6 +43,19 @@ spec fn has_recorded(tree: Tree, patterns: [Pattern], folder: Str, names: [Text]
   }
 }
 
+// Why a scan passes over a path, and all that's below it, without looking at it.
+pub type Omission = excluded | history
+
+// Exclusion comes first, so that a pattern also drops the line that says that a history is skipped.
+pub fn omission_of(patterns: [Pattern], path: Str) -> Omission? {
+  claim (result is none)
+    == not (exclusions.is_excluded(patterns, path) or trees.is_in_history(path))
+
+  if exclusions.leaves_out(patterns, path) { return :excluded }
+  if trees.stands_apart(path) { return :history }
+  none
+}
+
 // Fails if the top itself can't be listed. Any other failure becomes an unreadable entry.
 pub fn read_tree(top: io.Folder, patterns: [Pattern]) -> Tree {
   claim never uses files except [files.read]
@@ -83,13 +96,12 @@ pub fn read_tree(top: io.Folder, patterns: [Pattern]) -> Tree {
       }
 
       path = trees.join(folder, name)
-      if exclusions.leaves_out(patterns, path) {
-        tree.note_excluded(path)
-        continue
-      }
+      if omission_of(patterns, path) is some(omission) {
+        match omission {
+          :excluded => tree.note_excluded(path)
+          :history => tree.has_history = true
+        }
 
-      if trees.stands_apart(path) {
-        tree.has_history = true
         continue
       }
 
@@ -159,8 +171,8 @@ fn find_new(tree: Tree, patterns: [Pattern], folder: Str, names: [Text]) -> List
   var paths = List<Text>()
   for name in names {
     path = trees.join(folder, name)
-    if tree.entries.has(path) or trees.stands_apart(path) { continue }
-    if not exclusions.leaves_out(patterns, path) and not tree.drafts.has(path) { paths.push(path) }
+    if tree.entries.has(path) or omission_of(patterns, path) is not none { continue }
+    if not tree.drafts.has(path) { paths.push(path) }
   }
 
   paths
@@ -197,9 +209,8 @@ pub fn entry_of(file: io.File) -> Entry {
   :file(found.size, Attributes.of(found))
 }
 
-// Whether the path leads to a folder that the scan didn't enter. On a disk that ignores case, `HR`
-// leads to an excluded `hr`. A path that can't be looked at is reported when it's written to.
-pub fn has_passed_over(top: io.Folder, tree: Tree, path: Str) -> Bool {
+// A path that can't be looked at doesn't count, and is reported when it's written to.
+pub fn leads_to_unscanned_folder(top: io.Folder, tree: Tree, path: Str) -> Bool {
   found = (file_details.metadata_in(top, path) catch _ { none }) else return false
   found.kind is :folder and not tree.folder_ids.has(id_of(found))
 }

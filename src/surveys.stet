@@ -159,13 +159,24 @@ fn find_blocked(folders: Folders, source: Tree, mirror: Tree, edit tally: Tally)
 
 fn is_blocked(top: io.Folder, mirror: Tree, path: Str, wanted: Entry) -> Bool {
   match wanted {
-    :file(_, _) | :link(_) => mirror.holders.has(path)
-    // A scan also passes over what's below an unreadable folder, where nothing is planned anyway.
-    :folder(_) => not mirror.entries.has(path)
-      and not mirror.is_unknown(path)
-      and scan.has_passed_over(top, mirror, path)
+    :file(_, _) | :link(_) => would_replace_holder(mirror, path)
+    :folder(_) => may_be_excluded_by_other_spelling(top, mirror, path)
     :special | :unreadable(_) => false
   }
+}
+
+// A folder that holds something excluded has to stay, so no file or link can take its place.
+fn would_replace_holder(mirror: Tree, path: Str) -> Bool { mirror.holders.has(path) }
+
+// On a disk that ignores case, `HR` leads to an excluded `hr`, and writing there would change it.
+// The sign of that is a path that the scan didn't find, but that leads to a folder that it didn't
+// enter.
+fn may_be_excluded_by_other_spelling(top: io.Folder, mirror: Tree, path: Str) -> Bool {
+  if mirror.entries.has(path) { return false }
+
+  // What's below an unreadable folder wasn't entered either, but nothing is planned there anyway.
+  if mirror.is_unknown(path) { return false }
+  scan.leads_to_unscanned_folder(top, mirror, path)
 }
 
 // A file that can't be compared is copied again, which either mends it or reports the failure. So

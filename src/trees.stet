@@ -6,7 +6,8 @@ pub type Kind = file | folder | link | special | unreadable
 
 pub type Entry =
   | file(size: Int, attributes: Attributes)
-  // All of its names were listed, and each that isn't excluded has an entry of its own.
+  // All of its names were listed. Each has an entry of its own, unless it's an unfinished save,
+  // which is in `Tree.drafts`, or `scan.omission_of` passes over it.
   | folder(attributes: Attributes)
   | link(target: Text)
   | special                   // a pipe, a socket or a device
