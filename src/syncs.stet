@@ -6,6 +6,7 @@ import unix { FileControl }
 import ./exclusions { Pattern }
 import ./jobs { Folders }
 import ./report { Tally }
+import ./scan
 import ./trees
 
 pub fn sync_or_report(folders: Folders, edit tally: Tally) {
@@ -14,51 +15,34 @@ pub fn sync_or_report(folders: Folders, edit tally: Tally) {
   }
 }
 
-pub fn sync_copy(mirror: io.Folder, patterns: [Pattern]) {
-  claim if succeeds { io.Folder.sync_tree never failed }
-  claim if succeeds { sync_each never failed and sync_included never failed }
+fn sync_copy(mirror: io.Folder, patterns: [Pattern]) {
+  claim if succeeds {
+    io.Folder.sync_tree never failed and sync_by_walking never failed
+  }
+
   claim if succeeds {
     io.Folder.sync_tree returned _
       or FileControl.sync_filesystem returned :done
-      or sync_each returned _
-      or sync_included returned _
+      or sync_by_walking returned _
   }
 
+  // The library's way is best, since a small copy then doesn't wait for what other programs have
+  // written to the same disk. But it may visit everything, so there has to be nothing to avoid.
   if patterns.is_empty() and not mirror.exists(trees.history) { return mirror.sync_tree() }
 
+  // Syncing the whole disk visits nothing. Some disks can't do that, such as a network share.
   match FileControl.sync_filesystem(mirror.handle) {
     :done => {}
-    :failed(:invalid) if patterns.is_empty() => sync_each(mirror)
-    :failed(:invalid) => sync_included(mirror, patterns)
+    :failed(:invalid) => sync_by_walking(mirror, patterns)
     :failed(reason) => fail mirror.error("", reason)
     :timed_out | :canceled | :malformed => fail mirror.error("", :other)
   }
 }
 
-// For a disk that can't be synced all at once, such as a network share. Like `sync_tree`, this
-// passes over what can't be opened, which the run hasn't changed.
-fn sync_each(mirror: io.Folder) {
+// Syncs each file and folder that a scan would look at. Like `sync_tree`, this passes over what
+// can't be opened, which the run hasn't changed.
+fn sync_by_walking(mirror: io.Folder, patterns: [Pattern]) {
   claim if succeeds { io.Folder.sync_tree never failed }
-  claim if succeeds {
-    io.Folder.sync never failed and file_changes.sync_reachable never failed
-  }
-
-  var files = List<Text>()
-  for entry in mirror.list() {
-    if entry.name == trees.history { continue }
-    if entry.stat.kind is :file { files.push(entry.name) }
-    if entry.stat.kind is :folder {
-      folder = mirror.subfolder(entry.name) catch io.Error { reason: :denied, .. } { continue }
-      folder.sync_tree()
-    }
-  }
-
-  file_changes.sync_reachable(mirror, files)
-  mirror.sync()
-}
-
-// Like `sync_each`, but it walks the tree itself, since `sync_tree` would enter excluded folders.
-fn sync_included(mirror: io.Folder, patterns: [Pattern]) {
   claim if succeeds {
     io.Folder.sync never failed and file_changes.sync_reachable never failed
   }
@@ -69,10 +53,18 @@ fn sync_included(mirror: io.Folder, patterns: [Pattern]) {
     var files = List<Text>()
     for name in names {
       path = trees.join(folder, name)
-      if trees.stands_apart(path) or exclusions.leaves_out(patterns, path) { continue }
+      if scan.omission_of(patterns, path) is not none { continue }
       found = (mirror.stat(path) catch io.Error { reason: :denied, .. } { none }) else continue
       if found.kind is :file { files.push(path) }
-      if found.kind is :folder { waiting.push(path) }
+      if found.kind is not :folder { continue }
+
+      // With no pattern there's nothing to avoid below the top, and the library's walk is faster.
+      if patterns.is_empty() {
+        whole = mirror.subfolder(path) catch io.Error { reason: :denied, .. } { continue }
+        whole.sync_tree()
+      } else {
+        waiting.push(path)
+      }
     }
 
     file_changes.sync_reachable(mirror, files)
