@@ -11,7 +11,7 @@ import ./unlocks
 // Removes the half-written files of a run that was killed. They would otherwise trip the brake.
 pub fn remove_drafts(mirror: io.Folder, drafts: [Text], edit tally: Tally) {
   claim has_counted(old tally, tally)
-  claim before io.Folder.remove(_, path, _) {
+  claim before unlocks.remove(_, path) {
     drafts.has(path) and trees.is_draft_name(trees.name_of(path))
   }
 
@@ -38,8 +38,8 @@ pub fn remove_vacated(mirror: io.Folder, paths: [Text], edit tally: Tally) {
 // No removal is recursive, so a folder stays if it holds anything that the plan doesn't list.
 pub fn delete_all(mirror: io.Folder, deletions: [Deletion], keeping: Keeping, edit tally: Tally) {
   claim has_counted(old tally, tally)
-  claim before io.Folder.remove(_, path, _) { deletions.any(deletion => deletion.path == path) }
-  claim before io.Folder.remove(_, path, _) {
+  claim before unlocks.remove(_, path) { deletions.any(deletion => deletion.path == path) }
+  claim before unlocks.remove(_, path) {
     keeping is :off or histories.was_kept(path) or any deletion in deletions {
       deletion.path == path and deletion.entry is not :file(_, _) | :link(_)
     }

@@ -21,6 +21,7 @@ spec fn is_directly_in(path: Str, folder: Str) -> Bool {
 }
 
 pub fn remove(mirror: io.Folder, path: Str) {
+  claim before io.Folder.remove(_, removed, _) { removed == path }
   claim if succeeds {
     any io.Folder.remove(_, removed, _) returned _ { removed == path }
   }
