@@ -163,47 +163,25 @@ with each size in bytes. `.` means everything. It changes nothing, works even if
 takes no other option.
 
 Don't copy versions over SOURCE with plain `cp` or `tar`. They write through any link that has taken a
-file's or a folder's place, and so can destroy something else. Paste this into your shell, and call it
-as `restore STAMP_FOLDER SOURCE PATH`:
+file's or a folder's place, and so can destroy something else. Use `restore` instead, a shell
+function that `. ./restore.sh` defines. Call it as `restore STAMP_FOLDER SOURCE PATH`.
 
-    restore() (
-      top=$(realpath -e -- "${2:?}") && cd -P -- "${1:?}" && export top stamp="$PWD" &&
-      find "./${3:?}" ! -type d -exec sh -c '
-        enter_real_folder() {
-          [ -e "./$1" ] || [ -L "./$1" ] || mkdir "./$1"
-          wanted=${PWD%/}/$1
-          cd -P "./$1" 2> /dev/null && [ "$PWD" = "$wanted" ]
-        }
-        is_missing_or_same_type() {
-          if [ -L "$1" ]; then [ -L "$2" ]; elif [ -e "$1" ]; then [ -f "$1" ] && [ ! -L "$2" ]; fi
-        }
-        put_back() {
-          cd -P "$top" && kept=$stamp name=./${1##*/} || return
-          for step in ${1%/*}; do
-            case $step in "" | .) continue; esac
-            kept=$kept/$step
-            [ ! -L "$kept" ] && enter_real_folder "$step" || return
-          done
-          is_missing_or_same_type "$name" "$kept/$name" || return
-          cp -aT --remove-destination "$kept/$name" "$draft" && mv -fT "$draft" "$name" && return
-          rm -f "$draft"; false
-        }
-        set -f; IFS=/ code=0 draft=.restore.$(printf %016x "$$").saving~
-        for path; do
-          put_back "$path" || { printf "not restored: %s\n" "${path#./}" >&2; code=1; }
-        done
-        exit "$code"' sh {} +
-    )
-
-To get back one file, or all that's below a folder:
+To get back one file, or all that's below a folder, first find its stamp:
 
     $ mirror shared backup --versions docs/plan.txt
     2027-01-06T020000Z file 1204 docs/plan.txt
     2027-01-04T020000Z file 980 docs/plan.txt
+
+Then restore it from that stamp's folder:
+
+<!-- example: restore-file -->
+
     $ restore backup/.mirror-history/2027-01-06T020000Z shared docs/plan.txt
 
 A stamp's folder has things as they were before that run. To get back everything that a bad night
 overwrote or deleted:
+
+<!-- example: restore-night -->
 
     $ restore backup/.mirror-history/2027-01-06T020000Z shared .
 
@@ -320,7 +298,7 @@ call.
   where it was being renamed to, a file that was being updated is still at its path, and the next run
   leaves every version that isn't due as it is. That's tried at random points on generated trees, and
   at every point on one sample.
-- What `--versions` lists, and that `restore`, as it's printed above, gets everything back, on a real
+- What `--versions` lists, and that `restore` gets everything back, on a real
   disk. With any type of entry at the path or above it, it changes only what was asked for, and names
   what it leaves out.
 - What's in a stamp's folder costs a run no calls until it expires.

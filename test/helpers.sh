@@ -1,6 +1,7 @@
 # What the scripts share. Each reads this with `. "$(dirname "$0")/helpers.sh"`.
 
 project=$(cd "$(dirname "$0")/.." && pwd)
+export project
 
 # Runs a command, saves what it prints in the files out and err, and checks its exit code.
 expect_exit() {
@@ -22,4 +23,12 @@ expect_match() {
   diff -r --no-dereference "$1" "$2"
   listing "$1" > wanted.list
   listing "$2" | diff wanted.list -
+}
+
+readme() { python3 "$project/test/readme.py" "$@"; }
+
+# Prints a script that runs README.md's command for getting back a `file` or a `night`, from a stamp.
+restore_script() {
+  echo '. "$project/restore.sh"'
+  readme commands "restore-$1" | sed "s/2027-01-06T020000Z/$2/"
 }

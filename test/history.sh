@@ -4,8 +4,6 @@
 set -eu
 . "$(dirname "$0")/helpers.sh"
 
-readme=$project/test/readme.py
-
 mkdir shared backup
 python3 - "${FOLDERS:-20}" <<'END'
 import os, sys
@@ -34,9 +32,9 @@ stamp=$(ls backup/.mirror-history)
 [ "$("$PROGRAM" gone/too backup --versions link)" = "$stamp link 6 link" ]
 [ "$("$PROGRAM" shared backup --versions . | wc -l)" = $((${FOLDERS:-20} * 100 + 2)) ]
 
-python3 "$readme" file "$stamp" | sed 's|docs/plan.txt|docs/0/0|' | sh
+restore_script file "$stamp" | sed 's|docs/plan.txt|docs/0/0|' | sh
 cmp shared/docs/0/0 original/docs/0/0
-python3 "$readme" night "$stamp" | sh
+restore_script night "$stamp" | sh
 expect_match original shared
 
 # A path that's longer than the system takes in one call is kept, listed and expired.

@@ -1,11 +1,10 @@
 #!/bin/sh
 # Runs README.md's commands for getting things back, after the source has changed under them.
 set -eu
-
-readme=$(cd "$(dirname "$0")" && pwd)/readme.py
+. "$(dirname "$0")/helpers.sh"
 
 expect_refusal() {
-  python3 "$readme" "$1" "$(ls backup/.mirror-history)" > commands
+  restore_script "$1" "$(ls backup/.mirror-history)" > commands
   if sh commands 2> err; then echo "$1: nothing was refused"; exit 1; fi
   grep -q "$2" err
 }
@@ -43,10 +42,12 @@ expect_refusal file docs/plan.txt
 
 # Whatever is at the path or above it, only what was asked for changes, and only if its type is the
 # same or it's missing. Anything else is named.
-python3 - "$readme" <<'END'
+stamp=2001-01-01T020000Z
+python3 - "$stamp" "$(restore_script file "$stamp")" "$(restore_script night "$stamp")" <<'END'
 import itertools, os, stat, subprocess, sys, tempfile
 
-stamp, path, odd = "2001-01-01T020000Z", "docs/plan.txt", "-odd */it's\n\\n \udcff\n"
+stamp, file_commands, night_commands = sys.argv[1:]
+path, odd = "docs/plan.txt", "-odd */it's\n\\n \udcff\n"
 history = f"backup/.mirror-history/{stamp}"
 makers = {
     "missing": ":",
@@ -107,8 +108,7 @@ kept_kinds = ["echo old > {0}; chmod 640 {0}; touch -d @5.5 {0}", "ln -s ../else
 states = [("folder", leaf) for leaf in makers]
 states += [(above, "missing") for above in makers if above not in ("folder", "empty folder")]
 top, failures = os.getcwd(), []
-for which in "file", "night":
-    commands = subprocess.check_output(["python3", sys.argv[1], which, stamp])
+for which, commands in ("file", file_commands), ("night", night_commands):
     for kept, (above, leaf) in itertools.product(kept_kinds, states):
         os.chdir(tempfile.mkdtemp(dir=top))
         if fault := check(which, commands, kept, above, leaf):
