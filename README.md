@@ -1,20 +1,48 @@
 # mirror
 
-Makes one folder match another, on Linux. It renames what was only moved, copes with files that have
-become folders or links, and holds back deletions that look like a mistake. Build it with
-`stet release -o out/mirror`.
+`mirror` keeps a second copy of a folder on Linux, and is meant to run every night. It makes the folder
+COPY match the folder SOURCE, and never changes SOURCE. It renames what was only moved, and copes with
+files that have become folders or links. When deletions look like a mistake, it holds them back until
+you approve them. It can also keep what it deletes or overwrites, so that you can undo a bad night.
 
-    mirror SOURCE COPY [--dry-run] [--max-deletions N] [--approve CODE] [--quick] [--keep-days N]
-                       [--exclude PATTERN]...
-    mirror SOURCE COPY --versions PATH
+Many of its safety rules are proved, and others are only tested.
+[The last section](#whats-proved-and-whats-only-tested) says which are which.
 
-Both folders have to exist. A run prints its plan, carries it out and lists what changed.
+## Try it
+From this project's folder, build the program, which takes a few minutes. Then put it on your path,
+load the `restore` command, and go to an empty folder:
+
+<!-- example: build -->
+
+    $ stet release -o out/mirror
+    $ PATH=$PWD/out:$PATH
+    $ . ./restore.sh
+    $ cd "$(mktemp -d)"
+
+Both folders have to exist. A run prints its plan, carries it out and lists what changed. Here the
+`touch` only serves to make your approval code below the same as ours.
+
+<!-- example: first-run -->
 
     $ mkdir shared backup
     $ echo draft > shared/plan.txt; echo 42 > shared/budget.txt
-    $ mirror shared backup > /dev/null
+    $ touch -d 2027-01-04T09:00Z shared/budget.txt
+    $ mirror shared backup
+    Plan:
+      add file budget.txt
+      add file plan.txt
+    Changed:
+      add file budget.txt
+      add file plan.txt
+    Finished with 2 changes and 0 problems.
+
+Now rename one file and delete the other. With a limit of 0 deletions, the rename goes ahead, but the
+deletion is held back:
+
+<!-- example: held-run -->
+
     $ mv shared/plan.txt shared/final.txt; rm shared/budget.txt
-    $ mirror shared backup --max-deletions 0
+    $ mirror shared backup --keep-days 30 --max-deletions 0
     Plan:
       rename file plan.txt -> final.txt
       delete file budget.txt
@@ -22,58 +50,68 @@ Both folders have to exist. A run prints its plan, carries it out and lists what
       rename file plan.txt -> final.txt
     Finished with 1 change and 0 problems.
     mirror: holding back 1 deletion: the limit is 0
-    mirror: to go ahead, run again with --approve 3f6c0e1d9a2b7c45
+    mirror: to go ahead, run again with --approve c1d913d1e5df6d4b
 
-`--dry-run` stops after the plan. A run compares every byte, unless `--quick` tells it to trust files
-whose size and time agree. Problems and holds go to standard error.
+Approve it, and the file goes. Because of `--keep-days`, you can still get it back:
 
-A run needs up to 300 open files, since it saves up to 200 at a time. If `ulimit -Hn` is lower, some
-files may not be copied, and each is reported as a problem.
+<!-- example: approved-run -->
 
-Keep COPY private. A run doesn't refuse one that's more open than SOURCE, and others could then read
-files that SOURCE's own permissions or ACLs hide, or that are held in a more open folder.
+    $ mirror shared backup --keep-days 30 --max-deletions 0 --approve c1d913d1e5df6d4b
+    Plan:
+      delete file budget.txt
+    Changed:
+      delete file budget.txt
+    Finished with 1 change and 0 problems.
+    $ restore backup/.mirror-history/* shared budget.txt
+    $ cat shared/budget.txt
+    42
 
-Don't seed COPY from SOURCE with `cp -al`. That's no second copy: both trees then have the same files,
-so an edit or damage in one is in the other too, no version is kept, and no run says so. Start with an
-empty folder, or use `cp -a`.
+## Run it every night
+Copy the folder `out` to a lasting place, such as `/opt/mirror`, and make an empty folder for COPY. A
+run never makes COPY itself, since a missing one often means that its disk isn't mounted. Then add a
+line like this with `crontab -e`, as root if the copy is to keep each file's owner:
 
-Owners and permissions can't be left out. On a disk that refuses them, such as exFAT, every file is
-copied again each night, and every deletion is held.
+<!-- example: nightly -->
 
-| Exit code | Meaning |
-|-|-|
-| 0 | The copy matches but for what's excluded, a dry run found nothing in the way, or the versions were listed |
-| 1 | Something couldn't be read or changed, and the rest was done |
-| 2 | The run didn't start, and nothing changed |
-| 3 | Deletions were held back |
-| 101 | The output couldn't be written, or the program has a bug |
-| 141 | Whatever read the output has gone, as with `head`, which stops the run like a kill |
+    0 2 * * * /opt/mirror/mirror /srv/shared /mnt/backup/shared --keep-days 30 >> /var/log/mirror.log || echo "mirror exited with $?"
 
-## Leaving things out
-Give `--exclude PATTERN` as many times as you like, with quotes around any `*` or `$`:
+That runs at 02:00, and keeps old versions for 30 days. The plan and the changes go to the log.
+Problems and holds go to standard error, which cron mails to you with the exit code, if the machine can
+send mail. A good night sends nothing.
 
-    mirror shared backup --exclude Thumbs.db --exclude '~$*' --exclude /hr --exclude /lost+found
+Before the first night, check these:
+- **Keep COPY private.** A run doesn't refuse one that's more open than SOURCE, and others could then
+  read files that SOURCE's own permissions or ACLs hide, or that are held in a more open folder.
+- **Don't seed COPY from SOURCE with `cp -al`.** That's no second copy: both trees then have the same
+  files, so an edit or damage in one is in the other too, no version is kept, and no run says so. Start
+  with an empty folder, or use `cp -a`.
+- If a database or another program writes to SOURCE at night, read
+  [A source that's in use](#a-source-thats-in-use).
 
-A pattern that begins with `/` is matched against an entry's whole path from the top, as in
-`/jobs/*/tmp`. Any other is matched against its whole name, at any depth. `*` stands for any
-characters but `/`, or for none, and matches a leading dot too. Every other character stands for
-itself, and case matters. Write one that begins with a dash as `--exclude=-old`.
+### In the morning
+| Exit code | What happened | What to do |
+|-|-|-|
+| 0 | The copy matches, apart from what's excluded. | There's nothing to do. |
+| 1 | Something couldn't be read or changed, and the rest was done. | Mend each problem that the run named, and run it again. |
+| 2 | The run didn't start, and nothing changed. | The message says why, such as a missing folder, a wrong option or another run on the same copy. Mend that, and run it again. |
+| 3 | Deletions were held back, and there may have been problems too. | Mend any problems, and read the deletions in the log's plan. If they're right, run the same command by hand with the `--approve CODE` that it printed. If they're wrong, put SOURCE right, since COPY still has those files. If it printed no code, see [When no approval is taken](#when-no-approval-is-taken). |
+| 101 | The output couldn't be written, or the program has a bug. | Check that the log's disk has room, and run it again. If that isn't the cause, report the message as a bug. |
+| 141 | Whatever read the output has gone, as with `head`. That stops the run like a kill. | Run it again with its output going to a file. |
 
-A run exits with 2 if a pattern is empty, has a slash without beginning with one, ends in a slash, or
-has a doubled slash or a `.` or `..` step.
+After a kill or a power cut, run it again, and it finishes the work.
 
-Whatever matches is left out of both SOURCE and COPY, with everything below it. It isn't read, copied,
-updated, renamed, deleted or listed, and it's no problem if it's locked. What earlier runs copied
-stays as it is, until a run without the option. Patterns don't apply to the history.
+## Options
 
-- A folder that's deleted or renamed in the source stays in the copy while it holds something
-  excluded, such as an old `Thumbs.db`. The rest of what's in it goes as usual.
-- If such a folder has become a file or a link, that can't be copied. It's a problem, and holds the
-  deletions, until you move the folder out of the way in COPY.
-- Something that's moved into an excluded folder, or given an excluded name, looks deleted, so its old
-  copy goes like any other deletion.
-- A pattern such as `.*` or `*~` also matches the temporary files that a killed run can leave. They
-  then stay, except that an unfinished save goes when its own file is saved again.
+    mirror SOURCE COPY [--dry-run] [--max-deletions N] [--approve CODE] [--quick] [--keep-days N]
+                       [--exclude PATTERN]...
+    mirror SOURCE COPY --versions PATH
+
+- `--dry-run`, or `-n`, stops after the plan. It exits with 0 if it found nothing in the way.
+- `--max-deletions N` sets the limit of [the brake](#the-brake), and `--approve CODE` releases it.
+- `--quick` trusts files whose size and time agree. Without it, a run compares every byte.
+- `--keep-days N` keeps what's deleted or overwritten in [the history](#the-history).
+- `--exclude PATTERN` [leaves things out](#leaving-things-out).
+- `--versions PATH` only [lists what's kept](#getting-things-back), and exits with 0 if it could.
 
 ## The brake
 Additions, updates and renames go ahead, but every deletion is held back if:
@@ -81,14 +119,16 @@ Additions, updates and renames go ahead, but every deletion is held back if:
 - part of the source can't be read, or the run has had any other problem so far; or
 - the source looks emptied: it has no files, or fewer than a quarter as many as the copy.
 
-Empty folders count against the limit, so renaming a folder that has 120 empty ones in it is held.
+A rename isn't a deletion, and nor is removing a folder that renames alone have emptied. But empty
+folders count against the limit, so renaming a folder that has 120 empty ones in it is held.
 Overwriting doesn't count, so if every source file is scrambled or cut to nothing, the copy follows.
-Use `--keep-days` to be able to undo that.
+Use `--keep-days` to be able to undo that. A held run still removes the folders that its renames have
+emptied, and any unfinished save, which is the hidden half of a file that a killed run was copying.
 
 An entry that has changed type waits too, since its old form has to be deleted. To go ahead, run again
-with the code that was printed. Yours will differ from the one above, as it fits only that exact list
-of deletions. Even then, the copy at an unreadable path is left alone. A code works whenever its
-exact list comes up again, so keep it out of the nightly job.
+with `--approve` and the code that was printed, which fits only that exact list of deletions. Even
+then, the copy at an unreadable path is left alone. A code works whenever its exact list comes up
+again, so keep it out of the nightly job.
 
 An approval also overrides problems that are new in the approved run. If a file fails to be copied in
 that run, or something on the list has come back, the deletions still go ahead, and the run exits with
@@ -109,33 +149,6 @@ There are three ways out:
 Something that's moved into or onto an unreadable path that the copy already has still looks deleted,
 and an approval deletes its old copy. The same goes for a moved file that the scan can open, but whose
 bytes then can't be read. So read the list first.
-
-## A source that's in use
-A scan takes time, so it can miss something that's moved meanwhile, whose copy would then look deleted.
-So right after scanning the source, a run lists its folders again. If there's anything to delete, each
-new name, and each folder that can no longer be listed, is a problem, which holds the deletions:
-
-    mirror: shared/pay has appeared during the scan
-
-Just run again, and the move becomes a rename. Editing a file in place doesn't count, and nor does
-anything that's excluded. The rule goes by names, and only holds deletions. So an old copy can still
-go without a word, unless `--keep-days` keeps it, if during a run:
-- something that the scan missed is moved again before the second listing finds it;
-- something is moved over a file or a link that the scan has already seen; or
-- a new file takes the name of one that was moved, and so overwrites its copy.
-
-Each file that's copied is read a second time, also with `--quick`, and the two readings are compared
-by a checksum. If it no longer has the bytes that were copied, it has changed, whatever its size and
-time say. That's a problem, and its old copy stays.
-
-That can't promise a usable copy of a file that's in use, such as a database:
-- A program that pauses halfway through an update, or puts the same bytes back between the readings,
-  can leave a copy that passes and is still no good.
-- Files are copied one by one, so a database and its journal may be from different moments.
-- A file that's always being written is never copied, and each night's problem holds the deletions.
-- `--quick` doesn't look at a file whose size and time agree, and a memory map can move neither.
-
-So stop such a program for the run, or mirror its own dump or a snapshot, and exclude the live files.
 
 ## The history
 With `--keep-days N`, a run keeps each file or link that it deletes or overwrites, as
@@ -163,8 +176,9 @@ with each size in bytes. `.` means everything. It changes nothing, works even if
 takes no other option.
 
 Don't copy versions over SOURCE with plain `cp` or `tar`. They write through any link that has taken a
-file's or a folder's place, and so can destroy something else. Use `restore` instead, a shell
-function that `. ./restore.sh` defines. Call it as `restore STAMP_FOLDER SOURCE PATH`.
+file's or a folder's place, and so can destroy something else. Use `restore` instead. It's a
+shell function, which you load from this project's folder with `. ./restore.sh`, and call as
+`restore STAMP_FOLDER SOURCE PATH`.
 
 To get back one file, or all that's below a folder, first find its stamp:
 
@@ -199,7 +213,75 @@ The history doesn't keep folders' permissions, and its own folders are private. 
 of them over SOURCE, which would lock everybody else out. `restore` leaves the permissions of existing
 folders alone, but check those of any that it has to make.
 
-## Read-only folders
+## Leaving things out
+Give `--exclude PATTERN` as many times as you like, with quotes around any `*` or `$`:
+
+    mirror shared backup --exclude Thumbs.db --exclude '~$*' --exclude /hr --exclude /lost+found
+
+A pattern that begins with `/` is matched against an entry's whole path from the top, as in
+`/jobs/*/tmp`. Any other is matched against its whole name, at any depth. `*` stands for any
+characters but `/`, or for none, and matches a leading dot too. Every other character stands for
+itself, and case matters. Write one that begins with a dash as `--exclude=-old`.
+
+A run exits with 2 if a pattern is empty, has a slash without beginning with one, ends in a slash, or
+has a doubled slash or a `.` or `..` step.
+
+Whatever matches is left out of both SOURCE and COPY, with everything below it. It isn't read, copied,
+updated, renamed, deleted or listed, and it's no problem if it's locked. What earlier runs copied
+stays as it is, until a run without the option. Patterns don't apply to the history.
+
+- A folder that's deleted or renamed in the source stays in the copy while it holds something
+  excluded, such as an old `Thumbs.db`. That's no deletion, no problem and no line of output. The rest
+  of what's in it goes as usual.
+- If such a folder has become a file or a link, that can't be copied. It's a problem, and holds the
+  deletions, until you move the folder out of the way in COPY.
+- Something that's moved into an excluded folder, or given an excluded name, looks deleted, so its old
+  copy goes like any other deletion.
+- A pattern such as `.*` or `*~` also matches the temporary files that a killed run can leave. They
+  then stay, except that an unfinished save goes when its own file is saved again.
+
+## A source that's in use
+A scan takes time, so it can miss something that's moved meanwhile, whose copy would then look deleted.
+So right after scanning the source, a run lists its folders again. If there's anything to delete, each
+new name, and each folder that can no longer be listed, is a problem, which holds the deletions:
+
+    mirror: shared/pay has appeared during the scan
+
+Just run again, and the move becomes a rename. Editing a file in place doesn't count, and nor does
+anything that's excluded. The rule goes by names, and only holds deletions. So an old copy can still
+go without a word, unless `--keep-days` keeps it, if during a run:
+- something that the scan missed is moved again before the second listing finds it;
+- something is moved over a file or a link that the scan has already seen; or
+- a new file takes the name of one that was moved, and so overwrites its copy.
+
+Each file that's copied is read a second time, also with `--quick`, and the two readings are compared
+by a checksum. If it no longer has the bytes that were copied, it has changed, whatever its size and
+time say. That's a problem, and its old copy stays.
+
+That can't promise a usable copy of a file that's in use, such as a database:
+- A program that pauses halfway through an update, or puts the same bytes back between the readings,
+  can leave a copy that passes and is still no good.
+- Files are copied one by one, so a database and its journal may be from different moments.
+- A file that's always being written is never copied, and each night's problem holds the deletions.
+- `--quick` doesn't look at a file whose size and time agree, and a memory map can move neither.
+
+So stop such a program for the run, or mirror its own dump or a snapshot, and exclude the live files.
+
+## Rarer cases
+[NOTES.md](NOTES.md) has the finer rules, such as which attributes are mirrored.
+
+### Open files
+A run needs up to 300 open files, since it saves up to 200 at a time. If `ulimit -Hn` is lower, some
+files may not be copied, and each is reported as a problem.
+
+### Disks
+Owners and permissions can't be left out. A disk that refuses them, such as exFAT, gets the files'
+bytes, but each refusal is a problem. So every file is copied again each night, and every deletion is
+held.
+
+If COPY is the top of a disk, and root doesn't run the job, add `--exclude /lost+found`.
+
+### Read-only folders
 A copy that was seeded with `cp -a` may have read-only folders. If you own one, a run unlocks it to
 delete or rename what's in it, and it may then stay writable by you. One from which nothing is taken,
 as when its deletions are held, keeps its mode. A dry run unlocks nothing, and COPY itself and the
