@@ -287,106 +287,163 @@ delete or rename what's in it, and it may then stay writable by you. One from wh
 as when its deletions are held, keeps its mode. A dry run unlocks nothing, and COPY itself and the
 copy at an unreadable path are never unlocked. Somebody else's read-only folder is a problem.
 
-## What's proved
+## What's proved and what's only tested
 The proofs are about what a run asks the system to do, given what its scans of the two folders saw.
-They don't cover somebody else changing the copy during a run, or what the system then does.
+They don't cover somebody else changing the copy during a run, or what the system then does. The
+numbers below are those of the rules in [NOTES.md](NOTES.md).
 
-- **Unreadable isn't empty.** A scan marks each entry that it couldn't list or look at as unreadable,
-  and gives the others the type that the system reported. It leaves out nothing but the history and
-  what's excluded. At or below an unreadable path of the source, nothing in the copy is deleted,
-  moved, written, unlocked or given new attributes.
-- **Exclusion.** Outside the history, nothing at or below a path that a pattern matches is scanned,
-  copied, replaced, removed, chosen for a rename, unlocked or given new attributes. Only tested: which
-  paths a pattern matches, which patterns are refused, what becomes of a folder that holds something
-  excluded, that syncing doesn't visit what's excluded, and disks that ignore case.
-- **The only backup.** If something in the source is unreadable, and the copy has nothing at its path,
-  none of the plan's deletions happen, even with approval.
-- **Renames.** A rename only takes an entry that has left the source, and only to a place that it has
-  been compared with and matches, perhaps by way of a temporary name. Two files match exactly when
-  they have the same bytes, if both can be read and neither changes meanwhile. Two links only match if
-  their targets are the same. That a plan only renames what it would otherwise delete is checked on
-  every run, and stops it if not.
-- **The brake.** Apart from the four kinds of removal in the next rule, a run only deletes what's in
-  its list of deletions, and the source has none of that with the same type. Without approval it
-  deletes none of it if the list is over your limit, if the source looks emptied or is partly
-  unreadable, or if there's been a problem before the run gets to the deletions. Only tested: counting
-  the files, that a code fits only its own list, and that a run isn't held without cause.
-- **No way around the brake.** A file is only overwritten where the source has a file, and a link
-  where the source has a link. Just four kinds of removal aren't braked: expired history, an
-  unfinished save, a temporary link that the same run has made, and an empty folder that has left the
-  source and is above something that the plan renames. That the renames alone were to empty that
-  folder is only tested.
-- **Moves during the scan.** Without approval, none of the plan's deletions happen unless each folder
-  that the scan found in the source was listed again, and had no new name but the history's or an
-  excluded one. Only tested: that this notices a move to a new name or onto an empty folder, at each
-  point of a run on one sample, and that edits in place and what's excluded don't set it off.
-- **Unlocking.** Unlocking deletes nothing that the brake would hold. A folder is only unlocked after
-  a removal or a rename from it has failed, or as part of expired history that couldn't be removed.
-  Otherwise, attributes are only set where the source has a file or a folder. Only tested: that
-  unlocking adds just the owner's right to write, and outside the history is undone if nothing is
-  taken.
-- **Keeping.** With `--keep-days`, a file or a link that the scan found is only removed or replaced
-  once a hard link to it has been made, and that link's folder synced. The exceptions are an
-  unfinished save, and a file that was found to have the source's bytes. Only tested: that the link is
-  under a free stamp in the history, and that the folders above it are synced.
-- **Expiry.** A run only removes history if it has `--keep-days`, and then only a stamp that's more
-  than N times 24 hours before its start. It never does if it's held, or after a problem. Nothing in
-  the history is chosen for a rename or saved over. Only tested: reading the clock and a stamp's time,
-  that only folders expire, that all that's due does go, and that a version keeps its attributes while
-  it's still linked to the copy.
-- **Success.** A real run never exits with 0 after a problem or a hold. Only tested: that the plan
-  leaves nothing out, that a file gets the right bytes and attributes, and the exit codes of a dry run
-  and of `--versions`.
-- **The log.** Each line that a run prints on standard output is flushed at once. What the lines say
-  is only tested.
+Most tests use a simulated disk, and that's the only place where faults and runs that aren't root's are
+tried. The scripts in `test/` use a real disk, and one of them tries locked and read-only folders there
+without root's right to ignore modes.
 
-Three gaps are shared by several of these rules:
-- **What counts as a problem.** The proofs count any problem that a run reports, and any write,
-  rename, removal or sync of the copy that fails, unless it then works with its folder unlocked. It's
-  only tested that a run reports the others: something that can't be read, something excluded that's
-  in the way, a version that can't be kept, and attributes that can't be set.
-- **Unfinished saves.** They aren't copied, kept or braked. That an ordinary file is never taken for
-  one is only tested.
-- **Temporary names.** That a run's own temporary files and links get unused names, outside the history
-  and unreadable or excluded folders, is only tested. A pattern may match their names.
+### 1. Unreadable isn't empty
+**Proved**
+- A scan marks each entry that it couldn't list or look at as unreadable, and gives the others the type
+  that the system reported. It leaves out nothing but the history and what's excluded.
+- At or below an unreadable path of the source, nothing in the copy is deleted, moved, written, unlocked
+  or given new attributes.
+- If something in the source is unreadable, and the copy has nothing at its path, none of the plan's
+  deletions happen, even with approval.
 
-The compiler checks that a run has no other way to change the disk, and that a dry run's work and
-`--versions` only read. That nothing outside COPY can be written is checked at run time, on every
-call.
-
-## What's only tested
-- The copy ends up matching, on generated pairs of trees and on a real disk. The generated ones vary
-  permissions, owners and times, and run as root or not, with and without `--quick`. Runs that aren't
-  root's are only tried on a simulated disk, as are the locks and faults below. One script tries
-  locked and read-only folders on a real disk, without root's right to ignore modes.
-- A run does and prints the same whether or not the copy's folders are read-only, on generated trees.
+**Only tested**
+- With any one or two entries of either tree unreadable, their copies stay, and the rest is done, apart
+  from what waits for an approval that isn't taken.
 - Whatever is moved to a new path and locked, an approved run leaves a copy of it.
-- With any one or two entries of either tree unreadable, their copies stay, and the rest is done,
-  apart from what waits for an approval that isn't taken.
+
+### 2. Renames
+**Proved**
+- A rename only takes an entry that has left the source, and only to a place that it has been compared
+  with and matches, perhaps by way of a temporary name.
+- Two files match exactly when they have the same bytes, if both can be read and neither changes
+  meanwhile. Two links only match if their targets are the same.
+
+**Checked on every run**
+- A plan only renames what it would otherwise delete. The run stops if that isn't so.
+
+**Only tested**
+- Renames are found.
+
+### 3. The brake
+**Proved**
+- Just four kinds of removal aren't braked: expired history, an unfinished save, a temporary link that
+  the same run has made, and an empty folder that has left the source and is above something that the
+  plan renames. Apart from those, a run only deletes what's in its list of deletions, and the source has
+  none of that with the same type.
+- Without approval it deletes none of that list if the list is over your limit, if the source looks
+  emptied or is partly unreadable, or if there's been a problem before the run gets to the deletions.
+- A file is only overwritten where the source has a file, and a link where the source has a link.
+- Unlocking deletes nothing that the brake would hold. A folder is only unlocked after a removal or a
+  rename from it has failed, or as part of expired history that couldn't be removed. Otherwise,
+  attributes are only set where the source has a file or a folder.
+
+**Only tested**
+- The files are counted rightly, a code fits only its own list, and a run isn't held without cause.
+- An empty folder only escapes the brake if the renames alone were to empty it.
+- Unlocking adds just the owner's right to write, and outside the history it's undone if nothing is
+  taken. A run does and prints the same whether or not the copy's folders are read-only, on generated
+  trees.
+
+### 4. Only the copy changes
+**Checked by the compiler**
+- A run has no way to change the disk but those that the proofs are about. A dry run's work and
+  `--versions` only read.
+
+**Checked on every call, as it runs**
+- Nothing outside COPY can be written.
+
+**Only tested**
+- A dry run lists exactly the changes that a run then makes, if root runs it and nothing goes wrong.
+
+### 5. Success
+**Proved**
+- A real run never exits with 0 after a problem or a hold.
+
+**Only tested**
+- The plan leaves nothing out, each file gets the right bytes and attributes, and so the copy ends up
+  matching. That's tried on a real disk and on generated pairs of trees. The generated ones vary
+  permissions, owners and times, and run as root or not, with and without `--quick`.
+- A dry run and `--versions` have the right exit codes.
+- Two runs on one copy don't interfere, and a limit of 300 open files is enough.
+
+### 6. Crashes
+**Only tested**
 - After a kill, a power cut or a failed call, no file is half written under its real name, a held run
   has lost nothing, and the next run finishes the work, with a new approval if the brake asks for one.
   That's tried at random points of routine, held and approved runs on generated trees, and at every
   point of held and approved runs on one sample. A routine run on that sample gets a power cut and a
   failed call at every point.
-- A file that changes during a run gets the bytes and the attributes of one version, or its old copy
-  stays and the run says so. That's tried with a rewrite at each point of a run, even one that leaves
-  the size and the time as they were, and with a memory map on a real disk.
-- Whichever saves are refused, or whichever call fails, a run lists exactly the files that it saved,
-  and each file either gets its bytes and attributes or is named in a problem, on one sample.
-- A dry run lists exactly the changes that a run then makes, if root runs it and nothing goes wrong.
+
+### 7. Keeping
+**Proved**
+- With `--keep-days`, a file or a link that the scan found is only removed or replaced once a hard link
+  to it has been made, and that link's folder synced. The exceptions are an unfinished save, and a file
+  that was found to have the source's bytes.
+
+**Only tested**
+- The link is under a free stamp in the history, and the folders above it are synced.
 - The history gets exactly the files and links that a run lists as deleted or updated, with their
   attributes, and keeping changes no output, on generated trees.
-- After a kill, a power cut or a failed call, each old file is whole at its path, in the history or
-  where it was being renamed to, a file that was being updated is still at its path, and the next run
-  leaves every version that isn't due as it is. That's tried at random points on generated trees, and
-  at every point on one sample.
-- What `--versions` lists, and that `restore` gets everything back, on a real
-  disk. With any type of entry at the path or above it, it changes only what was asked for, and names
-  what it leaves out.
+- After a kill, a power cut or a failed call, each old file is whole at its path, in the history or where
+  it was being renamed to, a file that was being updated is still at its path, and the next run leaves
+  every version that isn't due as it is. That's tried at random points on generated trees, and at every
+  point on one sample.
+
+### 8. Expiry
+**Proved**
+- A run only removes history if it has `--keep-days`, and then only a stamp that's more than N times 24
+  hours before its start. It never does if it's held, or after a problem.
+- Nothing in the history is chosen for a rename or saved over.
+
+**Only tested**
+- The clock and a stamp's time are read rightly, only folders expire, and all that's due does go.
+- A version keeps its attributes while it's still linked to the copy.
 - What's in a stamp's folder costs a run no calls until it expires.
-- With `--exclude`, the rest comes to match, and what's excluded adds no line and no problem, even
-  locked, on generated trees. It also stays as it is through a power cut or a failed call. A
-  pattern that's in nothing's way changes no output, whatever else is locked.
-- Renames are found.
-- A limit of 300 open files is enough.
-- Two runs on one copy don't interfere.
+
+### 9. Exclusion
+**Proved**
+- Outside the history, nothing at or below a path that a pattern matches is scanned, copied, replaced,
+  removed, chosen for a rename, unlocked or given new attributes.
+
+**Only tested**
+- A pattern matches the right paths, and a bad one is refused.
+- A folder that holds something excluded stays, and syncing doesn't visit what's excluded. On a disk that
+  ignores case, nothing gets into what's excluded by another spelling.
+- The rest comes to match, and what's excluded adds no line and no problem, even locked, on generated
+  trees. It also stays as it is through a power cut or a failed call.
+- A pattern that's in nothing's way changes no output, whatever else is locked.
+
+### 10. Restoring
+**Only tested**
+- `--versions` lists what's kept, and `restore` gets everything back, on a real disk. With any type of
+  entry at the path or above it, `restore` changes only what was asked for, and names what it leaves out.
+
+### 11. A source in use
+**Proved**
+- Without approval, none of the plan's deletions happen unless each folder that the scan found in the
+  source was listed again, and had no new name but the history's or an excluded one.
+
+**Only tested**
+- That second listing notices a move to a new name or onto an empty folder, at each point of a run on one
+  sample. Edits in place and what's excluded don't set it off.
+- A file that changes during a run gets the bytes and the attributes of one version, or its old copy
+  stays and the run says so. That's tried with a rewrite at each point of a run, even one that leaves the
+  size and the time as they were, and with a memory map on a real disk.
+
+### 12. Reports
+**Proved**
+- Each line that a run prints on standard output is flushed at once.
+
+**Only tested**
+- The lines say the right things. Whichever saves are refused, or whichever call fails, a run lists
+  exactly the files that it saved, and each file either gets its bytes and attributes or is named in a
+  problem, on one sample.
+
+### Three gaps that several proofs share
+- **What counts as a problem.** The proofs count any problem that a run reports, and any write, rename,
+  removal or sync of the copy that fails, unless it then works with its folder unlocked. It's only tested
+  that a run reports the others: something that can't be read, something excluded that's in the way, a
+  version that can't be kept, and attributes that can't be set.
+- **Unfinished saves.** They aren't copied, kept or braked. That an ordinary file is never taken for one
+  is only tested.
+- **Temporary names.** That a run's own temporary files and links get unused names, outside the history
+  and unreadable or excluded folders, is only tested. A pattern may match their names.
