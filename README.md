@@ -62,7 +62,8 @@ Approve it, and the file goes. Because of `--keep-days`, you can still get it ba
     Changed:
       delete file budget.txt
     Finished with 1 change and 0 problems.
-    $ restore backup/.mirror-history/* shared budget.txt
+    $ newest=$(ls backup/.mirror-history | tail -n 1)
+    $ restore backup/.mirror-history/$newest shared budget.txt
     $ cat shared/budget.txt
     42
 
