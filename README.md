@@ -124,7 +124,7 @@ A rename isn't a deletion, and nor is removing a folder that renames alone have 
 folders count against the limit, so renaming a folder that has 120 empty ones in it is held.
 Overwriting doesn't count, so if every source file is scrambled or cut to nothing, the copy follows.
 Use `--keep-days` to be able to undo that. A held run still removes the folders that its renames have
-emptied, and any unfinished save, which is the hidden half of a file that a killed run was copying.
+emptied. It also removes unfinished saves, which are the hidden, half-written files of a killed run.
 
 An entry that has changed type waits too, since its old form has to be deleted. To go ahead, run again
 with `--approve` and the code that was printed, which fits only that exact list of deletions. Even
